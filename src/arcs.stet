@@ -1,0 +1,80 @@
+// The encoding of one arc of the automaton, in 1 to 8 bytes. Read as a little-endian number, from
+// its lowest bit up, it has:
+//
+//   5 bits    the letter, with 0 for a
+//   1 bit     whether a word ends with this letter
+//   1 bit     whether this is the last arc of its state
+//   n+1 bits  n zeros and then a one, where n is how many bytes follow the first
+//   7n bits   the address
+//
+// The address's lowest bit is the anchor, and the rest is a distance in bytes. So an arc takes one
+// byte if its target comes right after it, two if it's within 63 bytes, and three within 8,191.
+must not panic
+
+pub const max_size = 8
+
+pub type Distance = Int where 0 <= it < 1 << 48
+
+// A distance is measured forward from the end of the arc, or backward from the end of the
+// automaton, where the commonest endings are.
+pub type Anchor = after_arc | before_end
+
+pub data Arc {
+  letter: u8 where it < 32,  // A damaged file can have 26 to 31, which aren't letters.
+  ends_word: Bool,
+  is_last: Bool,
+  anchor: Anchor,
+  distance: Distance,
+}
+
+pub type ArcSize = Int where 1 <= it <= max_size
+
+// Returns the arc's bytes as a little-endian number, and how many of them there are.
+pub fn encode(arc: Arc) -> (u64, ArcSize) {
+  address = (u64(arc.distance) << 1) | u64(arc.anchor is :before_end)
+  extra = (address.bit_width() + 6) / 7
+  head = u64(arc.letter) | (u64(arc.ends_word) << 5) | (u64(arc.is_last) << 6)
+  (head | (u64(0x80) << extra) | (address <<% (8 + extra)), 1 + extra)
+}
+
+// Reads the arc that's in the lowest bytes, without a branch, and returns its size too.
+pub inline fn decode(bytes: u64) -> (Arc, ArcSize) {
+  extra = ((bytes >> 7) | 0x80).trailing_zeros()
+  address = (bytes >> (8 + extra)) & ((u64(1) << (7 * extra)) - 1)
+  arc = Arc {
+    letter: u8(bytes & 31),
+    ends_word: bytes & 0x20 != 0,
+    is_last: bytes & 0x40 != 0,
+    anchor: if address & 1 == 0 { :after_arc } else { :before_end },
+    distance: Int(address >> 1),
+  }
+
+  (arc, 1 + extra)
+}
+
+// Every arc reads back as it was written, whatever bytes come after it.
+pub proof fn reads_back(arc: Arc, later_bytes: u64) {
+  claim decode(followed_by(encode(arc), later_bytes)) == (arc, encode(arc).1)
+
+  spec size = encode(arc).1
+  spec decoded = decode(followed_by(encode(arc), later_bytes))
+  prove decoded.1 == size by { cases size }
+  prove decoded.0.letter == arc.letter by { cases size }
+  prove decoded.0.ends_word == arc.ends_word by { cases size }
+  prove decoded.0.is_last == arc.is_last by { cases size }
+  prove decoded.0.anchor == arc.anchor by { cases size }
+  prove decoded.0.distance == arc.distance by { cases size }
+}
+
+// Only the first `size` bytes of an encoding are written to the file.
+fn followed_by(encoded: (u64, ArcSize), later_bytes: u64) -> u64 {
+  (bytes, size) = encoded
+  kept = u64.max_value() >> (64 - 8 * size)
+  (bytes & kept) | (later_bytes & ~kept)
+}
+
+// A nearer target never takes more bytes than a farther one.
+pub proof fn nearer_is_no_larger(arc: Arc, farther: Distance) {
+  require arc.distance <= farther
+  claim encode(arc).1 <= encode(Arc { ..arc, distance: farther }).1
+}
