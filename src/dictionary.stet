@@ -1,0 +1,97 @@
+// A packed file that has been checked, and can be walked as it stands.
+//
+// The automaton is a run of states, with the start state first. A state is its arcs, in
+// alphabetical order, and is known by its offset. Every arc points forward, so there are no cycles.
+// The one state that has no arcs takes no bytes, and its offset is the end of the automaton.
+must not panic
+
+import ./arcs
+import ./envelope
+
+pub const alphabet_size = 26
+
+pub table Flaw      | message: Str {
+  stray_arc         | "an arc points astray"
+  bad_letter        | "an arc's letter is invalid or out of order"
+  dead_end          | "an arc leads to no word"
+  unfinished_state  | "its last state is incomplete"
+  unreachable_state | "it has a state that no arc leads to"
+  wrong_word_count  | "it doesn't hold as many words as it says"
+}
+
+pub type Dictionary { bytes: [u8], pub readonly end: Size, pub readonly word_count: u32 }
+  where end + arcs.max_size <= bytes.size
+
+// An arc, with its address worked out.
+pub data Step {
+  letter: u8 where it < 32,
+  ends_word: Bool,
+  is_last: Bool,
+  next: Size,  // the offset just after this arc
+  target: Int,
+}
+
+// Borrows the file's bytes, once they've passed every check.
+pub fn open(file: [u8]) -> Dictionary {
+  contents = envelope.open(file)
+  bytes = contents.padded_automaton
+  end = bytes.size - envelope.trailer_size
+  dictionary = Dictionary { bytes, end, word_count: contents.word_count }
+  dictionary.check_arcs()
+  dictionary
+}
+
+pub inline fn Dictionary.step_at(self, at: Size) -> Step {
+  require at < @end
+
+  (arc, size) = arcs.decode(@bytes.load_le64(at))
+  next = at + size
+  target = if arc.anchor is :after_arc { next + arc.distance } else { @end - arc.distance }
+  Step { letter: arc.letter, ends_word: arc.ends_word, is_last: arc.is_last, next, target }
+}
+
+// Reads each state once, in order. By then it has seen every arc that may lead to that state.
+fn Dictionary.check_arcs(self) {
+  claim terminates
+
+  // For each offset that's still ahead, this is how many prefixes lead there. Each prefix begins a
+  // different word, so a count that overflows is more than any file can say that it holds.
+  var prefixes = List.filled(@end, u32(0)), words = u32(0)
+  if edit prefixes.first() is some(start) { start = 1 }
+
+  var at: Size = 0
+  while at < @end {
+    decreases @end - at
+
+    spec state = at
+    arriving = replace(edit prefixes[at], 0)
+    if arriving == 0 { fail Flaw.unreachable_state }
+
+    var lowest_letter = 0
+    loop {
+      invariant state <= at < @end
+
+      step = @step_at(at)
+      if step.next > @end or (step.next == @end and not step.is_last) { fail Flaw.unfinished_state }
+      if not (lowest_letter <= step.letter < alphabet_size) { fail Flaw.bad_letter }
+      if not (step.next <= step.target <= @end) { fail Flaw.stray_arc }
+
+      if step.ends_word { words = add_counts(words, arriving) }
+      if step.target < @end {
+        prefixes[step.target] = add_counts(prefixes[step.target], arriving)
+      } else if not step.ends_word {
+        fail Flaw.dead_end
+      }
+
+      lowest_letter = step.letter + 1
+      at = step.next
+      if step.is_last { break }
+    }
+  }
+
+  // Each state has cleared its own count, so any that's left is in the middle of a state.
+  if prefixes.any(count => count > 0) { fail Flaw.stray_arc }
+  if words != @word_count { fail Flaw.wrong_word_count }
+}
+
+fn add_counts(a: u32, b: u32) -> u32 { a.checked_add(b) else fail Flaw.wrong_word_count }

@@ -1,0 +1,60 @@
+// The first byte of an arc is its letter, plus these.
+const ends_word: u8 = 0x20
+const is_last: u8 = 0x40
+const adjacent: u8 = 0x80
+
+// The second byte of a two-byte arc.
+fn after_arc(distance: u8) -> u8 { (distance << 2) | 1 }
+fn before_end(distance: u8) -> u8 { (distance << 2) | 3 }
+
+const a: u8 = 0
+const b: u8 = 1
+const c: u8 = 2
+
+// The words ab, ac, bb and bc, if the first arc has the right address.
+fn two_states(first_address: u8) -> List<u8> {
+  start: List<u8> = [a, first_address, b | is_last | adjacent]
+  start + [b | ends_word, before_end(0), c | ends_word | is_last | adjacent]
+}
+
+fn check(automaton: [u8], word_count: u32) { _ = open(envelope.seal(automaton, word_count)) }
+
+test "a good automaton is accepted, with either kind of address" {
+  check([], 0)
+  file = envelope.seal(two_states(each(after_arc(1), before_end(3))), 4)
+  expect open(file).step_at(0)
+    == Step { letter: a, ends_word: false, is_last: false, next: 2, target: 3 }
+}
+
+test "an arc that points astray is refused, though the checksum is right" {
+  own_state = before_end(6)
+  next_arc = after_arc(0)
+  inside_an_arc = after_arc(2)
+  inside_a_state = after_arc(3)
+  past_the_end = after_arc(5)
+  before_the_start = before_end(7)
+  address = each(own_state, next_arc, inside_an_arc, inside_a_state, past_the_end, before_the_start)
+  expect check(two_states(address), 4) fails Flaw.stray_arc
+}
+
+test "other flaws are refused, each by its name" {
+  closing = ends_word | is_last | adjacent
+  expect check([26 | closing], 1) fails Flaw.bad_letter
+  expect check([b | ends_word, before_end(0), a | closing], 2) fails Flaw.bad_letter
+  expect check([a | ends_word, before_end(0), a | closing], 2) fails Flaw.bad_letter
+  expect check([a | is_last | adjacent], 0) fails Flaw.dead_end
+  expect check([a | ends_word | adjacent], 1) fails Flaw.unfinished_state
+  expect check([a | ends_word | is_last], 1) fails Flaw.unfinished_state
+  expect check(
+    [a | ends_word | is_last, before_end(0), b | closing],
+    1,
+  ) fails Flaw.unreachable_state
+  expect check(two_states(after_arc(1)), each(3, 5)) fails Flaw.wrong_word_count
+}
+
+test "a small file can't pass off an endless supply of words as a few" {
+  // Each state doubles the words, so a count that wrapped around would come to 0.
+  doubling: List<u8> = [a, after_arc(1), b | is_last | adjacent]
+  automaton = doubling.repeat(40) + [c | ends_word | is_last | adjacent]
+  expect check(automaton, 0) fails Flaw.wrong_word_count
+}
