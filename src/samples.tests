@@ -1,0 +1,20 @@
+// Word lists for the tests.
+import ./packer
+import ./words
+
+// With so few letters, generated words often share beginnings and endings.
+pub type FewLetters = a | b | z
+pub data ShortWord { first: FewLetters, rest: [FewLetters?; 4] }
+
+pub fn ShortWord.text(self) -> Text {
+  var text = "{@first.name}"
+  for slot in @rest {
+    if slot is some(letter) { text.add(letter.name) }
+  }
+
+  text
+}
+
+pub fn packed(list: [Text]) -> List<u8> {
+  packer.pack(list.map(text => words.Word { text: text.bytes })) catch _ { panic("too many words") }
+}
