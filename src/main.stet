@@ -1,26 +1,96 @@
 // The crossfill command. This is the only module that reads or writes files.
 import cli
+import io
+import system
+import ./dictionary
+import ./envelope
 import ./invent
+import ./packer
+import ./search
+import ./words
 
 // Packs word lists into small files, and fills crossword grids from them.
 type Command =
-  | invent(count: Size, InventOptions)  // print made-up, pronounceable words
+  | invent(count: Size, InventOptions)        // print made-up, pronounceable words
+  | pack(words: cli.FileOrDash, PackOptions)  // pack a list that has a word on each line
+  | list(dictionary: cli.File)                // print every word in a packed file
 
 data InventOptions {
   seed: Int = 1,  // another seed gives other words
 }
 
+data PackOptions {
+  out: cli.File,  // where to save the packed file
+}
+
 Command is cli.Cli
 InventOptions is cli.Cli { seed as "--seed N" }
+PackOptions is cli.Cli { out as "-o --out DICTIONARY" }
+
+table Exit  | code: u8 {
+  bad_input | 2
+  damaged   | 4
+}
+
+type WouldOverwriteList {}
 
 fn print_invented(count: Size, options: InventOptions) {
   for word in invent.words(count, options.seed) { Console.print(word) }
 }
 
-fn main() -> u8 {
-  command = cli.read<Command>("crossfill") catch e { return cli.report(e) }
+// Reads standard input if there's no path. Some editors begin a file with a byte-order mark.
+fn read_in_lower_case(path: Path?) -> List<u8> {
+  text = io.reader_or_stdin(path).read_all()
+  (text.strip_prefix("\u{feff}") else text[..]).lower_ascii()
+}
+
+fn pack(list_path: Path?, out: Path) {
+  if list_path is some(path) and io.is_same_file(path, out) { fail WouldOverwriteList {} }
+
+  text = read_in_lower_case(list_path)
+  file = packer.pack(words.parse_list(text))
+
+  // Opening the file checks it, so one that would be refused later never replaces a good one.
+  packed = dictionary.open(file) catch _ { panic("the packer wrote a damaged file") }
+  io.save_or_print(out, add => add(file))
+  io.print_error(
+    "packed {Int(packed.word_count).with_noun("word", "words")} into {file.size.with_commas()} bytes"
+  )
+}
+
+fn print_words(path: Path) {
+  file = io.read(path)
+  opened = dictionary.open(file)
+  io.with_stdout(add => search.each_word(opened, word => {
+    add(word)
+    add("\n")
+  }))
+}
+
+fn run(command: Command) {
   match command {
     :invent(count, options) => print_invented(count, options)
+    :pack(list, options) => pack(list.path(), options.out.path())
+    :list(file) => print_words(file.path())
+  }
+}
+
+fn report(exit: Exit, message: Str) -> u8 {
+  io.report(exit.code, "crossfill: {system.unquoted_line(message)}")
+}
+
+fn main() -> u8 {
+  command = cli.read<Command>("crossfill") catch e { return cli.report(e) }
+  run(command) catch failure {
+    return match failure {
+      io.Error(e) => report(:bad_input, "{e}")
+      words.NotAWord(e) =>
+        report(:bad_input, "line {e.line_number}: a word can have only the letters A to Z")
+      packer.TooManyWords(_) => report(:bad_input, "a file can hold only {u32.max_value()} words")
+      WouldOverwriteList(_) => report(:bad_input, "the packed file would overwrite the word list")
+      envelope.Damage(e) => report(:damaged, "the dictionary is refused: {e.message}")
+      dictionary.Flaw(e) => report(:damaged, "the dictionary is refused: {e.message}")
+    }
   }
 
   0

@@ -1,13 +1,82 @@
 // These tests run the real main on a simulated machine.
-import server/scenarios { CommandResult, run_command }
+import server/scenarios {
+  CommandResult, check_all_or_nothing, check_concurrent, read_file, read_file_bytes, run_command,
+  write_file,
+}
 
-fn with_tool(scene: fn()) { scenarios.run(main, autostart: false, scene) }
+// Runs a test's commands on a machine that has two word lists, with the first one packed.
+fn with_tool(scene: fn()) {
+  scenarios.run(main, autostart: false, () => {
+    write_file("words.txt", "cat\ncot\ncow\nore\nare\nwed\nted\n")
+    write_file("other.txt", "emu\n")
+    expect run_command("pack words.txt -o words.xwd").exit_code == 0
+    scene()
+  })
+}
+
+fn refusal(exit_code: u8, message: Str) -> CommandResult {
+  CommandResult { exit_code, stderr: "crossfill: {message}\n" }
+}
 
 test "invent prints a word on each line" with scenarios {
   with_tool(() => {
     expect run_command("invent 3 --seed 5")
       == CommandResult { stdout: invent.words(3, 5).join("\n") + "\n" }
+
     expect run_command("invent 0") == CommandResult {}
     expect run_command("invent -1").exit_code == 2
+  })
+}
+
+test "a list is packed whatever its order and case, and can be listed again" with scenarios {
+  with_tool(() => {
+    expect run_command("pack - -o new.xwd", input: "\u{feff}Tops\r\nTAP\n\ntop\ntaps\ntap")
+      == CommandResult { stderr: "packed 4 words into 26 bytes\n" }
+
+    expect run_command("list new.xwd") == CommandResult { stdout: "tap\ntaps\ntop\ntops\n" }
+
+    expect run_command("pack - -o new.xwd").stderr == "packed 0 words into 20 bytes\n"
+    expect run_command("list new.xwd") == CommandResult {}
+  })
+}
+
+test "a pack that's refused changes no file" with scenarios {
+  with_tool(() => {
+    before = (read_file("words.txt"), read_file_bytes("words.xwd"))
+    expect run_command("pack - -o words.xwd", input: "ant\nx-ray\n")
+      == refusal(2, "line 2: a word can have only the letters A to Z")
+
+    expect run_command("pack missing.txt -o words.xwd")
+      == refusal(2, "\"missing.txt\": no such file or folder")
+
+    expect run_command("pack words.txt -o ./words.txt")
+      == refusal(2, "the packed file would overwrite the word list")
+
+    expect (read_file("words.txt"), read_file_bytes("words.xwd")) == before
+  })
+}
+
+test "whatever fails during a pack, the file is the old one or the new one" with scenarios {
+  with_tool(() => check_all_or_nothing("pack other.txt -o words.xwd", reads: ["list words.xwd"]))
+}
+
+test "a file can be packed while another run reads or packs it" with scenarios {
+  other = each("list words.xwd", "pack words.txt -o words.xwd")
+  with_tool(() => check_concurrent("pack other.txt -o words.xwd", other, reads: ["list words.xwd"]))
+}
+
+test "a damaged file is refused before anything is printed" with scenarios {
+  command = "list bad.xwd"
+  with_tool(() => {
+    var file = read_file_bytes("words.xwd") else panic("it was just packed")
+    write_file("bad.xwd", file[..file.size - 1])
+    expect run_command(command) == refusal(4, "the dictionary is refused: it's truncated")
+
+    file[14] ^= 1
+    write_file("bad.xwd", file)
+    expect run_command(command) == refusal(4, "the dictionary is refused: its checksum is wrong")
+
+    write_file("bad.xwd", envelope.seal([0x60, 0b1111_1101], 1))
+    expect run_command(command) == refusal(4, "the dictionary is refused: an arc points astray")
   })
 }

@@ -1,0 +1,19 @@
+// Finds words by walking a dictionary's bytes. Words can be any length, so nothing here recurses.
+import ./dictionary { Dictionary }
+
+// An arc that's still to be tried, and how many letters come before it.
+data Branch { at: Size, depth: Size }
+
+// Visits every word, in alphabetical order.
+pub fn each_word<E>(dictionary: Dictionary, visit: fn([u8]) fails E) {
+  var word = List<u8>(), branches = List<Branch>()
+  if dictionary.end > 0 { branches.push(Branch { at: 0, depth: 0 }) }
+  while branches.pop() is some(branch) {
+    step = dictionary.step_at(branch.at)
+    word.truncate(branch.depth)
+    word.push('a' + step.letter)
+    if step.ends_word { visit(word) }
+    if not step.is_last { branches.push(Branch { at: step.next, depth: branch.depth }) }
+    if step.target < dictionary.end { branches.push(Branch { at: step.target, depth: word.size }) }
+  }
+}
