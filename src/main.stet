@@ -1,11 +1,13 @@
 // The crossfill command. This is the only module that reads or writes files.
 import cli
 import io
+import parallel
 import system
-import ./dictionary
+import ./dictionary { Dictionary }
 import ./envelope
 import ./invent
 import ./packer
+import ./patterns { Pattern }
 import ./search
 import ./words
 
@@ -14,6 +16,9 @@ type Command =
   | invent(count: Size, InventOptions)        // print made-up, pronounceable words
   | pack(words: cli.FileOrDash, PackOptions)  // pack a list that has a word on each line
   | list(dictionary: cli.File)                // print every word in a packed file
+  // find the words that fit patterns such as c?t, which are read from standard input if none are
+  // given
+  | match(dictionary: cli.File, patterns: List<Text>, MatchOptions)
 
 data InventOptions {
   seed: Int = 1,  // another seed gives other words
@@ -23,7 +28,12 @@ data PackOptions {
   out: cli.File,  // where to save the packed file
 }
 
+data MatchOptions {
+  count: Bool,  // print how many words fit, and not the words
+}
+
 Command is cli.Cli
+MatchOptions is cli.Cli { count as "-c --count" }
 InventOptions is cli.Cli { seed as "--seed N" }
 PackOptions is cli.Cli { out as "-o --out DICTIONARY" }
 
@@ -33,6 +43,10 @@ table Exit  | code: u8 {
 }
 
 type WouldOverwriteList {}
+type NotAPattern { text: Text }
+
+// Patterns are matched on all cores, this many at a time, so that few answers wait in memory.
+const patterns_per_batch = 256
 
 fn print_invented(count: Size, options: InventOptions) {
   for word in invent.words(count, options.seed) { Console.print(word) }
@@ -67,11 +81,46 @@ fn print_words(path: Path) {
   }))
 }
 
+fn print_matches(path: Path, given: [Text], options: MatchOptions) {
+  file = io.read(path)
+  opened = dictionary.open(file)
+  texts = if given.is_empty() { read_patterns() } else { copy given }
+  queries = texts.map(text => (text[..], patterns.parse(text) else fail NotAPattern { text }))
+  io.with_stdout(
+    add => for batch in queries.chunks(patterns_per_batch) {
+      for line in parallel.map(batch, ((text, pattern)) => answer(opened, text, pattern, options)) {
+        add(line)
+      }
+    }
+  )
+}
+
+fn read_patterns() -> List<Text> {
+  read_in_lower_case(none).words().map(word => word.utf8_lossy())
+}
+
+// Returns a line such as "c?t: cat cot", or "c?t: 2".
+fn answer(opened: Dictionary, text: Str, pattern: Pattern, options: MatchOptions) -> List<u8> {
+  var line = concat([text, ":"]), count = 0
+  search.each_match(opened, pattern, word => {
+    count += 1
+    if not options.count {
+      line.push(' ')
+      line.extend(word)
+    }
+  })
+
+  if options.count { line.extend(" {count}") }
+  line.push('\n')
+  line
+}
+
 fn run(command: Command) {
   match command {
     :invent(count, options) => print_invented(count, options)
     :pack(list, options) => pack(list.path(), options.out.path())
     :list(file) => print_words(file.path())
+    :match(file, given, options) => print_matches(file.path(), given, options)
   }
 }
 
@@ -88,6 +137,8 @@ fn main() -> u8 {
         report(:bad_input, "line {e.line_number}: a word can have only the letters A to Z")
       packer.TooManyWords(_) => report(:bad_input, "a file can hold only {u32.max_value()} words")
       WouldOverwriteList(_) => report(:bad_input, "the packed file would overwrite the word list")
+      NotAPattern(e) =>
+        report(:bad_input, "\"{e.text}\" isn't a pattern of letters and ? or . for blanks")
       envelope.Damage(e) => report(:damaged, "the dictionary is refused: {e.message}")
       dictionary.Flaw(e) => report(:damaged, "the dictionary is refused: {e.message}")
     }

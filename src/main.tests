@@ -65,8 +65,21 @@ test "a file can be packed while another run reads or packs it" with scenarios {
   with_tool(() => check_concurrent("pack other.txt -o words.xwd", other, reads: ["list words.xwd"]))
 }
 
+test "match answers each pattern on a line, from the arguments or standard input" with scenarios {
+  with_tool(() => {
+    expect run_command("match words.xwd c?t .RE x?? ??")
+      == CommandResult { stdout: "c?t: cat cot\n.RE: are ore\nx??:\n??:\n" }
+
+    expect run_command("match words.xwd --count", input: "???\r\n\nx??\n".repeat(300))
+      == CommandResult { stdout: "???: 7\nx??: 0\n".repeat(300) }
+
+    expect run_command("match words.xwd c?t c*t")
+      == refusal(2, "\"c*t\" isn't a pattern of letters and ? or . for blanks")
+  })
+}
+
 test "a damaged file is refused before anything is printed" with scenarios {
-  command = "list bad.xwd"
+  command = each("list bad.xwd", "match bad.xwd c?t")
   with_tool(() => {
     var file = read_file_bytes("words.xwd") else panic("it was just packed")
     write_file("bad.xwd", file[..file.size - 1])
