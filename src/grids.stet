@@ -92,7 +92,10 @@ pub fn Square.symbol(self) -> u8 {
   }
 }
 
-pub fn Grid.spelling(self, slot: Slot) -> List<u8> { slot.squares.map(at => @squares[at].symbol()) }
+// Returns what's written in each slot.
+pub fn Grid.entries(self) -> List<List<u8>> {
+  @slots().map(slot => slot.squares.map(at => @squares[at].symbol()))
+}
 
 pub fn Grid.render(self) -> List<u8> {
   var text = List<u8>()

@@ -1,7 +1,4 @@
-fn spellings(text: Str) -> List<Text> {
-  grid = parse(text)
-  grid.slots().map(slot => grid.spelling(slot).utf8_lossy())
-}
+fn spellings(text: Str) -> List<Text> { parse(text).entries().map(entry => entry.utf8_lossy()) }
 
 test "a grid reads back in one notation" {
   expect parse("\n  Ca? \r\n#..\n\n").render() == "ca.\n#..\n".bytes
