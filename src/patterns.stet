@@ -8,15 +8,21 @@ pub const any_letter: Letters = (1 << 26) - 1
 
 pub type Pattern = List<Letters> where it.size > 0
 
-// Returns what a character of a pattern or a grid allows: a letter, or ? or . for any letter.
-pub fn letters_for(symbol: u8) -> Letters? {
+pub fn only(letter: u8) -> Letters {
+  require letter is 'a'..='z'
+
+  u32(1) << (letter - 'a')
+}
+
+fn letters_for(symbol: u8) -> Letters? {
   match symbol.lower_ascii() {
     '?' | '.' => any_letter
-    letter if letter is 'a'..='z' => u32(1) << (letter - 'a')
+    letter if letter is 'a'..='z' => only(letter)
     else => none
   }
 }
 
+// Reads a pattern such as c?t or c.t, in either case.
 pub fn parse(text: [u8]) -> Pattern? {
   var pattern = List<Letters>()
   for symbol in text { pattern.push(try letters_for(symbol)) }

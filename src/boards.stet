@@ -1,0 +1,156 @@
+// A grid that's being filled: which letters each square can still have, and how many words each
+// slot can. Every change can be undone.
+import arrays
+import ./dictionary { Dictionary, alphabet_size }
+import ./grids { Grid, Square }
+import ./patterns { Letters }
+import ./search
+import ./surveys { Survey, Surveyor }
+
+// One of the slots that a square is in, and the square's position there.
+data Seat { slot: Size, position: Size }
+
+// A block has no letters and no seats.
+data Cell { letters: Letters, seats: List<Seat> = [] }
+
+data Entry { squares: List<Size>, survey: Frozen<Survey>, is_placed: Bool = false }
+
+type Change =
+  | narrowed(square: Size, before: Letters)
+  | surveyed(slot: Size, before: Frozen<Survey>)
+  | placed(slot: Size, word: List<u8>)
+
+pub type Board {
+  dictionary: Dictionary,
+  surveyor: Surveyor,
+  cells: List<Cell>,
+  entries: List<Entry>,
+  placed_words: Set<List<u8>> = Set(),
+  changes: List<Change> = [],
+}
+
+// Returns none if the setter's letters already leave some slot with no candidates.
+pub fn Board.of(puzzle: Grid, dictionary: Dictionary) -> Board? {
+  var cells = puzzle.squares.map(square => Cell { letters: letters_for(square) })
+  var surveyor = Surveyor(dictionary), entries = List<Entry>()
+  for index, slot in puzzle.slots() {
+    for position, square in slot.squares {
+      cells[square].seats.push(Seat { slot: index, position })
+    }
+
+    survey = surveyor.survey(slot.squares.map(square => cells[square].letters))
+    entries.push(Entry { squares: slot.squares, survey })
+  }
+
+  every_slot = List.filled_by(entries.size, slot => Size(slot))
+  var board = Board { dictionary, surveyor, cells, entries }
+  if board.settle(every_slot) { board } else { none }
+}
+
+fn letters_for(square: Square) -> Letters {
+  match square {
+    :block => 0
+    :blank => patterns.any_letter
+    :letter(letter) => patterns.only(letter)
+  }
+}
+
+// Returns the open slot with the fewest candidates, or none if every slot has its word.
+pub fn Board.most_constrained_slot(self) -> Size? {
+  slot = try @entries.find_min_by(entry => (entry.is_placed, entry.survey.count))
+  if @entries[slot].is_placed { none } else { slot }
+}
+
+// Returns the unused words that fit the slot, beginning with those that leave its crossings the
+// most choice. That's the product of their counts, which is compared by its logarithm.
+pub fn Board.candidates(self, slot: Size) -> List<List<u8>> {
+  weights = @entries[slot].squares.map(square => @crossing_weights(square, slot))
+  var scored = List<(F64, List<u8>)>()
+  search.each_match(@dictionary, @pattern(slot), word => {
+    if not @placed_words.has(word) {
+      var score = 0.0
+      for position, letter in word { score += weights[position][letter - 'a'] }
+      scored.push((score, copy word))
+    }
+  })
+
+  scored.sort_by(((score, _)) => -score)
+  scored.map(((_, word)) => word)
+}
+
+fn Board.crossing_weights(self, square: Size, slot: Size) -> [F64; alphabet_size] {
+  crossing =
+    @cells[square].seats.first_where(seat => seat.slot != slot) else return [0.0; alphabet_size]
+  arrays.map(@entries[crossing.slot].survey.uses[crossing.position], count => F64(count).ln())
+}
+
+// Writes one of the slot's candidates in it. Returns false if that leaves another slot with none,
+// and then the board is only good for undoing.
+pub fn Board.place(edit self, slot: Size, word: [u8]) -> Bool {
+  @entries[slot].is_placed = true
+  @placed_words.add(word)
+  @changes.push(:placed(slot, copy word))
+
+  var pending = List<Size>()
+  for position, letter in word {
+    @narrow(Seat { slot, position }, patterns.only(letter), edit pending)
+  }
+
+  @settle(pending)
+}
+
+// Surveys the pending slots, and rules out the letters that none of their words have, which makes
+// their crossings pending too. The smallest goes first, as it's the quickest and likeliest to fail.
+fn Board.settle(edit self, take pending: List<Size>) -> Bool {
+  while pending.find_min_by(slot => @entries[slot].survey.count) is some(index) {
+    slot = pending.swap_remove(index)
+    survey = @surveyor.survey(@pattern(slot))
+    if survey.count == 0 { return false }
+
+    @changes.push(:surveyed(slot, replace(edit @entries[slot].survey, survey)))
+    for position in 0..survey.uses.size {
+      @narrow(Seat { slot, position }, survey.letters_at(position), edit pending)
+    }
+  }
+
+  true
+}
+
+fn Board.narrow(edit self, seat: Seat, letters: Letters, edit pending: List<Size>) {
+  square = @entries[seat.slot].squares[seat.position]
+  edit cell = @cells[square]
+  if cell.letters == letters { return }
+
+  @changes.push(:narrowed(square, replace(edit cell.letters, letters)))
+  for crossing in cell.seats {
+    if crossing.slot != seat.slot { pending.push_unique(crossing.slot) }
+  }
+}
+
+fn Board.pattern(self, slot: Size) -> List<Letters> {
+  @entries[slot].squares.map(square => @cells[square].letters)
+}
+
+pub fn Board.checkpoint(self) -> Size { @changes.size }
+
+pub fn Board.undo_to(edit self, checkpoint: Size) {
+  while @changes.size > checkpoint {
+    match take (@changes.pop() else never) {
+      :narrowed(square, before) => @cells[square].letters = before
+      :surveyed(slot, before) => @entries[slot].survey = before
+      :placed(slot, word) => {
+        @entries[slot].is_placed = false
+        @placed_words.swap_remove(word)
+      }
+    }
+  }
+}
+
+// A square is blank until only one letter is left for it.
+pub fn Board.squares(self) -> List<Square> {
+  @cells.map(cell => match cell.letters.count_ones() {
+    0 => Square.block
+    1 => Square.letter('a' + u8(cell.letters.trailing_zeros()))
+    else => Square.blank
+  })
+}

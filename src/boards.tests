@@ -1,0 +1,43 @@
+import ./dictionary as dictionaries
+import ./grids
+import ./samples { packed }
+
+const list: List<Text> = ["bat", "cat", "cot", "hat", "bees", "cave", "cows", "crab", "dogs"]
+
+// Slot 0 is the three letters across, and slot 1 is the four down.
+const corner = "...\n.##\n.##\n.##"
+
+fn with_board(puzzle: Str, scene: fn(edit Board)) {
+  file = packed(list)
+  var board = Board.of(grids.parse(puzzle), dictionaries.open(file)) else panic("no candidates")
+  scene(edit board)
+}
+
+fn Board.candidate_texts(self, slot: Size) -> List<Text> {
+  @candidates(slot).map(word => word.utf8_lossy())
+}
+
+test "the slot with the fewest candidates comes first" {
+  with_board(corner, (edit board) => {
+    expect board.most_constrained_slot() == 0
+    expect board.place(0, "cat") and board.most_constrained_slot() == 1
+    expect board.place(1, "cows") and board.most_constrained_slot() is none
+  })
+
+  with_board("...\n.##\n.##\ns##", (edit board) => { expect board.most_constrained_slot() == 1 })
+}
+
+test "candidates fit their crossings, and the one that leaves most choice is first" {
+  with_board(corner, (edit board) => { expect board.candidate_texts(0) == ["cat", "cot", "bat"] })
+}
+
+test "undoing frees the word and its squares" {
+  with_board("...#...", (edit board) => {
+    checkpoint = board.checkpoint()
+    before = board.squares()
+    expect board.place(0, "cat") and board.candidate_texts(1) == ["bat", "cot", "hat"]
+
+    board.undo_to(checkpoint)
+    expect board.squares() == before and board.candidate_texts(1) == ["bat", "cat", "cot", "hat"]
+  })
+}

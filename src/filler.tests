@@ -1,0 +1,109 @@
+import random
+import ./dictionary as dictionaries
+import ./grids
+import ./samples { packed }
+
+fn fill_text(puzzle: Str, list: [Text], budget: Size = 1_000_000) -> Text {
+  file = packed(list)
+  fill(grids.parse(puzzle), dictionaries.open(file), budget).render().utf8_lossy()
+}
+
+const square_words: List<Text> = ["are", "cat", "cot", "cow", "ore", "ted", "wed"]
+
+test "a small grid is filled around the setter's letters" {
+  expect fill_text("..t\n...\nw..", square_words) == "cat\nore\nwed\n"
+}
+
+test "a word is never used twice, even if the setter wrote it twice" {
+  expect fill_text("..#..", ["am", "be"]) == "am#be\n"
+  expect fill_text("..#..", ["am"]) fails Unfilled.impossible
+  expect fill_text("am#am", ["am", "be"]) fails Unfilled.impossible
+  expect fill_text("..\n..", ["am", "me"]) fails Unfilled.impossible
+}
+
+test "the setter's own words have to be listed" {
+  expect fill_text("cat", square_words) == "cat\n"
+  expect fill_text("dog", square_words) fails Unfilled.impossible
+}
+
+test "a grid with no slots is already finished, and an empty list fills no other" {
+  expect fill_text("a#\n##", [], budget: 0) == "a#\n##\n"
+  expect fill_text("..", []) fails Unfilled.impossible
+}
+
+test "running out of budget isn't mistaken for an impossible grid" {
+  expect fill_text("..t\n...\nw..", square_words, budget: 6) == "cat\nore\nwed\n"
+  expect fill_text("..t\n...\nw..", square_words, budget: each(0..6)) fails Unfilled.out_of_budget
+}
+
+// The rest of this file compares the filler with a plain version, which works on the grid's text.
+
+// Returns the runs of two or more squares in the rows and the columns.
+fn runs(text: [u8]) -> List<List<u8>> {
+  rows = text.lines()
+  columns = List.filled_by(rows[0].size, x => rows.map(row => row[x]))
+  lines = rows.map(row => copy row) + columns
+  lines.flat_map(line => line.split('#').filter(run => run.size >= 2).map(run => copy run))
+}
+
+fn full_runs_are_sound(text: [u8], list: Set<List<u8>>) -> Bool {
+  full = runs(text).filter(run => not run.has('.'))
+  full.all(word => list.has(word)) and Set.of(full).size == full.size
+}
+
+// Tries each letter in each blank.
+fn has_fill(edit text: List<u8>, list: Set<List<u8>>) -> Bool {
+  if not full_runs_are_sound(text, list) { return false }
+  at = text.find('.') else return true
+  for letter in "abz".bytes {
+    text[at] = letter
+    if has_fill(edit text, list) { return true }
+  }
+
+  text[at] = '.'
+  false
+}
+
+// A random share of all the short words that three letters can spell.
+fn random_list(edit rng: random.Rng) -> List<Text> {
+  var list = List<Text>(), spellings: List<Text> = ["a", "b", "z"]
+  share = 0.3 + 0.6 * rng.float()
+  for _ in 2..=4 {
+    spellings = spellings.flat_map(start => List.filled_by(3, i => start + "abz"[i..i + 1]))
+    list.append(spellings.filter(_ => rng.chance(share)))
+  }
+
+  list
+}
+
+fn random_puzzle(edit rng: random.Rng) -> Text {
+  symbols = "..........####abz"
+  width = rng.between(2, 4)
+  var text = ""
+  for _ in 0..rng.between(2, 4) {
+    for _ in 0..width { text.push_char(Char(symbols[rng.below(symbols.size)])) }
+    text.add("\n")
+  }
+
+  text
+}
+
+test "a grid is filled by the rules, or else trying every letter finds no fill" (seed: Int) {
+  set_time_limit(120s)
+  var rng = random.new(seed)
+  list = random_list(edit rng)
+  listed = Set.of(list.map(word => copy word.bytes))
+  puzzle = random_puzzle(edit rng)
+  _ = grids.parse(puzzle) catch :lone_blank(_, _) { return }
+
+  filled = fill_text(puzzle, list) catch Unfilled.impossible {
+    var text = copy puzzle.bytes
+    expect not has_fill(edit text, listed)
+    return
+  }
+
+  expect filled.size == puzzle.size and full_runs_are_sound(filled, listed)
+  for at, given in puzzle.bytes {
+    expect if given == '.' { filled[at].is_letter() } else { filled[at] == given }
+  }
+}
