@@ -5,6 +5,8 @@ import parallel
 import system
 import ./dictionary { Dictionary }
 import ./envelope
+import ./filler
+import ./grids
 import ./invent
 import ./packer
 import ./patterns { Pattern }
@@ -16,9 +18,10 @@ type Command =
   | invent(count: Size, InventOptions)        // print made-up, pronounceable words
   | pack(words: cli.FileOrDash, PackOptions)  // pack a list that has a word on each line
   | list(dictionary: cli.File)                // print every word in a packed file
-  // find the words that fit patterns such as c?t, which are read from standard input if none are
-  // given
+  // find the words that fit patterns such as c?t (by default, from standard input)
   | match(dictionary: cli.File, patterns: List<Text>, MatchOptions)
+  // fill a grid that has # for a block, . for a blank and any letters to keep
+  | fill(dictionary: cli.File, grid: cli.FileOrDash, FillOptions)
 
 data InventOptions {
   seed: Int = 1,  // another seed gives other words
@@ -32,14 +35,21 @@ data MatchOptions {
   count: Bool,  // print how many words fit, and not the words
 }
 
+data FillOptions {
+  budget: Size = 10_000,  // give up after trying this many words
+}
+
 Command is cli.Cli
-MatchOptions is cli.Cli { count as "-c --count" }
 InventOptions is cli.Cli { seed as "--seed N" }
 PackOptions is cli.Cli { out as "-o --out DICTIONARY" }
+MatchOptions is cli.Cli { count as "-c --count" }
+FillOptions is cli.Cli { budget as "--budget N" }
 
-table Exit  | code: u8 {
-  bad_input | 2
-  damaged   | 4
+table Exit      | code: u8 {
+  impossible    | 1
+  bad_input     | 2
+  out_of_budget | 3
+  damaged       | 4
 }
 
 type WouldOverwriteList {}
@@ -115,12 +125,21 @@ fn answer(opened: Dictionary, text: Str, pattern: Pattern, options: MatchOptions
   line
 }
 
+fn print_filled(path: Path, grid_path: Path?, options: FillOptions) {
+  file = io.read(path)
+  opened = dictionary.open(file)
+  puzzle = grids.parse(read_in_lower_case(grid_path))
+  filled = filler.fill(puzzle, opened, options.budget)
+  io.with_stdout(add => add(filled.render()))
+}
+
 fn run(command: Command) {
   match command {
     :invent(count, options) => print_invented(count, options)
     :pack(list, options) => pack(list.path(), options.out.path())
     :list(file) => print_words(file.path())
     :match(file, given, options) => print_matches(file.path(), given, options)
+    :fill(file, grid, options) => print_filled(file.path(), grid.path(), options)
   }
 }
 
@@ -139,6 +158,11 @@ fn main() -> u8 {
       WouldOverwriteList(_) => report(:bad_input, "the packed file would overwrite the word list")
       NotAPattern(e) =>
         report(:bad_input, "\"{e.text}\" isn't a pattern of letters and ? or . for blanks")
+      grids.BadGrid(e) => report(:bad_input, "{e}")
+      filler.Unfilled(:impossible) =>
+        report(:impossible, "this grid can't be filled from these words")
+      filler.Unfilled(:out_of_budget) =>
+        report(:out_of_budget, "the search budget ran out, though a fill may exist (see --budget)")
       envelope.Damage(e) => report(:damaged, "the dictionary is refused: {e.message}")
       dictionary.Flaw(e) => report(:damaged, "the dictionary is refused: {e.message}")
     }

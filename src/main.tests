@@ -78,8 +78,24 @@ test "match answers each pattern on a line, from the arguments or standard input
   })
 }
 
+test "fill prints the finished grid, or says why there isn't one" with scenarios {
+  with_tool(() => {
+    write_file("grid.txt", "..T\n...\nW..\n")
+    expect run_command("fill words.xwd grid.txt") == CommandResult { stdout: "cat\nore\nwed\n" }
+
+    expect run_command("fill words.xwd grid.txt --budget 5")
+      == refusal(3, "the search budget ran out, though a fill may exist (see --budget)")
+
+    expect run_command("fill words.xwd -", input: "x..\n")
+      == refusal(1, "this grid can't be filled from these words")
+
+    expect run_command("fill words.xwd -", input: "...\n.*.\n")
+      == refusal(2, "row 2, column 2: expected a letter, # or .")
+  })
+}
+
 test "a damaged file is refused before anything is printed" with scenarios {
-  command = each("list bad.xwd", "match bad.xwd c?t")
+  command = each("list bad.xwd", "match bad.xwd c?t", "fill bad.xwd -")
   with_tool(() => {
     var file = read_file_bytes("words.xwd") else panic("it was just packed")
     write_file("bad.xwd", file[..file.size - 1])
