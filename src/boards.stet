@@ -1,22 +1,32 @@
 // A grid that's being filled: which letters each square can still have, and how many words each
 // slot can. Every change can be undone.
 import arrays
+import bitset { BitSet }
 import ./dictionary { Dictionary, alphabet_size }
 import ./grids { Grid, Square }
 import ./patterns { Letters }
 import ./search
 import ./surveys { Survey, Surveyor }
 
+// The placed words that are the reason for something, numbered from 0 in the order of their
+// placing. It would be so whatever the other placed words were.
+pub type Blame = BitSet
+
+pub data Candidates {
+  words: List<List<u8>>,
+  blame: Blame,  // why the slot has no other candidates
+}
+
 // One of the slots that a square is in, and the square's position there.
 data Seat { slot: Size, position: Size }
 
 // A block has no letters and no seats.
-data Cell { letters: Letters, seats: List<Seat> = [] }
+data Cell { letters: Letters, blame: Blame = BitSet(), seats: List<Seat> = [] }
 
 data Entry { squares: List<Size>, survey: Frozen<Survey>, is_placed: Bool = false }
 
 type Change =
-  | narrowed(square: Size, before: Letters)
+  | narrowed(square: Size, before: Letters, blame_before: Blame)
   | surveyed(slot: Size, before: Frozen<Survey>)
   | placed(slot: Size, word: List<u8>)
 
@@ -25,7 +35,7 @@ pub type Board {
   surveyor: Surveyor,
   cells: List<Cell>,
   entries: List<Entry>,
-  placed_words: Set<List<u8>> = Set(),
+  placed_words: Map<List<u8>, Size> = Map(),  // Each has its number.
   changes: List<Change> = [],
 }
 
@@ -44,7 +54,7 @@ pub fn Board.of(puzzle: Grid, dictionary: Dictionary) -> Board? {
 
   every_slot = List.filled_by(entries.size, slot => Size(slot))
   var board = Board { dictionary, surveyor, cells, entries }
-  if board.settle(every_slot) { board } else { none }
+  if board.settle(every_slot) is none { board } else { none }
 }
 
 fn letters_for(square: Square) -> Letters {
@@ -63,11 +73,13 @@ pub fn Board.most_constrained_slot(self) -> Size? {
 
 // Returns the unused words that fit the slot, beginning with those that leave its crossings the
 // most choice. That's the product of their counts, which is compared by its logarithm.
-pub fn Board.candidates(self, slot: Size) -> List<List<u8>> {
+pub fn Board.candidates(self, slot: Size) -> Candidates {
   weights = @entries[slot].squares.map(square => @crossing_weights(square, slot))
-  var scored = List<(F64, List<u8>)>()
+  var scored = List<(F64, List<u8>)>(), blame = @blame(slot)
   search.each_match(@dictionary, @pattern(slot), word => {
-    if not @placed_words.has(word) {
+    if @placed_words.get(word) is some(number) {
+      blame.add(number)
+    } else {
       var score = 0.0
       for position, letter in word { score += weights[position][letter - 'a'] }
       scored.push((score, copy word))
@@ -75,7 +87,7 @@ pub fn Board.candidates(self, slot: Size) -> List<List<u8>> {
   })
 
   scored.sort_by(((score, _)) => -score)
-  scored.map(((_, word)) => word)
+  Candidates { words: scored.map(((_, word)) => word), blame }
 }
 
 fn Board.crossing_weights(self, square: Size, slot: Size) -> [F64; alphabet_size] {
@@ -84,16 +96,18 @@ fn Board.crossing_weights(self, square: Size, slot: Size) -> [F64; alphabet_size
   arrays.map(@entries[crossing.slot].survey.uses[crossing.position], count => F64(count).ln())
 }
 
-// Writes one of the slot's candidates in it. Returns false if that leaves another slot with none,
-// and then the board is only good for undoing.
-pub fn Board.place(edit self, slot: Size, word: [u8]) -> Bool {
+// Writes one of the slot's candidates in it. If that leaves another slot with none, this returns
+// the words to blame, and the board is then only good for undoing.
+pub fn Board.place(edit self, slot: Size, word: [u8]) -> Blame? {
+  number = @placed_words.size
   @entries[slot].is_placed = true
-  @placed_words.add(word)
+  @placed_words[word] = number
   @changes.push(:placed(slot, copy word))
 
   var pending = List<Size>()
+  blame = BitSet.of([number])
   for position, letter in word {
-    @narrow(Seat { slot, position }, patterns.only(letter), edit pending)
+    @narrow(Seat { slot, position }, patterns.only(letter), blame, edit pending)
   }
 
   @settle(pending)
@@ -101,27 +115,30 @@ pub fn Board.place(edit self, slot: Size, word: [u8]) -> Bool {
 
 // Surveys the pending slots, and rules out the letters that none of their words have, which makes
 // their crossings pending too. The smallest goes first, as it's the quickest and likeliest to fail.
-fn Board.settle(edit self, take pending: List<Size>) -> Bool {
+fn Board.settle(edit self, take pending: List<Size>) -> Blame? {
   while pending.find_min_by(slot => @entries[slot].survey.count) is some(index) {
     slot = pending.swap_remove(index)
     survey = @surveyor.survey(@pattern(slot))
-    if survey.count == 0 { return false }
+    blame = @blame(slot)
+    if survey.count == 0 { return blame }
 
     @changes.push(:surveyed(slot, replace(edit @entries[slot].survey, survey)))
     for position in 0..survey.uses.size {
-      @narrow(Seat { slot, position }, survey.letters_at(position), edit pending)
+      @narrow(Seat { slot, position }, survey.letters_at(position), blame, edit pending)
     }
   }
 
-  true
+  none
 }
 
-fn Board.narrow(edit self, seat: Seat, letters: Letters, edit pending: List<Size>) {
+fn Board.narrow(edit self, seat: Seat, letters: Letters, blame: Blame, edit pending: List<Size>) {
   square = @entries[seat.slot].squares[seat.position]
   edit cell = @cells[square]
   if cell.letters == letters { return }
 
-  @changes.push(:narrowed(square, replace(edit cell.letters, letters)))
+  @changes.push(
+    :narrowed(square, replace(edit cell.letters, letters), replace(edit cell.blame, blame))
+  )
   for crossing in cell.seats {
     if crossing.slot != seat.slot { pending.push_unique(crossing.slot) }
   }
@@ -131,12 +148,22 @@ fn Board.pattern(self, slot: Size) -> List<Letters> {
   @entries[slot].squares.map(square => @cells[square].letters)
 }
 
+// Returns the reasons for the slot's pattern.
+fn Board.blame(self, slot: Size) -> Blame {
+  var blame = BitSet()
+  for square in @entries[slot].squares { blame.add_all(@cells[square].blame) }
+  blame
+}
+
 pub fn Board.checkpoint(self) -> Size { @changes.size }
 
 pub fn Board.undo_to(edit self, checkpoint: Size) {
   while @changes.size > checkpoint {
     match take (@changes.pop() else never) {
-      :narrowed(square, before) => @cells[square].letters = before
+      :narrowed(square, before, blame_before) => {
+        @cells[square].letters = before
+        @cells[square].blame = blame_before
+      }
       :surveyed(slot, before) => @entries[slot].survey = before
       :placed(slot, word) => {
         @entries[slot].is_placed = false

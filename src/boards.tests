@@ -14,14 +14,14 @@ fn with_board(puzzle: Str, scene: fn(edit Board)) {
 }
 
 fn Board.candidate_texts(self, slot: Size) -> List<Text> {
-  @candidates(slot).map(word => word.utf8_lossy())
+  @candidates(slot).words.map(word => word.utf8_lossy())
 }
 
 test "the slot with the fewest candidates comes first" {
   with_board(corner, (edit board) => {
     expect board.most_constrained_slot() == 0
-    expect board.place(0, "cat") and board.most_constrained_slot() == 1
-    expect board.place(1, "cows") and board.most_constrained_slot() is none
+    expect board.place(0, "cat") is none and board.most_constrained_slot() == 1
+    expect board.place(1, "cows") is none and board.most_constrained_slot() is none
   })
 
   with_board("...\n.##\n.##\ns##", (edit board) => { expect board.most_constrained_slot() == 1 })
@@ -35,9 +35,17 @@ test "undoing frees the word and its squares" {
   with_board("...#...", (edit board) => {
     checkpoint = board.checkpoint()
     before = board.squares()
-    expect board.place(0, "cat") and board.candidate_texts(1) == ["bat", "cot", "hat"]
+    expect board.place(0, "cat") is none and board.candidate_texts(1) == ["bat", "cot", "hat"]
 
     board.undo_to(checkpoint)
     expect board.squares() == before and board.candidate_texts(1) == ["bat", "cat", "cot", "hat"]
+  })
+}
+
+test "a slot's narrowed choice is blamed on crossing words and used ones, and no others" {
+  with_board("...#...#...\n.##########\n.##########\n.##########", (edit board) => {
+    expect board.place(1, "hat") is none and board.place(0, "cat") is none
+    expect board.candidates(3).blame.list() == [1]
+    expect board.candidates(2).blame.list() == [0, 1]
   })
 }

@@ -1,13 +1,18 @@
 // Fills a grid by backtracking, always in the slot that has the fewest candidates.
-import ./boards { Board }
+import ./boards { Blame, Board }
 import ./dictionary { Dictionary }
 import ./grids { Grid }
 import ./solutions
 
 pub type Unfilled = impossible | out_of_budget
 
-// A slot that the search has reached, with the words that it has yet to try there, best last.
-data Choice { slot: Size, checkpoint: Size, untried: List<List<u8>> }
+// A slot that the search has reached. Its place among the choices is its word's number in a Blame.
+data Choice {
+  slot: Size,
+  checkpoint: Size,
+  untried: List<List<u8>>,  // the best is last
+  blame: Blame,             // why no other word will do here
+}
 
 // The budget is how many times a word may be tried in a slot.
 pub fn fill(puzzle: Grid, dictionary: Dictionary, budget: Size) -> Grid {
@@ -16,8 +21,9 @@ pub fn fill(puzzle: Grid, dictionary: Dictionary, budget: Size) -> Grid {
   var board = Board.of(puzzle, dictionary) else fail Unfilled.impossible
   var choices = List<Choice>(), tries_left = budget
   while board.most_constrained_slot() is some(slot) {
-    untried = board.candidates(slot).reversed()
-    choices.push(Choice { slot, checkpoint: board.checkpoint(), untried })
+    candidates = board.candidates(slot)
+    untried = candidates.words.reversed()
+    choices.push(Choice { slot, checkpoint: board.checkpoint(), untried, blame: candidates.blame })
     place_next_word(edit board, edit choices, edit tries_left)
   }
 
@@ -29,15 +35,26 @@ pub fn fill(puzzle: Grid, dictionary: Dictionary, budget: Size) -> Grid {
 // Tries the latest choice's words until one holds, and goes back to an earlier choice if none does.
 fn place_next_word(edit board: Board, edit choices: List<Choice>, edit tries_left: Size) {
   loop {
-    edit choice = choices.last() else fail Unfilled.impossible
+    edit choice = choices[choices.size - 1]
     word = choice.untried.pop() else {
-      choices.pop()
+      jump_back(edit choices)
       continue
     }
 
     if tries_left == 0 { fail Unfilled.out_of_budget }
     tries_left -= 1
     board.undo_to(choice.checkpoint)
-    if board.place(choice.slot, word) { return }
+    blame = board.place(choice.slot, word) else return
+    choice.blame.add_all(blame)
   }
+}
+
+// Gives up the latest choice, and returns to the last one that's to blame for its failure. Another
+// word in any of those between, as in a far corner of the grid, would only fail in the same way.
+fn jump_back(edit choices: List<Choice>) {
+  var blame = (choices.pop() else never).blame
+  blame.remove(choices.size)
+  culprit = blame.last() else fail Unfilled.impossible
+  choices.truncate(culprit + 1)
+  choices[culprit].blame.add_all(blame)
 }

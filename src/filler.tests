@@ -36,6 +36,22 @@ test "running out of budget isn't mistaken for an impossible grid" {
   expect fill_text("..t\n...\nw..", square_words, budget: each(0..6)) fails Unfilled.out_of_budget
 }
 
+test "a corner that can't be filled isn't tried again for each way to fill the rest" {
+  // Nothing rules out the square at the right until its words are placed, and then one repeats. The
+  // other slots have fewer candidates, so they're filled first, in any of 24 ways.
+  list: List<Text> = ["aa", "bb", "cc", "dd", "ee", "ant", "bee", "cat", "dog"]
+  puzzle = "...#...#...#...#..\n################.."
+  expect fill_text(puzzle, list, budget: 4 + 5) fails Unfilled.impossible
+}
+
+test "the search returns to a word that only spoils a slot from afar" {
+  // Three sides of the ring need equal corners. After xff, the fourth needs different ones, but
+  // each corner still has all its letters, so that only shows once a word is tried at the top.
+  sides: List<Text> = ["aca", "bcb", "gcg", "ada", "bdb", "gdg", "aea", "beb", "geg"]
+  list = sides + ["axb", "bxg", "gxa", "aya", "byb", "gyg", "xff", "yff"]
+  expect fill_text(".c.\nd#e\n...\n#f#\n#f#", list) == "aca\nd#e\naya\n#f#\n#f#\n"
+}
+
 // The rest of this file compares the filler with a plain version, which works on the grid's text.
 
 // Returns the runs of two or more squares in the rows and the columns.
@@ -106,4 +122,29 @@ test "a grid is filled by the rules, or else trying every letter finds no fill" 
   for at, given in puzzle.bytes {
     expect if given == '.' { filled[at].is_letter() } else { filled[at] == given }
   }
+}
+
+// These grids are too large for the plain version, and need long jumps back. Each is made from a
+// fill, and its list has that fill's words among enough others to lead the search astray.
+test "a grid that has a fill is never called impossible" (seed: Int) {
+  set_time_limit(120s)
+  var rng = random.new(seed)
+  puzzle = "...#...\n...#...\n.......\n##...##\n.......\n...#...\n...#...\n"
+  alphabet = rng.between(4, 12)
+  var planted = copy puzzle.bytes
+  loop {
+    for at, symbol in puzzle.bytes {
+      if symbol == '.' { planted[at] = 'a' + u8(rng.below(alphabet)) }
+    }
+
+    if Set.of(runs(planted)).size == runs(planted).size { break }
+  }
+
+  var list = runs(planted)
+  for word in runs(planted).repeat(rng.between(1, alphabet - 2)) {
+    list.push(word.map(_ => 'a' + u8(rng.below(alphabet))))
+  }
+
+  filled = fill_text(puzzle, list.map(word => word.utf8_lossy()))
+  expect not filled.has('.') and full_runs_are_sound(filled, Set.of(list))
 }
