@@ -13,9 +13,12 @@ import ./surveys { Survey, Surveyor }
 pub type Blame = BitSet
 
 pub data Candidates {
-  words: List<List<u8>>,
+  words: List<List<u8>>,  // just those that were asked for
+  total: Size,
   blame: Blame,  // why the slot has no other candidates
 }
+
+data Scored { score: F64, start: Size }
 
 // One of the slots that a square is in, and the square's position there.
 data Seat { slot: Size, position: Size }
@@ -71,25 +74,29 @@ pub fn Board.most_constrained_slot(self) -> Size? {
   if @entries[slot].is_placed { none } else { slot }
 }
 
-// Returns the unused words that fit the slot, beginning with those that leave its crossings the
-// most choice. That's the product of their counts, which is compared by its logarithm.
-pub fn Board.candidates(self, slot: Size) -> Candidates {
+// Ranks the unused words that fit the slot, and returns up to `limit` of them from the rank
+// `first`. The best leave the crossings the most choice, which is the product of their counts.
+pub fn Board.candidates(self, slot: Size, first: Size, limit: Size) -> Candidates {
   weights = @entries[slot].squares.map(square => @crossing_weights(square, slot))
-  var scored = List<(F64, List<u8>)>(), blame = @blame(slot)
+  var letters = List<u8>(), ranking = List<Scored>(), blame = @blame(slot)
   search.each_match(@dictionary, @pattern(slot), word => {
     if @placed_words.get(word) is some(number) {
       blame.add(number)
     } else {
       var score = 0.0
       for position, letter in word { score += weights[position][letter - 'a'] }
-      scored.push((score, copy word))
+      ranking.push(Scored { score, start: letters.size })
+      letters.extend(word)
     }
   })
 
-  scored.sort_by(((score, _)) => -score)
-  Candidates { words: scored.map(((_, word)) => word), blame }
+  ranking.sort_by(word => -word.score)
+  words =
+    ranking[first..].first_items(limit).map(word => copy letters[word.start..][..weights.size])
+  Candidates { words, total: ranking.size, blame }
 }
 
+// These are logarithms, so that a long word's product doesn't overflow.
 fn Board.crossing_weights(self, square: Size, slot: Size) -> [F64; alphabet_size] {
   crossing =
     @cells[square].seats.first_where(seat => seat.slot != slot) else return [0.0; alphabet_size]

@@ -14,7 +14,7 @@ fn with_board(puzzle: Str, scene: fn(edit Board)) {
 }
 
 fn Board.candidate_texts(self, slot: Size) -> List<Text> {
-  @candidates(slot).words.map(word => word.utf8_lossy())
+  @candidates(slot, 0, 100).words.map(word => word.utf8_lossy())
 }
 
 test "the slot with the fewest candidates comes first" {
@@ -45,7 +45,7 @@ test "undoing frees the word and its squares" {
 test "a slot's narrowed choice is blamed on crossing words and used ones, and no others" {
   with_board("...#...#...\n.##########\n.##########\n.##########", (edit board) => {
     expect board.place(1, "hat") is none and board.place(0, "cat") is none
-    expect board.candidates(3).blame.list() == [1]
-    expect board.candidates(2).blame.list() == [0, 1]
+    expect board.candidates(3, 0, 100).blame.list() == [1]
+    expect board.candidates(2, 0, 100).blame.list() == [0, 1]
   })
 }

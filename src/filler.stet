@@ -6,25 +6,36 @@ import ./solutions
 
 pub type Unfilled = impossible | out_of_budget
 
+// A slot can have tens of thousands of candidates, and seldom needs more than a few. So each choice
+// keeps only this many at a time, or a grid with many such slots would take gigabytes.
+const default_batch_size = 100
+
 // A slot that the search has reached. Its place among the choices is its word's number in a Blame.
 data Choice {
   slot: Size,
   checkpoint: Size,
-  untried: List<List<u8>>,  // the best is last
-  blame: Blame,             // why no other word will do here
+  tried: Size = 0,
+  total: Size? = none,         // how many candidates it has, once they've been listed
+  batch: List<List<u8>> = [],  // the next ones to try, with the best last
+  blame: Blame = Blame.new(),  // why no other word will do here
 }
 
 // The budget is how many times a word may be tried in a slot.
-pub fn fill(puzzle: Grid, dictionary: Dictionary, budget: Size) -> Grid {
+pub fn fill(
+  puzzle: Grid,
+  dictionary: Dictionary,
+  budget: Size,
+  batch_size: Size = default_batch_size,
+) -> Grid {
+  require batch_size > 0
+
   claim if succeeds { solutions.is_solution(result, puzzle, dictionary) }
 
   var board = Board.of(puzzle, dictionary) else fail Unfilled.impossible
   var choices = List<Choice>(), tries_left = budget
   while board.most_constrained_slot() is some(slot) {
-    candidates = board.candidates(slot)
-    untried = candidates.words.reversed()
-    choices.push(Choice { slot, checkpoint: board.checkpoint(), untried, blame: candidates.blame })
-    place_next_word(edit board, edit choices, edit tries_left)
+    choices.push(Choice { slot, checkpoint: board.checkpoint() })
+    place_next_word(edit board, edit choices, edit tries_left, batch_size)
   }
 
   filled = Grid { width: puzzle.width, squares: board.squares() }
@@ -33,20 +44,40 @@ pub fn fill(puzzle: Grid, dictionary: Dictionary, budget: Size) -> Grid {
 }
 
 // Tries the latest choice's words until one holds, and goes back to an earlier choice if none does.
-fn place_next_word(edit board: Board, edit choices: List<Choice>, edit tries_left: Size) {
+fn place_next_word(
+  edit board: Board,
+  edit choices: List<Choice>,
+  edit tries_left: Size,
+  batch_size: Size,
+) {
   loop {
     edit choice = choices[choices.size - 1]
-    word = choice.untried.pop() else {
+    board.undo_to(choice.checkpoint)
+    word = choice.next_word(board, batch_size) else {
       jump_back(edit choices)
       continue
     }
 
     if tries_left == 0 { fail Unfilled.out_of_budget }
     tries_left -= 1
-    board.undo_to(choice.checkpoint)
     blame = board.place(choice.slot, word) else return
     choice.blame.add_all(blame)
   }
+}
+
+// The board has to be back at this choice's checkpoint, so that it ranks the words as it did
+// before.
+fn Choice.next_word(edit self, board: Board, batch_size: Size) -> List<u8>? {
+  if @batch.is_empty() and @total != @tried {
+    candidates = board.candidates(@slot, @tried, batch_size)
+    @total = candidates.total
+    @batch = candidates.words.reversed()
+    @blame.add_all(candidates.blame)
+  }
+
+  word = try @batch.pop()
+  @tried += 1
+  word
 }
 
 // Gives up the latest choice, and returns to the last one that's to blame for its failure. Another

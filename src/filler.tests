@@ -5,7 +5,9 @@ import ./samples { packed }
 
 fn fill_text(puzzle: Str, list: [Text], budget: Size = 1_000_000) -> Text {
   file = packed(list)
-  fill(grids.parse(puzzle), dictionaries.open(file), budget).render().utf8_lossy()
+
+  // With batches this small, even a short list needs several.
+  fill(grids.parse(puzzle), dictionaries.open(file), budget, batch_size: 2).render().utf8_lossy()
 }
 
 const square_words: List<Text> = ["are", "cat", "cot", "cow", "ore", "ted", "wed"]
