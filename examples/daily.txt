@@ -1,0 +1,15 @@
+....#.....#....
+....#.....#....
+....#.....#....
+s..............
+###...#....####
+.....#...#.....
+....#...#......
+...#..set..#...
+......#...#....
+.....#...#.....
+####....#...###
+..............s
+....#.....#....
+....#.....#....
+....#.....#....
