@@ -1,6 +1,5 @@
 // A grid that's being filled: which letters each square can still have, and how many words each
 // slot can. Every change can be undone.
-import arrays
 import bitset { BitSet }
 import ./dictionary { Dictionary, alphabet_size }
 import ./grids { Grid, Square }
@@ -98,9 +97,13 @@ pub fn Board.candidates(self, slot: Size, first: Size, limit: Size) -> Candidate
 
 // These are logarithms, so that a long word's product doesn't overflow.
 fn Board.crossing_weights(self, square: Size, slot: Size) -> [F64; alphabet_size] {
-  crossing =
-    @cells[square].seats.first_where(seat => seat.slot != slot) else return [0.0; alphabet_size]
-  arrays.map(@entries[crossing.slot].survey.uses[crossing.position], count => F64(count).ln())
+  var weights = [0.0; alphabet_size]
+  if @cells[square].seats.first_where(seat => seat.slot != slot) is some(crossing) {
+    uses = @entries[crossing.slot].survey.uses[crossing.position]
+    for letter, count in uses { weights[letter] = F64(count).ln() }
+  }
+
+  weights
 }
 
 // Writes one of the slot's candidates in it. If that leaves another slot with none, this returns
