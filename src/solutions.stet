@@ -4,28 +4,23 @@ import ./dictionary { Dictionary }
 import ./grids { Grid, Square }
 
 pub fn is_solution(filled: Grid, puzzle: Grid, dictionary: Dictionary) -> Bool {
-  // It has the puzzle's shape, blocks and letters, and a letter in each blank.
-  claim if result {
-    filled.width == puzzle.width and filled.squares.size == puzzle.squares.size
-  }
-
-  claim if result {
-    every at, given in puzzle.squares {
-      if given is :blank { filled.squares[at] is :letter(_) } else { filled.squares[at] == given }
-    }
-  }
-
-  // Every slot has a listed word, and no two have the same one.
-  claim if result {
-    every word in filled.entries() { is_listed(word, dictionary) }
-  }
-
-  claim if result { are_distinct(filled.entries()) }
+  claim result
+    == (is_completion(filled, puzzle)
+      and every word in filled.entries() { is_listed(word, dictionary) }
+      and are_distinct(filled.entries()))
 
   entries = filled.entries()
   completes(filled, puzzle)
     and entries.all(word => is_listed(word, dictionary))
     and not has_repeat(entries)
+}
+
+// It has the puzzle's shape, blocks and letters, and a letter in each blank.
+spec fn is_completion(filled: Grid, puzzle: Grid) -> Bool {
+  if filled.width != puzzle.width or filled.squares.size != puzzle.squares.size { return false }
+  every at, given in puzzle.squares {
+    if given is :blank { filled.squares[at] is :letter(_) } else { filled.squares[at] == given }
+  }
 }
 
 spec fn are_distinct(words: [List<u8>]) -> Bool {
@@ -46,10 +41,12 @@ fn completes(filled: Grid, puzzle: Grid) -> Bool {
 }
 
 fn has_repeat(words: [List<u8>]) -> Bool {
-  claim if not result { are_distinct(words) }
+  claim result == not are_distinct(words)
 
   var seen = Set<List<u8>>()
-  for word in words {
+  for at, word in words {
+    invariant every earlier in seen { words[..at].has(earlier) }
+
     if seen.has(word) { return true }
     seen.add(word)
   }
