@@ -63,14 +63,11 @@ fn Dictionary.check_arcs(self) {
   while at < @end {
     decreases @end - at
 
-    spec state = at
     arriving = replace(edit prefixes[at], 0)
     if arriving == 0 { fail Flaw.unreachable_state }
 
     var lowest_letter = 0
     loop {
-      invariant state <= at < @end
-
       step = @step_at(at)
       if step.next > @end or (step.next == @end and not step.is_last) { fail Flaw.unfinished_state }
       if not (lowest_letter <= step.letter < alphabet_size) { fail Flaw.bad_letter }

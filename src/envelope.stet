@@ -79,10 +79,5 @@ pub proof fn changed_byte_is_refused(file: [u8], changed: [u8], at: Size, byte: 
   claim if is_accepted(file) { not is_accepted(changed) }
 
   spec checked = file.size - 4
-  if at < checked {
-    crc.crc32_shows_change(0, file[..checked], at, byte)
-    prove changed[..checked] == file[..checked].with_item_at(at, byte)
-  } else if checked >= 0 {
-    prove changed[..checked] == file[..checked]
-  }
+  if at < checked { crc.crc32_shows_change(0, file[..checked], at, byte) }
 }
