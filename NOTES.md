@@ -18,3 +18,18 @@
    repeated.
 6. I'm told that a grid can't be filled only if it really can't. If the search budget ran out, I'm
    told that instead.
+
+## Other rules
+- A word that's in the list more than once is stored once. Blank lines, space around a word or a
+  row, and a byte-order mark are ignored.
+- A file holds at most 4,294,967,295 words. A word or a grid can be any size.
+- `pack` refuses to save over the list that it's told to read, and reports its totals on standard
+  error.
+- `list` and `match` give words in alphabetical order, and `match` answers its patterns in the order
+  given. If any pattern is invalid, it answers none.
+- A slot is a run of two or more squares, across or down. A blank that's in no slot is refused, since
+  no word would fill it.
+- Every slot costs at least one try of the budget, even one that the setter wrote out in full.
+- The same words and grid always give the same fill. A grid that isn't finished isn't printed.
+- `invent` gives different words of two or more letters, in alphabetical order, and the same ones
+  for the same count and `--seed`.
