@@ -52,6 +52,15 @@ pub inline fn decode(bytes: u64) -> (Arc, ArcSize) {
   (arc, 1 + extra)
 }
 
+// Returns the offset that the arc in the lowest bytes leads to, where `at` is its own offset and
+// `end` is the automaton's. One that points before the start wraps around. It has no guard, so a
+// loop over a row of arcs is vectorized.
+pub inline fn target(bytes: u64, at: u64, end: u64) -> u64 {
+  extra = ((bytes >> 7) | 0x80).trailing_zeros() & 7
+  address = (bytes >> (8 + extra)) & ((u64(1) << (8 * extra - extra)) - 1)
+  if address & 1 == 0 { at +% u64(1 + extra) +% (address >> 1) } else { end -% (address >> 1) }
+}
+
 // Every arc reads back as it was written, whatever bytes come after it.
 pub proof fn reads_back(arc: Arc, later_bytes: u64) {
   claim decode(followed_by(encode(arc), later_bytes)) == (arc, encode(arc).1)

@@ -16,3 +16,13 @@ test "each further byte reaches 128 times as far" {
     expect encode(arc_to(reach)).1 == size + 1
   }
 }
+
+test "a target is where decoding says" (random_bytes: u64, at: u32, end: u32) {
+  for extra in 0..max_size {
+    bytes = (random_bytes & ~(((u64(1) << extra) - 1) << 7)) | (u64(0x80) << extra)
+    (arc, size) = decode(bytes)
+    from = if arc.anchor is :after_arc { Int(at) + size } else { Int(end) }
+    offset = if arc.anchor is :after_arc { from + arc.distance } else { from - arc.distance }
+    expect size == 1 + extra and target(bytes, u64(at), u64(end)) == u64.wrap(offset)
+  }
+}

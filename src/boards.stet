@@ -1,9 +1,9 @@
 // A grid that's being filled: which letters each square can still have, and how many words each
 // slot can. Every change can be undone.
 import bitset { BitSet }
-import ./dictionary { Dictionary, alphabet_size }
+import ./dictionary { Dictionary }
 import ./grids { Grid, Square }
-import ./patterns { Letters }
+import ./patterns { Letters, alphabet_size }
 import ./search
 import ./surveys { Survey, Surveyor }
 

@@ -3,12 +3,11 @@
 // The automaton is a run of states, with the start state first. A state is its arcs, in
 // alphabetical order, and is known by its offset. Every arc points forward, so there are no cycles.
 // The one state that has no arcs takes no bytes, and its offset is the end of the automaton.
-must not panic
 
 import ./arcs
+import ./audit
 import ./envelope
-
-pub const alphabet_size = 26
+import ./patterns { alphabet_size }
 
 pub table Flaw      | message: Str {
   stray_arc         | "an arc points astray"
@@ -37,7 +36,7 @@ pub fn open(file: [u8]) -> Dictionary {
   bytes = contents.padded_automaton
   end = bytes.size - envelope.trailer_size
   dictionary = Dictionary { bytes, end, word_count: contents.word_count }
-  dictionary.check_arcs()
+  if not audit.is_sound(bytes, end, contents.word_count) { dictionary.check_arcs() }
   dictionary
 }
 
@@ -50,6 +49,7 @@ pub inline fn Dictionary.step_at(self, at: Size) -> Step {
   Step { letter: arc.letter, ends_word: arc.ends_word, is_last: arc.is_last, next, target }
 }
 
+// The plain check, which only runs to name the flaw in a file that the audit has refused.
 // Reads each state once, in order. By then it has seen every arc that may lead to that state.
 fn Dictionary.check_arcs(self) {
   claim terminates

@@ -1,3 +1,7 @@
+import random
+import ./invent
+import ./samples { automaton_of }
+
 // The first byte of an arc is its letter, plus these.
 const ends_word: u8 = 0x20
 const is_last: u8 = 0x40
@@ -17,7 +21,21 @@ fn two_states(first_address: u8) -> List<u8> {
   start + [b | ends_word, before_end(0), c | ends_word | is_last | adjacent]
 }
 
-fn check(automaton: [u8], word_count: u32) { _ = open(envelope.seal(automaton, word_count)) }
+fn check(automaton: [u8], word_count: u32) {
+  expect_same_verdict(automaton, word_count)
+  _ = open(envelope.seal(automaton, word_count))
+}
+
+// The audit has to agree with the plain check, however the file is divided among tasks.
+fn expect_same_verdict(automaton: [u8], word_count: u32) {
+  file = envelope.seal(automaton, word_count)
+  plain = Dictionary { bytes: file[envelope.header_size..], end: automaton.size, word_count }
+  var is_sound = true
+  plain.check_arcs() catch _ { is_sound = false }
+  for part_size in [3, 40, 1 << 13] {
+    expect audit.is_sound(plain.bytes, plain.end, word_count, part_size) == is_sound
+  }
+}
 
 test "a good automaton is accepted, with either kind of address" {
   check([], 0)
@@ -57,4 +75,32 @@ test "a small file can't pass off an endless supply of words as a few" {
   doubling: List<u8> = [a, after_arc(1), b | is_last | adjacent]
   automaton = doubling.repeat(40) + [c | ends_word | is_last | adjacent]
   expect check(automaton, 0) fails Flaw.wrong_word_count
+}
+
+test "the audit agrees with the plain check on any bytes" (bytes: List<u8>, word_count: u8) {
+  expect_same_verdict(bytes, u32(word_count % 4))
+}
+
+test "and on a small automaton with any one bit flipped" {
+  var automaton = automaton_of(["cat", "cats", "cot", "cots", "cow", "dog", "dogs", "zoo"])
+  automaton[each(0..automaton.size)] ^= u8(1) << each(0..8)
+  for word_count in 5..12 { expect_same_verdict(automaton, u32(word_count)) }
+}
+
+test "and on one that takes several rounds" {
+  good = automaton_of(invent.words(3000, 1))
+  expect good.size > 1 << 13
+  check(good, 3000)
+
+  var rng = random.new(1)
+  for _ in 0..40 {
+    var automaton = copy good
+    automaton[rng.below(good.size)] ^= u8(1) << rng.below(8)
+    expect_same_verdict(automaton, 3000)
+  }
+}
+
+test "an arc of eight bytes is accepted, though a shorter one would do" {
+  check([a | ends_word | is_last, 0x40, 0, 0, 0, 0, 0, 0], 1)
+  check([a | ends_word | is_last, 0xc0, 0, 0, 0, 0, 0, 0], 1)
 }

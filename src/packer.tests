@@ -1,11 +1,6 @@
 import ./dictionary { Dictionary }
 import ./invent
-import ./samples { ShortWord, packed }
-
-fn automaton(list: [Text]) -> List<u8> {
-  file = packed(list)
-  copy file[envelope.header_size..file.size - envelope.trailer_size]
-}
+import ./samples { ShortWord, automaton_of, packed }
 
 // The plain way to read the words that go on from a state.
 fn endings_from(opened: Dictionary, state: Size) -> List<Text> {
@@ -55,10 +50,10 @@ fn expect_exact_and_minimal(list: [Text]) {
 
 test "an automaton, worked by hand" {
   // t, then a or o to the same state, then p and s, which each end a word.
-  expect automaton(["tap", "taps", "top", "tops"])
+  expect automaton_of(["tap", "taps", "top", "tops"])
     == [0xc0 | 19, 0, 0b101, 0xc0 | 14, 0xe0 | 15, 0xe0 | 18]
 
-  expect automaton([]) == []
+  expect automaton_of([]) == []
 }
 
 test "any list packs into a minimal automaton of just its words" (list: List<ShortWord>) {
@@ -67,6 +62,6 @@ test "any list packs into a minimal automaton of just its words" (list: List<Sho
 
 test "so does one that's large enough for arcs of three bytes and four" {
   list = invent.words(8000, 1)
-  expect automaton(list).size > 2 * 8192
+  expect automaton_of(list).size > 2 * 8192
   expect_exact_and_minimal(list)
 }

@@ -1,10 +1,12 @@
 // A pattern says which letters may stand at each position of a word.
 must not panic
 
+pub const alphabet_size = 26
+
 // Bit 0 stands for a, bit 1 for b, and so on.
 pub type Letters = u32
 
-pub const any_letter: Letters = (1 << 26) - 1
+pub const any_letter: Letters = (1 << alphabet_size) - 1
 
 pub type Pattern = List<Letters> where it.size > 0
 

@@ -1,4 +1,5 @@
 // Word lists for the tests.
+import ./envelope
 import ./packer
 import ./words
 
@@ -17,4 +18,9 @@ pub fn ShortWord.text(self) -> Text {
 
 pub fn packed(list: [Text]) -> List<u8> {
   packer.pack(list.map(text => words.Word { text: text.bytes })) catch _ { panic("too many words") }
+}
+
+pub fn automaton_of(list: [Text]) -> List<u8> {
+  file = packed(list)
+  copy file[envelope.header_size..file.size - envelope.trailer_size]
 }

@@ -1,6 +1,6 @@
 // Sums up the words that fit a pattern, without keeping the words.
-import ./dictionary { Dictionary, alphabet_size }
-import ./patterns { Letters }
+import ./dictionary { Dictionary }
+import ./patterns { Letters, alphabet_size }
 import ./search
 
 pub data Survey {

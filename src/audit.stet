@@ -1,0 +1,225 @@
+// The fast check of an automaton's arcs, on all cores. It accepts just what the plain check in
+// src/dictionary.stet does, but doesn't say what's wrong with the rest.
+//
+// First it finds where each arc and state starts. Then it goes backward, so that it has counted the
+// words that follow a state by the time that it meets an arc which leads there.
+import masks
+import parallel
+import ./arcs
+import ./patterns { alphabet_size }
+
+const lanes = 8
+const block_size = 64
+const blocks_per_batch = 64
+const batch_size = blocks_per_batch * block_size
+
+// Each byte of the automaton gets a byte of these marks.
+const starts_arc: u8 = 1
+const starts_state: u8 = 2
+
+// The marks of 64 bytes, as bits. States are numbered from 0 in the file's order.
+data Block { arcs: u64, states: u64, states_before: Size }
+
+// The arcs that start in one stretch of the file. Each link has the number of the arc's target from
+// bit 16 up, the arc's offset in the stretch from bit 2, and then is_last and ends_word.
+type Batch { first: Size = 0, links: List<u64> = [] }
+
+type Astray {}
+
+// A task is given about `part_size` bytes. The bytes have to go on past the automaton's end.
+pub fn is_sound(bytes: [u8], end: Size, word_count: u32, part_size: Size = 1 << 16) -> Bool {
+  require end + arcs.max_size <= bytes.size, end < 1 << 48, part_size > 0
+
+  var marks = List.filled((end / block_size + 2) * block_size, u8(0))
+  bounds = part_bounds(bytes, end, part_size)
+  verdicts = parallel.map_parts(edit marks, bounds, (part, edit own) => {
+    mark_arcs(bytes[bounds[part]..], edit own)
+  })
+
+  if verdicts.has(false) { return false }
+
+  marks[end] = starts_state
+  blocks = blocks_of(marks)
+  var census = Census(blocks[blocks.size - 1].states_before)
+  each_round(bytes, end, blocks, part_size.ceil_div(batch_size), batches => {
+    for batch in batches { census.add(batch.links) }
+  }) catch Astray(_) {
+    return false
+  }
+
+  census.comes_to(word_count)
+}
+
+// Divides the automaton between its states.
+fn part_bounds(bytes: [u8], end: Size, part_size: Size) -> List<Int> {
+  var bounds: List<Int> = [0]
+  for at in part_size..end by part_size {
+    if state_between(bytes, at, min(at + part_size, end)) is some(state) { bounds.push(state) }
+  }
+
+  bounds.push(end)
+  bounds
+}
+
+// Finds where some state starts, without reading all the arcs before it. An arc starts at one of
+// any eight bytes in a row, so this reads on from each of them until they've all fallen into step.
+fn state_between(bytes: [u8], from: Size, to: Size) -> Size? {
+  var may_start_arc: u64 = 0xff  // Bit 0 stands for the byte at `at`.
+  for at in from..to {
+    if may_start_arc & 1 == 1 {
+      (arc, size) = arcs.decode(bytes.load_le64(at))
+      if may_start_arc == 1 and arc.is_last and at + size < to { return at + size }
+      may_start_arc |= u64(1) << size
+    }
+
+    may_start_arc >>= 1
+  }
+
+  none
+}
+
+// Returns whether the marked bytes are whole states, whose letters are valid and in order.
+simd fn mark_arcs(bytes: [u8], edit marks: [u8]) -> Bool {
+  require marks.size + arcs.max_size <= bytes.size
+
+  var at: Size = 0, lowest_letter = 0
+  var margins = 0  // It's negative once any of them has been.
+  while at < marks.size {
+    (arc, size) = arcs.decode(bytes.load_le64(at))
+    marks[at] = starts_arc | (u8(lowest_letter == 0) * starts_state)
+    at += size
+    margins |= (Int(arc.letter) - lowest_letter) | (alphabet_size - 1 - Int(arc.letter))
+    lowest_letter = Int(not arc.is_last) * (Int(arc.letter) + 1)
+  }
+
+  margins >= 0 and at == marks.size and lowest_letter == 0
+}
+
+simd fn blocks_of(marks: [u8]) -> List<Block> {
+  var blocks = List<Block>(), states_before: Size = 0
+  blocks.reserve(marks.size / block_size)
+  for first in 0..marks.size by block_size {
+    row = marks[first..first + block_size]
+    states = masks.bitmask_x64(k => row[k] & starts_state != 0)
+    arc_starts = masks.bitmask_x64(k => row[k] & starts_arc != 0)
+    blocks.push(Block { arcs: arc_starts, states, states_before })
+    states_before += states.count_ones()
+  }
+
+  blocks
+}
+
+// Visits the batches from the last to the first, some at a time, while other cores read the next.
+inline fn each_round(
+  bytes: [u8],
+  end: Size,
+  blocks: [Block],
+  round_size: Size,
+  visit: nonblocking fn([Batch]),
+) {
+  batch_count = end.ceil_div(batch_size)
+  var rounds = List.filled(2, List.filled(round_size, Batch {}))
+  _ = rounds.pipeline(
+    batch_count.ceil_div(round_size),
+    (round, edit batches) => {
+      unread = batch_count - round * round_size
+      batches.truncate(unread)
+      batches.parallel_each((i, edit batch) => batch.read(bytes, end, blocks, unread - 1 - i))
+      true
+    },
+    (_, edit batches) => visit(batches),
+  )
+}
+
+// Fails unless every arc leads forward to the start of a state, and to some word. The loops are
+// kept apart so that the one which decodes is vectorized.
+simd fn Batch.read(edit self, bytes: [u8], end: Size, blocks: [Block], number: Size) {
+  require number < 1 << 36
+
+  var count: Size = 0, all_offsets = [u16(0); batch_size]
+  for i, block in blocks.chunk_up_to(number, blocks_per_batch) {
+    var unread = block.arcs
+    while unread != 0 {
+      all_offsets[count] = u16(i * block_size + masks.first_set_bit(unread))
+      unread = masks.clear_first_set_bit(unread)
+      count += 1
+    }
+  }
+
+  first = number * batch_size
+  @first = first
+  @links.grow_to(count + lanes, 0)
+  edit heads = @links[..count]
+  stretch = bytes[first..]
+  for i, offset in all_offsets[..count] { heads[i] = stretch.load_le64(offset) }
+
+  // The last row may run past the last arc, and those lanes are left out of the verdict.
+  var flaws = [u64(0); lanes]
+  for row_start in 0..count by lanes {
+    edit row = @links[row_start..row_start + lanes]
+    offsets = all_offsets[row_start..row_start + lanes]
+    var linked = [u64(0); lanes]
+    for k in 0..lanes {
+      (at, flags) = (u64(first + Int(offsets[k])), (row[k] >> 5) & 3)
+      target = arcs.target(row[k], at, u64(end))
+      is_astray = (target <= at) | (target > u64(end)) | ((target == u64(end)) & (flags & 1 == 0))
+      flaws[k] |= u64(is_astray & (row_start + k < count))
+      linked[k] = (target <<% 16) | (u64(offsets[k]) << 2) | flags  // Only a flaw loses bits.
+    }
+
+    for k in 0..lanes { row[k] = linked[k] }
+  }
+
+  @links.truncate(count)
+  if flaws.any(flaw => flaw != 0) { fail Astray {} }
+
+  var are_states: u64 = 1
+  for edit link in @links {
+    block = blocks[Int(link >> 16) / block_size]
+    ahead = block.states >> (Int(link >> 16) % block_size)
+    are_states &= ahead
+    state = block.states_before + (block.states.count_ones() - ahead.count_ones())
+    link = (u64(state) << 16) | (link & 0xffff)
+  }
+
+  if are_states == 0 { fail Astray {} }
+}
+
+// Counts the words that follow each state, and notes the states that arcs lead to.
+type Census {
+  words: List<u32>,
+  is_reached: List<Bool>,
+  state: Size,        // the one whose arcs are being added up
+  sum: u64 = 0,       // of those so far
+  all_sums: u64 = 0,  // every bit that any sum has had, which shows if one didn't fit a u32
+}
+
+fn Census.new(state_count: Size) -> Census {
+  Census {
+    words: List.filled(state_count, 0),
+    is_reached: List.filled(state_count, false),
+    state: state_count - 1,
+  }
+}
+
+simd fn Census.add(edit self, links: [u64]) {
+  var state: Int = @state, sum = @sum, all_sums = @all_sums
+  edit words = @words[..]
+  edit is_reached = @is_reached[..words.size]
+  for link in reverse links {
+    (target, is_last, ends_word) = (Int(link >> 16), (link >> 1) & 1, link & 1)
+    is_reached[target] = true
+
+    // A state's last arc starts a new sum. That's hard to predict, so it's done with a mask.
+    state -= Int(is_last)
+    sum = (sum & (is_last -% 1)) + (u64(words[target]) + ends_word)
+    all_sums |= sum
+    words[state] = u32.wrap(sum)
+  }
+
+  (@state, @sum, @all_sums) = (state, sum, all_sums)
+}
+
+fn Census.comes_to(self, word_count: u32) -> Bool {
+  @all_sums <= u64(u32.max_value()) and @words[0] == word_count and not @is_reached[1..].has(false)
+}
