@@ -55,6 +55,8 @@ table Exit      | code: u8 {
 type WouldOverwriteList {}
 type NotAPattern { text: Text }
 
+const byte_order_mark = "\u{feff}"
+
 // Patterns are matched on all cores, this many at a time, so that few answers wait in memory.
 const patterns_per_batch = 256
 
@@ -63,16 +65,16 @@ fn print_invented(count: Size, options: InventOptions) {
 }
 
 // Reads standard input if there's no path. Some editors begin a file with a byte-order mark.
-fn read_in_lower_case(path: Path?) -> List<u8> {
-  text = io.reader_or_stdin(path).read_all()
-  (text.strip_prefix("\u{feff}") else text[..]).lower_ascii()
+fn read_input(path: Path?) -> List<u8> {
+  var text = io.reader_or_stdin(path).read_all()
+  if text.starts_with(byte_order_mark) { text.remove_range(0, byte_order_mark.size) }
+  text
 }
 
 fn pack(list_path: Path?, out: Path) {
   if list_path is some(path) and io.is_same_file(path, out) { fail WouldOverwriteList {} }
 
-  text = read_in_lower_case(list_path)
-  file = packer.pack(words.parse_list(text))
+  file = packer.pack(words.parse_list(read_input(list_path)))
 
   // Opening the file checks it, so one that would be refused later never replaces a good one.
   packed = dictionary.open(file) catch _ { panic("the packer wrote a damaged file") }
@@ -106,7 +108,7 @@ fn print_matches(path: Path, given: [Text], options: MatchOptions) {
 }
 
 fn read_patterns() -> List<Text> {
-  read_in_lower_case(none).words().map(word => word.utf8_lossy())
+  read_input(none).lower_ascii().words().map(word => word.utf8_lossy())
 }
 
 // Returns a line such as "c?t: cat cot", or "c?t: 2".
@@ -128,7 +130,7 @@ fn answer(opened: Dictionary, text: Str, pattern: Pattern, options: MatchOptions
 fn print_filled(path: Path, grid_path: Path?, options: FillOptions) {
   file = io.read(path)
   opened = dictionary.open(file)
-  puzzle = grids.parse(read_in_lower_case(grid_path))
+  puzzle = grids.parse(read_input(grid_path))
   filled = filler.fill(puzzle, opened, options.budget)
   io.with_stdout(add => add(filled.render()))
 }

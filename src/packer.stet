@@ -7,7 +7,7 @@
 // end. Until then a state is known by how many bytes before the end it starts.
 import ./arcs
 import ./envelope
-import ./words { Word }
+import ./words { WordList }
 
 // The file has 32 bits for its word count.
 pub type TooManyWords {}
@@ -25,30 +25,25 @@ type Packer {
 }
 
 // Returns the packed file. The words can be in any order, and may repeat.
-pub fn pack(take list: List<Word>) -> List<u8> {
-  list.sort_by(word => word.text)
-  list.dedup()
-  word_count = u32.of(list.size) else fail TooManyWords {}
-
-  var packer = Packer {}, previous: [u8] = []
-  for word in list {
-    packer.add(word, previous.common_prefix(word.text).size)
-    previous = word.text
+pub fn pack(list: WordList) -> List<u8> {
+  var packer = Packer {}, previous = List<u8>(), count = 0
+  for group in 0..words.group_count {
+    list.sorted_group(group).each_word((word, _) => {
+      packer.add(word, previous.common_prefix(word).size)
+      previous.clear()
+      previous.extend(word)
+      count += 1
+    })
   }
 
-  envelope.seal(packer.finish(), word_count)
+  envelope.seal(packer.finish(), u32.of(count) else fail TooManyWords {})
 }
 
 // Adds a word that sorts after the latest one, and begins with that many of the same letters.
-fn Packer.add(edit self, word: Word, shared_letters: Size) {
+fn Packer.add(edit self, word: [u8], shared_letters: Size) {
   @finish_states_after(shared_letters)
-  for i in shared_letters..word.text.size {
-    @open_edges.push(Edge {
-      letter: word.text[i] - 'a',
-      ends_word: i == word.text.size - 1,
-      target: 0,
-    })
-
+  for i in shared_letters..word.size {
+    @open_edges.push(Edge { letter: word[i] - 1, ends_word: i == word.size - 1, target: 0 })
     @open_states.push(@open_edges.size)
   }
 }

@@ -17,7 +17,7 @@ pub fn ShortWord.text(self) -> Text {
 }
 
 pub fn packed(list: [Text]) -> List<u8> {
-  packer.pack(list.map(text => words.Word { text: text.bytes })) catch _ { panic("too many words") }
+  packer.pack(words.parse_list(copy list.join("\n").bytes)) catch _ { panic("not a word list") }
 }
 
 pub fn automaton_of(list: [Text]) -> List<u8> {
