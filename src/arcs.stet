@@ -13,6 +13,12 @@ must not panic
 
 pub const max_size = 8
 
+// An arc's head is its letter and its two flags.
+pub const head_bits = 7
+pub const head_mask: u64 = 0x7f
+pub const ends_word_bit: u64 = 0x20
+pub const is_last_bit: u64 = 0x40
+
 pub type Distance = Int where 0 <= it < 1 << 48
 
 // A distance is measured forward from the end of the arc, or backward from the end of the
@@ -32,8 +38,14 @@ pub type ArcSize = Int where 1 <= it <= max_size
 // Returns the arc's bytes as a little-endian number, and how many of them there are.
 pub fn encode(arc: Arc) -> (u64, ArcSize) {
   address = (u64(arc.distance) << 1) | u64(arc.anchor is :before_end)
+  join(u64(arc.letter) | (u64(arc.ends_word) << 5) | (u64(arc.is_last) << 6), address)
+}
+
+// The same, for a caller that has the head and the address already.
+pub inline fn join(head: u64, address: u64) -> (u64, ArcSize) {
+  require address < 1 << 49
+
   extra = (address.bit_width() + 6) / 7
-  head = u64(arc.letter) | (u64(arc.ends_word) << 5) | (u64(arc.is_last) << 6)
   (head | (u64(0x80) << extra) | (address <<% (8 + extra)), 1 + extra)
 }
 

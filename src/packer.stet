@@ -1,87 +1,97 @@
-// Builds the minimal automaton for a sorted list of words, one word at a time (Daciuk, Mihov,
-// Watson and Watson, 2000).
-//
-// Only the states along the latest word can still gain arcs. Once the words have moved past one,
-// it's finished: it's merged with an identical state if there is one, and otherwise written out.
-// That puts each state after its targets, so the bytes are written backward and reversed at the
-// end. Until then a state is known by how many bytes before the end it starts.
-import ./arcs
+// Packs a word list into its minimal automaton. Other cores draft the states for each stretch of
+// the sorted words, while this one merges them into the register.
+import ./arcs { ends_word_bit, head_bits, is_last_bit }
+import ./drafts { Draft, Edge, State }
 import ./envelope
+import ./registers { Register }
 import ./words { WordList }
 
 // The file has 32 bits for its word count.
 pub type TooManyWords {}
 
-data Edge { letter: u8, ends_word: Bool, target: Size }
+// A state that can span several drafts. Its edges lead to places in the register.
+type TopState { edges: List<Edge> = [], hash: u64 = 0 }
+
+// The latest first letter, whether it's a word, and the state that it leads to.
+type Initial { letter: u8, ends_word: Bool = false, state: TopState = TopState {} }
 
 type Packer {
-  // The edges of the states along the latest word, and where each of those states begins in this
-  // list. Each state's last edge leads to the next state, and gets its target when that's finished.
-  open_edges: List<Edge> = [],
-  open_states: List<Size> = [0],
-  // Where each finished state was written. The state with no edges takes no bytes.
-  finished: Map<List<Edge>, Size> = Map.of_pairs([(List<Edge>(), 0)]),
-  reversed_bytes: List<u8> = [],
+  register: Register,
+  start: TopState = TopState {},
+  initial: Initial = Initial { letter: 0 },
+  word_count: Size = 0,
 }
 
-// Returns the packed file. The words can be in any order, and may repeat.
-pub fn pack(list: WordList) -> List<u8> {
-  var packer = Packer {}, previous = List<u8>(), count = 0
+const drafts_per_round = 6
+
+// Returns the packed file. Each draft is given at least `stretch_size` bytes of words.
+pub fn pack(list: WordList, stretch_size: Size = 1 << 16) -> List<u8> {
+  var cuts: List<Size> = [0], letters: Size = 0, at_last_cut: Size = 0
   for group in 0..words.group_count {
-    list.sorted_group(group).each_word((word, _) => {
-      packer.add(word, previous.common_prefix(word).size)
-      previous.clear()
-      previous.extend(word)
-      count += 1
-    })
+    letters += list.group_size(group)
+    if letters - at_last_cut >= stretch_size or group == words.group_count - 1 {
+      cuts.push(group + 1)
+      at_last_cut = letters
+    }
   }
 
-  envelope.seal(packer.finish(), u32.of(count) else fail TooManyWords {})
+  // A list usually has fewer states than words, and no letter adds more than one arc.
+  var packer = Packer { register: Register(list.count, letters * arcs.max_size) }
+  var rounds = List.filled(2, List.filled(drafts_per_round, Draft {}))
+  _ = rounds.pipeline(
+    (cuts.size - 1).ceil_div(drafts_per_round),
+    (round, edit batch) => {
+      own_cuts = cuts[round * drafts_per_round..]
+      batch.truncate(own_cuts.size - 1)
+      batch.parallel_each((i, edit draft) => draft.redo(list, own_cuts[i], own_cuts[i + 1]))
+      true
+    },
+    (_, edit batch) => for draft in batch { packer.add(draft) },
+  )
+
+  packer.finish_initial()
+  _ = packer.start.finish(edit packer.register)
+  word_count = u32.of(packer.word_count) else fail TooManyWords {}
+  envelope.seal(packer.register.finish(), word_count)
 }
 
-// Adds a word that sorts after the latest one, and begins with that many of the same letters.
-fn Packer.add(edit self, word: [u8], shared_letters: Size) {
-  @finish_states_after(shared_letters)
-  for i in shared_letters..word.size {
-    @open_edges.push(Edge { letter: word[i] - 1, ends_word: i == word.size - 1, target: 0 })
-    @open_states.push(@open_edges.size)
+fn Packer.add(edit self, draft: Draft) {
+  @word_count += draft.word_count
+
+  var places = List.filled(draft.state_count, Size(0)), done: Size = 1
+  for root in draft.roots {
+    (first_letter, second_letter) = words.letters_of(root.group)
+    if first_letter != @initial.letter {
+      @finish_initial()
+      @initial = Initial { letter: first_letter }
+    }
+
+    @register.add(draft.states[..=root.state_count], draft.edges, edit places, done)
+    done = root.state_count
+    if second_letter is some(letter) {
+      @initial.state.add(letter, root.ends_word, places[root.state], draft.states[root.state].hash)
+    } else {
+      @initial.ends_word = true
+    }
   }
 }
 
-fn Packer.finish(take self) -> List<u8> {
-  @finish_states_after(0)
-
-  // No other state has words as long as the start state's, so it's never merged.
-  write_state(@open_edges, edit @reversed_bytes)
-  @reversed_bytes.reverse()
-  @reversed_bytes
-}
-
-fn Packer.finish_states_after(edit self, letters: Size) {
-  while @open_states.size > letters + 1 {
-    first = @open_states.pop() else never
-    edges = @open_edges[first..]
-    target = @finished.get_or_insert_by(edges, () => {
-      write_state(edges, edit @reversed_bytes)
-      @reversed_bytes.size
-    })
-
-    @open_edges[first - 1].target = target
-    @open_edges.truncate(first)
+fn Packer.finish_initial(edit self) {
+  place = @initial.state.finish(edit @register)
+  if place > 0 or @initial.ends_word {
+    @start.add(@initial.letter, @initial.ends_word, place, @initial.state.hash)
   }
 }
 
-fn write_state(edges: [Edge], edit reversed_bytes: List<u8>) {
-  for i, edge in reverse edges {
-    gap = reversed_bytes.size - edge.target
-    (bytes, size) = arcs.encode(arcs.Arc {
-      letter: edge.letter,
-      ends_word: edge.ends_word,
-      is_last: i == edges.size - 1,
-      anchor: if gap <= edge.target { :after_arc } else { :before_end },
-      distance: min(gap, edge.target),
-    })
+fn TopState.add(edit self, letter: u8, ends_word: Bool, place: Size, hash: u64) {
+  head = u64(letter) | (u64(ends_word) * ends_word_bit)
+  @edges.push((u64(place) << head_bits) | head)
+  @hash +%= drafts.edge_hash(head, hash)
+}
 
-    reversed_bytes.extend(bytes.be_bytes()[arcs.max_size - size..])
-  }
+// Returns its place.
+fn TopState.finish(edit self, edit register: Register) -> Size {
+  edit last = @edges.last() else return 0
+  last |= is_last_bit
+  register.add_one(@edges, @hash)
 }

@@ -1,5 +1,7 @@
+import random
 import ./dictionary { Dictionary }
 import ./invent
+import ./plain_packer
 import ./samples { ShortWord, automaton_of, packed }
 
 // The plain way to read the words that go on from a state.
@@ -46,6 +48,14 @@ fn expect_exact_and_minimal(list: [Text]) {
   opened = dictionary.open(file)
   expect endings_from(opened, 0) == sorted
   expect state_count(opened) == fewest_states(sorted)
+  expect_same_as_plain(list)
+}
+
+// The file can't depend on how the words are divided among drafts.
+fn expect_same_as_plain(list: [Text]) {
+  plain = plain_packer.pack(list)
+  parsed = words.parse_list(copy list.join("\n").bytes)
+  for stretch_size in [1, 1 << 16] { expect pack(parsed, stretch_size) == plain }
 }
 
 test "an automaton, worked by hand" {
@@ -64,4 +74,17 @@ test "so does one that's large enough for arcs of three bytes and four" {
   list = invent.words(8000, 1)
   expect automaton_of(list).size > 2 * 8192
   expect_exact_and_minimal(list)
+}
+
+test "so do words that each begin the next, through several slabs" {
+  expect_same_as_plain(List.filled_by(600, i => "a".repeat(i + 1)) + ["b", "ba", "zz"])
+}
+
+test "so do long words that have far more states than the table expects" (seed: Int) {
+  var rng = random.new(seed), list = List<Text>()
+  for _ in 0..rng.below(12) {
+    list.push(List.filled_by(rng.between(1, 80), _ => 'a' + u8(rng.below(2))).utf8_lossy())
+  }
+
+  expect_same_as_plain(list)
 }

@@ -136,6 +136,9 @@ inline fn push_set_bits(edit positions: List<Size>, first: Size, bits: u64) {
   }
 }
 
+// Returns the letters that a group's words begin with, counting from 0 for a.
+pub fn letters_of(group: Size) -> (u8, u8?) { (u8(group / codes - 1), u8.of(group % codes - 1)) }
+
 // How many bytes the group's words take.
 pub fn WordList.group_size(self, group: Size) -> Size {
   @pieces.sum(piece => piece.bounds[group + 1] - piece.bounds[group])
@@ -143,7 +146,7 @@ pub fn WordList.group_size(self, group: Size) -> Size {
 
 // One group's words, in order. Each key has a word's offset in the bits of `offset_mask`, and above
 // them the letters that follow its first two.
-pub type Group { text: List<u8>, keys: List<u64>, offset_mask: u64 }
+pub type Group { pub readonly text: List<u8>, keys: List<u64>, offset_mask: u64 }
 
 pub simd fn WordList.sorted_group(self, group: Size) -> Group {
   size = @group_size(group)
@@ -193,24 +196,38 @@ fn sort_by_spelling(edit keys: [u64], text: [u8], offset_mask: u64) {
   keys.sort_by(key => text[Int(key & offset_mask)..].cut(0).0)
 }
 
-// Visits each different word in order, with how many letters it shares with the next one, if any.
-pub inline fn Group.each_word(self, visit: fn([u8], Size)) {
-  text = @text[..]
-  for i, key in @keys {
-    start = Int(key & @offset_mask)
-    next = if i + 1 < @keys.size { Int(@keys[i + 1] & @offset_mask) } else { text.size - padding }
-    shared_letters = match_size(text, start, next)
-    if text[start + shared_letters] == text[next + shared_letters] { continue }
+// A word in a group's text. The last word shares no letters with a next one.
+pub data Spelling { start: Size, size: Size, shared_with_next: Size }
 
-    visit(text[start..start + match_size(text, start, start)], shared_letters)
+// Visits the different words in order, some at a time.
+pub inline fn Group.each_slab(self, slab_size: Size, visit: fn([Spelling])) {
+  require slab_size > 0
+
+  var slab = List<Spelling>()
+  for first in 0..@keys.size by slab_size {
+    @spell(first, min(first + slab_size, @keys.size), edit slab)
+    visit(slab)
+  }
+}
+
+simd fn Group.spell(self, from: Size, to: Size, edit slab: List<Spelling>) {
+  slab.clear()
+  for i in from..to {
+    start = Int(@keys[i] & @offset_mask)
+    next = if i + 1 < @keys.size { Int(@keys[i + 1] & @offset_mask) } else { @text.size - padding }
+    shared_with_next = match_size(@text, start, next)
+    if @text[start + shared_with_next] != @text[next + shared_with_next] {
+      slab.push(Spelling { start, size: match_size(@text, start, start), shared_with_next })
+    }
   }
 }
 
 // Returns how many letters the words at these offsets begin with in common.
 inline fn match_size(text: [u8], first: Size, second: Size) -> Size {
-  var size = 0
+  var size: Size = 0
   loop {
-    (ours, theirs) = (text[first + size..][..32], text[second + size..][..32])
+    (ours, theirs) =
+      (text[first + size..first + size + 32], text[second + size..second + size + 32])
     stops = masks.bitmask_x32(k => (ours[k] != theirs[k]) | (ours[k] == 0))
     if stops != 0 { return size + stops.trailing_zeros() }
     size += 32

@@ -22,11 +22,16 @@ fn words_of(text: [u8], piece_size: Size = 1000) -> List<Text> {
     if list.group_size(group) == 0 { continue }
 
     var previous = List<u8>(), promised = 0
-    list.sorted_group(group).each_word((word, shared_letters) => {
-      expect previous.common_prefix(word).size == promised
-      (previous, promised) = (copy word, shared_letters)
-      found.push(word.map(code => 'a' + code - 1).utf8_lossy())
-    })
+    sorted = list.sorted_group(group)
+    sorted.each_slab(
+      7,
+      slab => for spelling in slab {
+        word = sorted.text[spelling.start..][..spelling.size]
+        expect previous.common_prefix(word).size == promised
+        (previous, promised) = (copy word, spelling.shared_with_next)
+        found.push(word.map(code => 'a' + code - 1).utf8_lossy())
+      },
+    )
 
     expect promised == 0
   }
