@@ -6,6 +6,7 @@
 import masks
 import parallel
 import ./arcs
+import ./lengths
 import ./patterns { alphabet_size }
 
 const lanes = 8
@@ -26,8 +27,14 @@ type Batch { first: Size = 0, links: List<u64> = [] }
 
 type Astray {}
 
-// A task is given about `part_size` bytes. The bytes have to go on past the automaton's end.
-pub fn is_sound(bytes: [u8], end: Size, word_count: u32, part_size: Size = 1 << 16) -> Bool {
+// Returns the hints of src/lengths.stet if the automaton is sound. A task is given about
+// `part_size` bytes. The bytes have to go on past the automaton's end, and so do the hints.
+pub fn hints_if_sound(
+  bytes: [u8],
+  end: Size,
+  word_count: u32,
+  part_size: Size = 1 << 16,
+) -> List<u8>? {
   require end + arcs.max_size <= bytes.size, end < 1 << 48, part_size > 0
 
   var marks = List.filled((end / block_size + 2) * block_size, u8(0))
@@ -36,18 +43,25 @@ pub fn is_sound(bytes: [u8], end: Size, word_count: u32, part_size: Size = 1 << 
     mark_arcs(bytes[bounds[part]..], edit own)
   })
 
-  if verdicts.has(false) { return false }
+  if verdicts.has(false) { return none }
 
   marks[end] = starts_state
   blocks = blocks_of(marks)
-  var census = Census(blocks[blocks.size - 1].states_before)
+  marks[end] = 0
+
+  // Each arc's hint replaces its marks.
+  state_count = blocks[blocks.size - 1].states_before
+  var census = Census(state_count), hinter = Hinter(state_count)
   each_round(bytes, end, blocks, part_size.ceil_div(batch_size), batches => {
-    for batch in batches { census.add(batch.links) }
+    _ = parallel.both_complete(
+      () => for batch in batches { census.add(batch.links) },
+      () => for batch in batches { hinter.add(batch.links, edit marks[batch.first..]) },
+    )
   }) catch Astray(_) {
-    return false
+    return none
   }
 
-  census.comes_to(word_count)
+  if census.comes_to(word_count) { marks } else { none }
 }
 
 // Divides the automaton between its states.
@@ -222,4 +236,27 @@ simd fn Census.add(edit self, links: [u64]) {
 
 fn Census.comes_to(self, word_count: u32) -> Bool {
   @all_sums <= u64(u32.max_value()) and @words[0] == word_count and not @is_reached[1..].has(false)
+}
+
+// Works out the lengths of the words that follow each state, in the same way.
+type Hinter { lengths: List<u8>, state: Size, so_far: u8 = 0 }
+
+fn Hinter.new(state_count: Size) -> Hinter {
+  Hinter { lengths: List.filled(state_count, 0), state: state_count - 1 }
+}
+
+simd fn Hinter.add(edit self, links: [u64], edit hints: [u8]) {
+  var state: Int = @state, so_far = @so_far
+  edit after = @lengths[..]
+  for link in reverse links {
+    (target, is_last) = (Int(link >> 16), u8((link >> 1) & 1))
+    own = lengths.through(after[target], link & 1 == 1)
+    hints[Int((link & 0xffff) >> 2)] = own | (is_last * lengths.is_last)
+
+    state -= Int(is_last)
+    so_far = (so_far & (is_last -% 1)) | own
+    after[state] = so_far
+  }
+
+  (@state, @so_far) = (state, so_far)
 }

@@ -33,7 +33,7 @@ type Change =
   | placed(slot: Size, word: List<u8>)
 
 pub type Board {
-  dictionary: Dictionary,
+  dictionary: read Dictionary,
   surveyor: Surveyor,
   cells: List<Cell>,
   entries: List<Entry>,

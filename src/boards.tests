@@ -8,8 +8,8 @@ const list: List<Text> = ["bat", "cat", "cot", "hat", "bees", "cave", "cows", "c
 const corner = "...\n.##\n.##\n.##"
 
 fn with_board(puzzle: Str, scene: fn(edit Board)) {
-  file = packed(list)
-  var board = Board.of(grids.parse(puzzle), dictionaries.open(file)) else panic("no candidates")
+  dictionary = dictionaries.open(packed(list))
+  var board = Board.of(grids.parse(puzzle), dictionary) else panic("no candidates")
   scene(edit board)
 }
 

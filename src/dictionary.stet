@@ -18,8 +18,24 @@ pub table Flaw      | message: Str {
   wrong_word_count  | "it doesn't hold as many words as it says"
 }
 
-pub type Dictionary { bytes: [u8], pub readonly end: Size, pub readonly word_count: u32 }
-  where end + arcs.max_size <= bytes.size
+// A walk reads this many bytes at once, from the start of any state.
+pub const window = 32
+
+pub type Dictionary {
+  padded_file: List<u8>,
+  hints: List<u8>,  // See src/lengths.stet.
+  pub readonly end: Size,
+  pub readonly word_count: u32,
+} where envelope.header_size + end + window <= padded_file.size
+
+pub fn Dictionary.file(self) -> [u8] { @padded_file[..@padded_file.size - window] }
+
+// These both go on for a window past the automaton's end.
+pub inline fn Dictionary.bytes(self) -> [u8] {
+  @padded_file[envelope.header_size..][..@end + window]
+}
+
+pub inline fn Dictionary.hints(self) -> [u8] { @hints[..@end + window] }
 
 // An arc, with its address worked out.
 pub data Step {
@@ -30,20 +46,29 @@ pub data Step {
   target: Int,
 }
 
-// Borrows the file's bytes, once they've passed every check.
-pub fn open(file: [u8]) -> Dictionary {
+// Keeps the file's bytes, once they've passed every check.
+pub fn open(take file: List<u8>) -> Dictionary {
   contents = envelope.open(file)
-  bytes = contents.padded_automaton
-  end = bytes.size - envelope.trailer_size
-  dictionary = Dictionary { bytes, end, word_count: contents.word_count }
-  if not audit.is_sound(bytes, end, contents.word_count) { dictionary.check_arcs() }
+  (end, word_count) = (contents.padded_automaton.size - envelope.trailer_size, contents.word_count)
+  var dictionary = unchecked(file, end, word_count)
+  dictionary.hints = audit.hints_if_sound(dictionary.bytes(), end, word_count) else {
+    dictionary.check_arcs()
+    panic("the audit refused a sound file")
+  }
+
   dictionary
+}
+
+fn unchecked(take file: List<u8>, end: Size, word_count: u32) -> Dictionary {
+  file.reserve_exact(window)
+  file.grow_by(window, 0)
+  Dictionary { padded_file: file, hints: [], end, word_count }
 }
 
 pub inline fn Dictionary.step_at(self, at: Size) -> Step {
   require at < @end
 
-  (arc, size) = arcs.decode(@bytes.load_le64(at))
+  (arc, size) = arcs.decode(@padded_file.load_le64(envelope.header_size + at))
   next = at + size
   target = if arc.anchor is :after_arc { next + arc.distance } else { @end - arc.distance }
   Step { letter: arc.letter, ends_word: arc.ends_word, is_last: arc.is_last, next, target }

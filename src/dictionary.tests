@@ -1,5 +1,6 @@
 import random
 import ./invent
+import ./lengths
 import ./samples { automaton_of }
 
 // The first byte of an arc is its letter, plus these.
@@ -28,13 +29,34 @@ fn check(automaton: [u8], word_count: u32) {
 
 // The audit has to agree with the plain check, however the file is divided among tasks.
 fn expect_same_verdict(automaton: [u8], word_count: u32) {
-  file = envelope.seal(automaton, word_count)
-  plain = Dictionary { bytes: file[envelope.header_size..], end: automaton.size, word_count }
+  plain = unchecked(envelope.seal(automaton, word_count), automaton.size, word_count)
   var is_sound = true
   plain.check_arcs() catch _ { is_sound = false }
   for part_size in [3, 40, 1 << 13] {
-    expect audit.is_sound(plain.bytes, plain.end, word_count, part_size) == is_sound
+    hints = audit.hints_if_sound(plain.bytes(), plain.end, word_count, part_size)
+    expect hints.map(all => copy all[..plain.end])
+      == if is_sound { plain.plain_hints() } else { none }
   }
+}
+
+fn Dictionary.plain_hints(self) -> List<u8> {
+  var steps = List<(Size, Step)>(), at: Size = 0
+  while at < @end {
+    steps.push((at, @step_at(at)))
+    at = @step_at(at).next
+  }
+
+  // These are the lengths of the words through each arc, or a later one of its state.
+  var hints = List.filled(@end, u8(0)), onward = List.filled(@end + 1, Set<Int>())
+  for (start, step) in reverse steps {
+    var own = Set.of(onward[step.target].map(length => length + 1))
+    if step.ends_word { own.add(1) }
+    for length in own { hints[start] |= lengths.bit_for(length) }
+    if step.is_last { hints[start] |= lengths.is_last } else { own.add_all(onward[step.next]) }
+    onward[start] = own
+  }
+
+  hints
 }
 
 test "a good automaton is accepted, with either kind of address" {

@@ -1,15 +1,15 @@
 // The crossfill command. This is the only module that reads or writes files.
 import cli
 import io
-import parallel
 import system
 import ./dictionary { Dictionary }
 import ./envelope
 import ./filler
 import ./grids
 import ./invent
+import ./matcher
 import ./packer
-import ./patterns { Pattern }
+import ./patterns
 import ./search
 import ./words
 
@@ -57,8 +57,8 @@ type NotAPattern { text: Text }
 
 const byte_order_mark = "\u{feff}"
 
-// Patterns are matched on all cores, this many at a time, so that few answers wait in memory.
-const patterns_per_batch = 256
+// Each batch of matches takes a walk for each length, so smaller ones save memory but cost time.
+const batch_size = 24 << 20
 
 fn print_invented(count: Size, options: InventOptions) {
   for word in invent.words(count, options.seed) { Console.print(word) }
@@ -78,15 +78,13 @@ fn pack(list_path: Path?, out: Path) {
 
   // Opening the file checks it, so one that would be refused later never replaces a good one.
   packed = dictionary.open(file) catch _ { panic("the packer wrote a damaged file") }
-  io.save_or_print(out, add => add(file))
-  io.print_error(
-    "packed {Int(packed.word_count).with_noun("word", "words")} into {file.size.with_commas()} bytes"
-  )
+  io.save_or_print(out, add => add(packed.file()))
+  words_packed = Int(packed.word_count).with_noun("word", "words")
+  io.print_error("packed {words_packed} into {packed.file().size.with_commas()} bytes")
 }
 
 fn print_words(path: Path) {
-  file = io.read(path)
-  opened = dictionary.open(file)
+  opened = dictionary.open(io.read(path))
   io.with_stdout(add => search.each_word(opened, word => {
     add(word)
     add("\n")
@@ -94,42 +92,23 @@ fn print_words(path: Path) {
 }
 
 fn print_matches(path: Path, given: [Text], options: MatchOptions) {
-  file = io.read(path)
-  opened = dictionary.open(file)
-  texts = if given.is_empty() { read_patterns() } else { copy given }
-  queries = texts.map(text => (text[..], patterns.parse(text) else fail NotAPattern { text }))
-  io.with_stdout(
-    add => for batch in queries.chunks(patterns_per_batch) {
-      for line in parallel.map(batch, ((text, pattern)) => answer(opened, text, pattern, options)) {
-        add(line)
-      }
-    }
-  )
-}
+  opened = dictionary.open(io.read(path))
+  input = if given.is_empty() { read_input(none).lower_ascii() } else { List<u8>() }
+  texts = if given.is_empty() { input.words().list() } else { given.map(text => text.bytes) }
+  if texts.first_where(text => not patterns.is_valid(text)) is some(text) {
+    fail NotAPattern { text: text.utf8_lossy() }
+  }
 
-fn read_patterns() -> List<Text> {
-  read_input(none).lower_ascii().words().map(word => word.utf8_lossy())
-}
-
-// Returns a line such as "c?t: cat cot", or "c?t: 2".
-fn answer(opened: Dictionary, text: Str, pattern: Pattern, options: MatchOptions) -> List<u8> {
-  var line = concat([text, ":"]), count = 0
-  search.each_match(opened, pattern, word => {
-    count += 1
-    if not options.count {
-      line.push(' ')
-      line.extend(word)
-    }
+  io.with_stdout(add => if options.count {
+    add(matcher.count_lines(opened, texts))
+  } else {
+    // `add` can't be called beside a parallel loop. Lost output still makes `with_stdout` fail.
+    matcher.word_lines(opened, texts, batch_size, bytes => Stdout.write(bytes))
   })
-
-  if options.count { line.extend(" {count}") }
-  line.push('\n')
-  line
 }
 
 fn print_filled(path: Path, grid_path: Path?, options: FillOptions) {
-  file = io.read(path)
-  opened = dictionary.open(file)
+  opened = dictionary.open(io.read(path))
   puzzle = grids.parse(read_input(grid_path))
   filled = filler.fill(puzzle, opened, options.budget)
   io.with_stdout(add => add(filled.render()))

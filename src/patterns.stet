@@ -16,12 +16,16 @@ pub fn only(letter: u8) -> Letters {
   u32(1) << (letter - 'a')
 }
 
-fn letters_for(symbol: u8) -> Letters? {
+pub fn letters_for(symbol: u8) -> Letters? {
   match symbol.lower_ascii() {
     '?' | '.' => any_letter
     letter if letter is 'a'..='z' => only(letter)
     else => none
   }
+}
+
+pub fn is_valid(text: [u8]) -> Bool {
+  text.size > 0 and text.all(symbol => letters_for(symbol) is not none)
 }
 
 // Reads a pattern such as c?t or c.t, in either case.

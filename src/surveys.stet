@@ -17,7 +17,11 @@ pub fn Survey.letters_at(self, position: Size) -> Letters {
 }
 
 // A backtracking search meets the same patterns again and again, so this remembers recent answers.
-pub type Surveyor { dictionary: Dictionary, recent: Map<List<Letters>, Frozen<Survey>>, room: Size }
+pub type Surveyor {
+  dictionary: read Dictionary,
+  recent: Map<List<Letters>, Frozen<Survey>>,
+  room: Size,
+}
 
 pub fn Surveyor.new(dictionary: Dictionary, room: Size = 50_000) -> Surveyor {
   Surveyor { dictionary, recent: Map(), room }

@@ -3,8 +3,8 @@ import ./patterns
 import ./samples { packed }
 
 test "a survey is the same whether it's new, remembered or forgotten" {
-  file = packed(["at", "cat", "cot", "cow", "dog"])
-  var surveyor = Surveyor(dictionaries.open(file), room: each(1, 2, 100))
+  dictionary = dictionaries.open(packed(["at", "cat", "cot", "cow", "dog"]))
+  var surveyor = Surveyor(dictionary, room: each(1, 2, 100))
   for _ in 0..2 {
     for (text, count) in [("c??", 3), ("c??", 3), ("?o?", 3), ("??", 1), ("x??", 0)] {
       expect surveyor.survey(patterns.parse(text) else never).count == count

@@ -1,0 +1,23 @@
+// A hint for each arc, of how long the words through it are, so that a walk can pass over an arc
+// which leads to none of the right length. Opening a file works these out, and they aren't saved.
+//
+// There's a byte for each byte of the automaton, and it's 0 unless an arc starts there. Bit 0 says
+// that a word ends with the arc's letter, bit 1 that one ends with the next, and so on. Bit 6
+// stands for all the longer ones too.
+
+// The top bit is set on the last arc of a state.
+pub const is_last: u8 = 0x80
+
+const longest: u8 = 0x40
+
+// `letters` counts the arc's own.
+pub fn bit_for(letters: Size) -> u8 {
+  require letters > 0
+
+  if letters < 7 { u8(1) << (letters - 1) } else { longest }
+}
+
+// Returns the lengths through an arc, given those of all its target's arcs together.
+pub inline fn through(after: u8, ends_word: Bool) -> u8 {
+  ((after & ~longest) <<% 1) | (after & longest) | u8(ends_word)
+}

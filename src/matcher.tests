@@ -1,0 +1,106 @@
+import random
+import ./dictionary as dictionaries
+import ./envelope
+import ./invent
+import ./samples { ShortWord, automaton_of, packed }
+import ./search
+
+// The plain version.
+fn scan(list: [Text], pattern: Str) -> List<Text> {
+  Set.of(list.filter(word => fits(word, pattern))).keys().sorted()
+}
+
+fn fits(word: Str, pattern: Str) -> Bool {
+  if word.size != pattern.size { return false }
+  for i, symbol in pattern.bytes {
+    if symbol != '?' and symbol != word[i] { return false }
+  }
+
+  true
+}
+
+// Replaces the letters whose bits are set with blanks.
+fn blank_out(word: Str, blanks: u64) -> Text {
+  var pattern = ""
+  for i in 0..word.size {
+    pattern.add(if (blanks >> (i % 64)) & 1 == 1 { "?" } else { word[i..i + 1] })
+  }
+
+  pattern
+}
+
+// Tries the patterns together, in batches of either size, and the first few by themselves.
+fn expect_same_as_scan(dictionary: Dictionary, list: [Text], queries: [Text]) {
+  var counts = List<Text>(), lines = List<Text>()
+  for pattern in queries {
+    found = scan(list, pattern)
+    counts.push("{pattern}: {found.size}\n")
+    lines.push("{pattern}:{found.map(word => " {word}").join("")}\n")
+  }
+
+  texts = queries.map(pattern => pattern.bytes)
+  expect count_lines(dictionary, texts).utf8_lossy() == counts.join("")
+  for batch_size in [2000, 1 << 20] {
+    expect lines_for(dictionary, texts, batch_size) == lines.join("")
+  }
+
+  for i in 0..min(3, texts.size) { expect lines_for(dictionary, texts[i..=i], 1) == lines[i] }
+}
+
+fn lines_for(dictionary: Dictionary, texts: [[u8]], batch_size: Size) -> Text {
+  var lines = List<u8>()
+  word_lines(dictionary, texts, batch_size, piece => lines.extend(piece))
+  lines.utf8_lossy()
+}
+
+test "a pattern finds the same words as a scan" (list: List<ShortWord>, model: ShortWord) {
+  texts = list.map(word => word.text())
+  queries = List.filled_by(32, blanks => blank_out(model.text(), u64(blanks)))
+  expect_same_as_scan(dictionaries.open(packed(texts)), texts, queries)
+}
+
+test "and so it does among thousands of words" {
+  list = invent.words(4000, 2)
+  var rng = random.new(1)
+  queries = List.filled_by(100, _ => blank_out(list[rng.below(list.size)], rng.next() | rng.next()))
+  expect_same_as_scan(dictionaries.open(packed(list)), list, queries)
+}
+
+test "and among several blocks of words of one length" {
+  length = each(4, 17)
+  var rng = random.new(1)
+  list =
+    List.filled_by(3000, _ => List.filled_by(length, _ => 'a' + u8(rng.below(26))).utf8_lossy())
+  queries = List.filled_by(20, i => blank_out(list[i], ~(u64(1) << i)))
+  expect_same_as_scan(dictionaries.open(packed(list)), list, queries)
+}
+
+test "more patterns than one walk takes are all answered" {
+  list: List<Text> = ["at", "ax", "ox"]
+  queries = List.filled_by(max_team_size + 5, i => blank_out(list[i % 3], u64(i)))
+  expect_same_as_scan(dictionaries.open(packed(list)), list, queries)
+}
+
+test "a pattern finds words of its own length, however long" {
+  set_time_limit(120s)
+  lengths = List.filled_by(70, i => i + 1) + [100_000]
+  list = lengths.filter(length => length % 3 != 0).map(length => "a".repeat(length))
+  expect_same_as_scan(
+    dictionaries.open(packed(list)),
+    list,
+    lengths.map(length => "?".repeat(length)),
+  )
+}
+
+// A checksum only catches accidents, so this damages the automaton and then makes the checksum fit.
+test "a forged file is refused, or else is a sound list of words" (changes: [(u8, u8); 2]) {
+  list: List<Text> = ["cat", "cats", "cot", "cots", "cow", "dog", "dogs", "zoo"]
+  var automaton = automaton_of(list)
+  for (at, flipped_bits) in changes { automaton[Int(at) % automaton.size] ^= flipped_bits }
+
+  dictionary = dictionaries.open(envelope.seal(automaton, u32(list.size))) catch _ { return }
+  var found = List<Text>()
+  search.each_word(dictionary, word => found.push(word.utf8_lossy()))
+  expect found.is_sorted() and Set.of(found).size == list.size
+  expect_same_as_scan(dictionary, found, ["???", "c???", "?o?"])
+}

@@ -1,0 +1,248 @@
+// Finds the words that fit a pattern by walking a dictionary's bytes, many branches at a time.
+//
+// Each level of the walk has some of the arcs that stand for one position of the pattern. Their
+// targets are worked out together, and then each of those states is read in one step, as a vector.
+// Once the next level is full, it's followed to the end before this one goes on. So the walk takes
+// little memory, and finds the words in alphabetical order.
+import masks
+import ./arcs
+import ./dictionary { Dictionary, window }
+import ./lengths
+import ./patterns { Letters, alphabet_size }
+
+// The words that have one of `letters` at every position, and one of `marked` at some position.
+pub data Query { letters: [Letters], marked: [Letters] }
+  where letters.size > 0, marked.size <= letters.size
+
+const any_first_letter: [Letters; 1] = [patterns.any_letter]
+
+pub fn Query.of(pattern: [Letters]) -> Query {
+  Query { letters: pattern, marked: any_first_letter }
+}
+
+// A node has an offset in the file, and above it the index in the level before of the arc that led
+// there. Its top bit says whether a marked letter did.
+const parent_shift = 48
+const offset_mask: u64 = (1 << parent_shift) - 1
+const parent_mask: u64 = 0x7fff
+const marked_shift = 63
+
+const lanes = 8
+
+// A state's bytes are fetched this many states before they're read.
+const lookahead = 16
+
+// A level is full at this many arcs, or fewer for a long pattern. One state can take it beyond.
+const max_width = 1024
+const max_nodes = 16 * max_width
+
+fn width_for(length: Size) -> Size { (max_nodes / length).clamp(1, max_width) }
+
+// A walk finds no more words than this at a time.
+pub fn max_found(length: Size) -> Size { width_for(length) + alphabet_size }
+
+// The level's nodes are from `start` to `end`, and those before `next` have been followed.
+data Level { start: Size, next: Size, end: Size }
+
+// This only holds scratch space, so one can be used for many walks.
+pub type Walk {
+  nodes: List<u64> = [],    // for arcs
+  targets: List<u64> = [],  // for the states that those lead to
+  levels: List<Level> = [],
+}
+
+pub fn Walk.new() -> Walk { Walk {} }
+
+// Some of the words that were found, as the last level's arcs.
+pub type Found { bytes: [u8], nodes: [u64], levels: [Level], pub readonly count: Size }
+
+pub inline fn Walk.run<E>(
+  edit self,
+  dictionary: Dictionary,
+  query: Query,
+  visit: fn(Found) fails E,
+) {
+  @levels.clear()
+  if dictionary.end == 0 { return }
+
+  // The first level has only a pretend arc to the start state.
+  @targets.grow_to(1, 0)
+  @targets[0] = 0
+  @levels.push(Level { start: 0, next: 0, end: 1 })
+  while @find_more(dictionary, query) {
+    last = @levels[@levels.size - 1]
+    visit(Found {
+      bytes: dictionary.bytes(),
+      nodes: @nodes,
+      levels: @levels[1..],
+      count: last.end - last.start,
+    })
+
+    @levels.pop()
+  }
+}
+
+fn Walk.find_more(edit self, dictionary: Dictionary, query: Query) -> Bool {
+  length = query.letters.size
+  width = width_for(length)
+  while @levels.last() is some(parents) {
+    if parents.next == parents.end {
+      @levels.pop()
+      continue
+    }
+
+    position = @levels.size - 1
+    start = parents.end
+    @nodes.grow_to(start + width + alphabet_size + lookahead, 0)
+    @targets.grow_to(@nodes.size, 0)
+
+    // A word that has no marked letter yet needs one here, if this is its last chance.
+    letters = query.letters[position]
+    marked = query.marked.get(position) else 0
+    filter = Filter {
+      if_marked: letters,
+      if_unmarked: if position + 1 < query.marked.size { letters } else { letters & marked },
+      length_bit: lengths.bit_for(length - position),
+    }
+
+    (followed, count) = follow(
+      dictionary,
+      @targets[parents.next..],
+      parents.end - parents.next,
+      filter,
+      width,
+      edit @nodes[start..],
+    )
+    @levels[position].next += followed
+    if count == 0 { continue }
+
+    @levels.push(Level { start, next: start, end: start + count })
+    if position + 1 == length { return true }
+
+    find_targets(dictionary, @nodes[start..], count, marked, edit @targets[start..])
+  }
+
+  false
+}
+
+data Filter { if_marked: Letters, if_unmarked: Letters, length_bit: u8 }
+
+// Reads the states until `width` arcs have passed the filter. Returns how many there were of each.
+simd fn follow(
+  dictionary: Dictionary,
+  states: [u64],
+  count: Size,
+  filter: Filter,
+  width: Size,
+  edit found: [u64],
+) -> (Size, Size) {
+  require count + lookahead <= states.size, width + alphabet_size + 2 <= found.size
+
+  var tables = [u8(0); 2 * 32]
+  letters = u64(filter.if_unmarked) | (u64(filter.if_marked) << 32)
+  for k in 0..64 {
+    tables[k] = if (letters >> k) & 1 == 1 { filter.length_bit } else { 0 }
+  }
+
+  hints = dictionary.hints()
+  bytes = dictionary.bytes()[..hints.size]
+  var size: Size = 0
+  for i in 0..count {
+    ahead = Int(states[i + lookahead] & offset_mask)
+    hints.prefetch(ahead)
+    bytes.prefetch(ahead)
+
+    var node = states[i]
+    var (wanted, lasts) = read_window(bytes, hints, node, tables)
+
+    // Few states have more than two, and a branch on how many would be hard to predict.
+    second = wanted & (wanted -% 1)
+    found[size] = node +% u64(wanted.trailing_zeros())
+    found[size + 1] = node +% u64(second.trailing_zeros())
+    if second & (second -% 1) == 0 and lasts != 0 {
+      size += wanted.count_ones()
+    } else {
+      loop {
+        while wanted != 0 {
+          found[size] = node +% u64(wanted.trailing_zeros())
+          wanted &= wanted - 1
+          size += 1
+        }
+
+        if lasts != 0 { break }
+        node +%= window
+        (wanted, lasts) = read_window(bytes, hints, node, tables)
+      }
+    }
+
+    if size >= width { return (i + 1, size) }
+  }
+
+  (count, size)
+}
+
+inline fn read_window(bytes: [u8], hints: [u8], node: u64, tables: [u8; 64]) -> (u32, u32) {
+  at = Int(node & offset_mask)
+  (heads, own_hints) = (bytes[at..at + window], hints[at..at + window])
+  lasts = masks.bitmask_x32(k => i8.wrap(own_hints[k]) < 0)
+  half = u8(node >> marked_shift) << 5
+  unwanted = masks.bitmask_x32(k => tables[(heads[k] & 31) | half] & own_hints[k] == 0)
+  (~unwanted & (lasts ^ (lasts -% 1)), lasts)
+}
+
+// The last row may run on past `count`.
+simd fn find_targets(
+  dictionary: Dictionary,
+  nodes: [u64],
+  count: Size,
+  marked: Letters,
+  edit targets: [u64],
+) {
+  require count + lanes <= nodes.size, nodes.size == targets.size
+
+  bytes = dictionary.bytes()
+  for i in 0..count { targets[i] = bytes.load_le64(Int(nodes[i] & offset_mask)) }
+
+  end = u64(dictionary.end)
+  for first in 0..count by lanes {
+    var row = [u64(0); lanes]
+    for k in 0..lanes {
+      (node, arc) = (nodes[first + k], targets[first + k])
+      is_marked = (node >> marked_shift) | (u64(marked) >> Int(arc & 31))
+      row[k] = arcs.target(arc, node & offset_mask, end)
+        | (u64(first + k) <<% parent_shift)
+        | (is_marked <<% marked_shift)
+    }
+
+    for k in 0..lanes { targets[first + k] = row[k] }
+  }
+}
+
+inline fn letter_of(bytes: [u8], node: u64) -> u8 { bytes[Int(node & offset_mask)] & 31 }
+
+inline fn parent_of(node: u64) -> u16 { u16((node >> parent_shift) & parent_mask) }
+
+// Letters are kept eight to a number, with the first in the lowest byte and 0 for a.
+pub const letters_per_plane = 8
+
+pub fn plane_count(length: Size) -> Size { length.ceil_div(letters_per_plane) }
+
+// Writes word i's first eight letters to `planes[first + i]`, its next eight `stride` after, and so
+// on.
+pub simd fn Found.spell(self, edit planes: [u64], first: Size, stride: Size) {
+  var all_ancestors = [u16(0); max_width + alphabet_size]
+  edit ancestors = all_ancestors[..@count]
+  for i, edit ancestor in ancestors { ancestor = u16.wrap(i) }
+
+  bytes = @bytes
+  for position, level in reverse @levels {
+    nodes = @nodes[level.start..level.end]
+    edit plane = planes[first + position / letters_per_plane * stride..][..ancestors.size]
+    if position + 1 == @levels.size or (position + 1) % letters_per_plane == 0 { plane.fill(0) }
+    for i, edit ancestor in ancestors {
+      node = nodes[ancestor]
+      plane[i] = (plane[i] <<% 8) | u64(letter_of(bytes, node))
+      ancestor = parent_of(node)
+    }
+  }
+}
