@@ -4,8 +4,7 @@ import bitset { BitSet }
 import ./dictionary { Dictionary }
 import ./grids { Grid, Square }
 import ./patterns { Letters, alphabet_size }
-import ./search
-import ./surveys { Survey, Surveyor }
+import ./surveys { Limits, Survey, Surveyor }
 
 // The placed words that are the reason for something, numbered from 0 in the order of their
 // placing. It would be so whatever the other placed words were.
@@ -22,41 +21,84 @@ data Scored { score: F64, start: Size }
 // One of the slots that a square is in, and the square's position there.
 data Seat { slot: Size, position: Size }
 
-// A block has no letters and no seats.
-data Cell { letters: Letters, blame: Blame = BitSet(), seats: List<Seat> = [] }
+// A block has no letters. The blame is an index into the board's.
+data Cell { letters: Letters, blame: Size = 0 }
 
-data Entry { squares: List<Size>, survey: Frozen<Survey>, is_placed: Bool = false }
+// One of a slot's squares, and the other slot that it's in.
+data Link { square: Size, crossing: Seat? = none }
 
-type Change =
-  | narrowed(square: Size, before: Letters, blame_before: Blame)
-  | surveyed(slot: Size, before: Frozen<Survey>)
-  | placed(slot: Size, word: List<u8>)
+type Entry {
+  links: List<Link>,
+  survey: Frozen<Survey>,
+  is_placed: Bool = false,
+  is_pending: Bool = false,
+}
+
+// A slot whose squares have narrowed since its survey, and the count in that.
+data Pending { slot: Size, count: Size }
+
+// How long each of the board's histories was.
+pub data Checkpoint { narrowed: Size, surveyed: Size, placed: Size, blames: Size }
 
 pub type Board {
   dictionary: read Dictionary,
   surveyor: Surveyor,
   cells: List<Cell>,
   entries: List<Entry>,
+  // Each blame is this many numbers in a row, with a bit for each slot's word. The first is empty.
+  blame_size: Size,
+  blames: List<u64>,
   placed_words: Map<List<u8>, Size> = Map(),  // Each has its number.
-  changes: List<Change> = [],
+  // These say what was there before each change.
+  narrowed: List<(Size, Cell)> = [],
+  surveyed: List<(Size, Frozen<Survey>)> = [],
+  placed: List<(Size, List<u8>)> = [],
+  // These are scratch space.
+  pending: List<Pending> = [],
+  pattern: List<Letters> = [],
 }
 
 // Returns none if the setter's letters already leave some slot with no candidates.
-pub fn Board.of(puzzle: Grid, dictionary: Dictionary) -> Board? {
-  var cells = puzzle.squares.map(square => Cell { letters: letters_for(square) })
-  var surveyor = Surveyor(dictionary), entries = List<Entry>()
+pub fn Board.of(puzzle: Grid, dictionary: Dictionary, limits: Limits = Limits {}) -> Board? {
+  cells = puzzle.squares.map(square => Cell { letters: letters_for(square) })
+  var surveyor = Surveyor(dictionary, limits), entries = List<Entry>()
+  var seats = List<Seat?>.filled(cells.size, none)
   for index, slot in puzzle.slots() {
+    var links = List<Link>()
     for position, square in slot.squares {
-      cells[square].seats.push(Seat { slot: index, position })
+      seat = Seat { slot: index, position }
+      if seats[square] is some(across) {
+        entries[across.slot].links[across.position].crossing = seat
+      }
+
+      links.push(Link { square, crossing: replace(edit seats[square], seat) })
     }
 
     survey = surveyor.survey(slot.squares.map(square => cells[square].letters))
-    entries.push(Entry { squares: slot.squares, survey })
+    if survey.count == 0 { return none }
+    entries.push(Entry { links, survey })
   }
 
-  every_slot = List.filled_by(entries.size, slot => Size(slot))
-  var board = Board { dictionary, surveyor, cells, entries }
-  if board.settle(every_slot) is none { board } else { none }
+  blame_size = entries.size.ceil_div(64)
+  var board = Board {
+    dictionary,
+    surveyor,
+    cells,
+    entries,
+    blame_size,
+    blames: List.filled(blame_size, 0),
+  }
+
+  // No word is to blame yet, so the order doesn't matter. Every survey has its say before any is
+  // done again.
+  for entry in board.entries {
+    for position, link in entry.links {
+      board.cells[link.square].letters &= entry.survey.letters[position]
+    }
+  }
+
+  for slot in 0..board.entries.size { board.make_pending(slot) }
+  if board.settle() is none { board } else { none }
 }
 
 fn letters_for(square: Square) -> Letters {
@@ -76,31 +118,47 @@ pub fn Board.most_constrained_slot(self) -> Size? {
 // Ranks the unused words that fit the slot, and returns up to `limit` of them from the rank
 // `first`. The best leave the crossings the most choice, which is the product of their counts.
 pub fn Board.candidates(self, slot: Size, first: Size, limit: Size) -> Candidates {
-  weights = @entries[slot].squares.map(square => @crossing_weights(square, slot))
-  var letters = List<u8>(), ranking = List<Scored>(), blame = @blame(slot)
-  search.each_match(@dictionary, @pattern(slot), word => {
-    if @placed_words.get(word) is some(number) {
-      blame.add(number)
-    } else {
-      var score = 0.0
-      for position, letter in word { score += weights[position][letter - 'a'] }
-      ranking.push(Scored { score, start: letters.size })
-      letters.extend(word)
-    }
-  })
+  entry = @entries[slot]
+  length = entry.links.size
+  var letters = List<u8>(), ranking = List<Scored>(), blame = Blame()
+  for link in entry.links { blame.add_all(@blame_at(@cells[link.square].blame)) }
 
-  ranking.sort_by(word => -word.score)
-  words =
-    ranking[first..].first_items(limit).map(word => copy letters[word.start..][..weights.size])
+  weights = List.filled_by(
+    length,
+    at => @weights(entry.links[at], entry.survey.letters[at], entry.survey.count),
+  )
+  entry.survey.with_words(
+    @dictionary,
+    words => for word in 0..words.count {
+      start = letters.size
+      var score = 0.0
+      for position in 0..length {
+        letter = words.letter(word, position)
+        score += weights[position][letter]
+        letters.push('a' + letter)
+      }
+
+      if @placed_words.get(letters[start..]) is some(number) {
+        blame.add(number)
+      } else {
+        ranking.push(Scored { score, start })
+      }
+    },
+  )
+
+  ranking.sort_by(word => (-word.score, letters[word.start..][..length]))
+  words = ranking[first..].first_items(limit).map(word => copy letters[word.start..][..length])
   Candidates { words, total: ranking.size, blame }
 }
 
-// These are logarithms, so that a long word's product doesn't overflow.
-fn Board.crossing_weights(self, square: Size, slot: Size) -> [F64; alphabet_size] {
+// These are logarithms, so that a long word's product doesn't overflow. They're only worked out for
+// the letters that the square can have, and if there's more than one word to rank.
+fn Board.weights(self, link: Link, letters: Letters, word_count: Size) -> [F64; alphabet_size] {
   var weights = [0.0; alphabet_size]
-  if @cells[square].seats.first_where(seat => seat.slot != slot) is some(crossing) {
-    uses = @entries[crossing.slot].survey.uses[crossing.position]
-    for letter, count in uses { weights[letter] = F64(count).ln() }
+  if word_count > 1 and link.crossing is some(crossing) {
+    for letter, count in @entries[crossing.slot].survey.uses_at(crossing.position) {
+      if (letters >> letter) & 1 == 1 { weights[letter] = F64(count).ln() }
+    }
   }
 
   weights
@@ -109,78 +167,114 @@ fn Board.crossing_weights(self, square: Size, slot: Size) -> [F64; alphabet_size
 // Writes one of the slot's candidates in it. If that leaves another slot with none, this returns
 // the words to blame, and the board is then only good for undoing.
 pub fn Board.place(edit self, slot: Size, word: [u8]) -> Blame? {
-  number = @placed_words.size
+  number = @placed.size
   @entries[slot].is_placed = true
   @placed_words[word] = number
-  @changes.push(:placed(slot, copy word))
+  @placed.push((slot, copy word))
 
-  var pending = List<Size>()
-  blame = BitSet.of([number])
+  blame = @blames.size
+  @blames.grow_by(@blame_size, 0)
+  @blames[blame + number / 64] = u64(1) << (number % 64)
   for position, letter in word {
-    @narrow(Seat { slot, position }, patterns.only(letter), blame, edit pending)
+    @narrow(@entries[slot].links[position], patterns.only(letter), blame)
   }
 
-  @settle(pending)
+  @settle()
 }
 
 // Surveys the pending slots, and rules out the letters that none of their words have, which makes
 // their crossings pending too. The smallest goes first, as it's the quickest and likeliest to fail.
-fn Board.settle(edit self, take pending: List<Size>) -> Blame? {
-  while pending.find_min_by(slot => @entries[slot].survey.count) is some(index) {
-    slot = pending.swap_remove(index)
-    survey = @surveyor.survey(@pattern(slot))
-    blame = @blame(slot)
-    if survey.count == 0 { return blame }
+// The order decides which words get the blame, and so how soon a budget runs out.
+fn Board.settle(edit self) -> Blame? {
+  while @pending.find_min_by(pending => pending.count) is some(index) {
+    slot = @pending.swap_remove(index).slot
+    @entries[slot].is_pending = false
 
-    @changes.push(:surveyed(slot, replace(edit @entries[slot].survey, survey)))
-    for position in 0..survey.uses.size {
-      @narrow(Seat { slot, position }, survey.letters_at(position), blame, edit pending)
+    var lost: Letters = 0
+    @pattern.clear()
+    for position, link in @entries[slot].links {
+      letters = @cells[link.square].letters
+      @pattern.push(letters)
+      lost |= @entries[slot].survey.letters[position] & ~letters
     }
+
+    if lost == 0 { continue }
+
+    survey = @surveyor.narrow(@entries[slot].survey, @pattern)
+    if survey.count == 0 {
+      while @pending.pop() is some(pending) { @entries[pending.slot].is_pending = false }
+      return @blame_at(@add_blame(slot))
+    }
+
+    if survey.letters != @pattern {
+      blame = @add_blame(slot)
+      for position, letters in survey.letters {
+        @narrow(@entries[slot].links[position], letters, blame)
+      }
+    }
+
+    @surveyed.push((slot, replace(edit @entries[slot].survey, survey)))
   }
 
   none
 }
 
-fn Board.narrow(edit self, seat: Seat, letters: Letters, blame: Blame, edit pending: List<Size>) {
-  square = @entries[seat.slot].squares[seat.position]
-  edit cell = @cells[square]
+inline fn Board.narrow(edit self, link: Link, letters: Letters, blame: Size) {
+  edit cell = @cells[link.square]
   if cell.letters == letters { return }
 
-  @changes.push(
-    :narrowed(square, replace(edit cell.letters, letters), replace(edit cell.blame, blame))
-  )
-  for crossing in cell.seats {
-    if crossing.slot != seat.slot { pending.push_unique(crossing.slot) }
+  @narrowed.push((link.square, replace(edit cell, Cell { letters, blame })))
+  if link.crossing is some(crossing) { @make_pending(crossing.slot) }
+}
+
+inline fn Board.make_pending(edit self, slot: Size) {
+  edit entry = @entries[slot]
+  if not replace(edit entry.is_pending, true) {
+    @pending.push(Pending { slot, count: entry.survey.count })
   }
 }
 
-fn Board.pattern(self, slot: Size) -> List<Letters> {
-  @entries[slot].squares.map(square => @cells[square].letters)
-}
-
-// Returns the reasons for the slot's pattern.
-fn Board.blame(self, slot: Size) -> Blame {
-  var blame = BitSet()
-  for square in @entries[slot].squares { blame.add_all(@cells[square].blame) }
-  blame
-}
-
-pub fn Board.checkpoint(self) -> Size { @changes.size }
-
-pub fn Board.undo_to(edit self, checkpoint: Size) {
-  while @changes.size > checkpoint {
-    match take (@changes.pop() else never) {
-      :narrowed(square, before, blame_before) => {
-        @cells[square].letters = before
-        @cells[square].blame = blame_before
-      }
-      :surveyed(slot, before) => @entries[slot].survey = before
-      :placed(slot, word) => {
-        @entries[slot].is_placed = false
-        @placed_words.swap_remove(word)
-      }
-    }
+// Notes the reasons for the slot's pattern, and returns where.
+fn Board.add_blame(edit self, slot: Size) -> Size {
+  start = @blames.size
+  for i in 0..@blame_size {
+    var bits: u64 = 0
+    for link in @entries[slot].links { bits |= @blames[@cells[link.square].blame + i] }
+    @blames.push(bits)
   }
+
+  start
+}
+
+fn Board.blame_at(self, start: Size) -> Blame {
+  BitSet.of_words(copy @blames[start..][..@blame_size])
+}
+
+pub fn Board.checkpoint(self) -> Checkpoint {
+  Checkpoint {
+    narrowed: @narrowed.size,
+    surveyed: @surveyed.size,
+    placed: @placed.size,
+    blames: @blames.size,
+  }
+}
+
+pub fn Board.undo_to(edit self, checkpoint: Checkpoint) {
+  for (square, before) in reverse @narrowed[checkpoint.narrowed..] { @cells[square] = before }
+  @narrowed.truncate(checkpoint.narrowed)
+  @blames.truncate(checkpoint.blames)
+
+  while @surveyed.size > checkpoint.surveyed {
+    (slot, before) = @surveyed.pop() else never
+    @entries[slot].survey = before
+  }
+
+  for (slot, word) in reverse @placed[checkpoint.placed..] {
+    @entries[slot].is_placed = false
+    @placed_words.swap_remove(word)
+  }
+
+  @placed.truncate(checkpoint.placed)
 }
 
 // A square is blank until only one letter is left for it.

@@ -1,19 +1,21 @@
 // Fills a grid by backtracking, always in the slot that has the fewest candidates.
-import ./boards { Blame, Board }
+import ./boards { Blame, Board, Checkpoint }
 import ./dictionary { Dictionary }
 import ./grids { Grid }
 import ./solutions
+import ./surveys { Limits }
 
 pub type Unfilled = impossible | out_of_budget
 
 // A slot can have tens of thousands of candidates, and seldom needs more than a few. So each choice
-// keeps only this many at a time, or a grid with many such slots would take gigabytes.
+// keeps only this many at a time, or as many as it has tried already. Otherwise a grid with many
+// such slots would take gigabytes.
 const default_batch_size = 100
 
 // A slot that the search has reached. Its place among the choices is its word's number in a Blame.
 data Choice {
   slot: Size,
-  checkpoint: Size,
+  checkpoint: Checkpoint,
   tried: Size = 0,
   total: Size? = none,         // how many candidates it has, once they've been listed
   batch: List<List<u8>> = [],  // the next ones to try, with the best last
@@ -26,12 +28,13 @@ pub fn fill(
   dictionary: Dictionary,
   budget: Size,
   batch_size: Size = default_batch_size,
+  limits: Limits = Limits {},
 ) -> Grid {
   require batch_size > 0
 
   claim if succeeds { solutions.is_solution(result, puzzle, dictionary) }
 
-  var board = Board.of(puzzle, dictionary) else fail Unfilled.impossible
+  var board = Board.of(puzzle, dictionary, limits) else fail Unfilled.impossible
   var choices = List<Choice>(), tries_left = budget
   while board.most_constrained_slot() is some(slot) {
     choices.push(Choice { slot, checkpoint: board.checkpoint() })
@@ -69,7 +72,7 @@ fn place_next_word(
 // before.
 fn Choice.next_word(edit self, board: Board, batch_size: Size) -> List<u8>? {
   if @batch.is_empty() and @total != @tried {
-    candidates = board.candidates(@slot, @tried, batch_size)
+    candidates = board.candidates(@slot, @tried, max(batch_size, @tried))
     @total = candidates.total
     @batch = candidates.words.reversed()
     @blame.add_all(candidates.blame)

@@ -1,6 +1,8 @@
 import random
 import ./dictionary as dictionaries
 import ./grids
+import ./invent
+import ./plain_filler
 import ./samples { packed }
 
 fn fill_text(puzzle: Str, list: [Text], budget: Size = 1_000_000) -> Text {
@@ -54,7 +56,48 @@ test "the search returns to a word that only spoils a slot from afar" {
   expect fill_text(".c.\nd#e\n...\n#f#\n#f#", list) == "aca\nd#e\naya\n#f#\n#f#\n"
 }
 
-// The rest of this file compares the filler with a plain version, which works on the grid's text.
+// The fill has to be the plain filler's, and take exactly as many tries, whether the candidates are
+// found by walks, by sifting or by both.
+fn expect_same_as_plain(text: Str, list: [Text], budget: Size, shortlists: [Size] = [0, 4, 4096]) {
+  puzzle = grids.parse(text)
+  dictionary = dictionaries.open(packed(list))
+  plain = plain_filler.fill(
+    puzzle,
+    Set.of(list).keys().sorted(),
+    budget,
+  ) catch plain_filler.OutOfBudget(_) {
+    expect fill(puzzle, dictionary, budget) fails Unfilled.out_of_budget
+    return
+  }
+
+  for shortlist in shortlists {
+    limits = Limits { shortlist, parallel_size: 0 }
+    if plain.squares is some(squares) {
+      expect fill(puzzle, dictionary, plain.tries, 2, limits).squares == squares
+    } else {
+      expect fill(puzzle, dictionary, plain.tries, 2, limits) fails Unfilled.impossible
+    }
+  }
+
+  if plain.tries > 0 {
+    expect fill(puzzle, dictionary, plain.tries - 1) fails Unfilled.out_of_budget
+  }
+}
+
+test "invented words fill a grid as they do in the plain filler" {
+  set_time_limit(120s)
+  puzzle = each("....\n....\n....\n....", "...#...\n...#...\n.......\n##...##")
+  expect_same_as_plain(puzzle, invent.words(4000, 1), 300, [100])
+}
+
+test "so do the words of a grid that has more slots than one number has bits" {
+  set_time_limit(120s)
+  list = List.filled_by(26 * 26, i => ['a' + u8(i / 26), 'a' + u8(i % 26)].utf8_lossy())
+  puzzle = "..#".repeat(70) + "...."
+  expect_same_as_plain(puzzle, list.first_items(each(69, 70)).list() + ["abcd"], 200, [30])
+}
+
+// The rest of this file also compares the filler with trying every letter in the grid's text.
 
 // Returns the runs of two or more squares in the rows and the columns.
 fn runs(text: [u8]) -> List<List<u8>> {
@@ -113,6 +156,7 @@ test "a grid is filled by the rules, or else trying every letter finds no fill" 
   listed = Set.of(list.map(word => copy word.bytes))
   puzzle = random_puzzle(edit rng)
   _ = grids.parse(puzzle) catch :lone_blank(_, _) { return }
+  expect_same_as_plain(puzzle, list, 1000)
 
   filled = fill_text(puzzle, list) catch Unfilled.impossible {
     var text = copy puzzle.bytes
@@ -147,6 +191,8 @@ test "a grid that has a fill is never called impossible" (seed: Int) {
     list.push(word.map(_ => 'a' + u8(rng.below(alphabet))))
   }
 
-  filled = fill_text(puzzle, list.map(word => word.utf8_lossy()))
+  texts = list.map(word => word.utf8_lossy())
+  expect_same_as_plain(puzzle, texts, 100, [3])
+  filled = fill_text(puzzle, texts)
   expect not filled.has('.') and full_runs_are_sound(filled, Set.of(list))
 }

@@ -8,8 +8,6 @@ pub type Letters = u32
 
 pub const any_letter: Letters = (1 << alphabet_size) - 1
 
-pub type Pattern = List<Letters> where it.size > 0
-
 pub fn only(letter: u8) -> Letters {
   require letter is 'a'..='z'
 
@@ -24,18 +22,13 @@ pub fn letters_for(symbol: u8) -> Letters? {
   }
 }
 
+// A pattern is written as c?t or c.t, in either case.
 pub fn is_valid(text: [u8]) -> Bool {
   text.size > 0 and text.all(symbol => letters_for(symbol) is not none)
 }
 
-// Reads a pattern such as c?t or c.t, in either case.
-pub fn parse(text: [u8]) -> Pattern? {
-  var pattern = List<Letters>()
-  for symbol in text { pattern.push(try letters_for(symbol)) }
-  Pattern.of(pattern)
-}
-
 test "a pattern has letters in either case, and two ways to write a blank" {
-  expect parse("aZ?.") == [1, 1 << 25, any_letter, any_letter]
-  expect parse(each("", "c*t", "c t", "c#t", "é")) is none
+  expect "aZ?.".bytes.filter_map(symbol => letters_for(symbol))
+    == [1, 1 << 25, any_letter, any_letter]
+  expect is_valid("aZ?.") and not is_valid(each("", "c*t", "c t", "c#t", "é"))
 }

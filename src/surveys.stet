@@ -1,43 +1,303 @@
-// Sums up the words that fit a pattern, without keeping the words.
+// Sums up the words that fit a slot's pattern. They're found by walking the dictionary, and aren't
+// kept unless they're few.
 import ./dictionary { Dictionary }
 import ./patterns { Letters, alphabet_size }
-import ./search
+import ./shortlists { Shortlist, Sifter }
+import ./walks { Query, Walk }
 
-pub data Survey {
-  count: Int,
-  // For each position, how many of the words have each letter there.
-  uses: List<[u32; alphabet_size]>,
+// How many words have each letter at some position.
+pub type Uses = [u32; alphabet_size]
+
+type Detail = few(Shortlist) | many(List<Uses>)
+
+pub type Survey {
+  pub readonly count: Size,
+  pub readonly letters: List<Letters>,  // those that at least one word has, at each position
+  detail: Detail,
 }
 
-// Returns the letters that at least one word has at this position.
-pub fn Survey.letters_at(self, position: Size) -> Letters {
-  var letters: Letters = 0
-  for letter, count in @uses[position] { letters |= u32(count > 0) << letter }
-  letters
+fn Survey.of_few(take words: Shortlist, length: Size) -> Survey {
+  Survey { count: words.count, letters: words.letters(length), detail: :few(words) }
+}
+
+fn Survey.of_many(take uses: List<Uses>) -> Survey {
+  letters = uses.map(counts => {
+    var used: Letters = 0
+    for letter, count in counts { used |= u32(count > 0) << letter }
+    used
+  })
+
+  Survey { count: uses_of(patterns.any_letter, uses[0]), letters, detail: :many(uses) }
+}
+
+fn uses_of(letters: Letters, uses: Uses) -> Size {
+  var sum: Size = 0
+  for letter, count in uses { sum += Int(count) * Int((letters >> letter) & 1) }
+  sum
+}
+
+pub fn Survey.uses_at(self, position: Size) -> Uses {
+  match @detail {
+    :few(words) => words.uses_at(position)
+    :many(uses) => uses[position]
+  }
+}
+
+// Visits a list of the words, in no particular order.
+pub inline fn Survey.with_words(self, dictionary: Dictionary, visit: fn(Shortlist)) {
+  if @detail is :few(words) { return visit(words) }
+
+  var part = Part {}
+  part.run(dictionary, Query.of(@letters), Plan { keeps: @count, tallies: false })
+  visit(Shortlist.of([part.words[..]], @letters.size))
+}
+
+fn Survey.memory(self) -> Size {
+  overhead = 200 + 8 * @letters.size
+  match @detail {
+    :few(words) => overhead + words.memory()
+    :many(uses) => overhead + 4 * alphabet_size * uses.size
+  }
+}
+
+pub data Limits {
+  // No more candidates than this are kept for a slot.
+  shortlist: Size = 4096,
+  // About this many bytes are used to remember walks, and a quarter as many for sifted lists.
+  memory: Size = 16 << 20,
+  // A smaller automaton is walked on one core.
+  parallel_size: Size = 1 << 16,
 }
 
 // A backtracking search meets the same patterns again and again, so this remembers recent answers.
-pub type Surveyor {
-  dictionary: read Dictionary,
-  recent: Map<List<Letters>, Frozen<Survey>>,
-  room: Size,
+// When the newer half is full, the older is forgotten, apart from what was asked for since.
+type Memory {
+  newer: Map<List<Letters>, Frozen<Survey>> = Map(),
+  older: Map<List<Letters>, Frozen<Survey>> = Map(),
+  newer_size: Size = 0,
 }
 
-pub fn Surveyor.new(dictionary: Dictionary, room: Size = 50_000) -> Surveyor {
-  Surveyor { dictionary, recent: Map(), room }
+inline fn Memory.recall(
+  edit self,
+  pattern: [Letters],
+  room: Size,
+  make: fn() -> Survey,
+) -> Frozen<Survey> {
+  if @newer.get(pattern) is some(known) { return known }
+
+  survey = if @older.get(pattern) is some(known) { copy known } else { Frozen.of(make()) }
+  if 2 * @newer_size >= room {
+    swap(edit @newer, edit @older)
+    @newer.clear()
+    @newer_size = 0
+  }
+
+  @newer[pattern] = survey
+  @newer_size += survey.memory()
+  survey
+}
+
+const part_count = 4
+
+// It's quicker to sift a list this short than to look it up.
+const max_unremembered = 200
+
+pub type Surveyor {
+  dictionary: read Dictionary,
+  limits: Limits,
+  walked: Memory = Memory {},  // These cost far more, so the sifted ones mustn't push them out.
+  sifted: Memory = Memory {},
+  parts: List<Part> = List.filled(part_count, Part {}),
+  sifter: Sifter = Sifter {},
+}
+
+pub fn Surveyor.new(dictionary: Dictionary, limits: Limits) -> Surveyor {
+  Surveyor { dictionary, limits }
 }
 
 pub fn Surveyor.survey(edit self, pattern: [Letters]) -> Frozen<Survey> {
-  if @recent.get(pattern) is some(known) { return known }
+  (dictionary, limits) = (@dictionary, @limits)
+  edit parts = @parts[..]
+  @walked.recall(pattern, limits.memory, () => {
+    plan = Plan { keeps: limits.shortlist, tallies: true }
+    walk(dictionary, Query.of(pattern), plan, [], limits, edit parts)
+  })
+}
 
-  var survey = Survey { count: 0, uses: List.filled(pattern.size, [u32(0); alphabet_size]) }
-  search.each_match(@dictionary, pattern, word => {
-    survey.count += 1
-    for position, letter in word { survey.uses[position][letter - 'a'] += 1 }
+// Returns the survey for a pattern that allows only some of an earlier survey's letters.
+pub fn Surveyor.narrow(edit self, wider: Survey, pattern: [Letters]) -> Frozen<Survey> {
+  (dictionary, limits) = (@dictionary, @limits)
+  match wider.detail {
+    :few(words) => {
+      edit sifter = @sifter
+      if words.count <= max_unremembered {
+        return Frozen.of(sift(words, wider.letters, pattern, edit sifter))
+      }
+
+      @sifted.recall(
+        pattern,
+        limits.memory / 4,
+        () => sift(words, wider.letters, pattern, edit sifter),
+      )
+    }
+    :many(uses) => {
+      if @anchor_for(wider, uses, pattern) is some(anchor) { return @narrow(anchor, pattern) }
+
+      edit parts = @parts[..]
+      @walked.recall(
+        pattern,
+        limits.memory,
+        () => walk_again(dictionary, wider, uses, pattern, limits, edit parts),
+      )
+    }
+  }
+}
+
+// A slot is often given the same letter at some position, among different choices at the others.
+// Unless that's near the start, each walk would be long. So if few words have the letter there,
+// this finds those, which can be remembered and sifted each time.
+fn Surveyor.anchor_for(
+  edit self,
+  wider: Survey,
+  uses: [Uses],
+  pattern: [Letters],
+) -> Frozen<Survey>? {
+  position = try pattern.find_where(letters => letters.count_ones() == 1)
+  if position < 3 or uses_of(pattern[position], uses[position]) > @limits.shortlist { return none }
+
+  var anchor = List.filled(pattern.size, patterns.any_letter)
+  blank_uses = @survey(anchor).uses_at(position)
+  if uses_of(pattern[position], blank_uses) > @limits.shortlist { anchor = wider.letters }
+  anchor[position] = pattern[position]
+  @survey(anchor)
+}
+
+fn sift(words: Shortlist, wider: [Letters], pattern: [Letters], edit sifter: Sifter) -> Survey {
+  var letters = copy wider
+  fewer = words.sift(pattern, edit letters, edit sifter)
+  Survey { count: fewer.count, letters, detail: :few(fewer) }
+}
+
+fn walk_again(
+  dictionary: Dictionary,
+  wider: Survey,
+  uses: [Uses],
+  pattern: [Letters],
+  limits: Limits,
+  edit parts: [Part],
+) -> Survey {
+  var dropped = List.filled_by(pattern.size, at => wider.letters[at] & ~pattern[at])
+  while dropped.last() == 0 { dropped.pop() }
+
+  losses = List.filled_by(dropped.size, at => uses_of(dropped[at], uses[at]))
+  (at_least, at_most) = (wider.count - losses.sum(), wider.count - (losses.max() else 0))
+  if at_least <= limits.shortlist or 2 * at_least < wider.count {
+    plan = Plan {
+      keeps: if at_least <= limits.shortlist { limits.shortlist } else { 0 },
+      tallies: at_most > limits.shortlist,
+    }
+
+    return walk(dictionary, Query.of(pattern), plan, uses, limits, edit parts)
+  }
+
+  // Most of the words still fit, so it's quicker to find the others.
+  lost = walk(
+    dictionary,
+    Query { letters: wider.letters, marked: dropped },
+    Plan { keeps: 0, tallies: true },
+    uses,
+    limits,
+    edit parts,
+  )
+  var left = copy uses
+  for position, edit counts in left {
+    for letter, count in lost.uses_at(position) { counts[letter] -= count }
+  }
+
+  Survey.of_many(left)
+}
+
+// How many words a walk may keep, and whether it tallies them in case there are more.
+data Plan { keeps: Size, tallies: Bool }
+
+// One core's share of a walk.
+type Part {
+  walk: Walk = Walk(),
+  letters: List<Letters> = [],
+  count: Size = 0,
+  words: List<List<u64>> = [],
+  uses: List<Uses> = [],
+}
+
+// `likely` are the uses in a wider survey, if there is one.
+fn walk(
+  dictionary: Dictionary,
+  query: Query,
+  plan: Plan,
+  likely: [Uses],
+  limits: Limits,
+  edit all_parts: [Part],
+) -> Survey {
+  split_at = query.letters.find_where(letters => letters.count_ones() > 1) else 0
+  shares = if dictionary.end < limits.parallel_size or split_at > 1 {
+    [query.letters[split_at]].list()
+  } else {
+    share_out(query.letters[split_at], likely.get(split_at) else [1; alphabet_size])
+  }
+
+  edit parts = all_parts[..shares.size]
+  parts.parallel_each((i, edit part) => {
+    var letters = copy query.letters
+    letters[split_at] = shares[i]
+    part.run(dictionary, Query { letters, marked: query.marked }, plan)
   })
 
-  if @recent.size >= @room { @recent.clear() }
-  result = Frozen.of(survey)
-  @recent[pattern] = result
-  result
+  if parts.sum(part => Int(part.count)) <= plan.keeps {
+    length = query.letters.size
+    return Survey.of_few(Shortlist.of(parts.map(part => part.words[..]), length), length)
+  }
+
+  var uses = copy parts[0].uses
+  for part in parts[1..] {
+    for position, edit counts in uses {
+      for letter, count in part.uses[position] { counts[letter] += count }
+    }
+  }
+
+  Survey.of_many(uses)
+}
+
+// Deals out the letters, with the most used first, each to the part that has least to do.
+fn share_out(letters: Letters, uses: Uses) -> List<Letters> {
+  var order =
+    List.filled_by(alphabet_size, letter => letter).filter(letter => (letters >> letter) & 1 == 1)
+  order.sort_by(letter => -Int(uses[letter]))
+
+  var shares = List.filled(order.size.clamp(1, part_count), Letters(0))
+  var loads = List.filled(shares.size, 0)
+  for letter in order {
+    part = loads.find_min_by(load => load) else never
+    shares[part] |= u32(1) << letter
+    loads[part] += Int(uses[letter])
+  }
+
+  shares
+}
+
+fn Part.run(edit self, dictionary: Dictionary, query: Query, plan: Plan) {
+  var count: Size = 0
+  var words = List.filled(walks.plane_count(query.letters.size), List<u64>())
+  var uses = List.filled(if plan.tallies { query.letters.size } else { 0 }, [u32(0); alphabet_size])
+  var spelled = List<u64>()
+  @walk.run(dictionary, query, found => {
+    count += found.count
+    if plan.tallies { found.tally(edit uses) }
+    if count > plan.keeps { return }
+
+    spelled.grow_to(words.size * found.count, 0)
+    found.spell(edit spelled, 0, found.count)
+    for plane, edit own in words { own.extend(spelled.chunk(plane, found.count)) }
+  })
+
+  (@count, @words, @uses) = (count, words, uses)
 }

@@ -246,3 +246,28 @@ pub simd fn Found.spell(self, edit planes: [u64], first: Size, stride: Size) {
     }
   }
 }
+
+// Adds one to `uses[position][letter]` for each letter of each word. Words that begin alike are
+// next to each other, so each arc is looked at only once.
+pub simd fn Found.tally(self, edit uses: [[u32; alphabet_size]]) {
+  // Each run of words has an arc's index in its high half, and how many words come after it.
+  var runs = [u32(0); max_width + alphabet_size + 1], run_count: Int = @count
+  for i in 0..@count { runs[i + 1] = (u32(i) << 16) | u32(i + 1) }
+
+  bytes = @bytes
+  for position, level in reverse @levels {
+    nodes = @nodes[level.start..level.end]
+    edit counts = uses[position]
+    var merged = 0, words_before: u32 = 0, latest_parent = u32.max_value()
+    for i in 1..=run_count {
+      (node, words_so_far) = (nodes[runs[i] >> 16], runs[i] & 0xffff)
+      counts[letter_of(bytes, node)] += words_so_far - words_before
+      parent = u32(parent_of(node))
+      merged += Int(parent != latest_parent)
+      runs[merged] = (parent << 16) | words_so_far
+      (words_before, latest_parent) = (words_so_far, parent)
+    }
+
+    run_count = merged
+  }
+}
