@@ -57,9 +57,6 @@ type NotAPattern { text: Text }
 
 const byte_order_mark = "\u{feff}"
 
-// Each batch of matches takes a walk for each length, so smaller ones save memory but cost time.
-const batch_size = 24 << 20
-
 fn print_invented(count: Size, options: InventOptions) {
   for word in invent.words(count, options.seed) { Console.print(word) }
 }
@@ -103,7 +100,7 @@ fn print_matches(path: Path, given: [Text], options: MatchOptions) {
     add(matcher.count_lines(opened, texts))
   } else {
     // `add` can't be called beside a parallel loop. Lost output still makes `with_stdout` fail.
-    matcher.word_lines(opened, texts, batch_size, bytes => Stdout.write(bytes))
+    matcher.word_lines(opened, texts, matcher.Limits {}, bytes => Stdout.write(bytes))
   })
 }
 

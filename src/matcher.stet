@@ -1,7 +1,7 @@
 // Answers a list of patterns on all cores, each with a line such as "c?t: cat cot" or "c?t: 2".
 import parallel
 import ./dictionary { Dictionary }
-import ./sieves { Sieve }
+import ./sieves { Answers, Sieve }
 
 // So many patterns share a walk, if they're of one length. More would leave cores idle.
 const max_team_size = 2048
@@ -25,84 +25,102 @@ fn teams_of(texts: [[u8]]) -> List<Team> {
 
 fn sieve_for(team: Team, texts: [[u8]]) -> Sieve { Sieve.of(team.map(number => texts[number])) }
 
-fn count_matches(dictionary: Dictionary, texts: [[u8]]) -> List<Size> {
-  teams = teams_of(texts)
-  var counts = List.filled(texts.size, Size(0))
-  for i, own in parallel.map(teams, team => sieve_for(team, texts).counts(dictionary)) {
-    for member, number in teams[i] { counts[number] = own[member] }
+// Returns each pattern's team, and its number in that.
+fn seats_in(teams: [Team]) -> List<(Size, Size)> {
+  var seats = List.filled(teams.sum(team => Int(team.size)), (Size(0), Size(0)))
+  for i, team in teams {
+    for member, number in team { seats[number] = (i, member) }
   }
 
-  counts
+  seats
 }
 
 // The patterns have to be valid.
 pub fn count_lines(dictionary: Dictionary, texts: [[u8]]) -> List<u8> {
+  teams = teams_of(texts)
+  counts = parallel.map(teams, team => sieve_for(team, texts).counts(dictionary))
   var lines = List<u8>()
-  for number, count in count_matches(dictionary, texts) {
+  for number, (team, member) in seats_in(teams) {
     lines.extend(texts[number])
     lines.extend(": ")
-    lines.extend_number(count, 10)
+    lines.extend_number(counts[team][member], 10)
     lines.push('\n')
   }
 
   lines
 }
 
-// The words of some patterns in a row. Pattern i's are in `words` from `starts[i]`.
-type Batch { words: List<u8> = [], starts: List<Size> = [] }
+pub data Limits {
+  batch: Size = 1 << 15,    // patterns that are answered before any is written
+  room: Size = 128 << 20,   // bytes for their answers, or else the batch is made smaller
+  piece: Size = 256 << 10,  // bytes of lines that one core spells out at a time
+}
 
-// Passes on the lines in pieces. The words are counted first, so that about `batch_size` bytes of
-// them can be found at a time, while the batch before is being written.
+// So few patterns are given whatever room they need.
+const small_team_size = 16
+
+const pieces_per_round = 6
+
+// Passes on the lines in pieces.
 pub inline fn word_lines<E>(
   dictionary: Dictionary,
   texts: [[u8]],
-  batch_size: Size,
+  limits: Limits,
   add: nonblocking fn([u8]) fails E,
 ) {
-  counts = count_matches(dictionary, texts)
-  sizes = List.filled_by(texts.size, number => Size(counts[number] * (1 + texts[number].size)))
-  var cuts: List<Size> = [0], total = 0
-  for number, size in sizes {
-    total += size + sieves.slack
-    if total >= batch_size or number + 1 == sizes.size {
-      cuts.push(number + 1)
-      total = 0
+  var done: Size = 0, batch_size = limits.batch
+  while done < texts.size {
+    batch = texts[done..].first_items(batch_size)
+    teams = teams_of(batch)
+    answers = parallel.map(teams, team => {
+      room = if team.size > small_team_size { limits.room / teams.size } else { Size.largest() }
+      sieve_for(team, batch).answers(dictionary, room)
+    }) catch sieves.OutOfRoom(_) {
+      batch_size = batch.size.ceil_div(4)
+      continue
     }
-  }
 
-  var batches = List.filled(2, Batch {})
-  _ = batches.pipeline(
-    cuts.size - 1,
-    (i, edit batch) => {
-      batch.find(dictionary, texts[cuts[i]..cuts[i + 1]], sizes[cuts[i]..cuts[i + 1]])
-      true
-    },
-    (i, edit batch) => for member, start in batch.starts {
-      add(texts[cuts[i] + member])
-      add(":")
-      add(batch.words[start..][..sizes[cuts[i] + member]])
-      add("\n")
-    },
-  )
+    write_lines(batch, seats_in(teams), answers, limits.piece, add)
+    done += batch.size
+  }
 }
 
-fn Batch.find(edit self, dictionary: Dictionary, texts: [[u8]], sizes: [Size]) {
-  teams = teams_of(texts)
-  var starts = List.filled(texts.size, Size(0)), bounds: List<Int> = [0], total: Size = 0
-  for team in teams {
-    for number in team {
-      starts[number] = total
-      total += sizes[number] + sieves.slack
+// Other cores spell out the next pieces while this one passes some on.
+inline fn write_lines<E>(
+  texts: [[u8]],
+  seats: [(Size, Size)],
+  answers: [Answers],
+  piece_size: Size,
+  add: nonblocking fn([u8]) fails E,
+) {
+  var cuts: List<Size> = [0], size = 0
+  for number, (team, member) in seats {
+    size += texts[number].size + answers[team].size_of(member)
+    if size >= piece_size or number + 1 == seats.size {
+      cuts.push(number + 1)
+      size = 0
     }
-
-    bounds.push(total)
   }
 
-  @words.grow_to(total, 0)
-  parallel.parts(edit @words, bounds, (i, edit out) => {
-    var ends = teams[i].map(number => Size(starts[number] - bounds[i]))
-    sieve_for(teams[i], texts).write_words(dictionary, edit out, edit ends)
-  })
+  var rounds = List.filled(2, List.filled(pieces_per_round, List<u8>()))
+  _ = rounds.pipeline(
+    (cuts.size - 1).ceil_div(pieces_per_round),
+    (round, edit pieces) => {
+      own_cuts = cuts[round * pieces_per_round..]
+      pieces.truncate(own_cuts.size - 1)
+      pieces.parallel_each((i, edit piece) => {
+        piece.clear()
+        for number in own_cuts[i]..own_cuts[i + 1] {
+          (team, member) = seats[number]
+          piece.extend(texts[number])
+          piece.push(':')
+          answers[team].write(member, edit piece)
+          piece.push('\n')
+        }
+      })
 
-  @starts = starts
+      true
+    },
+    (_, edit pieces) => for piece in pieces { add(piece) },
+  )
 }

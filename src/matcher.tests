@@ -29,7 +29,8 @@ fn blank_out(word: Str, blanks: u64) -> Text {
   pattern
 }
 
-// Tries the patterns together, in batches of either size, and the first few by themselves.
+// Tries the patterns together, with plenty of room and with little, and the first few by
+// themselves.
 fn expect_same_as_scan(dictionary: Dictionary, list: [Text], queries: [Text]) {
   var counts = List<Text>(), lines = List<Text>()
   for pattern in queries {
@@ -40,16 +41,18 @@ fn expect_same_as_scan(dictionary: Dictionary, list: [Text], queries: [Text]) {
 
   texts = queries.map(pattern => pattern.bytes)
   expect count_lines(dictionary, texts).utf8_lossy() == counts.join("")
-  for batch_size in [2000, 1 << 20] {
-    expect lines_for(dictionary, texts, batch_size) == lines.join("")
+  for limits in [Limits {}, Limits { batch: 1000, room: 3000, piece: 100 }] {
+    expect lines_for(dictionary, texts, limits) == lines.join("")
   }
 
-  for i in 0..min(3, texts.size) { expect lines_for(dictionary, texts[i..=i], 1) == lines[i] }
+  for i in 0..min(3, texts.size) {
+    expect lines_for(dictionary, texts[i..=i], Limits {}) == lines[i]
+  }
 }
 
-fn lines_for(dictionary: Dictionary, texts: [[u8]], batch_size: Size) -> Text {
+fn lines_for(dictionary: Dictionary, texts: [[u8]], limits: Limits) -> Text {
   var lines = List<u8>()
-  word_lines(dictionary, texts, batch_size, piece => lines.extend(piece))
+  word_lines(dictionary, texts, limits, piece => lines.extend(piece))
   lines.utf8_lossy()
 }
 
@@ -71,7 +74,7 @@ test "and among several blocks of words of one length" {
   var rng = random.new(1)
   list =
     List.filled_by(3000, _ => List.filled_by(length, _ => 'a' + u8(rng.below(26))).utf8_lossy())
-  queries = List.filled_by(20, i => blank_out(list[i], ~(u64(1) << i)))
+  queries = List.filled_by(20, i => blank_out(list[i], ~(u64(1) << i))) + list[..5]
   expect_same_as_scan(dictionaries.open(packed(list)), list, queries)
 }
 

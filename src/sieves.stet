@@ -60,19 +60,43 @@ pub fn Sieve.counts(self, dictionary: Dictionary) -> List<Size> {
   counts
 }
 
-// A word is written in steps of this many bytes, so each pattern's words need as many to spare.
-pub const slack = 16
+// The words that fit some patterns. Most that fit one also fit others, so each is spelled once, and
+// a pattern has about a byte for each of its own.
+pub type Answers {
+  word_size: Size,  // with the space before it
+  words: List<u8> = [],
+  trails: List<Trail>,
+  memory: Size = 0,
+}
 
-// Writes each word that fits pattern i, after a space, at `ends[i]`, and moves that on.
-pub fn Sieve.write_words(self, dictionary: Dictionary, edit out: [u8], edit ends: [Size]) {
-  var spaced = List<u8>()
-  @each_block(dictionary, block => @write_block(block, edit spaced, edit out, edit ends))
+// The words are divided into pages. Each byte of a trail is the number of a word on the current
+// page, counting from 1, or else 0 to turn the page.
+data Trail { bytes: List<u8> = [], count: Size = 0 }
+
+const page_size = 255
+
+// A word is copied in one step of this many bytes, so both ends need as many to spare.
+const slack = 16
+
+pub type OutOfRoom {}
+
+// Fails if the answers take more than `room` bytes.
+pub fn Sieve.answers(self, dictionary: Dictionary, room: Size) -> Answers {
+  trails = List.filled(@clue_starts.size - 1, Trail {})
+  var answers = Answers { word_size: 1 + @letters.size, trails }
+  @each_block(dictionary, block => {
+    answers.add(self, block)
+    if answers.memory > room { fail OutOfRoom {} }
+  })
+
+  answers.words.grow_by(slack, 0)
+  answers
 }
 
 // Some words, as a walk spells them, and a row for each clue.
 data Block { planes: [u64], stride: Size, count: Size, rows: [Row] }
 
-inline fn Sieve.each_block(self, dictionary: Dictionary, visit: fn(Block)) {
+inline fn Sieve.each_block<E>(self, dictionary: Dictionary, visit: fn(Block) fails E) {
   stride = block_size + walks.max_found(@letters.size)
   plane_count = walks.plane_count(@letters.size)
   var planes = List.filled(plane_count * stride, u64(0)), waiting: Size = 0
@@ -141,50 +165,92 @@ inline fn Sieve.matches(self, pattern: Size, rows: [Row], present: Row) -> Row {
 
 simd fn Sieve.count_block(self, block: Block, edit counts: [Size]) {
   present = block.present()
-  for pattern, edit count in counts {
-    matches = @matches(pattern, block.rows, present)
-    var sum: u64 = 0
-    for k in 0..lanes { sum +%= u64(matches[k].count_ones()) }
-    count += Int(sum)
+  for pattern, edit count in counts { count += count_bits(@matches(pattern, block.rows, present)) }
+}
+
+simd fn Answers.add(edit self, sieve: Sieve, block: Block) {
+  present = block.present()
+  var wanted = [u64(0); lanes]
+  for pattern in 0..@trails.size {
+    matches = sieve.matches(pattern, block.rows, present)
+    for k in 0..lanes { wanted[k] |= matches[k] }
+  }
+
+  // Each word that some pattern wants is spelled, and gets a page and a number there.
+  first_page = @words.size / @word_size / page_size
+  var pages = [u8(0); block_size], numbers = [u8(0); block_size]
+  var word_count = @words.size / @word_size
+  each_set_bit(wanted, word => {
+    (pages[word], numbers[word]) =
+      (u8(word_count / page_size - first_page), u8(word_count % page_size + 1))
+    word_count += 1
+    @words.push(' ')
+    for plane in 0..walks.plane_count(@word_size - 1) {
+      @words.put_le64(block.planes[plane * block.stride + word] + 0x6161_6161_6161_6161)
+    }
+
+    @words.truncate(word_count * @word_size)
+    @memory += @word_size
+  })
+
+  last_page = (word_count - 1) / page_size
+  for pattern, edit trail in @trails {
+    matches = sieve.matches(pattern, block.rows, present)
+    count = count_bits(matches)
+    if count == 0 { continue }
+
+    // Before a match come the earlier ones, and a zero for each earlier page.
+    @memory += trail.count + count + last_page - trail.bytes.size
+    trail.bytes.grow_to(trail.count + count + last_page, 0)
+    edit bytes = trail.bytes[trail.count + first_page..]
+    var earlier: Size = 0
+    each_set_bit(matches, word => {
+      bytes[earlier + pages[word]] = numbers[word]
+      earlier += 1
+    })
+
+    trail.count += count
   }
 }
 
-simd fn Sieve.write_block(
-  self,
-  block: Block,
-  edit spaced: List<u8>,
-  edit out: [u8],
-  edit ends: [Size],
-) {
-  size = 1 + @letters.size
-  room = size.round_up(slack)
-  spaced.grow_to(block.count * room + 1, 0)
-  for plane in 0..walks.plane_count(@letters.size) {
-    for i, letters in block.planes[plane * block.stride..][..block.count] {
-      spaced.store_le64(i * room + 1 + plane * letters_per_plane, letters + 0x6161_6161_6161_6161)
+inline fn count_bits(row: Row) -> Size {
+  var sum: u64 = 0
+  for k in 0..lanes { sum += u64(row[k].count_ones()) }
+  Int(sum)
+}
+
+inline fn each_set_bit(row: Row, visit: fn(Size)) {
+  var busy_lanes: u64 = 0
+  for k in 0..lanes { busy_lanes |= u64(row[k] != 0) << k }
+  while busy_lanes != 0 {
+    lane = masks.first_set_bit(busy_lanes)
+    busy_lanes = masks.clear_first_set_bit(busy_lanes)
+    var left = row[lane]
+    while left != 0 {
+      visit(64 * lane + masks.first_set_bit(left))
+      left = masks.clear_first_set_bit(left)
     }
   }
+}
 
-  for i in 0..block.count { spaced[i * room] = ' ' }
+// How many bytes `write` adds.
+pub fn Answers.size_of(self, pattern: Size) -> Size { @trails[pattern].count * @word_size }
 
-  present = block.present()
-  for pattern, edit end in ends {
-    matches = @matches(pattern, block.rows, present)
-    var busy_lanes: u64 = 0, at: Int = end
-    for k in 0..lanes { busy_lanes |= u64(matches[k] != 0) << k }
-    while busy_lanes != 0 {
-      lane = masks.first_set_bit(busy_lanes)
-      busy_lanes = masks.clear_first_set_bit(busy_lanes)
-      var left = matches[lane]
-      while left != 0 {
-        from = (64 * lane + masks.first_set_bit(left)) * room
-        left = masks.clear_first_set_bit(left)
-        out[at..at + slack].copy_from(spaced[from..from + slack])
-        if room > slack { out[at..at + size].copy_from(spaced[from..from + size]) }
-        at += size
-      }
-    }
-
-    end = at
+// Adds each word that fits the pattern, after a space.
+pub simd fn Answers.write(self, pattern: Size, edit out: List<u8>) {
+  var to: Size = out.size
+  out.grow_by(@size_of(pattern) + slack, 0)
+  edit bytes = out[..]
+  size = @word_size
+  var page: Size = 0
+  for number in @trails[pattern].bytes {
+    is_turn = Int(number == 0)
+    from = (page + Int(number) - 1 + is_turn) * size
+    bytes[to..to + slack].copy_from(@words[from..from + slack])
+    if size > slack and number > 0 { bytes[to..to + size].copy_from(@words[from..from + size]) }
+    to += size & (is_turn - 1)
+    page += page_size & -is_turn
   }
+
+  out.truncate(to)
 }
