@@ -22,7 +22,7 @@ type Packer {
   word_count: Size = 0,
 }
 
-const drafts_per_round = 6
+const drafts_per_round = 4
 
 // Returns the packed file. Each draft is given at least `stretch_size` bytes of words.
 pub fn pack(list: WordList, stretch_size: Size = 1 << 16) -> List<u8> {

@@ -24,10 +24,10 @@ pub type Register {
 
 // The table grows if there are more states than expected.
 pub fn Register.new(expected_states: Size, max_size: Size) -> Register {
-  Register {
-    table: List.filled(expected_states + row_size, 0),
-    place_mask: (u64(1) << max_size.bit_width()) - 1,
-  }
+  // Writing the zeros has the system supply the pages now, on all cores, and not one at a time.
+  var table = List.filled(expected_states + row_size, u64(0))
+  table.parallel_chunks(1 << 16, (_, edit part) => part.fill(0))
+  Register { table, place_mask: (u64(1) << max_size.bit_width()) - 1 }
 }
 
 // Returns the automaton.
