@@ -3,7 +3,6 @@
 // The automaton is a run of states, with the start state first. A state is its arcs, in
 // alphabetical order, and is known by its offset. Every arc points forward, so there are no cycles.
 // The one state that has no arcs takes no bytes, and its offset is the end of the automaton.
-
 import ./arcs
 import ./audit
 import ./envelope
@@ -78,6 +77,7 @@ pub inline fn Dictionary.step_at(self, at: Size) -> Step {
 // Reads each state once, in order. By then it has seen every arc that may lead to that state.
 fn Dictionary.check_arcs(self) {
   claim terminates
+  claim never panics
 
   // For each offset that's still ahead, this is how many prefixes lead there. Each prefix begins a
   // different word, so a count that overflows is more than any file can say that it holds.

@@ -178,6 +178,7 @@ fn sift(words: Shortlist, wider: [Letters], pattern: [Letters], edit sifter: Sif
   Survey { count: fewer.count, letters, detail: :few(fewer) }
 }
 
+// Walks for the pattern's words, or for those that it has lost since the wider survey.
 fn walk_again(
   dictionary: Dictionary,
   wider: Survey,
@@ -223,13 +224,13 @@ data Plan { keeps: Size, tallies: Bool }
 // One core's share of a walk.
 type Part {
   walk: Walk = Walk(),
-  letters: List<Letters> = [],
   count: Size = 0,
   words: List<List<u64>> = [],
   uses: List<Uses> = [],
 }
 
-// `likely` are the uses in a wider survey, if there is one.
+// Divides the walk among the cores by its first letter that isn't known. `likely` are the uses in a
+// wider survey, if there is one.
 fn walk(
   dictionary: Dictionary,
   query: Query,

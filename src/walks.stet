@@ -56,6 +56,7 @@ pub fn Walk.new() -> Walk { Walk {} }
 // Some of the words that were found, as the last level's arcs.
 pub type Found { bytes: [u8], nodes: [u64], levels: [Level], pub readonly count: Size }
 
+// Visits the words in alphabetical order, some at a time.
 pub inline fn Walk.run<E>(
   edit self,
   dictionary: Dictionary,
@@ -82,6 +83,8 @@ pub inline fn Walk.run<E>(
   }
 }
 
+// Goes on until the last level has some words, or there are no more. This isn't `simd`, so that
+// the loops which it calls aren't inlined, and each has the registers to itself.
 fn Walk.find_more(edit self, dictionary: Dictionary, query: Query) -> Bool {
   length = query.letters.size
   width = width_for(length)
@@ -127,7 +130,8 @@ fn Walk.find_more(edit self, dictionary: Dictionary, query: Query) -> Bool {
 
 data Filter { if_marked: Letters, if_unmarked: Letters, length_bit: u8 }
 
-// Reads the states until `width` arcs have passed the filter. Returns how many there were of each.
+// Reads up to `count` states, until `width` arcs have passed the filter. Returns how many there
+// were of each.
 simd fn follow(
   dictionary: Dictionary,
   states: [u64],
@@ -181,6 +185,8 @@ simd fn follow(
   (count, size)
 }
 
+// Returns a bit for each byte that starts a wanted arc of this state, and for each that starts the
+// last arc of any.
 inline fn read_window(bytes: [u8], hints: [u8], node: u64, tables: [u8; 64]) -> (u32, u32) {
   at = Int(node & offset_mask)
   (heads, own_hints) = (bytes[at..at + window], hints[at..at + window])
@@ -190,7 +196,7 @@ inline fn read_window(bytes: [u8], hints: [u8], node: u64, tables: [u8; 64]) -> 
   (~unwanted & (lasts ^ (lasts -% 1)), lasts)
 }
 
-// The last row may run on past `count`.
+// Works out the state that each arc leads to. The last row may run on past `count`.
 simd fn find_targets(
   dictionary: Dictionary,
   nodes: [u64],
@@ -250,7 +256,8 @@ pub simd fn Found.spell(self, edit planes: [u64], first: Size, stride: Size) {
 // Adds one to `uses[position][letter]` for each letter of each word. Words that begin alike are
 // next to each other, so each arc is looked at only once.
 pub simd fn Found.tally(self, edit uses: [[u32; alphabet_size]]) {
-  // Each run of words has an arc's index in its high half, and how many words come after it.
+  // Each run of words has an arc's index in its high half, and in its low half how many words there
+  // are up to its end.
   var runs = [u32(0); max_width + alphabet_size + 1], run_count: Int = @count
   for i in 0..@count { runs[i + 1] = (u32(i) << 16) | u32(i + 1) }
 

@@ -33,10 +33,13 @@ for column in $(seq 15); do cut -c "$column" filled.txt | paste -s -d '\0'; done
 cat filled.txt columns.txt | tr '#' '\n' | grep .. | sort -u > entries.txt
 test "$(comm -12 entries.txt words.txt | wc -l)" -eq 80
 
-# An open square of 8 by 8 is too hard for a small budget.
+# It's the fill that the first version found.
+test "$(cksum < filled.txt)" = "1517815170 240"
+
+# An open square of 8 by 8 is too hard for the budget.
 code=0
 for row in $(seq 8); do echo ........; done > hard.txt
-"$PROGRAM" fill words.xwd hard.txt --budget 50 > filled.txt 2> error.txt || code=$?
+"$PROGRAM" fill words.xwd hard.txt > filled.txt 2> error.txt || code=$?
 test "$code" -eq 3
 test ! -s filled.txt
 grep -q 'budget ran out' error.txt

@@ -22,3 +22,13 @@ awk 'NR % 25 == 0' patterns.txt | while read -r pattern; do
   echo "$pattern: $(grep -x "$pattern" words.txt | paste -s -d ' ')"
 done > scanned.txt
 awk 'NR % 25 == 0' matches.txt | cmp - scanned.txt
+
+# The counts agree with the words.
+"$PROGRAM" match words.xwd --count < patterns.txt > counts.txt
+awk '{ print $1, NF - 1 }' matches.txt | cmp - counts.txt
+
+# The file is the one that the first version wrote, whatever the order, case and line endings.
+test "$(cksum < words.xwd)" = "4010380410 1883693"
+awk 'BEGIN { srand(1) } { print rand(), toupper($0) "\r" }' words.txt | sort | cut -d ' ' -f 2 |
+  "$PROGRAM" pack - -o shuffled.xwd
+cmp words.xwd shuffled.xwd
