@@ -70,7 +70,8 @@ test "and so it does among thousands of words" {
 }
 
 test "and among several blocks of words of one length" {
-  length = each(4, 17)
+  set_time_limit(120s)
+  length = each(4, 17, 70)
   var rng = random.new(1)
   list =
     List.filled_by(3000, _ => List.filled_by(length, _ => 'a' + u8(rng.below(26))).utf8_lossy())

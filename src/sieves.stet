@@ -28,12 +28,16 @@ pub type Sieve {
 pub fn Sieve.of(texts: [[u8]]) -> Sieve {
   length = texts[0].size
   var sieve = Sieve { letters: List.filled(length, 0) }
+  for text in texts {
+    for position, symbol in text { sieve.letters[position] |= letters_for(symbol) }
+  }
+
   var numbers = List.filled(length * alphabet_size, Size(0))  // These count from 1.
   for text in texts {
     for position, symbol in text {
-      letters = patterns.letters_for(symbol) else panic("not a pattern")
-      sieve.letters[position] |= letters
-      if letters == patterns.any_letter { continue }
+      // A blank isn't a clue, and nor is a letter that the walk will insist on.
+      letters = letters_for(symbol)
+      if letters == sieve.letters[position] { continue }
 
       letter = letters.trailing_zeros()
       edit number = numbers[position * alphabet_size + letter]
@@ -52,6 +56,8 @@ pub fn Sieve.of(texts: [[u8]]) -> Sieve {
   sieve.clues_by_position.sort_by_int(number => sieve.clues[number].position)
   sieve
 }
+
+fn letters_for(symbol: u8) -> Letters { patterns.letters_for(symbol) else panic("not a pattern") }
 
 // Returns how many words fit each pattern.
 pub fn Sieve.counts(self, dictionary: Dictionary) -> List<Size> {
@@ -97,20 +103,22 @@ pub fn Sieve.answers(self, dictionary: Dictionary, room: Size) -> Answers {
 data Block { planes: [u64], stride: Size, count: Size, rows: [Row] }
 
 inline fn Sieve.each_block<E>(self, dictionary: Dictionary, visit: fn(Block) fails E) {
-  stride = block_size + walks.max_found(@letters.size)
-  plane_count = walks.plane_count(@letters.size)
+  // A walk finds fewer long words at a time, and their blocks are smaller too.
+  max_found = walks.max_found(@letters.size)
+  capacity = min(block_size, max_found)
+  (stride, plane_count) = (capacity + max_found, walks.plane_count(@letters.size))
   var planes = List.filled(plane_count * stride, u64(0)), waiting: Size = 0
   var rows = List.filled(@clues.size, [u64(0); lanes]), walk = Walk()
   walk.run(dictionary, Query.of(@letters), found => {
     found.spell(edit planes, waiting, stride)
     waiting += found.count
-    if waiting < block_size { return }
+    if waiting < capacity { return }
 
     var first: Size = 0
-    while waiting >= block_size {
-      @fill_rows(planes[first..], stride, edit rows)
-      visit(Block { planes: planes[first..], stride, count: block_size, rows })
-      (first, waiting) = (first + block_size, waiting - block_size)
+    while waiting >= capacity {
+      @fill_rows(planes[first..], stride, capacity, edit rows)
+      visit(Block { planes: planes[first..], stride, count: capacity, rows })
+      (first, waiting) = (first + capacity, waiting - capacity)
     }
 
     for plane in 0..plane_count {
@@ -119,20 +127,22 @@ inline fn Sieve.each_block<E>(self, dictionary: Dictionary, visit: fn(Block) fai
   })
 
   if waiting > 0 {
-    @fill_rows(planes, stride, edit rows)
+    @fill_rows(planes, stride, waiting, edit rows)
     visit(Block { planes, stride, count: waiting, rows })
   }
 }
 
-simd fn Sieve.fill_rows(self, planes: [u64], stride: Size, edit rows: [Row]) {
+simd fn Sieve.fill_rows(self, planes: [u64], stride: Size, count: Size, edit rows: [Row]) {
+  require count <= block_size
+
   var column = [u8(0); block_size], position = -1
   for number in @clues_by_position {
     clue = @clues[number]
     if clue.position != position {
       position = clue.position
-      plane = planes[position / letters_per_plane * stride..][..block_size]
+      plane = planes[position / letters_per_plane * stride..][..count]
       shift = 8 * (clue.position % letters_per_plane)
-      for i in 0..block_size { column[i] = u8.wrap(plane[i] >> shift) }
+      for i in 0..count { column[i] = u8.wrap(plane[i] >> shift) }
     }
 
     edit row = rows[number]
@@ -142,7 +152,7 @@ simd fn Sieve.fill_rows(self, planes: [u64], stride: Size, edit rows: [Row]) {
   }
 }
 
-// A block that isn't full has leftover letters after its words.
+// A block that isn't full has bits to spare in each row.
 fn Block.present(self) -> Row {
   var row = [u64(0); lanes]
   for lane in 0..lanes {
