@@ -90,11 +90,27 @@ test "invented words fill a grid as they do in the plain filler" {
   expect_same_as_plain(puzzle, invent.words(4000, 1), 300, [100])
 }
 
-test "so do the words of a grid that has more slots than one number has bits" {
+// Which word gets the blame seldom changes the number of tries, so this needs many hard grids.
+// Their first 70 slots are written in, so that the blame is past the bits of one number.
+test "so do random words, through many jumps back" {
   set_time_limit(120s)
-  list = List.filled_by(26 * 26, i => ['a' + u8(i / 26), 'a' + u8(i % 26)].utf8_lossy())
-  puzzle = "..#".repeat(70) + "...."
-  expect_same_as_plain(puzzle, list.first_items(each(69, 70)).list() + ["abcd"], 200, [30])
+  var rng = random.new(each(0..24))
+  written = List.filled_by(70, i => ['a' + u8(i / 26), 'a' + u8(i % 26)].utf8_lossy())
+  rows = written.map(word => word + "#####").join("\n#######\n")
+  var list = copy written
+  for (length, count) in [(3, 130), (7, 60)] {
+    for _ in 0..count {
+      list.push(List.filled_by(length, _ => 'a' + u8(rng.below(8))).utf8_lossy())
+    }
+  }
+
+  puzzle = "...#...\n...#...\n.......\n##...##\n.......\n...#...\n...#...\n#######\n" + rows
+  expect_same_as_plain(puzzle, list, 400, [30])
+}
+
+test "and in a grid that has one slot too many" {
+  list = List.filled_by(each(69, 70), i => ['a' + u8(i / 26), 'a' + u8(i % 26)].utf8_lossy())
+  expect_same_as_plain("..#".repeat(70) + "....", list + ["abcd"], 200, [30])
 }
 
 // The rest of this file also compares the filler with trying every letter in the grid's text.

@@ -36,6 +36,14 @@ test "$(comm -12 entries.txt words.txt | wc -l)" -eq 80
 # It's the fill that the first version found.
 test "$(cksum < filled.txt)" = "1517815170 240"
 
+# From so few words, this took the first version 974 tries. Settling the slots in another order
+# blames other words for the dead ends, and takes far more.
+"$PROGRAM" invent 16000 --seed 2 | "$PROGRAM" pack - -o few.xwd
+"$PROGRAM" fill few.xwd grid.txt --budget 974 > filled.txt
+code=0
+"$PROGRAM" fill few.xwd grid.txt --budget 973 2> error.txt || code=$?
+test "$code" -eq 3
+
 # An open square of 8 by 8 is too hard for the budget.
 code=0
 for row in $(seq 8); do echo ........; done > hard.txt
