@@ -7,6 +7,11 @@
   so that no word is dropped or respelled unnoticed.
 - **Does a word that the setter wrote out in full have to be listed?** The spec wants a listed word
   in every slot, so it does. A theme entry has to be added to the list first.
+- **May a search keep the words that it has found?** The spec wants the file's bytes walked without
+  unpacking them. Every word is found by such a walk, and no list or index of the whole dictionary is
+  built. But `fill` keeps a slot's candidates once there are 4,096 or fewer, and about 20 MB of
+  recent results, which for a short list can be most of its words. `match` keeps a batch's answers
+  until they're printed.
 
 ## Rules that must always hold
 1. The packed file holds exactly the words that went in.
@@ -30,6 +35,6 @@
 - A slot is a run of two or more squares, across or down. A blank that's in no slot is refused, since
   no word would fill it.
 - Every slot costs at least one try of the budget, even one that the setter wrote out in full.
-- The same words and grid always give the same fill. A grid that isn't finished isn't printed.
+- The same words and grid always give the same fill, on any number of cores. A grid that isn't finished isn't printed.
 - `invent` gives different words of two or more letters, in alphabetical order, and the same ones
   for the same count and `--seed`.

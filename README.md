@@ -35,12 +35,22 @@ gives up after trying 10,000 words, or as many as `--budget` says.
 
 Half a million invented words take 4.8 MB as text and 1.9 MB packed. On a four-core machine:
 
-| Job | Time |
-|-|-|
-| Packing them | 0.2 s |
-| Matching 5,000 slots that have 30% of their letters | 2 s, on all cores |
-| Filling the 15 by 15 grid in examples/ | 0.6 s |
-| Using up the default budget on an open 8 by 8 square | 35 s |
+| Job | Time | Memory |
+|-|-|-|
+| Packing them, sorted or not | 0.05 s | 24 MB |
+| Packing 5 million | 0.4 s | 143 MB |
+| Counting the matches for 20,000 partly filled slots | 0.03 s | 12 MB |
+| Listing those matches, which are 127 MB of text | 0.11 s | 52 MB |
+| Filling a 15 by 15 grid of 66 to 78 slots | 0.04 to 0.09 s | 13 MB |
+| Using up the default budget on an open 8 by 8 square | 0.15 s | 18 MB |
+| Using it up on a 15 by 15 grid of only 44 slots | 10 s | 41 MB |
+
+`python3 bench/heavy_day.py FOLDER ./crossfill` times those jobs, and checks that a later build gives
+the same answers.
+
+Opening a file notes how long the words through each arc are, in as many bytes again as the file, so
+that a search can skip arcs. Patterns of one length share a single walk. `fill` walks the file for
+each slot until it has no more than 4,096 candidates, and from then on sifts the ones that it found.
 
 The format is described at the top of src/envelope.stet, src/dictionary.stet and src/arcs.stet.
 
@@ -49,8 +59,9 @@ The format is described at the top of src/envelope.stet, src/dictionary.stet and
 **Proved**
 - A good file that's cut short anywhere, or has any one byte changed, is refused. So is any file
   whose size or checksum isn't the one that it states.
-- Opening a file can't crash, whatever its bytes, short of running out of memory. The check of its
-  arcs always ends.
+- Checking a file's size and checksum can't crash, whatever its bytes. Nor can the plain check of
+  its arcs, short of running out of memory, and that always ends. But it only runs to say what's
+  wrong with a file that the fast check has refused.
 - The encoding of a single arc reads back as it was written, and a shorter distance never takes more
   bytes than a longer one.
 
@@ -63,8 +74,11 @@ The format is described at the top of src/envelope.stet, src/dictionary.stet and
 **Only tested**
 - The file holds exactly the words that went in, and the automaton is minimal.
 - A pattern finds the same words as a scan of the list.
-- Arcs that point astray are refused, even if the checksum fits, and a search of a file that was
-  accepted doesn't crash.
+- Arcs that point astray are refused, even if the checksum fits. The fast check that does so is
+  compared with the plain one, and so is the walk's own decoding of arcs with the proved one.
+- Neither that fast check nor a search of a file that it accepted crashes.
+- The packer writes the same bytes as a plain version, and the filler finds the same fill as one, in
+  the same number of tries.
 - A grid is only called impossible if it is. That's compared with trying every letter on small
   grids, and tried on larger ones that are known to have a fill.
 - A crash or a full disk during `pack` leaves the old file or the new one.
