@@ -68,9 +68,16 @@ pub inline fn decode(bytes: u64) -> (Arc, ArcSize) {
 // `end` is the automaton's. One that points before the start wraps around. It has no guard, so a
 // loop over a row of arcs is vectorized.
 pub inline fn target(bytes: u64, at: u64, end: u64) -> u64 {
+  claim result == u64.wrap(decoded_target(bytes, at, end))
+
   extra = ((bytes >> 7) | 0x80).trailing_zeros() & 7
   address = (bytes >> (8 + extra)) & ((u64(1) << (8 * extra - extra)) - 1)
   if address & 1 == 0 { at +% u64(1 + extra) +% (address >> 1) } else { end -% (address >> 1) }
+}
+
+pub spec fn decoded_target(bytes: u64, at: Int, end: Int) -> Int {
+  (arc, size) = decode(bytes)
+  if arc.anchor is :after_arc { at + size + arc.distance } else { end - arc.distance }
 }
 
 // Every arc reads back as it was written, whatever bytes come after it.
