@@ -1,5 +1,5 @@
 // The fast check of an automaton's arcs, on all cores. It accepts just what the plain check in
-// src/dictionary.stet does, but doesn't say what's wrong with the rest.
+// src/flaws.stet does, but doesn't say what's wrong with the rest.
 //
 // First it finds where each arc and state starts. Then it goes backward, so that it has counted the
 // words that follow a state by the time that it meets an arc which leads there.

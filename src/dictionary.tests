@@ -1,4 +1,5 @@
 import random
+import ./flaws { Flaw }
 import ./invent
 import ./lengths
 import ./samples { automaton_of }
@@ -29,25 +30,26 @@ fn check(automaton: [u8], word_count: u32) {
 
 // The audit has to agree with the plain check, however the file is divided among tasks.
 fn expect_same_verdict(automaton: [u8], word_count: u32) {
-  plain = unchecked(envelope.seal(automaton, word_count), automaton.size, word_count)
+  padded_file = envelope.seal(automaton, word_count) + List.filled(window, u8(0))
+  plain = automaton_in(padded_file, automaton.size)
   var is_sound = true
-  plain.check_arcs() catch _ { is_sound = false }
+  flaws.check_arcs(plain, word_count) catch _ { is_sound = false }
   for part_size in [3, 40, 1 << 13] {
-    hints = audit.hints_if_sound(plain.bytes(), plain.end, word_count, part_size)
+    hints = audit.hints_if_sound(plain.bytes, plain.end, word_count, part_size)
     expect hints.map(all => copy all[..plain.end])
-      == if is_sound { plain.plain_hints() } else { none }
+      == if is_sound { plain_hints(plain) } else { none }
   }
 }
 
-fn Dictionary.plain_hints(self) -> List<u8> {
+fn plain_hints(automaton: Automaton) -> List<u8> {
   var steps = List<(Size, Step)>(), at: Size = 0
-  while at < @end {
-    steps.push((at, @step_at(at)))
-    at = @step_at(at).next
+  while at < automaton.end {
+    steps.push((at, automaton.step_at(at)))
+    at = automaton.step_at(at).next
   }
 
   // These are the lengths of the words through each arc, or a later one of its state.
-  var hints = List.filled(@end, u8(0)), onward = List.filled(@end + 1, Set<Int>())
+  var hints = List.filled(automaton.end, u8(0)), onward = List.filled(automaton.end + 1, Set<Int>())
   for (start, step) in reverse steps {
     var own = Set.of(onward[step.target].map(length => length + 1))
     if step.ends_word { own.add(1) }

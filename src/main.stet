@@ -5,6 +5,7 @@ import system
 import ./dictionary { Dictionary }
 import ./envelope
 import ./filler
+import ./flaws
 import ./grids
 import ./invent
 import ./matcher
@@ -142,7 +143,7 @@ fn main() -> u8 {
       filler.Unfilled(:out_of_budget) =>
         report(:out_of_budget, "the search budget ran out, though a fill may exist (see --budget)")
       envelope.Damage(e) => report(:damaged, "the dictionary is refused: {e.message}")
-      dictionary.Flaw(e) => report(:damaged, "the dictionary is refused: {e.message}")
+      flaws.Flaw(e) => report(:damaged, "the dictionary is refused: {e.message}")
     }
   }
 

@@ -1,0 +1,55 @@
+// Lemmas about how an automaton's arcs lie, and how its words add up.
+part of automata
+
+// The next arc starts where this one ends, and none starts inside it.
+pub proof fn arcs_adjoin(automaton: Automaton, at: Int) {
+  require automaton.starts_arc(at)
+
+  spec next = automaton.next(at)
+  claim every inside in at..next { automaton.arc_over(inside) == at }
+  claim automaton.arc_over(next) == next
+  claim automaton.lowest_letter(next)
+    == if automaton.is_last(at) { 0 } else { automaton.letter(at) + 1 }
+
+  prove every inside in at..next { automaton.arc_over(inside) == at } by {
+    unfold automaton.arc_over(inside)
+  }
+
+  prove automaton.arc_over(next - 1) == at
+  unfold automaton.arc_over(next)
+}
+
+// The byte at `at` is in an arc.
+pub proof fn is_in_arc(automaton: Automaton, at: Int) {
+  require 0 <= at < automaton.end
+  decreases at
+  claim automaton.starts_arc(automaton.arc_over(at))
+
+  unfold automaton.arc_over(at)
+  if at > 0 { is_in_arc(automaton, at - 1) }
+}
+
+pub proof fn first_state(automaton: Automaton) {
+  claim automaton.starts_state(0)
+
+  unfold automaton.arc_over(0)
+}
+
+// A sound arc doesn't run past the end, or lead into itself.
+pub proof fn target_follows_arc(automaton: Automaton, at: Int) {
+  require automaton.starts_arc(at), automaton.leads_on(at)
+  claim automaton.next(at) <= automaton.target(at)
+
+  arcs_adjoin(automaton, at)
+}
+
+pub proof fn arcs_have_words(automaton: Automaton, word_count: Int, at: Int) {
+  require automaton.is_sound(word_count), automaton.starts_arc(at)
+  decreases automaton.end - at
+  claim automaton.words_from(at) > 0
+
+  unfold automaton.words_from(at)
+  if automaton.target(at) < automaton.end {
+    arcs_have_words(automaton, word_count, automaton.target(at))
+  }
+}
