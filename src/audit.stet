@@ -3,9 +3,12 @@
 //
 // First it finds where each arc and state starts. Then it goes backward, so that it has counted the
 // words that follow a state by the time that it meets an arc which leads there.
+part proofs/audit
+
 import masks
 import parallel
 import ./arcs
+import ./automata { Automaton }
 import ./lengths
 import ./patterns { alphabet_size }
 
@@ -27,26 +30,19 @@ type Batch { first: Size = 0, links: List<u64> = [] }
 
 type Astray {}
 
-// Returns the hints of src/lengths.stet if the automaton is sound. A task is given about
-// `part_size` bytes. The bytes have to go on past the automaton's end, and so do the hints.
+// Returns the hints of src/lengths.stet if the automaton is sound. They go on past its end. A task
+// is given about `part_size` bytes.
 pub fn hints_if_sound(
-  bytes: [u8],
-  end: Size,
+  automaton: Automaton,
   word_count: u32,
   part_size: Size = 1 << 16,
 ) -> List<u8>? {
-  require end + arcs.max_size <= bytes.size, end < 1 << 48, part_size > 0
+  require part_size > 0
 
-  var marks = List.filled((end / block_size + 2) * block_size, u8(0))
-  bounds = part_bounds(bytes, end, part_size)
-  verdicts = parallel.map_parts(edit marks, bounds, (part, edit own) => {
-    mark_arcs(bytes[bounds[part]..], edit own)
-  })
-
-  if verdicts.has(false) { return none }
-
+  (bytes, end) = (automaton.bytes, automaton.end)
+  var marks = try marks_if_in_order(automaton, part_size)
   marks[end] = starts_state
-  blocks = blocks_of(marks)
+  blocks = blocks_of(automaton, marks)
   marks[end] = 0
 
   // Each arc's hint replaces its marks.
@@ -64,26 +60,73 @@ pub fn hints_if_sound(
   if census.comes_to(word_count) { marks } else { none }
 }
 
-// Divides the automaton between its states.
-fn part_bounds(bytes: [u8], end: Size, part_size: Size) -> List<Int> {
-  var bounds: List<Int> = [0]
-  for at in part_size..end by part_size {
-    if state_between(bytes, at, min(at + part_size, end)) is some(state) { bounds.push(state) }
+// Returns none unless the automaton is whole states, whose letters are valid and in order.
+fn marks_if_in_order(automaton: Automaton, part_size: Size) -> List<u8>? {
+  require part_size > 0
+  claim (result is not none) == are_whole_states(automaton, 0, automaton.end)
+  claim if result is some(marks) {
+    marks.size == (automaton.end / block_size + 2) * block_size
+      and every at, mark in marks { mark == mark_for(automaton, at) }
   }
 
-  bounds.push(end)
+  claim never panics
+  claim terminates
+
+  var marks = List.filled((automaton.end / block_size + 2) * block_size, u8(0))
+  bounds = part_bounds(automaton, part_size)
+  verdicts = parallel.map_parts(edit marks, bounds, (part, edit own) => {
+    invariant every at, mark in marks {
+      mark == if at < bounds[part] { mark_for(automaton, at) } else { 0 }
+    }
+
+    mark_arcs(automaton, bounds[part], edit own)
+  })
+
+  proof parts_are_whole(automaton, bounds, verdicts, verdicts.size)
+  if verdicts.has(false) { none } else { marks }
+}
+
+// Divides the automaton between its states.
+fn part_bounds(automaton: Automaton, part_size: Size) -> List<Int> {
+  require part_size > 0
+  claim result.size >= 2 and result[0] == 0 and result[result.size - 1] == automaton.end
+  claim every k in 1..result.size { 0 <= result[k - 1] <= result[k] <= automaton.end }
+  claim every k in 0..result.size - 1 { automaton.starts_state(result[k]) }
+
+  proof automata.first_state(automaton)
+  var bounds: List<Int> = [0]
+  for at in part_size..automaton.end by part_size {
+    invariant bounds.size > 0 and bounds[0] == 0 and bounds[bounds.size - 1] <= at
+    invariant every k in 1..bounds.size { 0 <= bounds[k - 1] <= bounds[k] <= automaton.end }
+    invariant every bound in bounds { automaton.starts_state(bound) }
+
+    to = min(at + part_size, automaton.end)
+    if state_between(automaton, at, to) is some(state) { bounds.push(state) }
+  }
+
+  bounds.push(automaton.end)
   bounds
 }
 
 // Finds where some state starts, without reading all the arcs before it. An arc starts at one of
 // any eight bytes in a row, so this reads on from each of them until they've all fallen into step.
-fn state_between(bytes: [u8], from: Size, to: Size) -> Size? {
+fn state_between(automaton: Automaton, from: Size, to: Size) -> Size? {
+  require from <= to <= automaton.end
+  claim if result is some(state) { from < state < to and automaton.starts_state(state) }
+
   var may_start_arc: u64 = 0xff  // Bit 0 stands for the byte at `at`.
   for at in from..to {
+    invariant has_bit(may_start_arc, automaton.arc_from(at) - at)
+
+    proof automata.arc_from_moves_on(automaton, at)
     if may_start_arc & 1 == 1 {
-      (arc, size) = arcs.decode(bytes.load_le64(at))
-      if may_start_arc == 1 and arc.is_last and at + size < to { return at + size }
-      may_start_arc |= u64(1) << size
+      step = automaton.step_at(at)
+      if may_start_arc == 1 and step.is_last and step.next < to {
+        proof automata.arcs_adjoin(automaton, at)
+        return step.next
+      }
+
+      may_start_arc |= u64(1) << (step.next - at)
     }
 
     may_start_arc >>= 1
@@ -92,31 +135,71 @@ fn state_between(bytes: [u8], from: Size, to: Size) -> Size? {
   none
 }
 
-// Returns whether the marked bytes are whole states, whose letters are valid and in order.
-simd fn mark_arcs(bytes: [u8], edit marks: [u8]) -> Bool {
-  require marks.size + arcs.max_size <= bytes.size
+// Marks the bytes from the state at `first`.
+simd fn mark_arcs(automaton: Automaton, first: Size, edit marks: [u8]) -> Bool {
+  require first + marks.size <= automaton.end
+  proved require automaton.starts_state(first)
+  claim result == are_whole_states(automaton, first, first + marks.size)
+  claim every i, mark in marks {
+    mark
+      == if automaton.starts_arc(first + i) {
+        mark_for(automaton, first + i)
+      } else {
+        (old marks)[i]
+      }
+  }
 
   var at: Size = 0, lowest_letter = 0
   var margins = 0  // It's negative once any of them has been.
   while at < marks.size {
-    (arc, size) = arcs.decode(bytes.load_le64(at))
+    invariant automaton.arc_over(first + at) == first + at
+    invariant at <= marks.size or automaton.arc_over(first + marks.size) != first + marks.size
+    invariant lowest_letter == automaton.lowest_letter(first + at)
+    invariant (margins >= 0) == are_in_order(automaton, first, first + min(at, marks.size))
+    invariant every i, mark in marks {
+      mark
+        == if i < at and automaton.starts_arc(first + i) {
+          mark_for(automaton, first + i)
+        } else {
+          (old marks)[i]
+        }
+    }
+
+    decreases marks.size - at
+
+    proof automata.arcs_adjoin(automaton, first + at)
+    step = automaton.step_at(first + at)
     marks[at] = starts_arc | (u8(lowest_letter == 0) * starts_state)
-    at += size
-    margins |= (Int(arc.letter) - lowest_letter) | (alphabet_size - 1 - Int(arc.letter))
-    lowest_letter = Int(not arc.is_last) * (Int(arc.letter) + 1)
+    at = step.next - first
+    margins |= (Int(step.letter) - lowest_letter) | (alphabet_size - 1 - Int(step.letter))
+    lowest_letter = Int(not step.is_last) * (Int(step.letter) + 1)
   }
 
   margins >= 0 and at == marks.size and lowest_letter == 0
 }
 
-simd fn blocks_of(marks: [u8]) -> List<Block> {
+// The automaton's end has to be marked as a state.
+simd fn blocks_of(automaton: Automaton, marks: [u8]) -> List<Block> {
+  require marks.size % block_size == 0
+  proved require automaton.starts_state(automaton.end)
+  proved require every at, mark in marks {
+    mark == if at == automaton.end { starts_state } else { mark_for(automaton, at) }
+  }
+
+  claim result.size == marks.size / block_size and are_blocks(automaton, result)
+  claim never panics
+
   var blocks = List<Block>(), states_before: Size = 0
   blocks.reserve(marks.size / block_size)
-  for first in 0..marks.size by block_size {
-    row = marks[first..first + block_size]
+  for number in 0..marks.size / block_size {
+    invariant blocks.size == number and are_blocks(automaton, blocks)
+    invariant states_before == state_number(automaton, number * block_size)
+
+    row = marks.chunk(number, block_size)
     states = masks.bitmask_x64(k => row[k] & starts_state != 0)
     arc_starts = masks.bitmask_x64(k => row[k] & starts_arc != 0)
     blocks.push(Block { arcs: arc_starts, states, states_before })
+    proof states_ahead(automaton, states, number * block_size, 0)
     states_before += states.count_ones()
   }
 

@@ -99,6 +99,15 @@ pub spec fn Automaton.arc_over(self, at: Int) -> Int {
   if at < @next(earlier) { earlier } else { at }
 }
 
+// Where the first arc that isn't before this byte starts.
+pub spec fn Automaton.arc_from(self, at: Int) -> Int {
+  opaque
+
+  claim if at >= 0 { at <= result < at + arcs.max_size }
+
+  if @arc_over(at) == at { at } else { @next(@arc_over(at)) }
+}
+
 // These are the parts of the arc that's read at an offset.
 
 pub spec fn Automaton.letter(self, at: Int) -> Int {

@@ -36,7 +36,7 @@ pub fn open(take file: List<u8>) -> Dictionary {
   file.grow_by(window, 0)
 
   automaton = automaton_in(file, end)
-  hints = audit.hints_if_sound(automaton.bytes, end, word_count) else {
+  hints = audit.hints_if_sound(automaton, word_count) else {
     flaws.check_arcs(automaton, word_count)
     panic("the audit refused a sound file")
   }

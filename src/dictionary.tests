@@ -35,7 +35,7 @@ fn expect_same_verdict(automaton: [u8], word_count: u32) {
   var is_sound = true
   flaws.check_arcs(plain, word_count) catch _ { is_sound = false }
   for part_size in [3, 40, 1 << 13] {
-    hints = audit.hints_if_sound(plain.bytes, plain.end, word_count, part_size)
+    hints = audit.hints_if_sound(plain, word_count, part_size)
     expect hints.map(all => copy all[..plain.end])
       == if is_sound { plain_hints(plain) } else { none }
   }

@@ -53,3 +53,14 @@ pub proof fn arcs_have_words(automaton: Automaton, word_count: Int, at: Int) {
     arcs_have_words(automaton, word_count, automaton.target(at))
   }
 }
+
+pub proof fn arc_from_moves_on(automaton: Automaton, at: Int) {
+  require 0 <= at < automaton.end
+  claim (automaton.arc_from(at) == at) == automaton.starts_arc(at)
+  claim automaton.arc_from(at + 1)
+    == if automaton.starts_arc(at) { automaton.next(at) } else { automaton.arc_from(at) }
+
+  unfold automaton.arc_from(at)
+  unfold automaton.arc_from(at + 1)
+  unfold automaton.arc_over(at + 1)
+}
