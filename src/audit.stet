@@ -26,7 +26,7 @@ data Block { arcs: u64, states: u64, states_before: Size }
 
 // The arcs that start in one stretch of the file. Each link has the number of the arc's target from
 // bit 16 up, the arc's offset in the stretch from bit 2, and then is_last and ends_word.
-type Batch { first: Size = 0, links: List<u64> = [] }
+type Batch { first: Size = 0, links: List<u64> = [], is_astray: Bool = false }
 
 type Astray {}
 
@@ -39,7 +39,7 @@ pub fn hints_if_sound(
 ) -> List<u8>? {
   require part_size > 0
 
-  (bytes, end) = (automaton.bytes, automaton.end)
+  end = automaton.end
   var marks = try marks_if_in_order(automaton, part_size)
   marks[end] = starts_state
   blocks = blocks_of(automaton, marks)
@@ -48,12 +48,24 @@ pub fn hints_if_sound(
   // Each arc's hint replaces its marks.
   state_count = blocks[blocks.size - 1].states_before
   var census = Census(state_count), hinter = Hinter(state_count)
-  each_round(bytes, end, blocks, part_size.ceil_div(batch_size), batches => {
-    _ = parallel.both_complete(
-      () => for batch in batches { census.add(batch.links) },
-      () => for batch in batches { hinter.add(batch.links, edit marks[batch.first..]) },
-    )
-  }) catch Astray(_) {
+  (batch_count, round_size) = (end.ceil_div(batch_size), part_size.ceil_div(batch_size))
+
+  // Other cores read the next round of batches while these are added up.
+  var rounds = List.filled(2, List<Batch>())
+  _ = rounds.pipeline(
+    batch_count.ceil_div(round_size),
+    (round, edit batches) => {
+      read_round(automaton, blocks, batch_count - round * round_size, round_size, edit batches)
+      true
+    },
+    (_, edit batches) => {
+      if batches.any(batch => batch.is_astray) { fail Astray {} }
+      _ = parallel.both_complete(
+        () => for batch in batches { census.add(batch.links) },
+        () => for batch in batches { hinter.add(batch.links, edit marks[batch.first..]) },
+      )
+    },
+  ) catch Astray(_) {
     return none
   }
 
@@ -206,80 +218,275 @@ simd fn blocks_of(automaton: Automaton, marks: [u8]) -> List<Block> {
   blocks
 }
 
-// Visits the batches from the last to the first, some at a time, while other cores read the next.
-inline fn each_round(
-  bytes: [u8],
-  end: Size,
+// Reads up to `round_size` batches, going back from the last of those that are unread.
+fn read_round(
+  automaton: Automaton,
   blocks: [Block],
+  unread: Size,
   round_size: Size,
-  visit: nonblocking fn([Batch]),
+  edit batches: List<Batch>,
 ) {
-  batch_count = end.ceil_div(batch_size)
-  var rounds = List.filled(2, List.filled(round_size, Batch {}))
-  _ = rounds.pipeline(
-    batch_count.ceil_div(round_size),
-    (round, edit batches) => {
-      unread = batch_count - round * round_size
-      batches.truncate(unread)
-      batches.parallel_each((i, edit batch) => batch.read(bytes, end, blocks, unread - 1 - i))
-      true
-    },
-    (_, edit batches) => visit(batches),
-  )
+  require unread <= automaton.end.ceil_div(batch_size)
+  proved require covers(automaton, blocks)
+  claim batches.size == min(unread, round_size)
+  claim every i, batch in batches { is_batch(automaton, batch, unread - 1 - i) }
+  claim never panics
+  claim terminates
+
+  batches.grow_to(min(unread, round_size), Batch {})
+  batches.truncate(min(unread, round_size))
+  batches.parallel_each((i, edit batch) => {
+    invariant every j in 0..i { is_batch(automaton, batches[j], unread - 1 - j) }
+
+    batch.read(automaton, blocks, unread - 1 - i)
+  })
 }
 
-// Fails unless every arc leads forward to the start of a state, and to some word. The loops are
-// kept apart so that the one which decodes is vectorized.
-simd fn Batch.read(edit self, bytes: [u8], end: Size, blocks: [Block], number: Size) {
-  require number < 1 << 36
+// The loops are kept apart so that the one which decodes is vectorized.
+simd fn Batch.read(edit self, automaton: Automaton, blocks: [Block], number: Size) {
+  require number * batch_size < automaton.end
+  proved require covers(automaton, blocks)
+  claim is_batch(automaton, self, number)
 
-  var count: Size = 0, all_offsets = [u16(0); batch_size]
-  for i, block in blocks.chunk_up_to(number, blocks_per_batch) {
+  var offsets = [u16(0); batch_size]
+  count = list_arcs(automaton, blocks, number, edit offsets)
+  @first = number * batch_size
+  @links.grow_to(count + lanes, 0)
+  stay_inside = decode_arcs(automaton, @first, offsets, count, edit @links)
+  @links.truncate(count)
+  @is_astray = not (stay_inside and number_targets(automaton, blocks, @first, edit @links))
+  proof batch_is_read(automaton, self, number)
+}
+
+// Notes where each of the batch's arcs starts, and returns how many it has.
+inline fn list_arcs(
+  automaton: Automaton,
+  blocks: [Block],
+  number: Size,
+  edit offsets: [u16; batch_size],
+) -> Size {
+  spec first = number * batch_size
+  proved require first < automaton.end, covers(automaton, blocks)
+  claim result <= batch_size and result == arcs_in_batch(automaton, first)
+  claim are_offsets(automaton, first, offsets, result)
+
+  var count: Size = 0
+  own_blocks = blocks.chunk_up_to(number, blocks_per_batch)
+  for i, block in own_blocks {
+    spec start = first + i * block_size
+
+    invariant count <= i * block_size and are_offsets(automaton, first, offsets, count)
+    invariant count == arc_number(automaton, start) - arc_number(automaton, first)
+
+    prove is_block(automaton, block, start)
     var unread = block.arcs
+    spec var seen = 0
     while unread != 0 {
-      all_offsets[count] = u16(i * block_size + masks.first_set_bit(unread))
+      invariant 0 <= seen <= block_size and count <= i * block_size + seen
+      invariant every k in 0..block_size {
+        has_bit(unread, k) == (k >= seen and automaton.starts_arc(start + k))
+      }
+
+      invariant count == arc_number(automaton, start + seen) - arc_number(automaton, first)
+      invariant are_offsets(automaton, first, offsets, count)
+      decreases block_size - seen
+
+      bit = masks.first_set_bit(unread)
+      prove every at in start + seen..start + bit {
+        not has_bit(unread, at - start) and not automaton.starts_arc(at)
+      }
+
+      proof no_arcs_between(automaton, start + seen, start + bit)
+      proof arc_is_numbered(automaton, start + bit)
+      offsets[count] = u16(i * block_size + bit)
       unread = masks.clear_first_set_bit(unread)
       count += 1
+      spec seen = bit + 1
     }
+
+    prove every at in start + seen..start + block_size {
+      not has_bit(unread, at - start) and not automaton.starts_arc(at)
+    }
+
+    proof no_arcs_between(automaton, start + seen, start + block_size)
   }
 
-  first = number * batch_size
-  @first = first
-  @links.grow_to(count + lanes, 0)
-  edit heads = @links[..count]
-  stretch = bytes[first..]
-  for i, offset in all_offsets[..count] { heads[i] = stretch.load_le64(offset) }
+  proof no_arcs_between(automaton, first + own_blocks.size * block_size, first + batch_size)
+  count
+}
+
+// Makes a link for each arc, with its target's offset. Returns whether they all lead forward within
+// the automaton, and to some word.
+inline fn decode_arcs(
+  automaton: Automaton,
+  first: Size,
+  all_offsets: [u16; batch_size],
+  count: Size,
+  edit links: [u64],
+) -> Bool {
+  proved require first < automaton.end, first % batch_size == 0
+  proved require count <= batch_size, count + lanes <= links.size
+  proved require are_offsets(automaton, first, all_offsets, count)
+  claim result == every i in 0..count { stays_inside(automaton, batch_arc(automaton, first, i)) }
+  claim if result { are_decoded(automaton, first, links, count) }
+
+  stretch = automaton.bytes[first..]
+  for i, offset in all_offsets[..count] {
+    invariant every j in 0..i { links[j] == automaton.load(batch_arc(automaton, first, j)) }
+
+    proof unfold automaton.load(first + offset)
+    links[i] = stretch.load_le64(offset)
+  }
 
   // The last row may run past the last arc, and those lanes are left out of the verdict.
   var flaws = [u64(0); lanes]
-  for row_start in 0..count by lanes {
-    edit row = @links[row_start..row_start + lanes]
+  for row_number in 0..count.ceil_div(lanes) {
+    spec done = min(row_number * lanes, count)
+
+    invariant every j in done..count { links[j] == automaton.load(batch_arc(automaton, first, j)) }
+    invariant are_clear(flaws)
+      == every j in 0..done { stays_inside(automaton, batch_arc(automaton, first, j)) }
+    invariant if are_clear(flaws) { are_decoded(automaton, first, links, done) }
+
+    row_start = row_number * lanes
     offsets = all_offsets[row_start..row_start + lanes]
-    var linked = [u64(0); lanes]
-    for k in 0..lanes {
-      (at, flags) = (u64(first + Int(offsets[k])), (row[k] >> 5) & 3)
-      target = arcs.target(row[k], at, u64(end))
-      is_astray = (target <= at) | (target > u64(end)) | ((target == u64(end)) & (flags & 1 == 0))
-      flaws[k] |= u64(is_astray & (row_start + k < count))
-      linked[k] = (target <<% 16) | (u64(offsets[k]) << 2) | flags  // Only a flaw loses bits.
+    decode_row(automaton, first, offsets, row_start, count, edit links, edit flaws)
+  }
+
+  not flaws.any(flaw => flaw != 0)
+}
+
+inline fn decode_row(
+  automaton: Automaton,
+  first: Size,
+  offsets: [u16],
+  row_start: Size,
+  count: Size,
+  edit links: [u64],
+  edit flaws: [u64; lanes],
+) {
+  spec done = min(row_start + lanes, count)
+  proved require first < automaton.end, first % batch_size == 0, offsets.size == lanes
+  proved require row_start < count, row_start + lanes <= links.size
+  proved require every j in row_start..done {
+    at = batch_arc(automaton, first, j)
+    is_in_batch(automaton, first, at)
+      and at == first + offsets[j - row_start]
+      and links[j] == automaton.load(at)
+  }
+
+  claim every j in 0..links.size {
+    row_start <= j < row_start + lanes or links[j] == (old links)[j]
+  }
+
+  claim are_clear(flaws)
+    == (are_clear(old flaws)
+      and every j in row_start..done { stays_inside(automaton, batch_arc(automaton, first, j)) })
+  claim every j in row_start..done {
+    is_decoded(automaton, batch_arc(automaton, first, j), links[j])
+  }
+
+  edit row = links[row_start..row_start + lanes]
+  var linked = [u64(0); lanes]
+  for k in 0..lanes {
+    invariant are_clear(flaws)
+      == (are_clear(old flaws) and every j in row_start..min(row_start + k, count) {
+        stays_inside(automaton, batch_arc(automaton, first, j))
+      })
+
+    invariant every j in row_start..min(row_start + k, count) {
+      is_decoded(automaton, batch_arc(automaton, first, j), linked[j - row_start])
     }
 
-    for k in 0..lanes { row[k] = linked[k] }
+    (link, is_astray) = decode_arc(automaton, row[k], first, offsets[k])
+    flaws[k] |= u64(is_astray & (row_start + k < count))
+    linked[k] = link
   }
 
-  @links.truncate(count)
-  if flaws.any(flaw => flaw != 0) { fail Astray {} }
+  for k in 0..lanes { row[k] = linked[k] }
+}
+
+inline fn decode_arc(automaton: Automaton, head: u64, first: Size, offset: u16) -> (u64, Bool) {
+  spec start = first + offset
+  proved require first < automaton.end, first % batch_size == 0
+  claim if is_in_batch(automaton, first, start) and head == automaton.load(start) {
+    result.1 != stays_inside(automaton, start) and is_decoded(automaton, start, result.0)
+  }
+
+  (at, end, flags) = (u64(first + Int(offset)), u64(automaton.end), (head >> 5) & 3)
+  target = arcs.target(head, at, end)
+  is_astray = (target <= at) | (target > end) | ((target == end) & (flags & 1 == 0))
+  proof if is_in_batch(automaton, first, start) and head == automaton.load(start) {
+    automata.reads_arc(automaton, start)
+    prove if automaton.target(start) >= 0 {
+      target == automaton.target(start)
+    } else {
+      target > end
+    }
+
+    prove (flags & 1 == 1) == automaton.ends_word(start)
+    prove is_astray != stays_inside(automaton, start)
+    prove 4 * offset + flags == low_bits(automaton, start)
+  }
+
+  (join_link(target, offset, flags), is_astray)
+}
+
+// Only a target that's astray loses bits.
+inline fn join_link(target: u64, offset: u16, flags: u64) -> u64 {
+  claim if target < 1 << 48 and offset < batch_size and flags < 4 {
+    result == target * 0x1_0000 + 4 * offset + flags
+  }
+
+  (target <<% 16) | (u64(offset) << 2) | flags
+}
+
+// Changes each link's target from an offset to a number. Returns whether they're all states.
+inline fn number_targets(
+  automaton: Automaton,
+  blocks: [Block],
+  first: Size,
+  edit links: [u64],
+) -> Bool {
+  proved require covers(automaton, blocks), are_decoded(automaton, first, links, links.size)
+  proved require every i in 0..links.size {
+    stays_inside(automaton, batch_arc(automaton, first, i))
+  }
+
+  claim result == every i in 0..links.size { automaton.leads_on(batch_arc(automaton, first, i)) }
+  claim every i, link in links { is_link(automaton, batch_arc(automaton, first, i), link) }
 
   var are_states: u64 = 1
-  for edit link in @links {
-    block = blocks[Int(link >> 16) / block_size]
-    ahead = block.states >> (Int(link >> 16) % block_size)
-    are_states &= ahead
-    state = block.states_before + (block.states.count_ones() - ahead.count_ones())
-    link = (u64(state) << 16) | (link & 0xffff)
+  for i in 0..links.size {
+    invariant are_states <= 1
+    invariant (are_states == 1)
+      == every j in 0..i { automaton.leads_on(batch_arc(automaton, first, j)) }
+    invariant every j in 0..i { is_link(automaton, batch_arc(automaton, first, j), links[j]) }
+    invariant every j in i..links.size { links[j] == (old links)[j] }
+
+    prove is_decoded(automaton, batch_arc(automaton, first, i), links[i])
+    prove links[i] >> 16 == automaton.target(batch_arc(automaton, first, i))
+    (state, is_state) = find_state(automaton, blocks, Int(links[i] >> 16))
+    are_states &= is_state
+    links[i] = (u64(state) << 16) | (links[i] & 0xffff)
   }
 
-  if are_states == 0 { fail Astray {} }
+  are_states != 0
+}
+
+// Returns how many states start before the offset, and 1 if another starts there.
+inline fn find_state(automaton: Automaton, blocks: [Block], at: Int) -> (Int, u64) {
+  proved require covers(automaton, blocks), 0 <= at <= automaton.end
+  claim result.0 == state_number(automaton, at) and result.1 == u64(automaton.starts_state(at))
+
+  block = blocks[at / block_size]
+  ahead = block.states >> (at % block_size)
+  spec first = at / block_size * block_size
+  prove is_block(automaton, block, first)
+  proof states_ahead(automaton, block.states, first, 0)
+  proof states_ahead(automaton, block.states, first, at % block_size)
+  prove has_bit(block.states, at % block_size) == automaton.starts_state(at)
+  (block.states_before + (block.states.count_ones() - ahead.count_ones()), ahead & 1)
 }
 
 // Counts the words that follow each state, and notes the states that arcs lead to.

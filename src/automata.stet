@@ -138,6 +138,9 @@ pub spec fn Automaton.next(self, at: Int) -> Int {
 
 pub spec fn Automaton.target(self, at: Int) -> Int {
   opaque
+
+  claim if 0 <= at < @end { -(1 << 48) < result < 1 << 50 }
+
   arcs.decoded_target(@load(at), at, @end)
 }
 

@@ -74,3 +74,177 @@ proof fn lowest_bit_counts(bits: u64, from: Int) {
   claim (bits >> from).count_ones()
     == Int(has_bit(bits, from)) + if from < 63 { (bits >> (from + 1)).count_ones() } else { 0 }
 }
+
+// The blocks are those of a whole automaton, whose letters have passed.
+spec fn covers(automaton: Automaton, blocks: [Block]) -> Bool {
+  are_whole_states(automaton, 0, automaton.end)
+    and blocks.size == automaton.end / block_size + 2
+    and are_blocks(automaton, blocks)
+}
+
+// How many arcs start before this offset.
+spec fn arc_number(automaton: Automaton, at: Int) -> Int {
+  opaque
+
+  decreases max(at, 0)
+  claim result >= 0
+
+  if at <= 0 {
+    0
+  } else {
+    arc_number(automaton, at - 1) + Int(automaton.starts_arc(at - 1))
+  }
+}
+
+// Where the arc with this number starts.
+spec fn nth_arc(automaton: Automaton, number: Int) -> Int {
+  opaque
+
+  decreases max(number, 0)
+
+  if number <= 0 { 0 } else { automaton.next(nth_arc(automaton, number - 1)) }
+}
+
+proof fn no_arcs_between(automaton: Automaton, from: Int, to: Int) {
+  require 0 <= from <= to, every at in from..to { not automaton.starts_arc(at) }
+  decreases to - from
+  claim arc_number(automaton, from) == arc_number(automaton, to)
+
+  unfold arc_number(automaton, to)
+  if from < to { no_arcs_between(automaton, from, to - 1) }
+}
+
+proof fn arc_numbers_rise(automaton: Automaton, from: Int, to: Int) {
+  require 0 <= from <= to
+  decreases to - from
+  claim arc_number(automaton, from) <= arc_number(automaton, to)
+
+  unfold arc_number(automaton, to)
+  if from < to { arc_numbers_rise(automaton, from, to - 1) }
+}
+
+// This also covers the end, as if an arc started there.
+proof fn arc_is_numbered(automaton: Automaton, at: Int) {
+  require 0 <= at <= automaton.end, automaton.arc_over(at) == at
+  decreases at
+  claim nth_arc(automaton, arc_number(automaton, at)) == at
+  claim arc_number(automaton, at + 1) == arc_number(automaton, at) + Int(at < automaton.end)
+
+  unfold arc_number(automaton, at + 1)
+  unfold nth_arc(automaton, arc_number(automaton, at))
+  if at == 0 {
+    unfold arc_number(automaton, 0)
+  } else {
+    earlier = automaton.arc_over(at - 1)
+    automata.is_in_arc(automaton, at - 1)
+    automata.arcs_adjoin(automaton, earlier)
+    arc_is_numbered(automaton, earlier)
+    no_arcs_between(automaton, earlier + 1, at)
+  }
+}
+
+// The batch that starts at the offset `first` has this many arcs.
+spec fn arcs_in_batch(automaton: Automaton, first: Int) -> Int {
+  arc_number(automaton, first + batch_size) - arc_number(automaton, first)
+}
+
+spec fn batch_arc(automaton: Automaton, first: Int, index: Int) -> Int {
+  nth_arc(automaton, arc_number(automaton, first) + index)
+}
+
+spec fn is_in_batch(automaton: Automaton, first: Int, at: Int) -> Bool {
+  automaton.starts_arc(at) and first <= at < first + batch_size
+}
+
+spec fn are_offsets(automaton: Automaton, first: Int, offsets: [u16], count: Int) -> Bool {
+  count <= offsets.size and every i in 0..count {
+    batch_arc(automaton, first, i) == first + offsets[i]
+      and is_in_batch(automaton, first, first + offsets[i])
+  }
+}
+
+spec fn stays_inside(automaton: Automaton, at: Int) -> Bool {
+  0 <= at < automaton.target(at) <= automaton.end
+    and (automaton.target(at) < automaton.end or automaton.ends_word(at))
+}
+
+spec fn are_clear(flaws: [u64]) -> Bool {
+  every flaw in flaws { flaw == 0 }
+}
+
+// A link's lowest 16 bits.
+spec fn low_bits(automaton: Automaton, at: Int) -> Int {
+  4 * at.floor_mod(batch_size) + 2 * Int(automaton.is_last(at)) + Int(automaton.ends_word(at))
+}
+
+spec fn is_decoded(automaton: Automaton, at: Int, link: u64) -> Bool {
+  if stays_inside(automaton, at) {
+    link == automaton.target(at) * 0x1_0000 + low_bits(automaton, at)
+  } else {
+    true
+  }
+}
+
+spec fn are_decoded(automaton: Automaton, first: Int, links: [u64], count: Int) -> Bool {
+  count <= links.size and every i in 0..count {
+    is_decoded(automaton, batch_arc(automaton, first, i), links[i])
+  }
+}
+
+spec fn is_link(automaton: Automaton, at: Int, link: u64) -> Bool {
+  link == state_number(automaton, automaton.target(at)) * 0x1_0000 + low_bits(automaton, at)
+}
+
+spec fn all_lead_on(automaton: Automaton, from: Int, to: Int) -> Bool {
+  every at in from..to {
+    if automaton.starts_arc(at) { automaton.leads_on(at) }
+  }
+}
+
+spec fn are_links(automaton: Automaton, first: Int, links: [u64]) -> Bool {
+  links.size == arcs_in_batch(automaton, first) and every i, link in links {
+    at = batch_arc(automaton, first, i)
+    is_in_batch(automaton, first, at) and automaton.leads_on(at) and is_link(automaton, at, link)
+  }
+}
+
+spec fn is_batch(automaton: Automaton, batch: Batch, number: Int) -> Bool {
+  opaque
+
+  first = number * batch_size
+  batch.first == first
+    and batch.is_astray != all_lead_on(automaton, first, first + batch_size)
+    and (batch.is_astray or are_links(automaton, first, batch.links))
+}
+
+// Each arc that starts in the batch's stretch of the file has a link.
+proof fn batch_is_read(automaton: Automaton, batch: Batch, number: Int) {
+  spec first = number * batch_size
+  spec count = arcs_in_batch(automaton, first)
+
+  require number >= 0, batch.first == first
+  require every i in 0..count {
+    is_in_batch(automaton, first, batch_arc(automaton, first, i))
+  }
+
+  require batch.is_astray
+    != every i in 0..count { automaton.leads_on(batch_arc(automaton, first, i)) }
+  require batch.is_astray or are_links(automaton, first, batch.links)
+
+  claim is_batch(automaton, batch, number)
+
+  prove every at in first..first + batch_size {
+    if automaton.starts_arc(at) {
+      i = arc_number(automaton, at) - arc_number(automaton, first)
+      0 <= i < count
+        and batch_arc(automaton, first, i) == at
+        and (batch.is_astray or automaton.leads_on(at))
+    }
+  } by {
+    arc_is_numbered(automaton, at)
+    arc_numbers_rise(automaton, first, at)
+    arc_numbers_rise(automaton, at + 1, first + batch_size)
+  }
+
+  unfold is_batch(automaton, batch, number)
+}

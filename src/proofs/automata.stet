@@ -64,3 +64,16 @@ pub proof fn arc_from_moves_on(automaton: Automaton, at: Int) {
   unfold automaton.arc_from(at + 1)
   unfold automaton.arc_over(at + 1)
 }
+
+// What an arc's bits are, for code that reads them without `arcs.decode`.
+pub proof fn reads_arc(automaton: Automaton, at: Int) {
+  spec head = automaton.load(at)
+  claim automaton.letter(at) == head & 31
+  claim (head >> 5) & 3 == 2 * Int(automaton.is_last(at)) + Int(automaton.ends_word(at))
+  claim automaton.target(at) == arcs.decoded_target(head, at, automaton.end)
+
+  unfold automaton.letter(at)
+  unfold automaton.ends_word(at)
+  unfold automaton.is_last(at)
+  unfold automaton.target(at)
+}
