@@ -1,9 +1,12 @@
-// The fast check of an automaton's arcs, on all cores. It accepts just what the plain check in
-// src/flaws.stet does, but doesn't say what's wrong with the rest.
+// The fast check of an automaton's arcs, on all cores. It accepts just the sound ones, as the plain
+// check in src/flaws.stet does, but doesn't say what's wrong with the rest.
 //
 // First it finds where each arc and state starts. Then it goes backward, so that it has counted the
-// words that follow a state by the time that it meets an arc which leads there.
-part proofs/audit
+// words that follow a state by the time that it meets an arc which leads there. Some functions
+// are given the automaton only so that their claims can name it.
+must not panic
+
+part proofs/audit, proofs/census
 
 import masks
 import parallel
@@ -38,6 +41,9 @@ pub fn hints_if_sound(
   part_size: Size = 1 << 16,
 ) -> List<u8>? {
   require part_size > 0
+  claim (result is not none) == automaton.is_sound(word_count)
+  claim if result is some(hints) { lengths.are_hints(automaton, hints) }
+  claim terminates
 
   end = automaton.end
   var marks = try marks_if_in_order(automaton, part_size)
@@ -45,12 +51,16 @@ pub fn hints_if_sound(
   blocks = blocks_of(automaton, marks)
   marks[end] = 0
 
-  // Each arc's hint replaces its marks.
   state_count = blocks[blocks.size - 1].states_before
-  var census = Census(state_count), hinter = Hinter(state_count)
+  proof no_states_between(automaton, end + 1, (blocks.size - 1) * block_size)
+  var census = Census(automaton, state_count), hinter = Hinter(automaton, state_count)
   (batch_count, round_size) = (end.ceil_div(batch_size), part_size.ceil_div(batch_size))
+  proof batches_span_all(automaton, batch_count)
+  prove are_hints_from(automaton, marks, end)
+  prove is_added_from(automaton, census, hinter, marks, batch_count)
 
-  // Other cores read the next round of batches while these are added up.
+  // Other cores read the next round of batches while one is added. Each arc's hint replaces its
+  // marks.
   var rounds = List.filled(2, List<Batch>())
   _ = rounds.pipeline(
     batch_count.ceil_div(round_size),
@@ -58,18 +68,64 @@ pub fn hints_if_sound(
       read_round(automaton, blocks, batch_count - round * round_size, round_size, edit batches)
       true
     },
-    (_, edit batches) => {
-      if batches.any(batch => batch.is_astray) { fail Astray {} }
-      _ = parallel.both_complete(
-        () => for batch in batches { census.add(batch.links) },
-        () => for batch in batches { hinter.add(batch.links, edit marks[batch.first..]) },
-      )
+    (round, edit batches) => {
+      spec left = max(batch_count - round * round_size, 0)
+
+      invariant is_added_from(automaton, census, hinter, marks, left)
+
+      unread = batch_count - round * round_size
+      prove unread == left
+      add_round(automaton, batches, unread, edit census, edit hinter, edit marks)
+      prove unread - batches.size == max(batch_count - (round + 1) * round_size, 0)
     },
   ) catch Astray(_) {
     return none
   }
 
-  if census.comes_to(word_count) { marks } else { none }
+  prove is_added_from(automaton, census, hinter, marks, 0)
+  prove are_hints_from(automaton, marks, 0)
+  if census.comes_to(automaton, word_count) { marks } else { none }
+}
+
+// Adds the last few of the batches that were unread.
+fn add_round(
+  automaton: Automaton,
+  batches: [Batch],
+  unread: Size,
+  edit census: Census,
+  edit hinter: Hinter,
+  edit hints: [u8],
+) {
+  proved require are_whole_states(automaton, 0, automaton.end), batches.size <= unread
+  proved require every i, batch in batches { is_batch(automaton, batch, unread - 1 - i) }
+  proved require is_added_from(automaton, census, hinter, hints, unread)
+  claim if succeeds {
+    is_added_from(automaton, census, hinter, hints, unread - batches.size)
+  } else {
+    not all_lead_on(automaton, 0, automaton.end)
+  }
+
+  proof unfold is_added_from(automaton, census, hinter, hints, unread)
+  proof round_is_read(automaton, batches, unread, batches.size)
+  if batches.any(batch => batch.is_astray) { fail Astray {} }
+
+  _ = parallel.both_complete(
+    () => for i, batch in batches {
+      invariant census.has_added(automaton, batch_start(automaton, unread - i))
+
+      proof batch_spans(automaton, batch, unread - 1 - i)
+      census.add(automaton, batch)
+    },
+    () => for i, batch in batches {
+      invariant hinter.has_added(automaton, batch_start(automaton, unread - i))
+      invariant are_hints_from(automaton, hints, batch_start(automaton, unread - i))
+
+      proof batch_spans(automaton, batch, unread - 1 - i)
+      hinter.add(automaton, batch, edit hints)
+    },
+  )
+
+  proof unfold is_added_from(automaton, census, hinter, hints, unread - batches.size)
 }
 
 // Returns none unless the automaton is whole states, whose letters are valid and in order.
@@ -81,7 +137,6 @@ fn marks_if_in_order(automaton: Automaton, part_size: Size) -> List<u8>? {
       and every at, mark in marks { mark == mark_for(automaton, at) }
   }
 
-  claim never panics
   claim terminates
 
   var marks = List.filled((automaton.end / block_size + 2) * block_size, u8(0))
@@ -199,7 +254,6 @@ simd fn blocks_of(automaton: Automaton, marks: [u8]) -> List<Block> {
   }
 
   claim result.size == marks.size / block_size and are_blocks(automaton, result)
-  claim never panics
 
   var blocks = List<Block>(), states_before: Size = 0
   blocks.reserve(marks.size / block_size)
@@ -230,7 +284,6 @@ fn read_round(
   proved require covers(automaton, blocks)
   claim batches.size == min(unread, round_size)
   claim every i, batch in batches { is_batch(automaton, batch, unread - 1 - i) }
-  claim never panics
   claim terminates
 
   batches.grow_to(min(unread, round_size), Batch {})
@@ -498,24 +551,46 @@ type Census {
   all_sums: u64 = 0,  // every bit that any sum has had, which shows if one didn't fit a u32
 }
 
-fn Census.new(state_count: Size) -> Census {
-  Census {
+fn Census.new(automaton: Automaton, state_count: Size) -> Census {
+  proved require automaton.starts_state(automaton.end)
+  proved require state_count == state_number(automaton, automaton.end + 1)
+  claim result.has_added(automaton, automaton.end)
+
+  proof state_numbers_rise(automaton, automaton.end, automaton.end + 1)
+  census = Census {
     words: List.filled(state_count, 0),
     is_reached: List.filled(state_count, false),
     state: state_count - 1,
   }
+
+  proof none_counted(automaton, census.words, census.is_reached)
+  census
 }
 
-simd fn Census.add(edit self, links: [u64]) {
+simd fn Census.add(edit self, automaton: Automaton, batch: Batch) {
+  proved require are_whole_states(automaton, 0, automaton.end)
+  proved require are_links(automaton, batch.first, batch.links)
+  proved require @has_added(automaton, batch_arc(automaton, batch.first, batch.links.size))
+  claim @has_added(automaton, batch_arc(automaton, batch.first, 0))
+
   var state: Int = @state, sum = @sum, all_sums = @all_sums
   edit words = @words[..]
   edit is_reached = @is_reached[..words.size]
-  for link in reverse links {
+  for i, link in reverse batch.links {
+    spec at = batch_arc(automaton, batch.first, i)
+
+    invariant state == state_at(automaton, at)
+    invariant has_counted(automaton, words, sum, all_sums, at)
+    invariant has_reached(automaton, is_reached, at)
+
+    proof follows_link(automaton, batch.first, batch.links, i)
     (target, is_last, ends_word) = (Int(link >> 16), (link >> 1) & 1, link & 1)
+    proof arc_is_reached(automaton, is_reached, at)
     is_reached[target] = true
 
     // A state's last arc starts a new sum. That's hard to predict, so it's done with a mask.
     state -= Int(is_last)
+    proof arc_is_counted(automaton, words, sum, all_sums, at)
     sum = (sum & (is_last -% 1)) + (u64(words[target]) + ends_word)
     all_sums |= sum
     words[state] = u32.wrap(sum)
@@ -524,27 +599,59 @@ simd fn Census.add(edit self, links: [u64]) {
   (@state, @sum, @all_sums) = (state, sum, all_sums)
 }
 
-fn Census.comes_to(self, word_count: u32) -> Bool {
+fn Census.comes_to(self, automaton: Automaton, word_count: u32) -> Bool {
+  proved require are_whole_states(automaton, 0, automaton.end)
+  proved require all_lead_on(automaton, 0, automaton.end), @has_added(automaton, 0)
+  claim result == automaton.is_sound(word_count)
+
+  proof all_reached(automaton, @is_reached)
+  proof all_counted(automaton, @words, @sum, @all_sums, word_count)
   @all_sums <= u64(u32.max_value()) and @words[0] == word_count and not @is_reached[1..].has(false)
 }
 
 // Works out the lengths of the words that follow each state, in the same way.
 type Hinter { lengths: List<u8>, state: Size, so_far: u8 = 0 }
 
-fn Hinter.new(state_count: Size) -> Hinter {
-  Hinter { lengths: List.filled(state_count, 0), state: state_count - 1 }
+fn Hinter.new(automaton: Automaton, state_count: Size) -> Hinter {
+  proved require automaton.starts_state(automaton.end)
+  proved require state_count == state_number(automaton, automaton.end + 1)
+  claim result.has_added(automaton, automaton.end)
+
+  proof state_numbers_rise(automaton, automaton.end, automaton.end + 1)
+  hinter = Hinter { lengths: List.filled(state_count, 0), state: state_count - 1 }
+  proof none_measured(automaton, hinter.lengths)
+  hinter
 }
 
-simd fn Hinter.add(edit self, links: [u64], edit hints: [u8]) {
+simd fn Hinter.add(edit self, automaton: Automaton, batch: Batch, edit hints: [u8]) {
+  spec from = batch_arc(automaton, batch.first, 0)
+  spec to = batch_arc(automaton, batch.first, batch.links.size)
+  proved require are_whole_states(automaton, 0, automaton.end)
+  proved require are_links(automaton, batch.first, batch.links)
+  proved require @has_added(automaton, to), are_hints_from(automaton, hints, to)
+  claim @has_added(automaton, from), are_hints_from(automaton, hints, from)
+
   var state: Int = @state, so_far = @so_far
   edit after = @lengths[..]
-  for link in reverse links {
+  first = batch.first
+  for i, link in reverse batch.links {
+    spec at = batch_arc(automaton, first, i)
+
+    invariant state == state_at(automaton, at)
+    invariant has_measured(automaton, after, so_far, at) and are_hints_from(automaton, hints, at)
+
+    proof follows_link(automaton, first, batch.links, i)
+    proof arc_is_measured(automaton, after, so_far, at)
+    proof arc_is_hinted(automaton, hints, at)
     (target, is_last) = (Int(link >> 16), u8((link >> 1) & 1))
     own = lengths.through(after[target], link & 1 == 1)
-    hints[Int((link & 0xffff) >> 2)] = own | (is_last * lengths.is_last)
+    prove own == lengths.through_arc(automaton, at)
+    prove own | (is_last * lengths.is_last) == lengths.hint(automaton, at)
+    hints[first + Int((link & 0xffff) >> 2)] = own | (is_last * lengths.is_last)
 
     state -= Int(is_last)
     so_far = (so_far & (is_last -% 1)) | own
+    prove so_far == lengths.from_arc(automaton, at)
     after[state] = so_far
   }
 

@@ -1,8 +1,11 @@
 // A packed file that has been checked, and can be walked as it stands.
+must not panic
+
 import ./audit
 import ./automata { Automaton, Step }
 import ./envelope
 import ./flaws
+import ./lengths
 
 // A walk reads this many bytes at once, from the start of any state.
 pub const window = 32
@@ -12,7 +15,9 @@ pub type Dictionary {
   hints: List<u8>,  // See src/lengths.stet.
   pub readonly end: Size,
   pub readonly word_count: u32,
-} where envelope.header_size + end + window <= padded_file.size
+} where envelope.header_size + end + window <= padded_file.size, end + window <= hints.size
+  claim automaton_in(@padded_file, @end).is_sound(@word_count)
+  claim lengths.are_hints(automaton_in(@padded_file, @end), @hints)
 
 pub fn Dictionary.file(self) -> [u8] { @padded_file[..@padded_file.size - window] }
 
@@ -30,15 +35,27 @@ pub inline fn Dictionary.step_at(self, at: Size) -> Step {
 
 // Keeps the file's bytes, once they've passed every check.
 pub fn open(take file: List<u8>) -> Dictionary {
+  claim if succeeds { result.file() == file and envelope.is_accepted(file) }
+
+  // Nothing else is refused.
+  claim every padded: List<u8> {
+    if envelope.is_accepted(file) and padded == file + repeated_byte(0, window) {
+      succeeds == automaton_in(padded, file.size - 20).is_sound(file.load_le32(file.size - 8))
+    }
+  }
+
+  claim terminates
+
   contents = envelope.open(file)
   (end, word_count) = (contents.padded_automaton.size - envelope.trailer_size, contents.word_count)
   file.reserve_exact(window)
   file.grow_by(window, 0)
+  prove file == old file + repeated_byte(0, window)
 
   automaton = automaton_in(file, end)
   hints = audit.hints_if_sound(automaton, word_count) else {
     flaws.check_arcs(automaton, word_count)
-    panic("the audit refused a sound file")
+    never
   }
 
   Dictionary { padded_file: file, hints, end, word_count }

@@ -39,6 +39,10 @@ pub fn seal(automaton: [u8], word_count: u32) -> List<u8> {
 
 pub fn open(file: [u8]) -> Contents {
   claim succeeds == (file.starts_with(magic) and has_stated_size(file) and has_right_checksum(file))
+  claim if succeeds { result.padded_automaton.size == file.size - header_size }
+  claim if succeeds {
+    result.word_count == file.load_le32(file.size - trailer_size)
+  }
 
   if not magic.bytes.starts_with(file.first_items(magic.size)) { fail Damage.wrong_format }
   if file.size < header_size + trailer_size { fail Damage.truncated }
@@ -62,7 +66,7 @@ spec fn has_right_checksum(file: [u8]) -> Bool {
   file.size >= 4 and file.load_le32(file.size - 4) == crc.crc32(0, file[..file.size - 4])
 }
 
-fn is_accepted(file: [u8]) -> Bool {
+pub fn is_accepted(file: [u8]) -> Bool {
   _ = open(file) catch _ { return false }
   true
 }

@@ -4,6 +4,9 @@
 // There's a byte for each byte of the automaton, and it's 0 unless an arc starts there. Bit 0 says
 // that a word ends with the arc's letter, bit 1 that one ends with the next, and so on. Bit 6
 // stands for all the longer ones too.
+must not panic
+
+import ./automata { Automaton }
 
 // The top bit is set on the last arc of a state.
 pub const is_last: u8 = 0x80
@@ -20,4 +23,30 @@ pub fn bit_for(letters: Size) -> u8 {
 // Returns the lengths through an arc, given those of all its target's arcs together.
 pub inline fn through(after: u8, ends_word: Bool) -> u8 {
   ((after & ~longest) <<% 1) | (after & longest) | u8(ends_word)
+}
+
+// They go on for a while past the automaton's end.
+pub spec fn are_hints(automaton: Automaton, hints: [u8]) -> Bool {
+  hints.size >= automaton.end + 64 and every at, own in hints { own == hint(automaton, at) }
+}
+
+pub spec fn hint(automaton: Automaton, at: Int) -> u8 {
+  if not automaton.starts_arc(at) { return 0 }
+  through_arc(automaton, at) | if automaton.is_last(at) { is_last } else { 0 }
+}
+
+pub spec fn through_arc(automaton: Automaton, at: Int) -> u8 {
+  through(from_arc(automaton, automaton.target(at)), automaton.ends_word(at))
+}
+
+// The lengths through this arc, or a later one of its state.
+pub spec fn from_arc(automaton: Automaton, at: Int) -> u8 {
+  opaque
+
+  decreases max(automaton.end - at, 0)
+  claim result < is_last
+
+  if at >= automaton.end or automaton.target(at) <= at { return 0 }
+  later = if automaton.is_last(at) { u8(0) } else { from_arc(automaton, automaton.next(at)) }
+  later | through(from_arc(automaton, automaton.target(at)), automaton.ends_word(at))
 }

@@ -202,10 +202,13 @@ spec fn all_lead_on(automaton: Automaton, from: Int, to: Int) -> Bool {
 }
 
 spec fn are_links(automaton: Automaton, first: Int, links: [u64]) -> Bool {
-  links.size == arcs_in_batch(automaton, first) and every i, link in links {
-    at = batch_arc(automaton, first, i)
-    is_in_batch(automaton, first, at) and automaton.leads_on(at) and is_link(automaton, at, link)
-  }
+  first >= 0
+    and first % batch_size == 0
+    and links.size == arcs_in_batch(automaton, first)
+    and every i, link in links {
+      at = batch_arc(automaton, first, i)
+      is_in_batch(automaton, first, at) and automaton.leads_on(at) and is_link(automaton, at, link)
+    }
 }
 
 spec fn is_batch(automaton: Automaton, batch: Batch, number: Int) -> Bool {

@@ -77,3 +77,29 @@ pub proof fn reads_arc(automaton: Automaton, at: Int) {
   unfold automaton.is_last(at)
   unfold automaton.target(at)
 }
+
+// Each word through an arc is one of the automaton's, so no count is more than the whole.
+pub proof fn no_arc_has_more_words(automaton: Automaton, word_count: Int, at: Int) {
+  require automaton.is_sound(word_count), automaton.starts_arc(at)
+  decreases at
+  claim automaton.words_from(at) <= word_count
+
+  if at == 0 { return }
+
+  if automaton.starts_state(at) {
+    prove every earlier in 0..automaton.end {
+      if automaton.starts_arc(earlier) and automaton.target(earlier) == at {
+        automaton.words_from(at) <= word_count
+      }
+    } by {
+      no_arc_has_more_words(automaton, word_count, earlier)
+      unfold automaton.words_from(earlier)
+    }
+  } else {
+    earlier = automaton.arc_over(at - 1)
+    is_in_arc(automaton, at - 1)
+    arcs_adjoin(automaton, earlier)
+    no_arc_has_more_words(automaton, word_count, earlier)
+    unfold automaton.words_from(earlier)
+  }
+}
