@@ -69,6 +69,33 @@ pub spec fn Automaton.is_reached(self, state: Int, from: Int, to: Int) -> Bool {
   any at in from..to { @starts_arc(at) and @target(at) == state }
 }
 
+// The word is spelled by a path from the start state, whose last arc ends a word.
+pub spec fn Automaton.has_word(self, word: [u8]) -> Bool { @has_word_from(0, word) }
+
+// The word goes through this arc, or a later one of its state.
+pub spec fn Automaton.has_word_from(self, at: Int, word: [u8]) -> Bool {
+  opaque
+
+  decreases max(@end - at, 0)
+
+  if at >= @end or @target(at) <= at or word.size == 0 { return false }
+  rest_follows = if word.size == 1 {
+    @ends_word(at)
+  } else {
+    @has_word_from(@target(at), word[1..])
+  }
+
+  (word[0] == 'a' + @letter(at) and rest_follows)
+    or (not @is_last(at) and @has_word_from(@next(at), word))
+}
+
+// The word goes through this very arc.
+pub spec fn Automaton.has_word_through(self, at: Int, word: [u8]) -> Bool {
+  word.size > 0
+    and word[0] == 'a' + @letter(at)
+    and if word.size == 1 { @ends_word(at) } else { @has_word_from(@target(at), word[1..]) }
+}
+
 // How many words go through this arc, or a later one of its state.
 pub spec fn Automaton.words_from(self, at: Int) -> Int {
   opaque

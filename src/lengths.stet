@@ -16,6 +16,7 @@ const longest: u8 = 0x40
 // `letters` counts the arc's own.
 pub fn bit_for(letters: Size) -> u8 {
   require letters > 0
+  claim result & is_last == 0
 
   if letters < 7 { u8(1) << (letters - 1) } else { longest }
 }
@@ -49,4 +50,41 @@ pub spec fn from_arc(automaton: Automaton, at: Int) -> u8 {
   if at >= automaton.end or automaton.target(at) <= at { return 0 }
   later = if automaton.is_last(at) { u8(0) } else { from_arc(automaton, automaton.next(at)) }
   later | through(from_arc(automaton, automaton.target(at)), automaton.ends_word(at))
+}
+
+// A walk that passes over an arc because of its hint misses no word.
+pub proof fn hides_no_word(automaton: Automaton, at: Int, word: [u8]) {
+  require automaton.starts_arc(at), automaton.has_word_through(at, word), word.size <= 1 << 48
+  claim hint(automaton, at) & bit_for(word.size) != 0
+
+  if word.size > 1 { has_bit_for(automaton, automaton.target(at), word[1..]) }
+  through_adds_a_letter(
+    from_arc(automaton, automaton.target(at)),
+    automaton.ends_word(at),
+    word.size,
+  )
+}
+
+proof fn has_bit_for(automaton: Automaton, at: Int, word: [u8]) {
+  require automaton.has_word_from(at, word), 0 < word.size <= 1 << 48
+  decreases max(automaton.end - at, 0)
+  claim from_arc(automaton, at) & bit_for(word.size) != 0
+
+  unfold automaton.has_word_from(at, word)
+  unfold from_arc(automaton, at)
+  if automaton.has_word_through(at, word) {
+    if word.size > 1 { has_bit_for(automaton, automaton.target(at), word[1..]) }
+    through_adds_a_letter(
+      from_arc(automaton, automaton.target(at)),
+      automaton.ends_word(at),
+      word.size,
+    )
+  } else {
+    has_bit_for(automaton, automaton.next(at), word)
+  }
+}
+
+proof fn through_adds_a_letter(after: u8, ends_word: Bool, letters: Size) {
+  require letters > 0, if letters == 1 { ends_word } else { after & bit_for(letters - 1) != 0 }
+  claim through(after, ends_word) & bit_for(letters) != 0
 }

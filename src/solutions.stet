@@ -1,5 +1,6 @@
 // What makes a grid finished. This shares nothing with the filler's search, whose answers it
 // checks.
+import ./automata { Automaton }
 import ./dictionary { Dictionary }
 import ./grids { Grid, Square }
 
@@ -55,18 +56,60 @@ fn has_repeat(words: [List<u8>]) -> Bool {
 }
 
 fn is_listed(word: [u8], dictionary: Dictionary) -> Bool {
-  var at = 0, ends_word = false
-  for letter in word {
-    if at == dictionary.end { return false }
+  claim result == dictionary.automaton().has_word(word)
+  claim never panics
+  claim terminates
 
-    var step = dictionary.step_at(at)
-    while 'a' + step.letter != letter {
-      if step.is_last { return false }
-      step = dictionary.step_at(step.next)
-    }
+  automaton = dictionary.automaton()
+  prove automaton.is_sound(dictionary.word_count)
+  proof automata.first_state(automaton)
+  var state: Size = 0
+  for i, letter in word {
+    invariant automaton.starts_state(state)
+    invariant automaton.has_word(word) == automaton.has_word_from(state, word[i..])
 
-    (at, ends_word) = (step.target, step.ends_word)
+    proof unfold automaton.has_word_from(state, word[i..])
+    step = automaton.step_at(find_arc(automaton, state, letter) else return false)
+    if i + 1 == word.size { return step.ends_word }
+    prove word[i..][1..] == word[i + 1..]
+    state = step.target
   }
 
-  ends_word
+  proof unfold automaton.has_word_from(state, word[word.size..])
+  false
+}
+
+// Returns the state's arc that has this letter.
+fn find_arc(automaton: Automaton, state: Size, letter: u8) -> Size? {
+  proved require automaton.is_sound(automaton.words_from(0)), automaton.starts_state(state)
+  claim if result is some(at) {
+    automaton.starts_arc(at) and 'a' + automaton.letter(at) == letter
+  }
+
+  claim every word: List<u8> {
+    if word.first() == letter {
+      automaton.has_word_from(state, word)
+        == (result is some(at) and automaton.has_word_through(at, word))
+    }
+  }
+
+  var at = state
+  while at < automaton.end {
+    invariant automaton.starts_arc(at) or at == automaton.end
+    invariant every word: List<u8> {
+      if word.first() == letter {
+        automaton.has_word_from(state, word) == automaton.has_word_from(at, word)
+      }
+    }
+
+    decreases automaton.end - at
+
+    step = automaton.step_at(at)
+    proof automata.one_arc_per_letter(automaton, at)
+    if 'a' + step.letter == letter { return at }
+    if step.is_last { return none }
+    at = step.next
+  }
+
+  none
 }

@@ -103,3 +103,38 @@ pub proof fn no_arc_has_more_words(automaton: Automaton, word_count: Int, at: In
     unfold automaton.words_from(earlier)
   }
 }
+
+// A word that begins with this arc's letter can't go through a later arc of its state.
+pub proof fn one_arc_per_letter(automaton: Automaton, at: Int) {
+  require automaton.is_sound(automaton.words_from(0)), automaton.starts_arc(at)
+
+  spec next = automaton.next(at)
+  claim automaton.is_last(at) or automaton.starts_arc(next)
+  claim every word: List<u8> {
+    automaton.has_word_from(at, word)
+      == if word.size > 0 and word[0] == 'a' + automaton.letter(at) {
+        automaton.has_word_through(at, word)
+      } else {
+        not automaton.is_last(at) and automaton.has_word_from(next, word)
+      }
+  } by {
+    unfold automaton.has_word_from(at, word)
+    if not automaton.is_last(at) { no_lower_letter(automaton, next, word) }
+  }
+
+  arcs_adjoin(automaton, at)
+  target_follows_arc(automaton, at)
+}
+
+proof fn no_lower_letter(automaton: Automaton, at: Int, word: [u8]) {
+  require automaton.is_sound(automaton.words_from(0)), automaton.starts_arc(at)
+  decreases automaton.end - at
+  claim if automaton.has_word_from(at, word) {
+    word.size > 0 and word[0] >= 'a' + automaton.lowest_letter(at)
+  }
+
+  arcs_adjoin(automaton, at)
+  target_follows_arc(automaton, at)
+  unfold automaton.has_word_from(at, word)
+  if not automaton.is_last(at) { no_lower_letter(automaton, automaton.next(at), word) }
+}
