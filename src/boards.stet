@@ -64,8 +64,9 @@ pub fn Board.of(puzzle: Grid, dictionary: Dictionary, limits: Limits = Limits {}
   var surveyor = Surveyor(dictionary, limits), entries = List<Entry>()
   var seats = List<Seat?>.filled(cells.size, none)
   for index, slot in puzzle.slots() {
+    squares = puzzle.indexes(slot)
     var links = List<Link>()
-    for position, square in slot.squares {
+    for position, square in squares {
       seat = Seat { slot: index, position }
       if seats[square] is some(across) {
         entries[across.slot].links[across.position].crossing = seat
@@ -74,7 +75,7 @@ pub fn Board.of(puzzle: Grid, dictionary: Dictionary, limits: Limits = Limits {}
       links.push(Link { square, crossing: replace(edit seats[square], seat) })
     }
 
-    survey = surveyor.survey(slot.squares.map(square => cells[square].letters))
+    survey = surveyor.survey(squares.map(square => cells[square].letters))
     if survey.count == 0 { return none }
     entries.push(Entry { links, survey })
   }

@@ -32,7 +32,9 @@ pub fn fill(
 ) -> Grid {
   require batch_size > 0
 
-  claim if succeeds { solutions.is_solution(result, puzzle, dictionary) }
+  claim if succeeds {
+    solutions.is_finished(result, puzzle, dictionary.automaton())
+  }
 
   var board = Board.of(puzzle, dictionary, limits) else fail Unfilled.impossible
   var choices = List<Choice>(), tries_left = budget

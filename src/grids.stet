@@ -6,8 +6,10 @@ pub type Square = block | blank | letter(u8)
 // The squares are in reading order.
 pub data Grid { width: Size where it > 0, squares: List<Square> } where squares.size % width == 0
 
-// A run of two or more open squares, across or down, given by their indexes in the grid.
-pub data Slot { squares: List<Size> }
+pub type Direction = across | down
+
+// The squares from `start` up to `end` in one row or column.
+pub data Slot { direction: Direction, line: Size, start: Size, end: Size } where start <= end
 
 // Rows and columns count from 1.
 pub type BadGrid =
@@ -58,30 +60,133 @@ fn parse_square(symbol: u8) -> Square? {
 fn Grid.lone_blank(self) -> Int? {
   var unreached = @squares.map(square => square is :blank)
   for slot in @slots() {
-    for at in slot.squares { unreached[at] = false }
+    for at in @indexes(slot) { unreached[at] = false }
   }
 
   unreached.find(true)
 }
 
+// It's two or more open squares, with a block or the grid's edge at each end.
+pub spec fn Grid.has_slot(self, slot: Slot) -> Bool {
+  slot.end - slot.start >= 2
+    and (every position in slot.start..slot.end { @is_open(slot.direction, slot.line, position) })
+    and not @is_open(slot.direction, slot.line, slot.start - 1)
+    and not @is_open(slot.direction, slot.line, slot.end)
+}
+
+pub spec fn Grid.is_open(self, direction: Direction, line: Int, position: Int) -> Bool {
+  opaque
+
+  @square(direction, line, position) is not :block
+}
+
+// Everything outside the grid is a block.
+pub spec fn Grid.square(self, direction: Direction, line: Int, position: Int) -> Square {
+  (x, y) = if direction is :across { (position, line) } else { (line, position) }
+  if 0 <= x < @width and y >= 0 { @squares.get(y * @width + x) else :block } else { :block }
+}
+
+pub spec fn Grid.word_in(self, slot: Slot) -> [u8] {
+  range_list(slot.start, slot.end).map(at => @square(slot.direction, slot.line, at).symbol())
+}
+
 // Returns the across slots, and then the down ones.
 pub fn Grid.slots(self) -> List<Slot> {
-  height = @squares.size / @width
-  var slots = List<Slot>()
-  for y in 0..height {
-    slots.append(@slots_along(List.filled_by(@width, x => Size(y * @width + x))))
+  claim every slot: Slot { result.has(slot) == @has_slot(slot) }
+  claim are_different(result)
+  claim never panics
+  claim terminates
+
+  @slots_going(:across) + @slots_going(:down)
+}
+
+pub spec fn are_different<T: Exact>(items: [T]) -> Bool {
+  every i in 0..items.size {
+    every j in 0..i { items[i] != items[j] }
+  }
+}
+
+fn Grid.slots_going(self, direction: Direction) -> List<Slot> {
+  claim every slot: Slot {
+    result.has(slot) == (slot.direction == direction and @has_slot(slot))
   }
 
-  for x in 0..@width {
-    slots.append(@slots_along(List.filled_by(height, y => Size(y * @width + x))))
+  claim are_different(result)
+
+  (line_count, length) = @shape(direction)
+  proof outside_is_closed(self, direction)
+  var slots = List<Slot>()
+  for line in 0..line_count {
+    invariant every slot: Slot {
+      slots.has(slot) == (slot.direction == direction and slot.line < line and @has_slot(slot))
+    }
+
+    invariant are_different(slots)
+
+    var start: Size = 0
+    for end in 0..length + 1 {
+      invariant start <= end and not @is_open(direction, line, start - 1)
+      invariant every position in start..end { @is_open(direction, line, position) }
+      invariant every slot: Slot {
+        slots.has(slot)
+          == (slot.direction == direction
+            and (slot.line < line or slot.line == line and slot.end < end)
+            and @has_slot(slot))
+      }
+
+      invariant are_different(slots)
+
+      if end < length and @squares[@index(direction, line, end)] is not :block { continue }
+
+      prove not @is_open(direction, line, end)
+      prove every slot: Slot {
+        if slot.direction == direction
+            and slot.line == line
+            and slot.end == end
+            and @has_slot(slot) {
+          slot.start == start
+        }
+      }
+
+      if end - start >= 2 {
+        slot = Slot { direction, line, start, end }
+        prove @has_slot(slot) and not slots.has(slot)
+        slots.push(slot)
+      }
+
+      start = end + 1
+    }
   }
 
   slots
 }
 
-fn Grid.slots_along(self, line: [Size]) -> List<Slot> {
-  runs = line.split_where(at => @squares[at] is :block)
-  runs.filter(run => run.size >= 2).map(run => Slot { squares: copy run })
+// Returns how many lines go in this direction, and how long they are.
+fn Grid.shape(self, direction: Direction) -> (Size, Size) {
+  height = @squares.size / @width
+  if direction is :across { (height, @width) } else { (@width, height) }
+}
+
+proof fn outside_is_closed(grid: Grid, direction: Direction) {
+  spec shape = grid.shape(direction)
+  claim every line: Int {
+    every position: Int {
+      if grid.is_open(direction, line, position) { 0 <= line < shape.0 and 0 <= position < shape.1 }
+    }
+  }
+}
+
+fn Grid.index(self, direction: Direction, line: Size, position: Size) -> Size {
+  require line < @shape(direction).0, position < @shape(direction).1
+  claim @squares.get(result) == @square(direction, line, position)
+  claim @is_open(direction, line, position) == (@squares[result] is not :block)
+
+  if direction is :across { line * @width + position } else { position * @width + line }
+}
+
+// Returns where each of the slot's squares is in `squares`.
+pub fn Grid.indexes(self, slot: Slot) -> List<Size> {
+  List.filled_by(slot.end - slot.start, i => @index(slot.direction, slot.line, slot.start + i))
 }
 
 pub fn Square.symbol(self) -> u8 {
@@ -94,7 +199,20 @@ pub fn Square.symbol(self) -> u8 {
 
 // Returns what's written in each slot.
 pub fn Grid.entries(self) -> List<List<u8>> {
-  @slots().map(slot => slot.squares.map(at => @squares[at].symbol()))
+  claim result.size == @slots().size and every i, slot in @slots() { result[i] == @word_in(slot) }
+  claim never panics
+  claim terminates
+
+  @slots().map(slot => @entry(slot))
+}
+
+fn Grid.entry(self, slot: Slot) -> List<u8> {
+  proved require @has_slot(slot)
+  claim result == @word_in(slot)
+
+  proof outside_is_closed(self, slot.direction)
+  prove @is_open(slot.direction, slot.line, slot.end - 1)
+  @indexes(slot).map(at => @squares[at].symbol())
 }
 
 pub fn Grid.render(self) -> List<u8> {

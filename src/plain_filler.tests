@@ -22,7 +22,7 @@ type Board {
 
 // The list has to be sorted, with no repeats.
 pub fn fill(puzzle: Grid, list: [Text], budget: Size) -> Outcome {
-  slots = puzzle.slots().map(slot => slot.squares)
+  slots = puzzle.slots().map(slot => puzzle.indexes(slot))
   var board = Board {
     slots: Frozen.of(slots),
     letters: puzzle.squares.map(square => match square {

@@ -2,18 +2,54 @@
 // checks.
 import ./automata { Automaton }
 import ./dictionary { Dictionary }
-import ./grids { Grid, Square }
+import ./grids { Grid, Slot, Square, are_different }
 
 pub fn is_solution(filled: Grid, puzzle: Grid, dictionary: Dictionary) -> Bool {
-  claim result
-    == (is_completion(filled, puzzle)
-      and every word in filled.entries() { is_listed(word, dictionary) }
-      and are_distinct(filled.entries()))
+  claim result == is_finished(filled, puzzle, dictionary.automaton())
+  claim never panics
+  claim terminates
 
   entries = filled.entries()
+  spec slots = filled.slots()
+  prove every slot: Slot { filled.has_slot(slot) == slots.has(slot) }
+  proof entries_stand_for_slots(filled, dictionary.automaton(), slots, entries)
   completes(filled, puzzle)
     and entries.all(word => is_listed(word, dictionary))
     and not has_repeat(entries)
+}
+
+pub spec fn is_finished(filled: Grid, puzzle: Grid, automaton: Automaton) -> Bool {
+  is_completion(filled, puzzle) and has_listed_words(filled, automaton) and has_no_repeat(filled)
+}
+
+spec fn has_listed_words(grid: Grid, automaton: Automaton) -> Bool {
+  every slot: Slot {
+    if grid.has_slot(slot) { automaton.has_word(grid.word_in(slot)) }
+  }
+}
+
+spec fn has_no_repeat(grid: Grid) -> Bool {
+  every one: Slot {
+    every other: Slot {
+      if grid.has_slot(one) and grid.has_slot(other) and one != other {
+        grid.word_in(one) != grid.word_in(other)
+      }
+    }
+  }
+}
+
+proof fn entries_stand_for_slots(
+  grid: Grid,
+  automaton: Automaton,
+  slots: [Slot],
+  entries: [List<u8>],
+) {
+  require are_different(slots), every slot: Slot { grid.has_slot(slot) == slots.has(slot) }
+  require entries.size == slots.size, every i, slot in slots { entries[i] == grid.word_in(slot) }
+  claim has_listed_words(grid, automaton) == every word in entries { automaton.has_word(word) }
+  claim has_no_repeat(grid) == are_different(entries)
+
+  prove every slot in slots { grid.has_slot(slot) }
 }
 
 // It has the puzzle's shape, blocks and letters, and a letter in each blank.
@@ -21,12 +57,6 @@ spec fn is_completion(filled: Grid, puzzle: Grid) -> Bool {
   if filled.width != puzzle.width or filled.squares.size != puzzle.squares.size { return false }
   every at, given in puzzle.squares {
     if given is :blank { filled.squares[at] is :letter(_) } else { filled.squares[at] == given }
-  }
-}
-
-spec fn are_distinct(words: [List<u8>]) -> Bool {
-  every i in 0..words.size {
-    every j in 0..i { words[i] != words[j] }
   }
 }
 
@@ -42,7 +72,7 @@ fn completes(filled: Grid, puzzle: Grid) -> Bool {
 }
 
 fn has_repeat(words: [List<u8>]) -> Bool {
-  claim result == not are_distinct(words)
+  claim result == not are_different(words)
 
   var seen = Set<List<u8>>()
   for at, word in words {
