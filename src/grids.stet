@@ -1,7 +1,8 @@
 // A grid is written with a line for each row, and a character for each square: # for a block, . or
 // ? for a blank, or a letter.
 
-pub type Square = block | blank | letter(u8)
+pub type Square = block | blank | letter(Letter)
+pub type Letter = u8 where 'a' <= it <= 'z'
 
 // The squares are in reading order.
 pub data Grid { width: Size where it > 0, squares: List<Square> } where squares.size % width == 0
@@ -30,21 +31,51 @@ pub BadGrid is Shown {
 }
 
 pub fn parse(text: [u8]) -> Grid {
+  spec lines = text.trim().lines()
+  claim if succeeds {
+    result.squares.size == lines.size * result.width
+      and every y, line in lines { is_row(result.squares, result.width, y, line.trim()) }
+  }
+
   rows = text.trim().lines().map(line => line.trim())
   width = (rows.first() else fail BadGrid.empty).size
 
   var squares = List<Square>()
   for y, row in rows {
-    for x, symbol in row {
-      squares.push(parse_square(symbol) else fail BadGrid.bad_square(y + 1, x + 1))
-    }
+    invariant squares.size == y * width
+    invariant every done in 0..y { is_row(squares, width, done, rows[done]) }
 
+    spec above = squares
+    squares.append(parse_row(row, y + 1))
     if row.size != width { fail BadGrid.ragged(y + 1) }
+    prove every done in 0..y { is_row(squares, width, done, rows[done]) } by {
+      prove is_row(above, width, done, rows[done]) and (done + 1) * width <= above.size
+    }
   }
 
   grid = Grid { width, squares }
   if grid.lone_blank() is some(at) { fail BadGrid.lone_blank(at / width + 1, at % width + 1) }
   grid
+}
+
+spec fn is_row(squares: [Square], width: Int, y: Int, symbols: [u8]) -> Bool {
+  symbols.size == width and every x, symbol in symbols {
+    squares.get(y * width + x) is some(square)
+      and square.symbol() == if symbol == '?' { '.' } else { symbol.lower_ascii() }
+  }
+}
+
+fn parse_row(row: [u8], number: Int) -> List<Square> {
+  claim if succeeds { result.size == row.size and is_row(result, row.size, 0, row) }
+
+  var squares = List<Square>()
+  for x, symbol in row {
+    invariant squares.size == x and is_row(squares, x, 0, row[..x])
+
+    squares.push(parse_square(symbol) else fail BadGrid.bad_square(number, x + 1))
+  }
+
+  squares
 }
 
 fn parse_square(symbol: u8) -> Square? {
@@ -216,11 +247,19 @@ fn Grid.entry(self, slot: Slot) -> List<u8> {
 }
 
 pub fn Grid.render(self) -> List<u8> {
+  claim result == range_list(0, @squares.size / @width).flat_map(y => @row_text(y) + ['\n'])
+
   var text = List<u8>()
-  for row in @squares.chunks(@width) {
-    for square in row { text.push(square.symbol()) }
+  for y in 0..@squares.size / @width {
+    invariant text == range_list(0, y).flat_map(done => @row_text(done) + ['\n'])
+
+    text.append(@squares.chunk(y, @width).map(square => square.symbol()))
     text.push('\n')
   }
 
   text
+}
+
+spec fn Grid.row_text(self, y: Int) -> [u8] {
+  range_list(0, @width).map(x => @square(:across, y, x).symbol())
 }
