@@ -93,15 +93,14 @@ fn print_matches(path: Path, given: [Text], options: MatchOptions) {
   opened = dictionary.open(io.read(path))
   input = if given.is_empty() { read_input(none).lower_ascii() } else { List<u8>() }
   texts = if given.is_empty() { input.words().list() } else { given.map(text => text.bytes) }
-  if texts.first_where(text => not patterns.is_valid(text)) is some(text) {
-    fail NotAPattern { text: text.utf8_lossy() }
-  }
+  queries =
+    texts.map(text => patterns.parse(text) else fail NotAPattern { text: text.utf8_lossy() })
 
   io.with_stdout(add => if options.count {
-    add(matcher.count_lines(opened, texts))
+    add(matcher.count_lines(opened, queries))
   } else {
     // `add` can't be called beside a parallel loop. Lost output still makes `with_stdout` fail.
-    matcher.word_lines(opened, texts, matcher.Limits {}, bytes => Stdout.write(bytes))
+    matcher.word_lines(opened, queries, matcher.Limits {}, bytes => Stdout.write(bytes))
   })
 }
 

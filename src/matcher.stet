@@ -1,6 +1,7 @@
 // Answers a list of patterns on all cores, each with a line such as "c?t: cat cot" or "c?t: 2".
 import parallel
 import ./dictionary { Dictionary }
+import ./patterns { Pattern }
 import ./sieves { Answers, Sieve }
 
 // So many patterns share a walk, if they're of one length. More would leave cores idle.
@@ -9,21 +10,23 @@ const max_team_size = 2048
 // The numbers of some patterns that share a walk.
 type Team = List<Size>
 
-fn teams_of(texts: [[u8]]) -> List<Team> {
+fn teams_of(queries: [Pattern]) -> List<Team> {
   var by_length = Map<Size, Team>()
-  for number, text in texts { by_length.get_or_insert(text.size, []).push(number) }
+  for number, query in queries { by_length.get_or_insert(query.text.size, []).push(number) }
 
   var teams = List<Team>()
   for _, edit team in by_length {
     // A sieve's loop over each pattern's letters is then easy to predict.
-    team.sort_by_int(number => texts[number].count(symbol => symbol.is_letter()))
+    team.sort_by_int(number => queries[number].text.count(symbol => symbol.is_letter()))
     for part in team.chunks(max_team_size) { teams.push(copy part) }
   }
 
   teams
 }
 
-fn sieve_for(team: Team, texts: [[u8]]) -> Sieve { Sieve.of(team.map(number => texts[number])) }
+fn sieve_for(team: Team, queries: [Pattern]) -> Sieve {
+  Sieve.of(team.map(number => queries[number]))
+}
 
 // Returns each pattern's team, and its number in that.
 fn seats_in(teams: [Team]) -> List<(Size, Size)> {
@@ -35,13 +38,12 @@ fn seats_in(teams: [Team]) -> List<(Size, Size)> {
   seats
 }
 
-// The patterns have to be valid.
-pub fn count_lines(dictionary: Dictionary, texts: [[u8]]) -> List<u8> {
-  teams = teams_of(texts)
-  counts = parallel.map(teams, team => sieve_for(team, texts).counts(dictionary))
+pub fn count_lines(dictionary: Dictionary, queries: [Pattern]) -> List<u8> {
+  teams = teams_of(queries)
+  counts = parallel.map(teams, team => sieve_for(team, queries).counts(dictionary))
   var lines = List<u8>()
   for number, (team, member) in seats_in(teams) {
-    lines.extend(texts[number])
+    lines.extend(queries[number].text)
     lines.extend(": ")
     lines.extend_number(counts[team][member], 10)
     lines.push('\n')
@@ -64,13 +66,13 @@ const pieces_per_round = 6
 // Passes on the lines in pieces.
 pub inline fn word_lines<E>(
   dictionary: Dictionary,
-  texts: [[u8]],
+  queries: [Pattern],
   limits: Limits,
   add: nonblocking fn([u8]) fails E,
 ) {
   var done: Size = 0, batch_size = limits.batch
-  while done < texts.size {
-    batch = texts[done..].first_items(batch_size)
+  while done < queries.size {
+    batch = queries[done..].first_items(batch_size)
     teams = teams_of(batch)
     answers = parallel.map(teams, team => {
       room = if team.size > small_team_size { limits.room / teams.size } else { Size.largest() }
@@ -87,7 +89,7 @@ pub inline fn word_lines<E>(
 
 // Other cores spell out the next pieces while this one passes some on.
 inline fn write_lines<E>(
-  texts: [[u8]],
+  queries: [Pattern],
   seats: [(Size, Size)],
   answers: [Answers],
   piece_size: Size,
@@ -95,7 +97,7 @@ inline fn write_lines<E>(
 ) {
   var cuts: List<Size> = [0], size = 0
   for number, (team, member) in seats {
-    size += texts[number].size + answers[team].size_of(member)
+    size += queries[number].text.size + answers[team].size_of(member)
     if size >= piece_size or number + 1 == seats.size {
       cuts.push(number + 1)
       size = 0
@@ -112,7 +114,7 @@ inline fn write_lines<E>(
         piece.clear()
         for number in own_cuts[i]..own_cuts[i + 1] {
           (team, member) = seats[number]
-          piece.extend(texts[number])
+          piece.extend(queries[number].text)
           piece.push(':')
           answers[team].write(member, edit piece)
           piece.push('\n')

@@ -39,20 +39,20 @@ fn expect_same_as_scan(dictionary: Dictionary, list: [Text], queries: [Text]) {
     lines.push("{pattern}:{found.map(word => " {word}").join("")}\n")
   }
 
-  texts = queries.map(pattern => pattern.bytes)
-  expect count_lines(dictionary, texts).utf8_lossy() == counts.join("")
+  parsed = queries.map(text => patterns.parse(text) else panic("not a pattern"))
+  expect count_lines(dictionary, parsed).utf8_lossy() == counts.join("")
   for limits in [Limits {}, Limits { batch: 1000, room: 3000, piece: 100 }] {
-    expect lines_for(dictionary, texts, limits) == lines.join("")
+    expect lines_for(dictionary, parsed, limits) == lines.join("")
   }
 
-  for i in 0..min(3, texts.size) {
-    expect lines_for(dictionary, texts[i..=i], Limits {}) == lines[i]
+  for i in 0..min(3, parsed.size) {
+    expect lines_for(dictionary, parsed[i..=i], Limits {}) == lines[i]
   }
 }
 
-fn lines_for(dictionary: Dictionary, texts: [[u8]], limits: Limits) -> Text {
+fn lines_for(dictionary: Dictionary, parsed: [Pattern], limits: Limits) -> Text {
   var lines = List<u8>()
-  word_lines(dictionary, texts, limits, piece => lines.extend(piece))
+  word_lines(dictionary, parsed, limits, piece => lines.extend(piece))
   lines.utf8_lossy()
 }
 

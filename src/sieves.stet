@@ -3,7 +3,7 @@
 // and a pattern's matches are the bits that all of its rows have.
 import masks
 import ./dictionary { Dictionary }
-import ./patterns { Letters, alphabet_size }
+import ./patterns { Letters, Pattern, alphabet_size }
 import ./walks { Query, Walk, letters_per_plane }
 
 const lanes = 16
@@ -24,19 +24,20 @@ pub type Sieve {
   clue_starts: List<Size> = [0],
 }
 
-// The patterns have to be valid.
-pub fn Sieve.of(texts: [[u8]]) -> Sieve {
-  length = texts[0].size
+pub fn Sieve.of(team: [Pattern]) -> Sieve {
+  require team.size > 0, team.all(pattern => pattern.text.size == team[0].text.size)
+
+  length = team[0].text.size
   var sieve = Sieve { letters: List.filled(length, 0) }
-  for text in texts {
-    for position, symbol in text { sieve.letters[position] |= letters_for(symbol) }
+  for pattern in team {
+    for position in 0..length { sieve.letters[position] |= pattern.letters_at(position) }
   }
 
   var numbers = List.filled(length * alphabet_size, Size(0))  // These count from 1.
-  for text in texts {
-    for position, symbol in text {
+  for pattern in team {
+    for position in 0..length {
       // A blank isn't a clue, and nor is a letter that the walk will insist on.
-      letters = letters_for(symbol)
+      letters = pattern.letters_at(position)
       if letters == sieve.letters[position] { continue }
 
       letter = letters.trailing_zeros()
@@ -56,8 +57,6 @@ pub fn Sieve.of(texts: [[u8]]) -> Sieve {
   sieve.clues_by_position.sort_by_int(number => sieve.clues[number].position)
   sieve
 }
-
-fn letters_for(symbol: u8) -> Letters { patterns.letters_for(symbol) else panic("not a pattern") }
 
 // Returns how many words fit each pattern.
 pub fn Sieve.counts(self, dictionary: Dictionary) -> List<Size> {
