@@ -2,6 +2,8 @@
 //
 // The text is cut into pieces, which are each rewritten in place so that the words with the same
 // first two letters lie together. Such a group is small enough to sort in one core's cache.
+part proofs/words
+
 import masks
 import parallel
 import sorted/numbers
@@ -23,30 +25,67 @@ pub type WordList {
   pieces: List<Piece>,
   pub readonly count: Size,  // with any repeats
 }
+  claim are_pieces(@text, @pieces)
 
 // Where in the text each of a piece's groups starts, and then where the last one ends.
-data Piece { bounds: List<Size>, count: Size }
+data Piece { bounds: List<Size>, count: Size } where bounds.size == group_count + 1
 
 // Reads a word in either case from each line that isn't blank.
 pub fn parse_list(take text: List<u8>, piece_size: Size = 1 << 18) -> WordList {
   require piece_size > 0
+  claim never panics
+  claim terminates
 
-  if not text.ends_with("\n") { text.push('\n') }
+  if text.last() != '\n' { text.push('\n') }
+
+  cuts = cuts_between_lines(text, piece_size)
+  parallel.each_index(cuts.size - 1, i => check_lines(text, cuts[i], cuts[i + 1]))
+  pieces = regroup_all(edit text, cuts)
+
+  var count: Size = 0
+  for i, piece in pieces {
+    invariant count <= cuts[i]
+
+    count += piece.count
+  }
+
+  WordList { text, pieces, count }
+}
+
+fn cuts_between_lines(text: [u8], piece_size: Size) -> List<Int> {
+  require piece_size > 0, text.last() == '\n'
+  claim are_cuts(text, result)
 
   var cuts: List<Int> = [0], cut = 0
   while cut < text.size {
+    invariant are_cuts(text, cuts) and cuts[cuts.size - 1] == cut
+    decreases text.size - cut
+
     cut = min(cut + piece_size, text.size) - 1
+    prove text[cut..][text.size - cut - 1] == '\n'
     cut += text[cut..].find_or_end('\n') + 1
     cuts.push(cut)
   }
 
-  parallel.each_index(cuts.size - 1, i => check_lines(text, cuts[i], cuts[i + 1]))
-  pieces = parallel.map_parts(edit text, cuts, (i, edit piece) => regroup(edit piece, cuts[i]))
-  count = pieces.sum(piece => Int(piece.count))
-  WordList { text, pieces, count }
+  cuts
+}
+
+fn regroup_all(edit text: [u8], cuts: [Int]) -> List<Piece> {
+  proved require are_cuts(text, cuts)
+  claim are_pieces(text, result) and result.size == cuts.size - 1
+  claim every i, piece in result { piece.count <= cuts[i + 1] - cuts[i] }
+
+  parallel.map_parts(edit text, cuts, (i, edit piece) => {
+    invariant every at in 0..cuts[i] { text[at] < codes }
+    invariant every at in cuts[i]..text.size { text[at] == (old text)[at] }
+
+    regroup(edit piece, cuts[i])
+  })
 }
 
 fn check_lines(text: [u8], from: Size, to: Size) {
+  require from < to <= text.size
+
   if has_only_letters_and_line_ends(text[from..to]) { return }
 
   for index, line in text[from..to].lines() {
@@ -74,36 +113,155 @@ const move_size = 16
 
 // The piece starts at `offset` in the text, and its lines have been checked.
 simd fn regroup(edit piece: [u8], offset: Size) -> Piece {
+  require offset + piece.size <= 1 << 48, piece.last() == '\n'
+  claim lies_between(result, offset, offset + piece.size) and result.count <= piece.size
+  claim are_codes(piece)
+
   var spelled = List.filled(piece.size + padding, u8(0))
   edit letters = spelled[..piece.size]
-  for i, byte in piece {
-    letters[i] = if byte >= 'A' { byte & 31 } else { 0 }
+  for i, edit byte in piece {
+    invariant every at in 0..i { piece[at] == 0 and letters[at] == code_for((old piece)[at]) }
+    invariant every at in i..piece.size { piece[at] == (old piece)[at] }
+
+    letters[i] = code_for(replace(edit byte, 0))
   }
 
-  // Each word's start is followed by its end.
-  var edges = List<Size>(), after_letter: u64 = 0
-  for first in 0..piece.size by 64 {
-    row = spelled[first..first + 64]
-    are_letters = masks.bitmask_x64(k => row[k] != 0)
-    push_set_bits(edit edges, first, are_letters ^ ((are_letters <<% 1) | after_letter))
-    after_letter = are_letters >> 63
-  }
-
+  edges = edges_of(spelled)
   var sizes = [0; group_count]
-  for i in 0..edges.size - 1 by 2 {
-    sizes[group_at(spelled, edges[i])] += edges[i + 1] - edges[i] + 1
-  }
+  add_up_sizes(spelled, edges, edit sizes)
 
   var ends = [0; group_count], total = 0
   for group, size in sizes {
+    invariant 0 <= total <= group * (piece.size + move_size)
+    invariant every done in 0..group { has_room(ends[done], sizes[done], total) }
+
     ends[group] = total
     total += size + Int(size > 0) * move_size
   }
 
+  grouped = move_words(spelled, edges, total, edit ends)
+  var bounds: List<Size> = [offset], at = 0
+  for group, size in sizes {
+    invariant at == sizes[..group].sum() and at >= 0 and are_codes(piece)
+    invariant bounds.size == group + 1 and bounds[0] == offset
+    invariant every j in 0..bounds.size {
+      bounds[j] <= offset + at and every i in 0..j { bounds[i] <= bounds[j] }
+    }
+
+    prove sizes[..group + 1].sum() <= sizes.sum()
+    piece[at..at + size].copy_from(grouped[ends[group] - size..ends[group]])
+    at += size
+    bounds.push(offset + at)
+  }
+
+  Piece { bounds, count: edges.size / 2 }
+}
+
+inline fn code_for(byte: u8) -> u8 {
+  if is_letter(byte) { byte & 31 } else { 0 }
+}
+
+// Each word's start is followed by its end.
+inline fn edges_of(spelled: [u8]) -> List<Size> {
+  spec size = spelled.size - padding
+  proved require size > 0, every at in size - 1..spelled.size { spelled[at] == 0 }
+  claim rise_to(result, size) and result.size <= size
+
+  var edges = List<Size>(), after_letter: u64 = 0
+  for number in 0..(spelled.size - padding).ceil_div(64) {
+    invariant rise_to(edges, min(64 * number, size)) and edges.size <= min(64 * number, size)
+    invariant after_letter <= 1
+
+    first = 64 * number
+    row = spelled[first..first + 64]
+    are_letters = masks.bitmask_x64(k => row[k] != 0)
+    changes = are_letters ^ ((are_letters <<% 1) | after_letter)
+    prove every k in 1..64 {
+      has_bit(changes, k) == (has_bit(are_letters, k) != has_bit(are_letters, k - 1))
+    }
+
+    push_set_bits(edit edges, first, changes, proof_only(min(size - first, 64)))
+    after_letter = are_letters >> 63
+  }
+
+  edges
+}
+
+inline fn push_set_bits(edit positions: List<Size>, first: Size, bits: u64, width: ProofOnly<Int>) {
+  proved require first < 1 << 48, 0 < width <= 64, every k in width..64 { not has_bit(bits, k) }
+  proved require rise_to(positions, first), positions.size <= first
+  claim rise_to(positions, first + width) and positions.size <= first + width
+
+  var left = bits
+  spec var seen = 0
+  while left != 0 {
+    invariant 0 <= seen <= width
+      and rise_to(positions, first + seen)
+      and positions.size <= first + seen
+    invariant every k in 0..64 {
+      if has_bit(left, k) { seen <= k < width }
+    }
+
+    decreases left
+
+    spec seen = masks.first_set_bit(left) + 1
+    positions.push(first + masks.first_set_bit(left))
+    left = masks.clear_first_set_bit(left)
+  }
+}
+
+// Adds up how many bytes each group's words take.
+inline fn add_up_sizes(spelled: [u8], edges: [Size], edit sizes: [Int; group_count]) {
+  proved require are_codes(spelled), rise_to(edges, spelled.size - padding), spelled.size > padding
+  proved require sizes.sum() == 0, every size in sizes { size == 0 }
+  claim every group, size in sizes {
+    size == bytes_in(spelled, edges, group, edges.size / 2) and size <= spelled.size - padding
+  }
+
+  claim sizes.sum() <= spelled.size - padding
+
+  for word in 0..edges.size / 2 {
+    spec done = if word == 0 { 0 } else { edges[2 * word - 1] + 1 }
+
+    invariant every group, size in sizes {
+      size == bytes_in(spelled, edges, group, word) and size <= done
+    }
+
+    invariant sizes.sum() <= done
+
+    sizes[group_at(spelled, edges[2 * word])] += edges[2 * word + 1] - edges[2 * word] + 1
+  }
+}
+
+// Copies each word to its group's end, and moves that on.
+inline fn move_words(
+  spelled: [u8],
+  edges: [Size],
+  total: Int,
+  edit ends: [Int; group_count],
+) -> List<u8> {
+  proved require are_codes(spelled), rise_to(edges, spelled.size - padding), 0 <= total < 1 << 60
+  proved require every group, end in ends {
+    has_room(end, bytes_in(spelled, edges, group, edges.size / 2), total)
+  }
+
+  claim result.size == total and are_codes(result)
+  claim every group, end in ends {
+    end == (old ends)[group] + bytes_in(spelled, edges, group, edges.size / 2)
+  }
+
   var grouped = List.filled(total, u8(0))
-  for i in 0..edges.size - 1 by 2 {
-    (start, size) = (edges[i], edges[i + 1] - edges[i] + 1)
-    edit end = ends[group_at(spelled, start)]
+  for word in 0..edges.size / 2 {
+    invariant grouped.size == total and are_codes(grouped)
+    invariant every group, end in ends {
+      end == (old ends)[group] + bytes_in(spelled, edges, group, word)
+    }
+
+    (start, size) = (edges[2 * word], edges[2 * word + 1] - edges[2 * word] + 1)
+    own_group = group_at(spelled, start)
+    proof groups_only_grow(spelled, edges, own_group, word + 1, edges.size / 2)
+    prove ends[own_group] >= 0 and ends[own_group] + size + move_size <= total
+    edit end = ends[own_group]
     if size <= move_size {
       grouped[end..end + move_size].copy_from(spelled[start..start + move_size])
     } else {
@@ -113,27 +271,15 @@ simd fn regroup(edit piece: [u8], offset: Size) -> Piece {
     end += size
   }
 
-  var bounds: List<Size> = [offset], at = 0
-  for group, size in sizes {
-    piece[at..at + size].copy_from(grouped[ends[group] - size..ends[group]])
-    at += size
-    bounds.push(offset + at)
-  }
-
-  Piece { bounds, count: edges.size / 2 }
+  grouped
 }
 
 inline fn group_at(spelled: [u8], start: Size) -> Int {
+  require start + 2 <= spelled.size
+  claim result == Int(spelled[start]) * codes + spelled[start + 1]
+
   pair = spelled.load_le16(start)
   Int(pair & 0xff) * codes + Int(pair >> 8)
-}
-
-inline fn push_set_bits(edit positions: List<Size>, first: Size, bits: u64) {
-  var left = bits
-  while left != 0 {
-    positions.push(first + masks.first_set_bit(left))
-    left = masks.clear_first_set_bit(left)
-  }
 }
 
 // Returns the letters that a group's words begin with, counting from 0 for a.
