@@ -5,7 +5,7 @@
 // it's finished, and is merged with an identical state if a small cache has one. That catches the
 // common endings. The packer then merges the rest, so the cache can't change the file.
 import ./arcs { ends_word_bit, head_bits, is_last_bit }
-import ./words { Spelling, WordList }
+import ./words { Slab, WordList }
 
 // An edge has an arc's head in its lowest bits, and its target above them.
 pub type Edge = u64
@@ -61,18 +61,19 @@ pub fn Draft.redo(edit self, list: WordList, first_group: Size, end_group: Size)
 
     group = list.sorted_group(number)
     var root = Root { group: number }, path = Path { states: List.filled(3, OpenState {}) }
-    group.each_slab(slab_size, slab => {
+    for first in 0..group.size() by slab_size {
+      slab = group.slab(first, slab_size)
       @make_room(slab, edit path)
-      @add(group.text, slab, edit path, edit root, edit cache)
-    })
+      @add(slab, edit path, edit root, edit cache)
+    }
 
     @roots.push(Root { ..root, state_count: @state_count })
   }
 }
 
-fn Draft.make_room(edit self, slab: [Spelling], edit path: Path) {
+fn Draft.make_room(edit self, slab: Slab, edit path: Path) {
   var new_edges = 0, longest = 0, shared_letters = path.depth
-  for word in slab {
+  for word in slab.spellings {
     new_edges += max(word.size - shared_letters, 0)
     longest = max(longest, word.size)
     shared_letters = word.shared_with_next
@@ -83,31 +84,24 @@ fn Draft.make_room(edit self, slab: [Spelling], edit path: Path) {
   @edges.grow_to(@states[@state_count].first + unfinished, 0)
   path.states.grow_to(longest + 1, OpenState {})
   path.edges.grow_to(unfinished, 0)
-  @word_count += slab.size
+  @word_count += slab.spellings.size
 }
 
 // Whether a state is new is hard to predict. So each is stored, and only counted if it's new.
-simd fn Draft.add(
-  edit self,
-  text: [u8],
-  slab: [Spelling],
-  edit path: Path,
-  edit root: Root,
-  edit cache: Cache,
-) {
+simd fn Draft.add(edit self, slab: Slab, edit path: Path, edit root: Root, edit cache: Cache) {
   edit states = @states[..]
   edit edges = @edges[..]
   edit open_states = path.states[..]
   edit open_edges = path.edges[..]
   var count: Int = @state_count, size: Int = states[count].first
   var depth: Int = path.depth, open_count: Int = path.edge_count
-  for spelling in slab {
+  for spelling in slab.spellings {
     if spelling.size <= 2 {
       root.ends_word = true
       continue
     }
 
-    word = text[spelling.start..][..spelling.size]
+    word = slab.text[spelling.start..][..spelling.size]
     while depth < spelling.shared_with_next {
       depth += 1
       open_states[depth] = OpenState { first: open_count }

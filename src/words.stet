@@ -2,6 +2,8 @@
 //
 // The text is cut into pieces, which are each rewritten in place so that the words with the same
 // first two letters lie together. Such a group is small enough to sort in one core's cache.
+must not panic
+
 part proofs/words
 
 import masks
@@ -33,7 +35,6 @@ data Piece { bounds: List<Size>, count: Size } where bounds.size == group_count 
 // Reads a word in either case from each line that isn't blank.
 pub fn parse_list(take text: List<u8>, piece_size: Size = 1 << 18) -> WordList {
   require piece_size > 0
-  claim never panics
   claim terminates
 
   if text.last() != '\n' { text.push('\n') }
@@ -283,38 +284,71 @@ inline fn group_at(spelled: [u8], start: Size) -> Int {
 }
 
 // Returns the letters that a group's words begin with, counting from 0 for a.
-pub fn letters_of(group: Size) -> (u8, u8?) { (u8(group / codes - 1), u8.of(group % codes - 1)) }
+pub fn letters_of(group: Size) -> (u8, u8?) {
+  require codes <= group < group_count
+
+  (u8(group / codes - 1), u8.of(group % codes - 1))
+}
 
 // How many bytes the group's words take.
 pub fn WordList.group_size(self, group: Size) -> Size {
-  @pieces.sum(piece => piece.bounds[group + 1] - piece.bounds[group])
+  require group < group_count
+  claim result <= @text.size
+
+  var size: Size = 0
+  for i, piece in @pieces {
+    invariant size <= if i == 0 { 0 } else { @pieces[i - 1].bounds[group_count] }
+    invariant size <= @text.size
+
+    size += piece.bounds[group + 1] - piece.bounds[group]
+  }
+
+  size
 }
 
 // One group's words, in order. Each key has a word's offset in the bits of `offset_mask`, and above
 // them the letters that follow its first two.
-pub type Group { pub readonly text: List<u8>, keys: List<u64>, offset_mask: u64 }
+pub type Group { text: List<u8>, keys: List<u64>, offset_mask: u64 }
+  claim is_padded(@text) and are_keys(@text, @keys, @offset_mask)
 
 pub simd fn WordList.sorted_group(self, group: Size) -> Group {
-  size = @group_size(group)
+  require group < group_count
+  claim terminates
+
   var text = List<u8>()
-  text.reserve(size + padding)
+  text.reserve(@group_size(group) + padding)
   for piece in @pieces {
+    invariant are_codes(text)
+
     text.extend(@text[piece.bounds[group]..piece.bounds[group + 1]])
   }
 
+  size = text.size
   text.grow_by(padding, 0)
 
-  offset_mask = (u64(1) << size.bit_width()) - 1
+  offset_mask = mask_for(size)
   var keys = List<u64>(), after_letter: u64 = 0
   for first in 0..size by 64 {
+    invariant are_keys(text, keys, offset_mask)
+
     row = text[first..first + 64]
     are_letters = masks.bitmask_x64(k => row[k] != 0)
     var starts = are_letters & ~((are_letters <<% 1) | after_letter)
     after_letter = are_letters >> 63
     while starts != 0 {
+      invariant every k in 0..64 {
+        if has_bit(starts, k) { has_bit(are_letters, k) }
+      }
+
+      invariant are_keys(text, keys, offset_mask)
+      decreases starts
+
       start = first + masks.first_set_bit(starts)
+      prove text[start] != 0
       starts = masks.clear_first_set_bit(starts)
-      keys.push((squeeze(text.load_be64(start + 2)) & ~offset_mask) | u64(start))
+      key = key_for(squeeze(text.load_be64(start + 2)), u64(start), offset_mask)
+      prove start < size and key & offset_mask == start
+      keys.push(key)
     }
   }
 
@@ -323,12 +357,28 @@ pub simd fn WordList.sorted_group(self, group: Size) -> Group {
   // A key may run on into the next word, but only after a zero that has decided its order.
   var tie_start = 0
   for i in 1..=keys.size {
+    invariant are_keys(text, keys, offset_mask)
+
     if i < keys.size and keys[i] ^ keys[i - 1] <= offset_mask { continue }
     if i - tie_start > 1 { sort_by_spelling(edit keys[tie_start..i], text, offset_mask) }
     tie_start = i
   }
 
   Group { text, keys, offset_mask }
+}
+
+fn mask_for(size: Size) -> u64 {
+  claim size <= result and result & (result +% 1) == 0
+
+  (u64(1) << size.bit_width()) - 1
+}
+
+inline fn key_for(letters: u64, offset: u64, offset_mask: u64) -> u64 {
+  claim if offset <= offset_mask and offset_mask & (offset_mask +% 1) == 0 {
+    result & offset_mask == offset
+  }
+
+  (letters & ~offset_mask) | offset
 }
 
 // Packs eight letters into the top 40 bits.
@@ -339,43 +389,86 @@ inline fn squeeze(letters: u64) -> u64 {
 }
 
 fn sort_by_spelling(edit keys: [u64], text: [u8], offset_mask: u64) {
+  proved require are_keys(text, keys, offset_mask)
+  claim are_keys(text, keys, offset_mask)
+
   keys.sort_by(key => text[Int(key & offset_mask)..].cut(0).0)
 }
 
 // A word in a group's text. The last word shares no letters with a next one.
 pub data Spelling { start: Size, size: Size, shared_with_next: Size }
 
-// Visits the different words in order, some at a time.
-pub inline fn Group.each_slab(self, slab_size: Size, visit: fn([Spelling])) {
-  require slab_size > 0
+// Some of a group's words. Each is one or more of the letters a to z.
+pub type Slab { pub readonly text: [u8], pub readonly spellings: List<Spelling> }
+  claim every spelling in @spellings { is_word(@text, spelling) }
 
-  var slab = List<Spelling>()
-  for first in 0..@keys.size by slab_size {
-    @spell(first, min(first + slab_size, @keys.size), edit slab)
-    visit(slab)
-  }
+spec fn is_word(text: [u8], word: Spelling) -> Bool {
+  word.size > 0
+    and word.shared_with_next <= word.size
+    and word.start + word.size < text.size
+    and (every at in word.start..word.start + word.size { 1 <= text[at] <= 26 })
+    and text[word.start + word.size] == 0
 }
 
-simd fn Group.spell(self, from: Size, to: Size, edit slab: List<Spelling>) {
-  slab.clear()
-  for i in from..to {
+// How many words it has, with any repeats.
+pub fn Group.size(self) -> Size { @keys.size }
+
+// Returns the different words among so many from the first, in order.
+pub simd fn Group.slab(self, first: Size, count: Size) -> Slab {
+  claim terminates
+
+  var spellings = List<Spelling>()
+  spellings.reserve(count)
+  for i in first..min(first + count, @keys.size) {
+    invariant every spelling in spellings { is_word(@text, spelling) }
+
     start = Int(@keys[i] & @offset_mask)
     next = if i + 1 < @keys.size { Int(@keys[i + 1] & @offset_mask) } else { @text.size - padding }
     shared_with_next = match_size(@text, start, next)
     if @text[start + shared_with_next] != @text[next + shared_with_next] {
-      slab.push(Spelling { start, size: match_size(@text, start, start), shared_with_next })
+      spelling = Spelling { start, size: match_size(@text, start, start), shared_with_next }
+      prove is_word(@text, spelling)
+      spellings.push(spelling)
     }
   }
+
+  Slab { text: @text, spellings }
 }
 
 // Returns how many letters the words at these offsets begin with in common.
 inline fn match_size(text: [u8], first: Size, second: Size) -> Size {
+  proved require is_padded(text), max(first, second) + padding <= text.size
+  claim max(first, second) + result + padding <= text.size
+  claim every at in first..first + result {
+    text[at] != 0 and text[at] == text[at - first + second]
+  }
+
+  claim text[first + result] == 0 or text[first + result] != text[second + result]
+
   var size: Size = 0
   loop {
+    invariant max(first, second) + size + padding <= text.size
+    invariant every at in first..first + size {
+      text[at] != 0 and text[at] == text[at - first + second]
+    }
+
+    decreases text.size - size
+
     (ours, theirs) =
       (text[first + size..first + size + 32], text[second + size..second + size + 32])
     stops = masks.bitmask_x32(k => (ours[k] != theirs[k]) | (ours[k] == 0))
-    if stops != 0 { return size + stops.trailing_zeros() }
+    spec same = min(stops.trailing_zeros(), 32)
+    prove every k in 0..same { (u64(stops) >> k) & 1 == 0 }
+    prove every at in first + size..first + size + same {
+      text[at] != 0 and text[at] == text[at - first + second]
+    }
+
+    prove same == 0 or text[first + size + same - 1] != 0 and text[second + size + same - 1] != 0
+    if stops != 0 {
+      prove (u64(stops) >> same) & 1 == 1
+      return size + stops.trailing_zeros()
+    }
+
     size += 32
   }
 }

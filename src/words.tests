@@ -23,15 +23,15 @@ fn words_of(text: [u8], piece_size: Size = 1000) -> List<Text> {
 
     var previous = List<u8>(), promised = 0
     sorted = list.sorted_group(group)
-    sorted.each_slab(
-      7,
-      slab => for spelling in slab {
-        word = sorted.text[spelling.start..][..spelling.size]
+    for first in 0..sorted.size() by 7 {
+      slab = sorted.slab(first, 7)
+      for spelling in slab.spellings {
+        word = slab.text[spelling.start..][..spelling.size]
         expect previous.common_prefix(word).size == promised
         (previous, promised) = (copy word, spelling.shared_with_next)
         found.push(word.map(code => 'a' + code - 1).utf8_lossy())
-      },
-    )
+      }
+    }
 
     expect promised == 0
   }

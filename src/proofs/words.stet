@@ -55,3 +55,16 @@ proof fn groups_only_grow(spelled: [u8], edges: [Size], group: Int, fewer: Int, 
 
   if fewer < words { groups_only_grow(spelled, edges, group, fewer, words - 1) }
 }
+
+spec fn is_padded(text: [u8]) -> Bool {
+  are_codes(text)
+    and text.size >= padding
+    and every at in text.size - padding..text.size { text[at] == 0 }
+}
+
+// Each key has the offset of a letter.
+spec fn are_keys(text: [u8], keys: [u64], offset_mask: u64) -> Bool {
+  every key in keys {
+    (key & offset_mask) + padding < text.size and text[Int(key & offset_mask)] != 0
+  }
+}
