@@ -15,6 +15,10 @@ pub type Survey {
   pub readonly letters: List<Letters>,  // those that at least one word has, at each position
   detail: Detail,
 }
+  // A sift relies on this, to leave out the positions that haven't narrowed.
+  claim if @detail is :few(words) {
+    @count == words.count and (@count == 0 or words.has_letters(@letters))
+  }
 
 fn Survey.of_few(take words: Shortlist, length: Size) -> Survey {
   Survey { count: words.count, letters: words.letters(length), detail: :few(words) }
@@ -173,6 +177,9 @@ fn Surveyor.anchor_for(
 }
 
 fn sift(words: Shortlist, wider: [Letters], pattern: [Letters], edit sifter: Sifter) -> Survey {
+  proved require words.count == 0 or words.has_letters(wider)
+  claim result.detail is :few(kept) and kept.is_sifted(words, pattern)
+
   var letters = copy wider
   fewer = words.sift(pattern, edit letters, edit sifter)
   Survey { count: fewer.count, letters, detail: :few(fewer) }
