@@ -4,8 +4,11 @@
 // targets are worked out together, and then each of those states is read in one step, as a vector.
 // Once the next level is full, it's followed to the end before this one goes on. So the walk takes
 // little memory, and finds the words in alphabetical order.
+part proofs/states
+
 import masks
 import ./arcs
+import ./automata { Automaton }
 import ./dictionary { Dictionary, window }
 import ./lengths
 import ./patterns { Letters, alphabet_size }
@@ -141,58 +144,115 @@ simd fn follow(
   edit found: [u64],
 ) -> (Size, Size) {
   require count + lookahead <= states.size, width + alphabet_size + 2 <= found.size
+  spec automaton = dictionary.automaton()
+  claim result.0 <= count and result.1 <= found.size
+  claim found[..result.1] == wanted_in_all(automaton, filter, states[..result.0])
 
   var tables = [u8(0); 2 * 32]
   letters = u64(filter.if_unmarked) | (u64(filter.if_marked) << 32)
   for k in 0..64 {
+    invariant every done in 0..k { tables[done] == table_entry(filter, done) }
+
     tables[k] = if (letters >> k) & 1 == 1 { filter.length_bit } else { 0 }
   }
 
   hints = dictionary.hints()
   bytes = dictionary.bytes()[..hints.size]
+  prove can_read(automaton, filter, bytes, hints, tables)
   var size: Size = 0
   for i in 0..count {
+    invariant size <= found.size and found[..size] == wanted_in_all(automaton, filter, states[..i])
+
     ahead = Int(states[i + lookahead] & offset_mask)
     hints.prefetch(ahead)
     bytes.prefetch(ahead)
 
-    var node = states[i]
-    var (wanted, lasts) = read_window(bytes, hints, node, tables)
-
-    // Few states have more than two, and a branch on how many would be hard to predict.
-    second = wanted & (wanted -% 1)
-    found[size] = node +% u64(wanted.trailing_zeros())
-    found[size + 1] = node +% u64(second.trailing_zeros())
-    if second & (second -% 1) == 0 and lasts != 0 {
-      size += wanted.count_ones()
-    } else {
-      loop {
-        while wanted != 0 {
-          found[size] = node +% u64(wanted.trailing_zeros())
-          wanted &= wanted - 1
-          size += 1
-        }
-
-        if lasts != 0 { break }
-        node +%= window
-        (wanted, lasts) = read_window(bytes, hints, node, tables)
-      }
-    }
-
+    size =
+      read_state(dictionary.automaton(), filter, bytes, hints, tables, states[i], edit found, size)
+    prove states[..i + 1] == states[..i] + [states[i]]
     if size >= width { return (i + 1, size) }
   }
 
   (count, size)
 }
 
+// Adds a node for each of the state's wanted arcs after the first `from`, and returns the new size.
+inline fn read_state(
+  automaton: Automaton,
+  filter: Filter,
+  bytes: [u8],
+  hints: [u8],
+  tables: [u8; 64],
+  state: u64,
+  edit found: [u64],
+  from: Size,
+) -> Size {
+  proved require can_read(automaton, filter, bytes, hints, tables), from <= found.size
+  spec all = (old found)[..from] + wanted_from(automaton, filter, state)
+  claim result <= found.size and found[..result] == all
+
+  var node = state, size = from
+  var (wanted, lasts) = read_window(automaton, filter, bytes, hints, tables, node)
+
+  // Few states have more than two, and a branch on how many would be hard to predict.
+  second = wanted & (wanted -% 1)
+  found[size] = node +% u64(wanted.trailing_zeros())
+  found[size + 1] = node +% u64(second.trailing_zeros())
+  if second & (second -% 1) == 0 and lasts != 0 {
+    proof two_at_most(node, wanted)
+    return size + wanted.count_ones()
+  }
+
+  loop {
+    spec later = wanted_after(automaton, filter, node, lasts)
+
+    invariant size <= found.size and found[..size] + nodes_for(node, wanted) + later == all
+
+    while wanted != 0 {
+      invariant size <= found.size and found[..size] + nodes_for(node, wanted) + later == all
+
+      proof unfold nodes_for(node, wanted)
+      spec before = found[..size]
+      found[size] = node +% u64(wanted.trailing_zeros())
+      prove found[..size + 1] == before + [node +% u64(wanted.trailing_zeros())]
+      wanted &= wanted - 1
+      size += 1
+    }
+
+    proof unfold nodes_for(node, wanted)
+    if lasts != 0 { return size }
+    node +%= window
+    (wanted, lasts) = read_window(automaton, filter, bytes, hints, tables, node)
+  }
+}
+
 // Returns a bit for each byte that starts a wanted arc of this state, and for each that starts the
 // last arc of any.
-inline fn read_window(bytes: [u8], hints: [u8], node: u64, tables: [u8; 64]) -> (u32, u32) {
+inline fn read_window(
+  automaton: Automaton,
+  filter: Filter,
+  bytes: [u8],
+  hints: [u8],
+  tables: [u8; 64],
+  node: u64,
+) -> (u32, u32) {
+  proved require can_read(automaton, filter, bytes, hints, tables)
+  claim wanted_from(automaton, filter, node)
+    == nodes_for(node, result.0) + wanted_after(automaton, filter, node, result.1)
+
   at = Int(node & offset_mask)
   (heads, own_hints) = (bytes[at..at + window], hints[at..at + window])
   lasts = masks.bitmask_x32(k => i8.wrap(own_hints[k]) < 0)
   half = u8(node >> marked_shift) << 5
   unwanted = masks.bitmask_x32(k => tables[(heads[k] & 31) | half] & own_hints[k] == 0)
+  prove every k in 0..window {
+    has_bit32(lasts, k) == ends_state(automaton, at + k)
+      and has_bit32(unwanted, k) != is_wanted(automaton, filter, is_marked(node), at + k)
+  } by {
+    byte_is_read(automaton, filter, bytes, hints, tables, node, at + k)
+  }
+
+  proof window_is_read(automaton, filter, node, unwanted, lasts, 0)
   (~unwanted & (lasts ^ (lasts -% 1)), lasts)
 }
 

@@ -138,3 +138,11 @@ proof fn no_lower_letter(automaton: Automaton, at: Int, word: [u8]) {
   unfold automaton.has_word_from(at, word)
   if not automaton.is_last(at) { no_lower_letter(automaton, automaton.next(at), word) }
 }
+
+pub proof fn reads_letter(automaton: Automaton, at: Int) {
+  require 0 <= at < automaton.end
+  claim automaton.letter(at) == automaton.bytes[at] & 31
+
+  reads_arc(automaton, at)
+  unfold automaton.load(at)
+}
