@@ -4,7 +4,7 @@
 // targets are worked out together, and then each of those states is read in one step, as a vector.
 // Once the next level is full, it's followed to the end before this one goes on. So the walk takes
 // little memory, and finds the words in alphabetical order.
-part proofs/states
+part proofs/states, proofs/matches
 
 import masks
 import ./arcs
@@ -21,6 +21,37 @@ const any_first_letter: [Letters; 1] = [patterns.any_letter]
 
 pub fn Query.of(pattern: [Letters]) -> Query {
   Query { letters: pattern, marked: any_first_letter }
+}
+
+pub spec fn Query.fits(self, word: [u8]) -> Bool {
+  word.size == @letters.size and @allows(word) and @has_mark(word)
+}
+
+spec fn Query.allows(self, prefix: [u8]) -> Bool {
+  every i, letter in prefix { has_bit32(@letters.get(i) else 0, Int(letter) - 'a') }
+}
+
+spec fn Query.has_mark(self, prefix: [u8]) -> Bool {
+  any i, letter in prefix { has_bit32(@marked.get(i) else 0, Int(letter) - 'a') }
+}
+
+// These are just the automaton's words that fit, each once and in alphabetical order.
+pub spec fn Query.has_answer(self, automaton: Automaton, words: [List<u8>]) -> Bool {
+  (every word: List<u8> {
+    words.has(word) == (automaton.has_word(word) and @fits(word))
+  }) and are_in_order(words)
+}
+
+spec fn are_in_order(words: [List<u8>]) -> Bool {
+  every j in 0..words.size {
+    every i in 0..j { comes_before(words[i], words[j]) }
+  }
+}
+
+spec fn comes_before(one: [u8], other: [u8]) -> Bool {
+  opaque
+
+  any i in 0..min(one.size, other.size) { one[..i] == other[..i] and one[i] < other[i] }
 }
 
 // A node has an offset in the file, and above it the index in the level before of the arc that led

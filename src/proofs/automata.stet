@@ -126,7 +126,7 @@ pub proof fn one_arc_per_letter(automaton: Automaton, at: Int) {
   target_follows_arc(automaton, at)
 }
 
-proof fn no_lower_letter(automaton: Automaton, at: Int, word: [u8]) {
+pub proof fn no_lower_letter(automaton: Automaton, at: Int, word: [u8]) {
   require automaton.is_sound(automaton.words_from(0)), automaton.starts_arc(at)
   decreases automaton.end - at
   claim if automaton.has_word_from(at, word) {
