@@ -88,3 +88,11 @@ proof fn through_adds_a_letter(after: u8, ends_word: Bool, letters: Size) {
   require letters > 0, if letters == 1 { ends_word } else { after & bit_for(letters - 1) != 0 }
   claim through(after, ends_word) & bit_for(letters) != 0
 }
+
+// A hint has its lowest bit only if a word ends there, and any other only if the arc leads on.
+pub proof fn tells_of_a_word(automaton: Automaton, at: Int, letters: Size) {
+  require letters > 0, hint(automaton, at) & bit_for(letters) != 0
+  claim if letters == 1 { automaton.ends_word(at) } else { automaton.target(at) < automaton.end }
+
+  unfold from_arc(automaton, automaton.target(at))
+}

@@ -4,7 +4,7 @@
 // targets are worked out together, and then each of those states is read in one step, as a vector.
 // Once the next level is full, it's followed to the end before this one goes on. So the walk takes
 // little memory, and finds the words in alphabetical order.
-part proofs/states, proofs/matches
+part proofs/states, proofs/matches, proofs/levels
 
 import masks
 import ./arcs
@@ -76,19 +76,42 @@ fn width_for(length: Size) -> Size { (max_nodes / length).clamp(1, max_width) }
 pub fn max_found(length: Size) -> Size { width_for(length) + alphabet_size }
 
 // The level's nodes are from `start` to `end`, and those before `next` have been followed.
-data Level { start: Size, next: Size, end: Size }
+data Level { start: Size, next: Size, end: Size, branches: ProofOnly<List<Branch>> }
+
+// What a node stands for: the letters that lead through its arc, and the state after them.
+spec data Branch { prefix: List<u8>, state: Int }
 
 // This only holds scratch space, so one can be used for many walks.
 pub type Walk {
   nodes: List<u64> = [],    // for arcs
   targets: List<u64> = [],  // for the states that those lead to
   levels: List<Level> = [],
+  visited: ProofOnly<List<List<u8>>> = proof_only([]),  // the words that the latest run passed on
 }
 
 pub fn Walk.new() -> Walk { Walk {} }
 
 // Some of the words that were found, as the last level's arcs.
 pub type Found { bytes: [u8], nodes: [u64], levels: [Level], pub readonly count: Size }
+
+pub spec fn Found.words(self) -> [List<u8>] {
+  range_list(0, @count).map(index => spelling(@bytes, @nodes, @levels, index))
+}
+
+// The letters that lead through one of the last level's nodes.
+spec fn spelling(bytes: [u8], nodes: [u64], levels: [Level], index: Int) -> List<u8> {
+  opaque
+
+  decreases levels.size
+
+  last = levels.last() else return []
+  node = nodes.get(last.start + index) else 0
+  spelling(bytes, nodes, levels[..levels.size - 1], parent_of(node)) + [letter_for(bytes, node)]
+}
+
+spec fn letter_for(bytes: [u8], node: u64) -> u8 {
+  u8('a' + ((bytes.get(offset_of(node)) else 0) & 31))
+}
 
 // Visits the words in alphabetical order, some at a time.
 pub inline fn Walk.run<E>(
@@ -97,72 +120,144 @@ pub inline fn Walk.run<E>(
   query: Query,
   visit: fn(Found) fails E,
 ) {
-  @levels.clear()
-  if dictionary.end == 0 { return }
+  spec automaton = dictionary.automaton()
+  claim if succeeds { query.has_answer(automaton, @visited) }
 
-  // The first level has only a pretend arc to the start state.
-  @targets.grow_to(1, 0)
-  @targets[0] = 0
-  @levels.push(Level { start: 0, next: 0, end: 1 })
+  @begin(dictionary, query)
   while @find_more(dictionary, query) {
+    invariant @is_valid(automaton, query) and @levels.size <= query.letters.size
+    invariant @visited + pending(automaton, query, @levels) == matches_from(automaton, query, 0, [])
+
     last = @levels[@levels.size - 1]
-    visit(Found {
+    found = Found {
       bytes: dictionary.bytes(),
       nodes: @nodes,
       levels: @levels[1..],
       count: last.end - last.start,
-    })
+    }
 
+    proof last_level_is_found(automaton, query, self, found)
+    @visited = proof_only(@visited + found.words())
+    visit(found)
     @levels.pop()
   }
+
+  proof plain_search_is_right(automaton, query)
+}
+
+fn Walk.begin(edit self, dictionary: Dictionary, query: Query) {
+  spec automaton = dictionary.automaton()
+  claim @is_valid(automaton, query) and @levels.size <= 1 and @visited.size == 0
+  claim pending(automaton, query, @levels) == matches_from(automaton, query, 0, [])
+
+  @visited = proof_only([])
+  @levels.clear()
+
+  // The first level has only a pretend arc to the start state.
+  if dictionary.end > 0 {
+    @targets.grow_to(1, 0)
+    @targets[0] = 0
+    @levels.push(Level {
+      start: 0,
+      next: 0,
+      end: 1,
+      branches: proof_only([Branch { prefix: [], state: 0 }]),
+    })
+  }
+
+  proof walk_begins(automaton, query, self)
 }
 
 // Goes on until the last level has some words, or there are no more. This isn't `simd`, so that
 // the loops which it calls aren't inlined, and each has the registers to itself.
 fn Walk.find_more(edit self, dictionary: Dictionary, query: Query) -> Bool {
-  length = query.letters.size
-  width = width_for(length)
-  while @levels.last() is some(parents) {
-    if parents.next == parents.end {
-      @levels.pop()
-      continue
-    }
-
-    position = @levels.size - 1
-    start = parents.end
-    @nodes.grow_to(start + width + alphabet_size + lookahead, 0)
-    @targets.grow_to(@nodes.size, 0)
-
-    // A word that has no marked letter yet needs one here, if this is its last chance.
-    letters = query.letters[position]
-    marked = query.marked.get(position) else 0
-    filter = Filter {
-      if_marked: letters,
-      if_unmarked: if position + 1 < query.marked.size { letters } else { letters & marked },
-      length_bit: lengths.bit_for(length - position),
-    }
-
-    (followed, count) = follow(
-      dictionary,
-      @targets[parents.next..],
-      parents.end - parents.next,
-      filter,
-      width,
-      edit @nodes[start..],
-    )
-    @levels[position].next += followed
-    if count == 0 { continue }
-
-    @levels.push(Level { start, next: start, end: start + count })
-    if position + 1 == length { return true }
-
-    find_targets(dictionary, @nodes[start..], count, marked, edit @targets[start..])
+  spec automaton = dictionary.automaton()
+  proved require @is_valid(automaton, query), @levels.size <= query.letters.size
+  claim @is_valid(automaton, query) and @visited == old @visited
+  claim pending(automaton, query, @levels) == pending(automaton, query, old @levels)
+  claim if result {
+    @levels.size == query.letters.size + 1
+  } else {
+    pending(automaton, query, @levels).size == 0
   }
 
+  width = width_for(query.letters.size)
+  while @levels.last() is some(parents) {
+    invariant @is_valid(automaton, query) and @levels.size <= query.letters.size
+    invariant pending(automaton, query, @levels) == pending(automaton, query, old @levels)
+    invariant @visited == old @visited
+
+    if parents.next == parents.end {
+      proof level_is_done(automaton, query, self)
+      @levels.pop()
+    } else {
+      @descend(dictionary, query, width)
+      if @levels.size > query.letters.size { return true }
+    }
+  }
+
+  proof unfold pending(automaton, query, @levels)
   false
 }
 
+// Follows some more of the last level's nodes, and adds a level for the arcs that they lead to.
+inline fn Walk.descend(edit self, dictionary: Dictionary, query: Query, width: Size) {
+  spec automaton = dictionary.automaton()
+  proved require @is_valid(automaton, query), 0 < @levels.size <= query.letters.size
+  claim @is_valid(automaton, query)
+    and @levels.size <= old @levels.size + 1
+    and @visited == old @visited
+  claim pending(automaton, query, @levels) == pending(automaton, query, old @levels)
+
+  position = @levels.size - 1
+  (next, start) = (@levels[position].next, @levels[position].end)
+  spec before = self
+  proof unfold are_levels(automaton, query, @nodes, @targets, @levels)
+  @nodes.grow_to(start + width + alphabet_size + lookahead, 0)
+  @targets.grow_to(@nodes.size, 0)
+
+  filter = query.filter_at(position)
+  (followed, count) =
+    follow(dictionary, @targets[next..], start - next, filter, width, edit @nodes[start..])
+  spec found = @nodes[start..start + count]
+  prove found == wanted_in_all(automaton, filter, before.targets[next..next + followed]) by {
+    prove @targets[next..][..followed] == before.targets[next..next + followed]
+  }
+
+  spec parents = @levels[position].branches
+  prove automaton.is_sound(dictionary.word_count)
+  proof states_are_followed(automaton, query, before, followed)
+  @levels[position].next += followed
+  spec followed_levels = @levels
+  if count > 0 and position + 1 < query.letters.size {
+    marked = query.marked.get(position) else 0
+    find_targets(dictionary, @nodes[start..], count, marked, edit @targets[start..])
+  }
+
+  proof levels_stay(automaton, query, before, @nodes, @targets, before.levels)
+  proof level_moves_on(automaton, query, @nodes, @targets, before.levels, followed_levels, followed)
+  if count > 0 {
+    branches: ProofOnly<List<Branch>> = proof_only(children(automaton, parents, found))
+    level = Level { start, next: start, end: start + count, branches }
+    proof level_is_added(automaton, query, @nodes, @targets, @levels, level)
+    @levels.push(level)
+  }
+}
+
 data Filter { if_marked: Letters, if_unmarked: Letters, length_bit: u8 }
+
+// A word that has no marked letter yet needs one here, if this is its last chance.
+fn Query.filter_at(self, position: Size) -> Filter {
+  require position < @letters.size
+
+  letters = @letters[position]
+  marked = @marked.get(position) else 0
+  Filter {
+    if_marked: letters,
+    if_unmarked: if position + 1 < @marked.size { letters } else { letters & marked },
+    length_bit: lengths.bit_for(@letters.size - position),
+  }
+}
 
 // Reads up to `count` states, until `width` arcs have passed the filter. Returns how many there
 // were of each.
@@ -295,24 +390,64 @@ simd fn find_targets(
   marked: Letters,
   edit targets: [u64],
 ) {
-  require count + lanes <= nodes.size, nodes.size == targets.size
+  require count + lanes <= nodes.size, nodes.size == targets.size, count <= parent_mask
+  spec automaton = dictionary.automaton()
+  claim every i in 0..count { is_target(automaton, marked, nodes[i], i, targets[i]) }
 
   bytes = dictionary.bytes()
-  for i in 0..count { targets[i] = bytes.load_le64(Int(nodes[i] & offset_mask)) }
+  for i in 0..count {
+    invariant every j in 0..i { is_head(automaton, nodes[j], targets[j]) }
 
-  end = u64(dictionary.end)
-  for first in 0..count by lanes {
+    proof unfold automaton.load(offset_of(nodes[i]))
+    targets[i] = bytes.load_le64(Int(nodes[i] & offset_mask))
+  }
+
+  for number in 0..count.ceil_div(lanes) {
+    spec done = min(number * lanes, count)
+
+    invariant every j in 0..done { is_target(automaton, marked, nodes[j], j, targets[j]) }
+    invariant every j in done..count { is_head(automaton, nodes[j], targets[j]) }
+
+    first = number * lanes
     var row = [u64(0); lanes]
     for k in 0..lanes {
-      (node, arc) = (nodes[first + k], targets[first + k])
-      is_marked = (node >> marked_shift) | (u64(marked) >> Int(arc & 31))
-      row[k] = arcs.target(arc, node & offset_mask, end)
-        | (u64(first + k) <<% parent_shift)
-        | (is_marked <<% marked_shift)
+      invariant every j in first..min(first + k, count) {
+        is_target(automaton, marked, nodes[j], j, row[j - first])
+      }
+
+      row[k] =
+        target_node(dictionary.automaton(), marked, nodes[first + k], first + k, targets[first + k])
     }
 
-    for k in 0..lanes { targets[first + k] = row[k] }
+    spec heads = targets
+    for k in 0..lanes {
+      invariant every j, own in targets {
+        own == if first <= j < first + k { row[j - first] } else { heads[j] }
+      }
+
+      targets[first + k] = row[k]
+    }
   }
+}
+
+// `head` is the bytes at the node's offset, and `index` is where the node is in its level.
+inline fn target_node(
+  automaton: Automaton,
+  marked: Letters,
+  node: u64,
+  index: Size,
+  head: u64,
+) -> u64 {
+  claim if index <= parent_mask and is_head(automaton, node, head) {
+    is_target(automaton, marked, node, index, result)
+  }
+
+  has_mark = (node >> marked_shift) | (u64(marked) >> Int(head & 31))
+  target = arcs.target(head, node & offset_mask, u64(automaton.end))
+  proof automata.reads_arc(automaton, offset_of(node))
+  proof node_is_joined(target, u64(index), has_mark)
+  prove (has_mark & 1 == 1) == (is_marked(node) or has_bit32(marked, Int(head & 31)))
+  target | (u64(index) <<% parent_shift) | (has_mark <<% marked_shift)
 }
 
 inline fn letter_of(bytes: [u8], node: u64) -> u8 { bytes[Int(node & offset_mask)] & 31 }
