@@ -88,3 +88,25 @@ test "so do long words that have far more states than the table expects" (seed: 
 
   expect_same_as_plain(list)
 }
+
+// The states after one letter are built by the packer, and the rest by drafts, in two ways. Each
+// has to hash a state as the others would, or else it's stored twice.
+test "an ending is stored once, whether it follows one letter or several" {
+  endings: List<Text> = ["a", "b", "ab", "zb"]
+  chosen = each(1..1 << endings.size)
+  var list = List<Text>()
+  for prefix in ["a", "ba", "bzb", "c", "zzzz"] {
+    for i, ending in endings {
+      if (chosen >> i) & 1 == 1 { list.push(prefix + ending) }
+    }
+  }
+
+  expect_exact_and_minimal(list)
+  expect_exact_and_minimal(list + ["a", "ba"])
+}
+
+test "so is one of any shape" (endings: List<ShortWord>, prefixes: [ShortWord; 3]) {
+  texts = endings.map(ending => ending.text())
+  starts = prefixes.map(prefix => prefix.text()) + ["c", "dd"]
+  expect_exact_and_minimal(starts.flat_map(start => texts.map(ending => start + ending)))
+}
