@@ -19,7 +19,7 @@ def run(*arguments, given=""):
 
 
 def read_states(file):
-    """Returns each state's arcs by its offset, as (letter, ends_word, target), and the word count."""
+    """Returns each state's (letter, ends_word, target) arcs by its offset, and the word count."""
     magic, end = struct.unpack("<4sQ", file[:12])
     word_count, checksum = struct.unpack("<II", file[12 + end:])
     assert magic == b"XWD1" and checksum == zlib.crc32(file[:-4])
@@ -56,8 +56,9 @@ def check_file(words):
 
     # If two states had the same endings, the last such pair would have the very same arcs.
     assert len(set(states.values())) == len(states)
-    assert {0} | {target for arcs in states.values() for _, _, target in arcs} == states.keys()
-    assert all(ends_word or states[target] for arcs in states.values() for _, ends_word, target in arcs)
+    arcs = [arc for state in states.values() for arc in state]
+    assert {0} | {target for _, _, target in arcs} == states.keys()
+    assert all(ends_word or states[target] for _, ends_word, target in arcs)
 
 
 def check_matches(words, rng):
@@ -74,7 +75,7 @@ def check_matches(words, rng):
         if rng.random() < 0.1:
             pattern = pattern[1:] + rng.choice(string.ascii_lowercase)
 
-        clues = [having[len(word), at, letter] for at, letter in enumerate(pattern) if letter != "?"]
+        clues = [having[len(word), at, own] for at, own in enumerate(pattern) if own != "?"]
         found = sorted(set.intersection(*sorted([having[len(word)], *clues], key=len)))
         patterns.append(pattern)
         lines.append(" ".join([pattern + ":", *found]))
@@ -99,7 +100,8 @@ def word_lists(rng):
 
     # The same sets of endings at every depth, in drafts that are far apart.
     endings = [[spell("aez", 1, 4) for _ in range(rng.randint(1, 6))] for _ in range(40)]
-    stems = [spell("abcdefghijklm", 3, 7) for _ in range(20_000)] + list("nopqrstuvwx") + ["ya", "yb"]
+    stems = [spell("abcdefghijklm", 3, 7) for _ in range(20_000)]
+    stems += [*"nopqrstuvwx", "ya", "yb"]
     yield [stem + ending for stem in stems for ending in rng.choice(endings)]
 
     # Long words in one group, which begin alike for longer than a sort key or a vector.
