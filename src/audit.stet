@@ -160,12 +160,9 @@ fn part_bounds(automaton: Automaton, part_size: Size) -> List<Int> {
   claim every k in 1..result.size { 0 <= result[k - 1] <= result[k] <= automaton.end }
   claim every k in 0..result.size - 1 { automaton.starts_state(result[k]) }
 
-  proof automata.first_state(automaton)
   var bounds: List<Int> = [0]
   for at in part_size..automaton.end by part_size {
     invariant bounds.size > 0 and bounds[0] == 0 and bounds[bounds.size - 1] <= at
-    invariant every k in 1..bounds.size { 0 <= bounds[k - 1] <= bounds[k] <= automaton.end }
-    invariant every bound in bounds { automaton.starts_state(bound) }
 
     to = min(at + part_size, automaton.end)
     if state_between(automaton, at, to) is some(state) { bounds.push(state) }
@@ -185,7 +182,6 @@ fn state_between(automaton: Automaton, from: Size, to: Size) -> Size? {
   for at in from..to {
     invariant has_bit(may_start_arc, automaton.arc_from(at) - at)
 
-    proof automata.arc_from_moves_on(automaton, at)
     if may_start_arc & 1 == 1 {
       step = automaton.step_at(at)
       if may_start_arc == 1 and step.is_last and step.next < to {
@@ -288,11 +284,7 @@ fn read_round(
 
   batches.grow_to(min(unread, round_size), Batch {})
   batches.truncate(min(unread, round_size))
-  batches.parallel_each((i, edit batch) => {
-    invariant every j in 0..i { is_batch(automaton, batches[j], unread - 1 - j) }
-
-    batch.read(automaton, blocks, unread - 1 - i)
-  })
+  batches.parallel_each((i, edit batch) => { batch.read(automaton, blocks, unread - 1 - i) })
 }
 
 // The loops are kept apart so that the one which decodes is vectorized.
@@ -331,7 +323,6 @@ inline fn list_arcs(
     invariant count <= i * block_size and are_offsets(automaton, first, offsets, count)
     invariant count == arc_number(automaton, start) - arc_number(automaton, first)
 
-    prove is_block(automaton, block, start)
     var unread = block.arcs
     spec var seen = 0
     while unread != 0 {
@@ -345,9 +336,6 @@ inline fn list_arcs(
       decreases block_size - seen
 
       bit = masks.first_set_bit(unread)
-      prove every at in start + seen..start + bit {
-        not has_bit(unread, at - start) and not automaton.starts_arc(at)
-      }
 
       proof no_arcs_between(automaton, start + seen, start + bit)
       proof arc_is_numbered(automaton, start + bit)
@@ -356,15 +344,8 @@ inline fn list_arcs(
       count += 1
       spec seen = bit + 1
     }
-
-    prove every at in start + seen..start + block_size {
-      not has_bit(unread, at - start) and not automaton.starts_arc(at)
-    }
-
-    proof no_arcs_between(automaton, start + seen, start + block_size)
   }
 
-  proof no_arcs_between(automaton, first + own_blocks.size * block_size, first + batch_size)
   count
 }
 
@@ -384,12 +365,7 @@ inline fn decode_arcs(
   claim if result { are_decoded(automaton, first, links, count) }
 
   stretch = automaton.bytes[first..]
-  for i, offset in all_offsets[..count] {
-    invariant every j in 0..i { links[j] == automaton.load(batch_arc(automaton, first, j)) }
-
-    proof unfold automaton.load(first + offset)
-    links[i] = stretch.load_le64(offset)
-  }
+  for i, offset in all_offsets[..count] { links[i] = stretch.load_le64(offset) }
 
   // The last row may run past the last arc, and those lanes are left out of the verdict.
   var flaws = [u64(0); lanes]
@@ -447,10 +423,6 @@ inline fn decode_row(
         stays_inside(automaton, batch_arc(automaton, first, j))
       })
 
-    invariant every j in row_start..min(row_start + k, count) {
-      is_decoded(automaton, batch_arc(automaton, first, j), linked[j - row_start])
-    }
-
     (link, is_astray) = decode_arc(automaton, row[k], first, offsets[k])
     flaws[k] |= u64(is_astray & (row_start + k < count))
     linked[k] = link
@@ -476,10 +448,6 @@ inline fn decode_arc(automaton: Automaton, head: u64, first: Size, offset: u16) 
     } else {
       target > end
     }
-
-    prove (flags & 1 == 1) == automaton.ends_word(start)
-    prove is_astray != stays_inside(automaton, start)
-    prove 4 * offset + flags == low_bits(automaton, start)
   }
 
   (join_link(target, offset, flags), is_astray)
@@ -515,10 +483,7 @@ inline fn number_targets(
     invariant (are_states == 1)
       == every j in 0..i { automaton.leads_on(batch_arc(automaton, first, j)) }
     invariant every j in 0..i { is_link(automaton, batch_arc(automaton, first, j), links[j]) }
-    invariant every j in i..links.size { links[j] == (old links)[j] }
 
-    prove is_decoded(automaton, batch_arc(automaton, first, i), links[i])
-    prove links[i] >> 16 == automaton.target(batch_arc(automaton, first, i))
     (state, is_state) = find_state(automaton, blocks, Int(links[i] >> 16))
     are_states &= is_state
     links[i] = (u64(state) << 16) | (links[i] & 0xffff)
@@ -535,10 +500,8 @@ inline fn find_state(automaton: Automaton, blocks: [Block], at: Int) -> (Int, u6
   block = blocks[at / block_size]
   ahead = block.states >> (at % block_size)
   spec first = at / block_size * block_size
-  prove is_block(automaton, block, first)
   proof states_ahead(automaton, block.states, first, 0)
   proof states_ahead(automaton, block.states, first, at % block_size)
-  prove has_bit(block.states, at % block_size) == automaton.starts_state(at)
   (block.states_before + (block.states.count_ones() - ahead.count_ones()), ahead & 1)
 }
 
@@ -556,14 +519,12 @@ fn Census.new(automaton: Automaton, state_count: Size) -> Census {
   proved require state_count == state_number(automaton, automaton.end + 1)
   claim result.has_added(automaton, automaton.end)
 
-  proof state_numbers_rise(automaton, automaton.end, automaton.end + 1)
   census = Census {
     words: List.filled(state_count, 0),
     is_reached: List.filled(state_count, false),
     state: state_count - 1,
   }
 
-  proof none_counted(automaton, census.words, census.is_reached)
   census
 }
 
@@ -617,9 +578,7 @@ fn Hinter.new(automaton: Automaton, state_count: Size) -> Hinter {
   proved require state_count == state_number(automaton, automaton.end + 1)
   claim result.has_added(automaton, automaton.end)
 
-  proof state_numbers_rise(automaton, automaton.end, automaton.end + 1)
   hinter = Hinter { lengths: List.filled(state_count, 0), state: state_count - 1 }
-  proof none_measured(automaton, hinter.lengths)
   hinter
 }
 
@@ -645,13 +604,10 @@ simd fn Hinter.add(edit self, automaton: Automaton, batch: Batch, edit hints: [u
     proof arc_is_hinted(automaton, hints, at)
     (target, is_last) = (Int(link >> 16), u8((link >> 1) & 1))
     own = lengths.through(after[target], link & 1 == 1)
-    prove own == lengths.through_arc(automaton, at)
-    prove own | (is_last * lengths.is_last) == lengths.hint(automaton, at)
     hints[first + Int((link & 0xffff) >> 2)] = own | (is_last * lengths.is_last)
 
     state -= Int(is_last)
     so_far = (so_far & (is_last -% 1)) | own
-    prove so_far == lengths.from_arc(automaton, at)
     after[state] = so_far
   }
 

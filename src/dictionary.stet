@@ -50,7 +50,6 @@ pub fn open(take file: List<u8>) -> Dictionary {
   (end, word_count) = (contents.padded_automaton.size - envelope.trailer_size, contents.word_count)
   file.reserve_exact(window)
   file.grow_by(window, 0)
-  prove file == old file + repeated_byte(0, window)
 
   automaton = automaton_in(file, end)
   hints = audit.hints_if_sound(automaton, word_count) else {

@@ -24,31 +24,27 @@ pub fn check_arcs(automaton: Automaton, word_count: u32) {
   // For each offset that's still ahead, this is how many prefixes lead there. Each prefix begins a
   // different word, so a count that overflows is more than any file can say that it holds.
   var prefixes = List.filled(automaton.end, u32(0)), words = u32(0)
-  proof none_waiting(automaton, prefixes, automaton.end)
-  spec zeros = prefixes
   if edit prefixes.first() is some(start) { start = 1 }
-  proof if automaton.end > 0 { waiting_changes(automaton, zeros, 0, 1, automaton.end) }
-  proof automata.first_state(automaton)
-  proof unfold automaton.words_from(0)
 
   var at: Size = 0
   while at < automaton.end {
     invariant automaton.starts_state(at)
     invariant has_read(automaton, prefixes, at, at - 1)
+
+    // Each word has been counted, or else begins with a prefix that's waiting at a later state.
     invariant words + waiting(automaton, prefixes, automaton.end) == automaton.words_from(0)
     decreases automaton.end - at
 
     spec state = at
     proof waiting_changes(automaton, prefixes, at, 0, automaton.end)
-    proof state_begins(automaton, word_count, prefixes, at)
     arriving = replace(edit prefixes[at], 0)
     if arriving == 0 { fail Flaw.unreachable_state }
 
     var lowest_letter = 0
     loop {
       invariant state <= at and automaton.starts_arc(at)
-      invariant lowest_letter == automaton.lowest_letter(at)
-      invariant has_read(automaton, prefixes, at, at)
+
+      // Within a state, the rest of its own words are still to come too.
       invariant words
           + waiting(automaton, prefixes, automaton.end)
           + arriving * automaton.words_from(at)

@@ -45,12 +45,8 @@ pub fn parse(text: [u8]) -> Grid {
     invariant squares.size == y * width
     invariant every done in 0..y { is_row(squares, width, done, rows[done]) }
 
-    spec above = squares
     squares.append(parse_row(row, y + 1))
     if row.size != width { fail BadGrid.ragged(y + 1) }
-    prove every done in 0..y { is_row(squares, width, done, rows[done]) } by {
-      prove is_row(above, width, done, rows[done]) and (done + 1) * width <= above.size
-    }
   }
 
   grid = Grid { width, squares }
@@ -70,8 +66,6 @@ fn parse_row(row: [u8], number: Int) -> List<Square> {
 
   var squares = List<Square>()
   for x, symbol in row {
-    invariant squares.size == x and is_row(squares, x, 0, row[..x])
-
     squares.push(parse_square(symbol) else fail BadGrid.bad_square(number, x + 1))
   }
 
@@ -145,7 +139,6 @@ fn Grid.slots_going(self, direction: Direction) -> List<Slot> {
   claim are_different(result)
 
   (line_count, length) = @shape(direction)
-  proof outside_is_closed(self, direction)
   var slots = List<Slot>()
   for line in 0..line_count {
     invariant every slot: Slot {
@@ -165,23 +158,10 @@ fn Grid.slots_going(self, direction: Direction) -> List<Slot> {
             and @has_slot(slot))
       }
 
-      invariant are_different(slots)
-
       if end < length and @squares[@index(direction, line, end)] is not :block { continue }
-
-      prove not @is_open(direction, line, end)
-      prove every slot: Slot {
-        if slot.direction == direction
-            and slot.line == line
-            and slot.end == end
-            and @has_slot(slot) {
-          slot.start == start
-        }
-      }
 
       if end - start >= 2 {
         slot = Slot { direction, line, start, end }
-        prove @has_slot(slot) and not slots.has(slot)
         slots.push(slot)
       }
 
@@ -196,15 +176,6 @@ fn Grid.slots_going(self, direction: Direction) -> List<Slot> {
 fn Grid.shape(self, direction: Direction) -> (Size, Size) {
   height = @squares.size / @width
   if direction is :across { (height, @width) } else { (@width, height) }
-}
-
-proof fn outside_is_closed(grid: Grid, direction: Direction) {
-  spec shape = grid.shape(direction)
-  claim every line: Int {
-    every position: Int {
-      if grid.is_open(direction, line, position) { 0 <= line < shape.0 and 0 <= position < shape.1 }
-    }
-  }
 }
 
 fn Grid.index(self, direction: Direction, line: Size, position: Size) -> Size {
@@ -241,8 +212,6 @@ fn Grid.entry(self, slot: Slot) -> List<u8> {
   proved require @has_slot(slot)
   claim result == @word_in(slot)
 
-  proof outside_is_closed(self, slot.direction)
-  prove @is_open(slot.direction, slot.line, slot.end - 1)
   @indexes(slot).map(at => @squares[at].symbol())
 }
 

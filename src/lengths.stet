@@ -70,8 +70,6 @@ proof fn has_bit_for(automaton: Automaton, at: Int, word: [u8]) {
   decreases max(automaton.end - at, 0)
   claim from_arc(automaton, at) & bit_for(word.size) != 0
 
-  unfold automaton.has_word_from(at, word)
-  unfold from_arc(automaton, at)
   if automaton.has_word_through(at, word) {
     if word.size > 1 { has_bit_for(automaton, automaton.target(at), word[1..]) }
     through_adds_a_letter(

@@ -95,13 +95,7 @@ pub fn Shortlist.uses_at(self, position: Size) -> [u32; alphabet_size] {
   }
 
   var uses = [u32(0); alphabet_size]
-  for word in 0..@count {
-    invariant every letter, count in uses {
-      count == range_list(0, word).count(done => @letter_of(done, position) == letter)
-    }
-
-    uses[@letter(word, position)] += 1
-  }
+  for word in 0..@count { uses[@letter(word, position)] += 1 }
 
   uses
 }
@@ -144,21 +138,11 @@ inline fn Shortlist.mark_fitting(self, pattern: [Letters], letters: [Letters], e
   count = @count
   kept.fill(u64.max_value())
   kept[count / 64] = (u64(1) << (count % 64)) - 1
-  proof all_are_kept(self, kept, pattern[..0])
   for position, allowed in pattern {
     invariant @are_kept(kept, pattern[..position])
 
-    spec before = kept
-    if letters[position] & ~allowed != 0 {
-      @drop_misfits(position, allowed, edit kept)
-    } else {
-      proof all_are_allowed(self, letters, position, allowed)
-    }
-
-    proof position_is_tested(self, before, kept, pattern, position)
+    if letters[position] & ~allowed != 0 { @drop_misfits(position, allowed, edit kept) } else {}
   }
-
-  prove pattern[..pattern.size] == pattern
 }
 
 inline fn Shortlist.drop_misfits(self, position: Size, allowed: Letters, edit kept: [u64]) {
@@ -190,9 +174,6 @@ inline fn Shortlist.drop_misfits(self, position: Size, allowed: Letters, edit ke
     misfits = misfits_in(row, shift, allowed)
     prove every word in first..first + lanes {
       has_bit(misfits, word - first) != has_bit32(allowed, @letter_of(word, position))
-    } by {
-      unfold @letter_of(word, position)
-      prove @plane_of(word, position / letters_per_plane) == row[word - first]
     }
 
     clear_bits(edit kept, first, misfits)
@@ -222,11 +203,6 @@ inline fn clear_bits(edit kept: [u64], first: Size, bits: u64) {
         and not (first <= word < first + lanes and has_bit(bits, word - first)))
   }
 
-  prove every k in 0..64 {
-    has_bit(bits <<% (first % 64), k)
-      == (first % 64 <= k < first % 64 + lanes and has_bit(bits, k - first % 64))
-  }
-
   kept[first / 64] &= ~(bits <<% (first % 64))
 }
 
@@ -253,9 +229,6 @@ inline fn Shortlist.list_fitting(
       invariant every k in 0..64 { has_bit(left, k) == (k >= seen and has_bit(bits, k)) }
 
       word = 64 * i + masks.first_set_bit(left)
-      prove every other in 64 * i + seen..word {
-        not has_bit(left, other - 64 * i) and not has_bit(bits, other - 64 * i)
-      }
 
       proof none_fit(self, pattern, 64 * i + seen, word)
       prove word < @count and @fitting(pattern, word + 1) == @fitting(pattern, word) + [word]
@@ -263,10 +236,6 @@ inline fn Shortlist.list_fitting(
       spec seen = word - 64 * i + 1
       left = masks.clear_first_set_bit(left)
       count += 1
-    }
-
-    prove every other in 64 * i + seen..64 * i + 64 {
-      not has_bit(left, other - 64 * i) and not has_bit(bits, other - 64 * i)
     }
 
     proof none_fit(self, pattern, min(64 * i + seen, @count), min(64 * i + 64, @count))
@@ -287,12 +256,10 @@ inline fn Shortlist.pick(self, numbers: [u32], length: Size) -> Shortlist {
   (count, plane_count) = (numbers.size, walks.plane_count(length))
   var planes = List.filled(count * plane_count + lanes, u64(0))
   for plane in 0..plane_count {
-    invariant planes.size == count * plane_count + lanes
     invariant every done in 0..plane {
       every i, number in numbers { planes.get(done * count + i) == @plane_of(number, done) }
     }
 
-    prove every done in 0..plane { done * count + count <= plane * count }
     source = @planes[plane * @count..]
     edit own = planes[plane * count..][..count]
     for i, number in numbers { own[i] = source[number] }
@@ -314,17 +281,9 @@ inline fn Shortlist.note_letters(self, edit letters: [Letters]) {
   claim @has_letters(letters)
 
   for plane in 0..walks.plane_count(letters.size) {
-    invariant every position in 0..min(plane * letters_per_plane, letters.size) {
-      @has_at(position, letters[position], @count)
-    }
-
     seen = @letters_in(plane)
     first = plane * letters_per_plane
-    for k in 0..min(letters.size - first, letters_per_plane) {
-      invariant every position in 0..first + k { @has_at(position, letters[position], @count) }
-
-      letters[first + k] = seen[k]
-    }
+    for k in 0..min(letters.size - first, letters_per_plane) { letters[first + k] = seen[k] }
   }
 }
 
@@ -335,8 +294,6 @@ inline fn Shortlist.letters_in(self, plane: Size) -> [Letters; letters_per_plane
   for i, word in @planes[plane * @count..][..@count] {
     spec first = plane * letters_per_plane
 
-    invariant every k, own in seen { @has_at(first + k, own, i) }
-
     bytes = word.le_bytes()
     prove word == @plane_of(i, plane)
     for k in 0..letters_per_plane {
@@ -344,8 +301,7 @@ inline fn Shortlist.letters_in(self, plane: Size) -> [Letters; letters_per_plane
         @has_at(first + j, own, if j < k { i + 1 } else { i })
       }
 
-      prove bytes[k] & 31 == letter_in(word, k) by { cases k }
-      prove bytes[k] & 31 == @letter_of(i, first + k)
+      prove bytes[k] & 31 == letter_in(word, k)
       proof letter_is_noted(self, first + k, seen[k], i)
       seen[k] |= u32(1) << (bytes[k] & 31)
     }

@@ -91,21 +91,15 @@ fn is_listed(word: [u8], dictionary: Dictionary) -> Bool {
   claim terminates
 
   automaton = dictionary.automaton()
-  prove automaton.is_sound(dictionary.word_count)
-  proof automata.first_state(automaton)
   var state: Size = 0
   for i, letter in word {
-    invariant automaton.starts_state(state)
     invariant automaton.has_word(word) == automaton.has_word_from(state, word[i..])
 
-    proof unfold automaton.has_word_from(state, word[i..])
     step = automaton.step_at(find_arc(automaton, state, letter) else return false)
     if i + 1 == word.size { return step.ends_word }
-    prove word[i..][1..] == word[i + 1..]
     state = step.target
   }
 
-  proof unfold automaton.has_word_from(state, word[word.size..])
   false
 }
 
@@ -125,7 +119,6 @@ fn find_arc(automaton: Automaton, state: Size, letter: u8) -> Size? {
 
   var at = state
   while at < automaton.end {
-    invariant automaton.starts_arc(at) or at == automaton.end
     invariant every word: List<u8> {
       if word.first() == letter {
         automaton.has_word_from(state, word) == automaton.has_word_from(at, word)

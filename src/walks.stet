@@ -125,7 +125,6 @@ pub inline fn Walk.run<E>(
 
   @begin(dictionary, query)
   while @find_more(dictionary, query) {
-    invariant @is_valid(automaton, query) and @levels.size <= query.letters.size
     invariant @visited + pending(automaton, query, @levels) == matches_from(automaton, query, 0, [])
 
     last = @levels[@levels.size - 1]
@@ -183,12 +182,7 @@ fn Walk.find_more(edit self, dictionary: Dictionary, query: Query) -> Bool {
 
   width = width_for(query.letters.size)
   while @levels.last() is some(parents) {
-    invariant @is_valid(automaton, query) and @levels.size <= query.letters.size
-    invariant pending(automaton, query, @levels) == pending(automaton, query, old @levels)
-    invariant @visited == old @visited
-
     if parents.next == parents.end {
-      proof level_is_done(automaton, query, self)
       @levels.pop()
     } else {
       @descend(dictionary, query, width)
@@ -196,7 +190,6 @@ fn Walk.find_more(edit self, dictionary: Dictionary, query: Query) -> Bool {
     }
   }
 
-  proof unfold pending(automaton, query, @levels)
   false
 }
 
@@ -212,7 +205,6 @@ inline fn Walk.descend(edit self, dictionary: Dictionary, query: Query, width: S
   position = @levels.size - 1
   (next, start) = (@levels[position].next, @levels[position].end)
   spec before = self
-  proof unfold are_levels(automaton, query, @nodes, @targets, @levels)
   @nodes.grow_to(start + width + alphabet_size + lookahead, 0)
   @targets.grow_to(@nodes.size, 0)
 
@@ -220,12 +212,8 @@ inline fn Walk.descend(edit self, dictionary: Dictionary, query: Query, width: S
   (followed, count) =
     follow(dictionary, @targets[next..], start - next, filter, width, edit @nodes[start..])
   spec found = @nodes[start..start + count]
-  prove found == wanted_in_all(automaton, filter, before.targets[next..next + followed]) by {
-    prove @targets[next..][..followed] == before.targets[next..next + followed]
-  }
 
   spec parents = @levels[position].branches
-  prove automaton.is_sound(dictionary.word_count)
   proof states_are_followed(automaton, query, before, followed)
   @levels[position].next += followed
   spec followed_levels = @levels
@@ -277,14 +265,11 @@ simd fn follow(
   var tables = [u8(0); 2 * 32]
   letters = u64(filter.if_unmarked) | (u64(filter.if_marked) << 32)
   for k in 0..64 {
-    invariant every done in 0..k { tables[done] == table_entry(filter, done) }
-
     tables[k] = if (letters >> k) & 1 == 1 { filter.length_bit } else { 0 }
   }
 
   hints = dictionary.hints()
   bytes = dictionary.bytes()[..hints.size]
-  prove can_read(automaton, filter, bytes, hints, tables)
   var size: Size = 0
   for i in 0..count {
     invariant size <= found.size and found[..size] == wanted_in_all(automaton, filter, states[..i])
@@ -295,7 +280,6 @@ simd fn follow(
 
     size =
       read_state(dictionary.automaton(), filter, bytes, hints, tables, states[i], edit found, size)
-    prove states[..i + 1] == states[..i] + [states[i]]
     if size >= width { return (i + 1, size) }
   }
 
@@ -338,14 +322,11 @@ inline fn read_state(
       invariant size <= found.size and found[..size] + nodes_for(node, wanted) + later == all
 
       proof unfold nodes_for(node, wanted)
-      spec before = found[..size]
       found[size] = node +% u64(wanted.trailing_zeros())
-      prove found[..size + 1] == before + [node +% u64(wanted.trailing_zeros())]
       wanted &= wanted - 1
       size += 1
     }
 
-    proof unfold nodes_for(node, wanted)
     if lasts != 0 { return size }
     node +%= window
     (wanted, lasts) = read_window(automaton, filter, bytes, hints, tables, node)
@@ -395,12 +376,7 @@ simd fn find_targets(
   claim every i in 0..count { is_target(automaton, marked, nodes[i], i, targets[i]) }
 
   bytes = dictionary.bytes()
-  for i in 0..count {
-    invariant every j in 0..i { is_head(automaton, nodes[j], targets[j]) }
-
-    proof unfold automaton.load(offset_of(nodes[i]))
-    targets[i] = bytes.load_le64(Int(nodes[i] & offset_mask))
-  }
+  for i in 0..count { targets[i] = bytes.load_le64(Int(nodes[i] & offset_mask)) }
 
   for number in 0..count.ceil_div(lanes) {
     spec done = min(number * lanes, count)
@@ -419,14 +395,7 @@ simd fn find_targets(
         target_node(dictionary.automaton(), marked, nodes[first + k], first + k, targets[first + k])
     }
 
-    spec heads = targets
-    for k in 0..lanes {
-      invariant every j, own in targets {
-        own == if first <= j < first + k { row[j - first] } else { heads[j] }
-      }
-
-      targets[first + k] = row[k]
-    }
+    for k in 0..lanes { targets[first + k] = row[k] }
   }
 }
 
@@ -444,7 +413,6 @@ inline fn target_node(
 
   has_mark = (node >> marked_shift) | (u64(marked) >> Int(head & 31))
   target = arcs.target(head, node & offset_mask, u64(automaton.end))
-  proof automata.reads_arc(automaton, offset_of(node))
   proof node_is_joined(target, u64(index), has_mark)
   prove (has_mark & 1 == 1) == (is_marked(node) or has_bit32(marked, Int(head & 31)))
   target | (u64(index) <<% parent_shift) | (has_mark <<% marked_shift)

@@ -59,11 +59,9 @@ fn cuts_between_lines(text: [u8], piece_size: Size) -> List<Int> {
 
   var cuts: List<Int> = [0], cut = 0
   while cut < text.size {
-    invariant are_cuts(text, cuts) and cuts[cuts.size - 1] == cut
     decreases text.size - cut
 
     cut = min(cut + piece_size, text.size) - 1
-    prove text[cut..][text.size - cut - 1] == '\n'
     cut += text[cut..].find_or_end('\n') + 1
     cuts.push(cut)
   }
@@ -170,16 +168,12 @@ inline fn edges_of(spelled: [u8]) -> List<Size> {
 
   var edges = List<Size>(), after_letter: u64 = 0
   for number in 0..(spelled.size - padding).ceil_div(64) {
-    invariant rise_to(edges, min(64 * number, size)) and edges.size <= min(64 * number, size)
     invariant after_letter <= 1
 
     first = 64 * number
     row = spelled[first..first + 64]
     are_letters = masks.bitmask_x64(k => row[k] != 0)
     changes = are_letters ^ ((are_letters <<% 1) | after_letter)
-    prove every k in 1..64 {
-      has_bit(changes, k) == (has_bit(are_letters, k) != has_bit(are_letters, k - 1))
-    }
 
     push_set_bits(edit edges, first, changes, proof_only(min(size - first, 64)))
     after_letter = are_letters >> 63
@@ -298,7 +292,6 @@ pub fn WordList.group_size(self, group: Size) -> Size {
   var size: Size = 0
   for i, piece in @pieces {
     invariant size <= if i == 0 { 0 } else { @pieces[i - 1].bounds[group_count] }
-    invariant size <= @text.size
 
     size += piece.bounds[group + 1] - piece.bounds[group]
   }
@@ -318,8 +311,6 @@ pub simd fn WordList.sorted_group(self, group: Size) -> Group {
   var text = List<u8>()
   text.reserve(@group_size(group) + padding)
   for piece in @pieces {
-    invariant are_codes(text)
-
     text.extend(@text[piece.bounds[group]..piece.bounds[group + 1]])
   }
 
@@ -329,8 +320,6 @@ pub simd fn WordList.sorted_group(self, group: Size) -> Group {
   offset_mask = mask_for(size)
   var keys = List<u64>(), after_letter: u64 = 0
   for first in 0..size by 64 {
-    invariant are_keys(text, keys, offset_mask)
-
     row = text[first..first + 64]
     are_letters = masks.bitmask_x64(k => row[k] != 0)
     var starts = are_letters & ~((are_letters <<% 1) | after_letter)
@@ -340,14 +329,11 @@ pub simd fn WordList.sorted_group(self, group: Size) -> Group {
         if has_bit(starts, k) { has_bit(are_letters, k) }
       }
 
-      invariant are_keys(text, keys, offset_mask)
       decreases starts
 
       start = first + masks.first_set_bit(starts)
-      prove text[start] != 0
       starts = masks.clear_first_set_bit(starts)
       key = key_for(squeeze(text.load_be64(start + 2)), u64(start), offset_mask)
-      prove start < size and key & offset_mask == start
       keys.push(key)
     }
   }
@@ -420,14 +406,11 @@ pub simd fn Group.slab(self, first: Size, count: Size) -> Slab {
   var spellings = List<Spelling>()
   spellings.reserve(count)
   for i in first..min(first + count, @keys.size) {
-    invariant every spelling in spellings { is_word(@text, spelling) }
-
     start = Int(@keys[i] & @offset_mask)
     next = if i + 1 < @keys.size { Int(@keys[i + 1] & @offset_mask) } else { @text.size - padding }
     shared_with_next = match_size(@text, start, next)
     if @text[start + shared_with_next] != @text[next + shared_with_next] {
       spelling = Spelling { start, size: match_size(@text, start, start), shared_with_next }
-      prove is_word(@text, spelling)
       spellings.push(spelling)
     }
   }
@@ -458,16 +441,9 @@ inline fn match_size(text: [u8], first: Size, second: Size) -> Size {
       (text[first + size..first + size + 32], text[second + size..second + size + 32])
     stops = masks.bitmask_x32(k => (ours[k] != theirs[k]) | (ours[k] == 0))
     spec same = min(stops.trailing_zeros(), 32)
-    prove every k in 0..same { (u64(stops) >> k) & 1 == 0 }
-    prove every at in first + size..first + size + same {
-      text[at] != 0 and text[at] == text[at - first + second]
-    }
 
     prove same == 0 or text[first + size + same - 1] != 0 and text[second + size + same - 1] != 0
-    if stops != 0 {
-      prove (u64(stops) >> same) & 1 == 1
-      return size + stops.trailing_zeros()
-    }
+    if stops != 0 { return size + stops.trailing_zeros() }
 
     size += 32
   }

@@ -64,15 +64,7 @@ proof fn states_ahead(automaton: Automaton, states: u64, first: Int, from: Int) 
   claim (states >> from).count_ones()
     == state_number(automaton, first + block_size) - state_number(automaton, first + from)
 
-  unfold state_number(automaton, first + from + 1)
-  lowest_bit_counts(states, from)
   if from + 1 < block_size { states_ahead(automaton, states, first, from + 1) }
-}
-
-proof fn lowest_bit_counts(bits: u64, from: Int) {
-  require 0 <= from < 64
-  claim (bits >> from).count_ones()
-    == Int(has_bit(bits, from)) + if from < 63 { (bits >> (from + 1)).count_ones() } else { 0 }
 }
 
 // The blocks are those of a whole automaton, whose letters have passed.
@@ -110,17 +102,7 @@ proof fn no_arcs_between(automaton: Automaton, from: Int, to: Int) {
   decreases to - from
   claim arc_number(automaton, from) == arc_number(automaton, to)
 
-  unfold arc_number(automaton, to)
   if from < to { no_arcs_between(automaton, from, to - 1) }
-}
-
-proof fn arc_numbers_rise(automaton: Automaton, from: Int, to: Int) {
-  require 0 <= from <= to
-  decreases to - from
-  claim arc_number(automaton, from) <= arc_number(automaton, to)
-
-  unfold arc_number(automaton, to)
-  if from < to { arc_numbers_rise(automaton, from, to - 1) }
 }
 
 // This also covers the end, as if an arc started there.
@@ -130,16 +112,11 @@ proof fn arc_is_numbered(automaton: Automaton, at: Int) {
   claim nth_arc(automaton, arc_number(automaton, at)) == at
   claim arc_number(automaton, at + 1) == arc_number(automaton, at) + Int(at < automaton.end)
 
-  unfold arc_number(automaton, at + 1)
-  unfold nth_arc(automaton, arc_number(automaton, at))
-  if at == 0 {
-    unfold arc_number(automaton, 0)
-  } else {
+  if at == 0 {} else {
     earlier = automaton.arc_over(at - 1)
     automata.is_in_arc(automaton, at - 1)
     automata.arcs_adjoin(automaton, earlier)
     arc_is_numbered(automaton, earlier)
-    no_arcs_between(automaton, earlier + 1, at)
   }
 }
 
@@ -245,9 +222,5 @@ proof fn batch_is_read(automaton: Automaton, batch: Batch, number: Int) {
     }
   } by {
     arc_is_numbered(automaton, at)
-    arc_numbers_rise(automaton, first, at)
-    arc_numbers_rise(automaton, at + 1, first + batch_size)
   }
-
-  unfold is_batch(automaton, batch, number)
 }

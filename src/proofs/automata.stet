@@ -10,13 +10,6 @@ pub proof fn arcs_adjoin(automaton: Automaton, at: Int) {
   claim automaton.arc_over(next) == next
   claim automaton.lowest_letter(next)
     == if automaton.is_last(at) { 0 } else { automaton.letter(at) + 1 }
-
-  prove every inside in at..next { automaton.arc_over(inside) == at } by {
-    unfold automaton.arc_over(inside)
-  }
-
-  prove automaton.arc_over(next - 1) == at
-  unfold automaton.arc_over(next)
 }
 
 // The byte at `at` is in an arc.
@@ -25,15 +18,10 @@ pub proof fn is_in_arc(automaton: Automaton, at: Int) {
   decreases at
   claim automaton.starts_arc(automaton.arc_over(at))
 
-  unfold automaton.arc_over(at)
   if at > 0 { is_in_arc(automaton, at - 1) }
 }
 
-pub proof fn first_state(automaton: Automaton) {
-  claim automaton.starts_state(0)
-
-  unfold automaton.arc_over(0)
-}
+pub proof fn first_state(automaton: Automaton) { claim automaton.starts_state(0) }
 
 // A sound arc doesn't run past the end, or lead into itself.
 pub proof fn target_follows_arc(automaton: Automaton, at: Int) {
@@ -48,7 +36,6 @@ pub proof fn arcs_have_words(automaton: Automaton, word_count: Int, at: Int) {
   decreases automaton.end - at
   claim automaton.words_from(at) > 0
 
-  unfold automaton.words_from(at)
   if automaton.target(at) < automaton.end {
     arcs_have_words(automaton, word_count, automaton.target(at))
   }
@@ -59,10 +46,6 @@ pub proof fn arc_from_moves_on(automaton: Automaton, at: Int) {
   claim (automaton.arc_from(at) == at) == automaton.starts_arc(at)
   claim automaton.arc_from(at + 1)
     == if automaton.starts_arc(at) { automaton.next(at) } else { automaton.arc_from(at) }
-
-  unfold automaton.arc_from(at)
-  unfold automaton.arc_from(at + 1)
-  unfold automaton.arc_over(at + 1)
 }
 
 // What an arc's bits are, for code that reads them without `arcs.decode`.
@@ -71,11 +54,6 @@ pub proof fn reads_arc(automaton: Automaton, at: Int) {
   claim automaton.letter(at) == head & 31
   claim (head >> 5) & 3 == 2 * Int(automaton.is_last(at)) + Int(automaton.ends_word(at))
   claim automaton.target(at) == arcs.decoded_target(head, at, automaton.end)
-
-  unfold automaton.letter(at)
-  unfold automaton.ends_word(at)
-  unfold automaton.is_last(at)
-  unfold automaton.target(at)
 }
 
 // Each word through an arc is one of the automaton's, so no count is more than the whole.
@@ -93,14 +71,11 @@ pub proof fn no_arc_has_more_words(automaton: Automaton, word_count: Int, at: In
       }
     } by {
       no_arc_has_more_words(automaton, word_count, earlier)
-      unfold automaton.words_from(earlier)
     }
   } else {
     earlier = automaton.arc_over(at - 1)
     is_in_arc(automaton, at - 1)
-    arcs_adjoin(automaton, earlier)
     no_arc_has_more_words(automaton, word_count, earlier)
-    unfold automaton.words_from(earlier)
   }
 }
 
@@ -118,12 +93,10 @@ pub proof fn one_arc_per_letter(automaton: Automaton, at: Int) {
         not automaton.is_last(at) and automaton.has_word_from(next, word)
       }
   } by {
-    unfold automaton.has_word_from(at, word)
     if not automaton.is_last(at) { no_lower_letter(automaton, next, word) }
   }
 
   arcs_adjoin(automaton, at)
-  target_follows_arc(automaton, at)
 }
 
 pub proof fn no_lower_letter(automaton: Automaton, at: Int, word: [u8]) {
@@ -134,15 +107,10 @@ pub proof fn no_lower_letter(automaton: Automaton, at: Int, word: [u8]) {
   }
 
   arcs_adjoin(automaton, at)
-  target_follows_arc(automaton, at)
-  unfold automaton.has_word_from(at, word)
   if not automaton.is_last(at) { no_lower_letter(automaton, automaton.next(at), word) }
 }
 
 pub proof fn reads_letter(automaton: Automaton, at: Int) {
   require 0 <= at < automaton.end
   claim automaton.letter(at) == automaton.bytes[at] & 31
-
-  reads_arc(automaton, at)
-  unfold automaton.load(at)
 }

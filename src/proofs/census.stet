@@ -26,10 +26,7 @@ proof fn batches_span_all(automaton: Automaton, count: Int) {
   require automaton.starts_state(automaton.end), count * batch_size >= automaton.end
   claim batch_start(automaton, 0) == 0 and batch_start(automaton, count) == automaton.end
 
-  automata.first_state(automaton)
-  arc_is_numbered(automaton, 0)
   arc_is_numbered(automaton, automaton.end)
-  no_arcs_between(automaton, automaton.end, count * batch_size)
 }
 
 proof fn batch_spans(automaton: Automaton, batch: Batch, number: Int) {
@@ -37,8 +34,6 @@ proof fn batch_spans(automaton: Automaton, batch: Batch, number: Int) {
   claim are_links(automaton, batch.first, batch.links)
   claim batch_arc(automaton, batch.first, 0) == batch_start(automaton, number)
   claim batch_arc(automaton, batch.first, batch.links.size) == batch_start(automaton, number + 1)
-
-  unfold is_batch(automaton, batch, number)
 }
 
 proof fn round_is_read(automaton: Automaton, batches: [Batch], unread: Int, count: Int) {
@@ -48,10 +43,7 @@ proof fn round_is_read(automaton: Automaton, batches: [Batch], unread: Int, coun
   claim all_lead_on(automaton, (unread - count) * batch_size, unread * batch_size)
     == every i in 0..count { not batches[i].is_astray }
 
-  if count > 0 {
-    round_is_read(automaton, batches, unread, count - 1)
-    unfold is_batch(automaton, batches[count - 1], unread - count)
-  }
+  if count > 0 { round_is_read(automaton, batches, unread, count - 1) }
 }
 
 // The number of the state that has this byte.
@@ -64,7 +56,6 @@ proof fn no_states_between(automaton: Automaton, from: Int, to: Int) {
   decreases to - from
   claim state_number(automaton, from) == state_number(automaton, to)
 
-  unfold state_number(automaton, to)
   if from < to { no_states_between(automaton, from, to - 1) }
 }
 
@@ -74,7 +65,6 @@ proof fn state_numbers_rise(automaton: Automaton, from: Int, to: Int) {
   claim state_number(automaton, from) + Int(from < to and automaton.starts_state(from))
     <= state_number(automaton, to)
 
-  unfold state_number(automaton, to)
   if from < to { state_numbers_rise(automaton, from, to - 1) }
 }
 
@@ -106,18 +96,11 @@ proof fn steps_back(automaton: Automaton, at: Int) {
     if automaton.starts_state(later) {
       state_at(automaton, at) < state_number(automaton, later) < state_total(automaton)
     }
-  } by {
-    state_numbers_rise(automaton, at + 1, later)
-    state_numbers_rise(automaton, later, automaton.end + 1)
   }
 
   automata.arcs_adjoin(automaton, at)
   automata.first_state(automaton)
   no_states_between(automaton, at + 1, next)
-  unfold state_number(automaton, at + 1)
-  unfold state_number(automaton, next + 1)
-  state_numbers_rise(automaton, 0, at + 1)
-  state_numbers_rise(automaton, at + 1, target)
   state_numbers_rise(automaton, target, automaton.end + 1)
 }
 
@@ -135,9 +118,7 @@ proof fn follows_link(automaton: Automaton, first: Int, links: [u64], index: Int
   claim state_at(automaton, at)
     == state_at(automaton, automaton.next(at)) - Int(automaton.is_last(at))
 
-  unfold nth_arc(automaton, arc_number(automaton, first) + index + 1)
   prove is_link(automaton, at, links[index]) and is_in_batch(automaton, first, at)
-  prove at.floor_mod(batch_size) == at - first
   steps_back(automaton, at)
 }
 
@@ -182,26 +163,6 @@ spec fn has_reached(automaton: Automaton, is_reached: [Bool], at: Int) -> Bool {
   }
 }
 
-proof fn states_are_numbered(automaton: Automaton) {
-  claim every state in 0..automaton.end + 1 {
-    if automaton.starts_state(state) { state_number(automaton, state) < state_total(automaton) }
-  } by {
-    state_numbers_rise(automaton, state, automaton.end + 1)
-  }
-}
-
-proof fn none_counted(automaton: Automaton, words: [u32], is_reached: [Bool]) {
-  require words.size == state_total(automaton), every count in words { count == 0 }
-  require is_reached.size == state_total(automaton), every flag in is_reached { not flag }
-  claim has_counted(automaton, words, 0, 0, automaton.end)
-  claim has_reached(automaton, is_reached, automaton.end)
-
-  states_are_numbered(automaton)
-  unfold automaton.words_from(automaton.end)
-  unfold has_counted(automaton, words, 0, 0, automaton.end)
-  unfold has_reached(automaton, is_reached, automaton.end)
-}
-
 proof fn arc_is_reached(automaton: Automaton, is_reached: [Bool], at: Int) {
   spec target = state_number(automaton, automaton.target(at))
 
@@ -222,15 +183,6 @@ proof fn arc_is_reached(automaton: Automaton, is_reached: [Bool], at: Int) {
       max(state, automaton.target(at)),
     )
   }
-
-  prove every state in 0..automaton.end + 1 {
-    automaton.is_reached(state, at, automaton.end)
-      == (automaton.is_reached(state, automaton.next(at), automaton.end)
-        or state == automaton.target(at))
-  }
-
-  unfold has_reached(automaton, is_reached, automaton.next(at))
-  unfold has_reached(automaton, is_reached.with_item_at(target, true), at)
 }
 
 proof fn arc_is_counted(automaton: Automaton, words: [u32], sum: u64, all_sums: u64, at: Int) {
@@ -254,19 +206,8 @@ proof fn arc_is_counted(automaton: Automaton, words: [u32], sum: u64, all_sums: 
     )
 
   steps_back(automaton, at)
-  unfold has_counted(automaton, words, sum, all_sums, automaton.next(at))
-  unfold automaton.words_from(at)
-  prove added <= (32 - automaton.letter(at)) << 32
-  prove if all_sums <= u32.max_value() { added == automaton.words_from(at) }
   prove (all_sums | u64(added) <= u32.max_value())
     == (all_sums <= u32.max_value() and added <= u32.max_value())
-  unfold has_counted(
-    automaton,
-    words.with_item_at(state, u32.wrap(added)),
-    u64(added),
-    all_sums | u64(added),
-    at,
-  )
 }
 
 // Where the state with this number starts, if that's before `to`.
@@ -298,14 +239,7 @@ proof fn all_reached(automaton: Automaton, is_reached: [Bool]) {
 
   automata.first_state(automaton)
   state_numbers_rise(automaton, 0, end + 1)
-  unfold has_reached(automaton, is_reached, 0)
-  if every number in 1..is_reached.size { is_reached[number] } {
-    prove every state in 1..end {
-      if automaton.starts_state(state) { automaton.is_reached(state, 0, end) }
-    } by {
-      state_numbers_rise(automaton, 0, state)
-    }
-  } else if every state in 1..end {
+  if every number in 1..is_reached.size { is_reached[number] } {} else if every state in 1..end {
     if automaton.starts_state(state) { automaton.is_reached(state, 0, end) }
   } {
     // The last arc can only lead to the end.
@@ -330,9 +264,7 @@ proof fn all_counted(automaton: Automaton, words: [u32], sum: u64, all_sums: u64
     not automaton.is_sound(word_count)
   }
 
-  automata.first_state(automaton)
   state_numbers_rise(automaton, 0, automaton.end + 1)
-  unfold has_counted(automaton, words, sum, all_sums, 0)
   if automaton.is_sound(word_count) {
     prove every arc in 0..automaton.end {
       if automaton.starts_arc(arc) { automaton.words_from(arc) <= word_count }
@@ -367,15 +299,6 @@ spec fn are_hints_from(automaton: Automaton, hints: [u8], from: Int) -> Bool {
   }
 }
 
-proof fn none_measured(automaton: Automaton, after: [u8]) {
-  require after.size == state_total(automaton), every bits in after { bits == 0 }
-  claim has_measured(automaton, after, 0, automaton.end)
-
-  states_are_numbered(automaton)
-  unfold lengths.from_arc(automaton, automaton.end)
-  unfold has_measured(automaton, after, 0, automaton.end)
-}
-
 proof fn arc_is_measured(automaton: Automaton, after: [u8], so_far: u8, at: Int) {
   spec state = state_at(automaton, at)
   spec target = state_number(automaton, automaton.target(at))
@@ -390,9 +313,6 @@ proof fn arc_is_measured(automaton: Automaton, after: [u8], so_far: u8, at: Int)
     and has_measured(automaton, after.with_item_at(state, bits), bits, at)
 
   steps_back(automaton, at)
-  unfold has_measured(automaton, after, so_far, automaton.next(at))
-  unfold lengths.from_arc(automaton, at)
-  unfold has_measured(automaton, after.with_item_at(state, bits), bits, at)
 }
 
 proof fn arc_is_hinted(automaton: Automaton, hints: [u8], at: Int) {
@@ -401,6 +321,4 @@ proof fn arc_is_hinted(automaton: Automaton, hints: [u8], at: Int) {
     and are_hints_from(automaton, hints.with_item_at(at, lengths.hint(automaton, at)), at)
 
   automata.arcs_adjoin(automaton, at)
-  unfold are_hints_from(automaton, hints, automaton.next(at))
-  unfold are_hints_from(automaton, hints.with_item_at(at, lengths.hint(automaton, at)), at)
 }

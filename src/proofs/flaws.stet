@@ -41,15 +41,6 @@ spec fn waiting(automaton: Automaton, prefixes: [u32], to: Int) -> Int {
   waiting(automaton, prefixes, to - 1) + prefixes[to - 1] * automaton.words_from(to - 1)
 }
 
-proof fn none_waiting(automaton: Automaton, prefixes: [u32], to: Int) {
-  require 0 <= to, every count in prefixes { count == 0 }
-  decreases to
-  claim waiting(automaton, prefixes, to) == 0
-
-  unfold waiting(automaton, prefixes, to)
-  if to > 0 { none_waiting(automaton, prefixes, to - 1) }
-}
-
 proof fn waiting_changes(automaton: Automaton, prefixes: [u32], at: Int, count: u32, to: Int) {
   require 0 <= at < prefixes.size, 0 <= to <= prefixes.size
   decreases to
@@ -58,18 +49,7 @@ proof fn waiting_changes(automaton: Automaton, prefixes: [u32], at: Int, count: 
   claim waiting(automaton, prefixes.with_item_at(at, count), to)
     == waiting(automaton, prefixes, to) + count * each - prefixes[at] * each
 
-  unfold waiting(automaton, prefixes, to)
-  unfold waiting(automaton, prefixes.with_item_at(at, count), to)
   if to > 0 { waiting_changes(automaton, prefixes, at, count, to - 1) }
-}
-
-proof fn state_begins(automaton: Automaton, word_count: Int, prefixes: [u32], at: Int) {
-  require automaton.starts_state(at), at < automaton.end, has_read(automaton, prefixes, at, at - 1)
-  claim if prefixes[at] == 0 { not automaton.is_sound(word_count) }
-  claim if prefixes[at] > 0 { has_read(automaton, prefixes.with_item_at(at, 0), at, at) }
-
-  unfold has_read(automaton, prefixes, at, at - 1)
-  unfold has_read(automaton, prefixes.with_item_at(at, 0), at, at)
 }
 
 // How an arc divides the words of its state, and why no count overflows if the file is sound.
@@ -95,8 +75,6 @@ proof fn prefixes_pass_on(
     arriving <= through and prefixes[target] <= waiting(automaton, prefixes, automaton.end)
   }
 
-  unfold automaton.words_from(at)
-  unfold automaton.words_from(automaton.end)
   if target < automaton.end and automaton.is_sound(word_count) {
     automata.arcs_have_words(automaton, word_count, target)
     waiting_changes(automaton, prefixes, target, 0, automaton.end)
@@ -119,13 +97,6 @@ proof fn arc_is_read(automaton: Automaton, before: [u32], after: [u32], at: Int)
   claim has_read(automaton, after, next, cleared)
 
   automata.arcs_adjoin(automaton, at)
-  prove every state in 0..automaton.end {
-    automaton.is_reached(state, 0, next)
-      == (automaton.is_reached(state, 0, at) or state == automaton.target(at))
-  }
-
-  unfold has_read(automaton, before, at, at)
-  unfold has_read(automaton, after, next, cleared)
 }
 
 proof fn all_read(automaton: Automaton, word_count: Int, prefixes: [u32]) {
@@ -139,8 +110,4 @@ proof fn all_read(automaton: Automaton, word_count: Int, prefixes: [u32]) {
   } else {
     not automaton.is_sound(word_count)
   }
-
-  unfold has_read(automaton, prefixes, end, end - 1)
-  automata.first_state(automaton)
-  if every count in prefixes { count == 0 } { none_waiting(automaton, prefixes, end) }
 }

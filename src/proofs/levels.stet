@@ -148,30 +148,6 @@ proof fn walk_begins(automaton: Automaton, query: Query, walk: Walk) {
 
   claim walk.is_valid(automaton, query)
   claim pending(automaton, query, walk.levels) == matches_from(automaton, query, 0, [])
-
-  automata.first_state(automaton)
-  unfold are_levels(automaton, query, walk.nodes, walk.targets, walk.levels) 2
-  unfold pending(automaton, query, walk.levels) 2
-  if automaton.end > 0 {
-    prove continues(automaton, query, 0, 0, [])
-    unfold words_after(automaton, query, Branch { prefix: [], state: 0 })
-  } else {
-    unfold matches_from(automaton, query, 0, [])
-  }
-}
-
-proof fn level_is_done(automaton: Automaton, query: Query, walk: Walk) {
-  spec depth = walk.levels.size - 1
-
-  require walk.is_valid(automaton, query),
-    depth >= 0,
-    walk.levels[depth].next == walk.levels[depth].end
-
-  claim are_levels(automaton, query, walk.nodes, walk.targets, walk.levels[..depth])
-  claim pending(automaton, query, walk.levels[..depth]) == pending(automaton, query, walk.levels)
-
-  unfold are_levels(automaton, query, walk.nodes, walk.targets, walk.levels)
-  unfold pending(automaton, query, walk.levels)
 }
 
 proof fn last_level_is_found(automaton: Automaton, query: Query, walk: Walk, found: Found) {
@@ -189,23 +165,8 @@ proof fn last_level_is_found(automaton: Automaton, query: Query, walk: Walk, fou
 
   branches = walk.levels[depth].branches
   unfold are_levels(automaton, query, walk.nodes, walk.targets, walk.levels)
-  unfold pending(automaton, query, walk.levels)
   prove every i, branch in branches { found.words()[i] == branch.prefix } by {
     prefix_is_spelled(automaton, query, walk.nodes, walk.targets, walk.levels, i)
-  }
-
-  whole_words_are_below(automaton, query, branches)
-  prove found.words() == branches.map(branch => branch.prefix)
-}
-
-proof fn whole_words_are_below(automaton: Automaton, query: Query, branches: [Branch]) {
-  require every branch in branches { branch.prefix.size == query.letters.size }
-  decreases branches.size
-  claim words_below(automaton, query, branches) == branches.map(branch => branch.prefix)
-
-  if branches.last() is some(last) {
-    whole_words_are_below(automaton, query, branches[..branches.size - 1])
-    unfold words_after(automaton, query, last)
   }
 }
 
@@ -226,8 +187,6 @@ proof fn prefix_is_spelled(
 
   claim spelling(automaton.bytes, nodes, levels[1..], index) == levels[depth].branches[index].prefix
 
-  unfold are_levels(automaton, query, nodes, targets, levels)
-  unfold spelling(automaton.bytes, nodes, levels[1..], index)
   if depth > 0 {
     prefix_is_spelled(
       automaton,
@@ -237,7 +196,6 @@ proof fn prefix_is_spelled(
       levels[..depth],
       parent_of(nodes[levels[depth].start + index]),
     )
-    prove identical(levels[..depth][1..], levels[1..][..depth - 1])
   }
 }
 
@@ -261,8 +219,6 @@ proof fn levels_stay(
 
   claim are_levels(automaton, query, nodes, targets, levels)
 
-  unfold are_levels(automaton, query, before.nodes, before.targets, levels)
-  unfold are_levels(automaton, query, nodes, targets, levels)
   if levels.size > 0 {
     levels_stay(automaton, query, before, nodes, targets, levels[..levels.size - 1])
   }
@@ -291,16 +247,6 @@ proof fn level_moves_on(
     and pending(automaton, query, before)
       == words_below(automaton, query, last.branches[first..first + followed])
         + pending(automaton, query, after)
-
-  prove identical(after[..depth], before[..depth])
-  unfold are_levels(automaton, query, nodes, targets, before)
-  unfold are_levels(automaton, query, nodes, targets, after)
-  unfold pending(automaton, query, before)
-  unfold pending(automaton, query, after)
-  prove identical(
-    last.branches[first..],
-    last.branches[first..first + followed] + last.branches[first + followed..],
-  )
 }
 
 // The node is for an arc that has passed the filter at this position.
@@ -354,17 +300,9 @@ proof fn states_are_followed(automaton: Automaton, query: Query, walk: Walk, fol
     walk.targets[last.next..last.next + followed - 1],
   )
   own = wanted_from(automaton, query.filter_at(depth), state)
-  prove continues(automaton, query, state, first + followed - 1, branch.prefix)
   arcs_are_followed(automaton, query, last.branches, first + followed - 1, state)
   unfold words_after(automaton, query, branch)
-  prove walk.targets[last.next..last.next + followed]
-    == walk.targets[last.next..last.next + followed - 1] + [state]
-  prove found == earlier + own
   children_join(automaton, query, last.branches, earlier, own)
-  prove identical(
-    last.branches[first..first + followed],
-    last.branches[first..first + followed - 1] + [branch],
-  )
 }
 
 proof fn children_join(
@@ -377,11 +315,6 @@ proof fn children_join(
   claim words_below(automaton, query, children(automaton, parents, some_nodes + more))
     == words_below(automaton, query, children(automaton, parents, some_nodes))
       + words_below(automaton, query, children(automaton, parents, more))
-
-  prove identical(
-    children(automaton, parents, some_nodes + more),
-    children(automaton, parents, some_nodes) + children(automaton, parents, more),
-  )
 }
 
 proof fn arcs_are_followed(
@@ -450,8 +383,6 @@ proof fn passes_over_arc(automaton: Automaton, filter: Filter, node: u64, distan
   automata.arcs_adjoin(automaton, at)
   passes_over_arc(automaton, filter, node, distance - 1)
   moves_on(node, distance - 1)
-  prove node +% u64(distance - 1) +% 1 == node +% u64(distance)
-  unfold wanted_from(automaton, filter, node +% u64(distance - 1))
 }
 
 proof fn prefix_grows(query: Query, prefix: [u8], letter: u8) {
@@ -461,9 +392,6 @@ proof fn prefix_grows(query: Query, prefix: [u8], letter: u8) {
   claim query.has_mark(prefix + [letter])
     == (query.has_mark(prefix)
       or has_bit32(query.marked.get(prefix.size) else 0, Int(letter) - 'a'))
-
-  prove (prefix + [letter])[prefix.size] == letter
-  prove every i, own in prefix { (prefix + [letter])[i] == own }
 }
 
 // What the filter asks of an arc's letter.
@@ -475,9 +403,6 @@ proof fn letter_is_filtered(automaton: Automaton, query: Query, prefix: [u8], at
     == (query.allows(word)
       and (query.has_mark(word) or word.size < query.marked.size)
       and lengths.hint(automaton, at) & lengths.bit_for(query.letters.size - prefix.size) != 0)
-
-  prefix_grows(query, prefix, u8('a' + automaton.letter(at)))
-  unfold is_wanted(automaton, query.filter_at(prefix.size), query.has_mark(prefix), at)
 }
 
 proof fn wanted_arc_leads_on(automaton: Automaton, query: Query, prefix: [u8], at: Int) {
@@ -505,13 +430,9 @@ proof fn other_arc_has_no_match(automaton: Automaton, query: Query, prefix: [u8]
   claim matches_through(automaton, query, at, prefix).size == 0
 
   if matches_through(automaton, query, at, prefix).first() is some(word) {
-    longer = extended(automaton, prefix, at)
     has_match_through(automaton, query, at, prefix, word)
     letter_is_filtered(automaton, query, prefix, at)
     lengths.hides_no_word(automaton, at, word[prefix.size..])
-    prove every i, letter in longer { word[i] == letter }
-    prove query.allows(longer)
-    prove longer.size < query.marked.size or query.has_mark(longer)
   }
 }
 
@@ -566,10 +487,6 @@ proof fn level_is_added(
       targets.get(level.start + i) else 0,
     )
   }
-
-  prove identical((levels + [level])[..depth + 1], levels)
-  unfold are_levels(automaton, query, nodes, targets, levels + [level])
-  unfold pending(automaton, query, levels + [level])
 }
 
 proof fn child_is_branch(
@@ -593,11 +510,8 @@ proof fn child_is_branch(
   }
 
   unfold is_child(automaton, query, parents, position, node)
-  unfold child(automaton, parents, node)
   (prefix, at) = (parents[parent_of(node)].prefix, offset_of(node))
-  unfold continues(automaton, query, node, parent_of(node), prefix)
   automata.reads_letter(automaton, at)
   wanted_arc_leads_on(automaton, query, prefix, at)
   prefix_grows(query, prefix, u8('a' + automaton.letter(at)))
-  unfold continues(automaton, query, target, index, branch.prefix)
 }

@@ -49,8 +49,6 @@ proof fn has_match_from(automaton: Automaton, query: Query, at: Int, prefix: [u8
       and query.fits(word)
       and automaton.has_word_from(at, word[prefix.size..]))
 
-  unfold matches_from(automaton, query, at, prefix)
-  if word.size >= prefix.size { unfold automaton.has_word_from(at, word[prefix.size..]) }
   if at < automaton.end {
     automata.one_arc_per_letter(automaton, at)
     has_match_through(automaton, query, at, prefix, word)
@@ -70,13 +68,6 @@ proof fn has_match_through(automaton: Automaton, query: Query, at: Int, prefix: 
       and automaton.has_word_through(at, word[prefix.size..]))
 
   longer = extended(automaton, prefix, at)
-  unfold matches_through(automaton, query, at, prefix)
-  if word.size > prefix.size {
-    prove word[..longer.size] == word[..prefix.size] + [word[prefix.size]]
-    prove (word[..longer.size] == longer)
-      == (word[..prefix.size] == prefix and word[prefix.size] == 'a' + automaton.letter(at))
-    prove word[prefix.size..][1..] == word[longer.size..]
-  }
 
   if longer.size < query.letters.size {
     has_match_from(automaton, query, automaton.target(at), longer, word)
@@ -89,7 +80,6 @@ proof fn matches_are_in_order(automaton: Automaton, query: Query, at: Int, prefi
   decreases automaton.end - at
   claim are_in_order(matches_from(automaton, query, at, prefix))
 
-  unfold matches_from(automaton, query, at, prefix)
   if at == automaton.end { return }
 
   own = matches_through(automaton, query, at, prefix)
@@ -97,11 +87,9 @@ proof fn matches_are_in_order(automaton: Automaton, query: Query, at: Int, prefi
     matches_are_in_order(automaton, query, automaton.target(at), extended(automaton, prefix, at))
   }
 
-  prove are_in_order(own) by { unfold matches_through(automaton, query, at, prefix) }
   if automaton.is_last(at) { return }
 
   automata.arcs_adjoin(automaton, at)
-  automata.one_arc_per_letter(automaton, at)
   later = matches_from(automaton, query, automaton.next(at), prefix)
   matches_are_in_order(automaton, query, automaton.next(at), prefix)
   prove every one in own {
@@ -110,8 +98,6 @@ proof fn matches_are_in_order(automaton: Automaton, query: Query, at: Int, prefi
     has_match_through(automaton, query, at, prefix, one)
     has_match_from(automaton, query, automaton.next(at), prefix, other)
     automata.no_lower_letter(automaton, automaton.next(at), other[prefix.size..])
-    prove one[..prefix.size] == other[..prefix.size] and one[prefix.size] < other[prefix.size]
-    unfold comes_before(one, other)
   }
 }
 
@@ -119,13 +105,11 @@ pub proof fn plain_search_is_right(automaton: Automaton, query: Query) {
   require automaton.is_sound(automaton.words_from(0))
   claim query.has_answer(automaton, matches_from(automaton, query, 0, []))
 
-  automata.first_state(automaton)
   matches_are_in_order(automaton, query, 0, [])
   prove every word: List<u8> {
     matches_from(automaton, query, 0, []).has(word)
       == (automaton.has_word(word) and query.fits(word))
   } by {
     has_match_from(automaton, query, 0, [], word)
-    prove word[0..] == word
   }
 }

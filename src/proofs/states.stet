@@ -117,11 +117,7 @@ proof fn byte_is_read(
   claim (i8.wrap(hints[at]) < 0) == ends_state(automaton, at)
   claim (tables[index] & hints[at] != 0) == is_wanted(automaton, filter, is_marked(node), at)
 
-  unfold can_read(automaton, filter, bytes, hints, tables)
-  prove index == Int(bytes[at] & 31) + 32 * Int(is_marked(node))
   if at < automaton.end { automata.reads_letter(automaton, at) }
-  prove lengths.through_arc(automaton, at) < lengths.is_last
-  unfold is_wanted(automaton, filter, is_marked(node), at)
 }
 
 // A node's offset can be moved on without changing the rest of it.
