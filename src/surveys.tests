@@ -21,6 +21,18 @@ test "a survey is the same whether it's new, remembered or forgotten" {
   }
 }
 
+test "the surveys that are remembered stay within their room" {
+  dictionary = dictionaries.open(packed(["at", "cat", "cot", "cow", "dog"]))
+  var surveyor = Surveyor(dictionary, Limits { memory: 10_000 })
+  for first in 1..1000 {
+    _ = surveyor.survey([Letters(u32(first)), patterns.any_letter])
+  }
+
+  kept = surveyor.walked.newer.values() + surveyor.walked.older.values()
+  largest = kept.map(survey => survey.memory()).max() else 0
+  expect 5000 <= kept.sum(survey => Int(survey.memory())) <= 10_000 + 2 * largest
+}
+
 // The plain version.
 fn expect_same_as_scan(
   survey: Survey,
