@@ -4,7 +4,7 @@
 // targets are worked out together, and then each of those states is read in one step, as a vector.
 // Once the next level is full, it's followed to the end before this one goes on. So the walk takes
 // little memory, and finds the words in alphabetical order.
-part proofs/states, proofs/matches, proofs/levels
+part proofs/states, proofs/matches, proofs/levels, proofs/spelling
 
 import masks
 import ./arcs
@@ -427,20 +427,97 @@ pub const letters_per_plane = 8
 
 pub fn plane_count(length: Size) -> Size { length.ceil_div(letters_per_plane) }
 
+// This counts from 0 for a.
+pub spec fn Found.letter(self, word: Int, position: Int) -> Int {
+  opaque
+
+  claim if @words().get(word) is some(own) and own.get(position) is some(letter) {
+    'a' + result == letter
+  }
+
+  Int(spelling(@bytes, @nodes, @levels, word).get(position) else 0) - 'a'
+}
+
 // Writes word i's first eight letters to `planes[first + i]`, its next eight `stride` after, and so
 // on.
 pub simd fn Found.spell(self, edit planes: [u64], first: Size, stride: Size) {
+  require @count <= stride
+  claim every position in 0..@levels.size {
+    every word in 0..@count {
+      planes.get(first + position / letters_per_plane * stride + word) is some(eight)
+        and byte_in(eight, position % letters_per_plane) == @letter(word, position)
+    }
+  }
+
   var all_ancestors = [u16(0); max_width + alphabet_size]
   edit ancestors = all_ancestors[..@count]
   for i, edit ancestor in ancestors { ancestor = u16.wrap(i) }
 
+  for number in reverse 0..plane_count(@levels.size) {
+    invariant @are_ancestors(ancestors, min(number * letters_per_plane, @levels.size))
+    invariant every done in number..plane_count(@levels.size) {
+      every word in 0..@count {
+        planes.get(first + done * stride + word) is some(eight)
+          and @is_spelled(
+            word,
+            done * letters_per_plane,
+            done * letters_per_plane + letters_per_plane,
+            eight,
+          )
+      }
+    }
+
+    prove every done in number + 1..plane_count(@levels.size) {
+      number * stride + stride <= done * stride
+    }
+
+    @spell_plane(number, edit ancestors, edit planes[first + number * stride..][..ancestors.size])
+  }
+
+  prove every position in 0..@levels.size {
+    every word in 0..@count {
+      planes.get(first + position / letters_per_plane * stride + word) is some(eight)
+        and byte_in(eight, position % letters_per_plane) == @letter(word, position)
+    }
+  } by {
+    letter_is_in_plane(
+      self,
+      word,
+      position,
+      planes[first + position / letters_per_plane * stride + word],
+    )
+  }
+}
+
+// Goes back through the levels that one plane has letters for.
+inline fn Found.spell_plane(self, number: Size, edit ancestors: [u16], edit plane: [u64]) {
+  spec from = number * letters_per_plane
+  spec to = min(from + letters_per_plane, @levels.size)
+  proved require from < to, @are_ancestors(ancestors, to), plane.size == @count
+  claim @are_ancestors(ancestors, from)
+  claim every word, eight in plane { @is_spelled(word, from, from + letters_per_plane, eight) }
+
   bytes = @bytes
-  for position, level in reverse @levels {
+  plane.fill(0)
+  for position in reverse number * letters_per_plane
+      ..min((number + 1) * letters_per_plane, @levels.size) {
+    invariant @are_ancestors(ancestors, position)
+    invariant every word, eight in plane { @is_spelled(word, position, to, eight) }
+
+    level = @levels[position]
     nodes = @nodes[level.start..level.end]
-    edit plane = planes[first + position / letters_per_plane * stride..][..ancestors.size]
-    if position + 1 == @levels.size or (position + 1) % letters_per_plane == 0 { plane.fill(0) }
     for i, edit ancestor in ancestors {
+      invariant every word, own in ancestors {
+        own == @ancestor(word, if word < i { position } else { position + 1 })
+      }
+
+      invariant every word, eight in plane {
+        @is_spelled(word, if word < i { position } else { position + 1 }, to, eight)
+      }
+
       node = nodes[ancestor]
+      proof ancestor_has_letter(self, i, position)
+      proof letter_is_spelled(self, i, position, to, plane[i])
       plane[i] = (plane[i] <<% 8) | u64(letter_of(bytes, node))
       ancestor = parent_of(node)
     }
@@ -450,25 +527,86 @@ pub simd fn Found.spell(self, edit planes: [u64], first: Size, stride: Size) {
 // Adds one to `uses[position][letter]` for each letter of each word. Words that begin alike are
 // next to each other, so each arc is looked at only once.
 pub simd fn Found.tally(self, edit uses: [[u32; alphabet_size]]) {
+  claim every position in 0..@levels.size {
+    position < uses.size and every letter, count in uses[position] {
+      count == (old uses)[position][letter] + @uses_of(letter, position, @count)
+    }
+  }
+
   // Each run of words has an arc's index in its high half, and in its low half how many words there
   // are up to its end.
   var runs = [u32(0); max_width + alphabet_size + 1], run_count: Int = @count
-  for i in 0..@count { runs[i + 1] = (u32(i) << 16) | u32(i + 1) }
-
-  bytes = @bytes
-  for position, level in reverse @levels {
-    nodes = @nodes[level.start..level.end]
-    edit counts = uses[position]
-    var merged = 0, words_before: u32 = 0, latest_parent = u32.max_value()
-    for i in 1..=run_count {
-      (node, words_so_far) = (nodes[runs[i] >> 16], runs[i] & 0xffff)
-      counts[letter_of(bytes, node)] += words_so_far - words_before
-      parent = u32(parent_of(node))
-      merged += Int(parent != latest_parent)
-      runs[merged] = (parent << 16) | words_so_far
-      (words_before, latest_parent) = (words_so_far, parent)
+  for i in 0..@count {
+    invariant i < runs.size and every run in 0..i + 1 {
+      run_end(runs[run]) == run and (run == 0 or run_arc(runs[run]) == run - 1)
     }
 
-    run_count = merged
+    runs[i + 1] = (u32(i) << 16) | u32(i + 1)
   }
+
+  for position in reverse 0..@levels.size {
+    invariant @are_runs(runs, run_count, position, @count)
+    invariant every at in 0..min(position, uses.size) { uses[at] == (old uses)[at] }
+    invariant every done in position..@levels.size {
+      done < uses.size and every letter, count in uses[done] {
+        count == (old uses)[done][letter] + @uses_of(letter, done, @count)
+      }
+    }
+
+    run_count = @tally_level(position, edit runs, run_count, edit uses[position])
+  }
+}
+
+// Counts each run's letter, and merges the runs that have the same parent. Returns how many remain.
+inline fn Found.tally_level(
+  self,
+  position: Size,
+  edit runs: [u32],
+  run_count: Int,
+  edit counts: [u32; alphabet_size],
+) -> Int {
+  proved require position < @levels.size, @are_runs(runs, run_count, position + 1, @count)
+  claim @are_runs(runs, result, position, @count)
+  claim every letter, count in counts {
+    count == (old counts)[letter] + @uses_of(letter, position, @count)
+  }
+
+  (bytes, level) = (@bytes, @levels[position])
+  nodes = @nodes[level.start..level.end]
+  var merged = 0, words_before: u32 = 0, latest_parent = u32.max_value()
+  for i in 1..run_count + 1 {
+    invariant 0 <= merged < i and words_before == run_end((old runs)[i - 1])
+    invariant every later in i..runs.size { runs[later] == (old runs)[later] }
+    invariant @are_runs(runs, merged, position, words_before)
+    invariant latest_parent
+      == if merged == 0 { Int(u32.max_value()) } else { run_arc(runs[merged]) }
+    invariant every letter, count in counts {
+      count == (old counts)[letter] + @uses_of(letter, position, words_before)
+    }
+
+    (node, words_so_far) = (nodes[runs[i] >> 16], runs[i] & 0xffff)
+    prove @is_run((old runs)[i - 1], (old runs)[i], position + 1)
+    proof run_has_letter(self, position, words_before, words_so_far, run_arc(runs[i]))
+    counts[letter_of(bytes, node)] += words_so_far - words_before
+    parent = u32(parent_of(node))
+    merged += Int(parent != latest_parent)
+    run = (parent << 16) | words_so_far
+    prove run_arc(run) == parent and run_end(run) == words_so_far
+    prove @is_run(runs[merged - 1], run, position)
+    runs[merged] = run
+    (words_before, latest_parent) = (words_so_far, parent)
+  }
+
+  merged
+}
+
+// How many of the first so many words have this letter at the position.
+spec fn Found.uses_of(self, letter: Int, position: Int, word_count: Int) -> Int {
+  range_list(0, word_count).count(word => @letter(word, position) == letter)
+}
+
+spec fn byte_in(eight: u64, index: Int) -> Int {
+  require 0 <= index < 8
+
+  Int((eight >> (8 * index)) & 0xff)
 }
