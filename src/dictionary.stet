@@ -10,6 +10,7 @@ import ./lengths
 // A walk reads this many bytes at once, from the start of any state.
 pub const window = 32
 
+// Every command gets its words from one of these, so none can answer from an unsound file.
 pub type Dictionary {
   padded_file: List<u8>,
   hints: List<u8>,  // See src/lengths.stet.
@@ -44,6 +45,7 @@ pub fn open(take file: List<u8>) -> Dictionary {
     }
   }
 
+  claim never panics
   claim terminates
 
   contents = envelope.open(file)

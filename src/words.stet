@@ -35,6 +35,7 @@ data Piece { bounds: List<Size>, count: Size } where bounds.size == group_count 
 // Reads a word in either case from each line that isn't blank.
 pub fn parse_list(take text: List<u8>, piece_size: Size = 1 << 18) -> WordList {
   require piece_size > 0
+  claim never panics
   claim terminates
 
   if text.last() != '\n' { text.push('\n') }
@@ -306,6 +307,7 @@ pub type Group { text: List<u8>, keys: List<u64>, offset_mask: u64 }
 
 pub simd fn WordList.sorted_group(self, group: Size) -> Group {
   require group < group_count
+  claim never panics
   claim terminates
 
   var text = List<u8>()
@@ -401,6 +403,7 @@ pub fn Group.size(self) -> Size { @keys.size }
 
 // Returns the different words among so many from the first, in order.
 pub simd fn Group.slab(self, first: Size, count: Size) -> Slab {
+  claim never panics
   claim terminates
 
   var spellings = List<Spelling>()
