@@ -482,7 +482,6 @@ inline fn number_targets(
     invariant are_states <= 1
     invariant (are_states == 1)
       == every j in 0..i { automaton.leads_on(batch_arc(automaton, first, j)) }
-    invariant every j in 0..i { is_link(automaton, batch_arc(automaton, first, j), links[j]) }
 
     (state, is_state) = find_state(automaton, blocks, Int(links[i] >> 16))
     are_states &= is_state

@@ -141,10 +141,6 @@ fn Grid.slots_going(self, direction: Direction) -> List<Slot> {
   (line_count, length) = @shape(direction)
   var slots = List<Slot>()
   for line in 0..line_count {
-    invariant every slot: Slot {
-      slots.has(slot) == (slot.direction == direction and slot.line < line and @has_slot(slot))
-    }
-
     invariant are_different(slots)
 
     var start: Size = 0

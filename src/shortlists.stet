@@ -172,9 +172,6 @@ inline fn Shortlist.drop_misfits(self, position: Size, allowed: Letters, edit ke
     first = number * lanes
     row = plane[first..first + lanes]
     misfits = misfits_in(row, shift, allowed)
-    prove every word in first..first + lanes {
-      has_bit(misfits, word - first) != has_bit32(allowed, @letter_of(word, position))
-    }
 
     clear_bits(edit kept, first, misfits)
   }
@@ -295,7 +292,6 @@ inline fn Shortlist.letters_in(self, plane: Size) -> [Letters; letters_per_plane
     spec first = plane * letters_per_plane
 
     bytes = word.le_bytes()
-    prove word == @plane_of(i, plane)
     for k in 0..letters_per_plane {
       invariant every j, own in seen {
         @has_at(first + j, own, if j < k { i + 1 } else { i })

@@ -93,8 +93,6 @@ fn is_listed(word: [u8], dictionary: Dictionary) -> Bool {
   automaton = dictionary.automaton()
   var state: Size = 0
   for i, letter in word {
-    invariant automaton.has_word(word) == automaton.has_word_from(state, word[i..])
-
     step = automaton.step_at(find_arc(automaton, state, letter) else return false)
     if i + 1 == word.size { return step.ends_word }
     state = step.target

@@ -387,10 +387,6 @@ simd fn find_targets(
     first = number * lanes
     var row = [u64(0); lanes]
     for k in 0..lanes {
-      invariant every j in first..min(first + k, count) {
-        is_target(automaton, marked, nodes[j], j, row[j - first])
-      }
-
       row[k] =
         target_node(dictionary.automaton(), marked, nodes[first + k], first + k, targets[first + k])
     }
@@ -454,7 +450,6 @@ pub simd fn Found.spell(self, edit planes: [u64], first: Size, stride: Size) {
   for i, edit ancestor in ancestors { ancestor = u16.wrap(i) }
 
   for number in reverse 0..plane_count(@levels.size) {
-    invariant @are_ancestors(ancestors, min(number * letters_per_plane, @levels.size))
     invariant every done in number..plane_count(@levels.size) {
       every word in 0..@count {
         planes.get(first + done * stride + word) is some(eight)
@@ -465,10 +460,6 @@ pub simd fn Found.spell(self, edit planes: [u64], first: Size, stride: Size) {
             eight,
           )
       }
-    }
-
-    prove every done in number + 1..plane_count(@levels.size) {
-      number * stride + stride <= done * stride
     }
 
     @spell_plane(number, edit ancestors, edit planes[first + number * stride..][..ancestors.size])
@@ -501,9 +492,6 @@ inline fn Found.spell_plane(self, number: Size, edit ancestors: [u16], edit plan
   plane.fill(0)
   for position in reverse number * letters_per_plane
       ..min((number + 1) * letters_per_plane, @levels.size) {
-    invariant @are_ancestors(ancestors, position)
-    invariant every word, eight in plane { @is_spelled(word, position, to, eight) }
-
     level = @levels[position]
     nodes = @nodes[level.start..level.end]
     for i, edit ancestor in ancestors {
@@ -546,12 +534,6 @@ pub simd fn Found.tally(self, edit uses: [[u32; alphabet_size]]) {
 
   for position in reverse 0..@levels.size {
     invariant @are_runs(runs, run_count, position, @count)
-    invariant every at in 0..min(position, uses.size) { uses[at] == (old uses)[at] }
-    invariant every done in position..@levels.size {
-      done < uses.size and every letter, count in uses[done] {
-        count == (old uses)[done][letter] + @uses_of(letter, done, @count)
-      }
-    }
 
     run_count = @tally_level(position, edit runs, run_count, edit uses[position])
   }

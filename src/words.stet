@@ -248,7 +248,6 @@ inline fn move_words(
 
   var grouped = List.filled(total, u8(0))
   for word in 0..edges.size / 2 {
-    invariant grouped.size == total and are_codes(grouped)
     invariant every group, end in ends {
       end == (old ends)[group] + bytes_in(spelled, edges, group, word)
     }
@@ -256,7 +255,6 @@ inline fn move_words(
     (start, size) = (edges[2 * word], edges[2 * word + 1] - edges[2 * word] + 1)
     own_group = group_at(spelled, start)
     proof groups_only_grow(spelled, edges, own_group, word + 1, edges.size / 2)
-    prove ends[own_group] >= 0 and ends[own_group] + size + move_size <= total
     edit end = ends[own_group]
     if size <= move_size {
       grouped[end..end + move_size].copy_from(spelled[start..start + move_size])

@@ -115,7 +115,6 @@ proof fn arc_is_numbered(automaton: Automaton, at: Int) {
   if at == 0 {} else {
     earlier = automaton.arc_over(at - 1)
     automata.is_in_arc(automaton, at - 1)
-    automata.arcs_adjoin(automaton, earlier)
     arc_is_numbered(automaton, earlier)
   }
 }

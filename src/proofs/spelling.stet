@@ -40,18 +40,7 @@ proof fn ancestor_spells_prefix(found: Found, word: Int, depth: Int) {
   claim spelling(found.bytes, found.nodes, found.levels[..depth], found.ancestor(word, depth))
     .is_prefix_of(spelling(found.bytes, found.nodes, found.levels, word))
 
-  if depth < found.levels.size {
-    ancestor_spells_prefix(found, word, depth + 1)
-    prove identical(found.levels[..depth + 1][..depth], found.levels[..depth])
-    unfold spelling(
-      found.bytes,
-      found.nodes,
-      found.levels[..depth + 1],
-      found.ancestor(word, depth + 1),
-    )
-  } else {
-    prove identical(found.levels[..depth], found.levels)
-  }
+  if depth < found.levels.size { ancestor_spells_prefix(found, word, depth + 1) }
 }
 
 proof fn ancestor_has_letter(found: Found, word: Int, position: Int) {
@@ -63,12 +52,6 @@ proof fn ancestor_has_letter(found: Found, word: Int, position: Int) {
 
   ancestor_spells_prefix(found, word, position + 1)
   spelling_size(
-    found.bytes,
-    found.nodes,
-    found.levels[..position + 1],
-    found.ancestor(word, position + 1),
-  )
-  unfold spelling(
     found.bytes,
     found.nodes,
     found.levels[..position + 1],
@@ -92,7 +75,6 @@ proof fn letter_is_spelled(found: Found, word: Int, position: Int, to: Int, eigh
   claim found.is_spelled(word, position, to, longer)
 
   prove byte_in(longer, 0) == letter
-  prove every k in 1..letters_per_plane { byte_in(longer, k) == byte_in(eight, k - 1) }
 }
 
 proof fn letter_is_in_plane(found: Found, word: Int, position: Int, eight: u64) {
@@ -101,9 +83,7 @@ proof fn letter_is_in_plane(found: Found, word: Int, position: Int, eight: u64) 
   require 0 <= position < found.levels.size,
     found.is_spelled(word, from, from + letters_per_plane, eight)
 
-  claim byte_in(eight, position % letters_per_plane) == found.letter(word, position) by {
-    cases position % letters_per_plane
-  }
+  claim byte_in(eight, position % letters_per_plane) == found.letter(word, position)
 }
 
 spec fn run_arc(run: u32) -> Int { Int(run >> 16) }
