@@ -20,6 +20,15 @@ pub data Query { letters: [Letters], marked: [Letters] }
 const any_first_letter: [Letters; 1] = [patterns.any_letter]
 
 pub fn Query.of(pattern: [Letters]) -> Query {
+  // Its mark asks nothing more of a word.
+  claim every word: List<u8> {
+    if word.first() is some('a'..='z') {
+      result.fits(word)
+        == (word.size == pattern.size
+          and every i, letter in word { has_bit32(pattern[i], Int(letter) - 'a') })
+    }
+  }
+
   Query { letters: pattern, marked: any_first_letter }
 }
 

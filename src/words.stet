@@ -117,6 +117,7 @@ simd fn regroup(edit piece: [u8], offset: Size) -> Piece {
   claim lies_between(result, offset, offset + piece.size) and result.count <= piece.size
   claim are_codes(piece)
 
+  // The piece is cleared as it's read, so that what's left after its last group is codes too.
   var spelled = List.filled(piece.size + padding, u8(0))
   edit letters = spelled[..piece.size]
   for i, edit byte in piece {
