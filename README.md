@@ -52,33 +52,52 @@ Opening a file notes how long the words through each arc are, in as many bytes a
 that a search can skip arcs. Patterns of one length share a single walk. `fill` walks the file for
 each slot until it has no more than 4,096 candidates, and from then on sifts the ones that it found.
 
-The format is described at the top of src/envelope.stet, src/dictionary.stet and src/arcs.stet.
+The format is described at the top of src/envelope.stet, src/automata.stet and src/arcs.stet.
 
 ## What's proved, checked and tested
 
+The claims are beside the code, and their lemmas are in src/proofs/. They leave out running out of
+memory, and assume that work on several cores gives a plain loop's result.
+
 **Proved**
+- Opening a file always ends and can't crash, whatever its bytes.
 - A good file that's cut short anywhere, or has any one byte changed, is refused. So is any file
   whose size or checksum isn't the one that it states.
-- Checking a file's size and checksum can't crash, whatever its bytes. Nor can the plain check of
-  its arcs, short of running out of memory, and that always ends. But it only runs to say what's
-  wrong with a file that the fast check has refused.
-- The encoding of a single arc reads back as it was written, and a shorter distance never takes more
-  bytes than a longer one.
+- Any other file that begins with `XWD1` is accepted just if its automaton is sound: each state's
+  letters are in order, each arc leads forward to the start of a state and on to some word, each
+  state is reached, and it has as many words as it says. The fast check and the plain one, which
+  names the flaw, are each proved to mean that. Nothing can search a file that hasn't passed.
+- The length hints never hide a word.
+- The walk that `match` and `fill` share finds just the file's words that fit what it's asked, each
+  once and in alphabetical order, and spells and tallies their letters right. The proof stops where
+  it hands those over, and doesn't say that it ends or can't crash.
+- Sifting a slot's candidates keeps just those that fit, and notes just the letters that they have.
+  This doesn't cover joining the walks' words into such a list, or remembering one for later.
+- Reading a word list always ends and can't crash, and gives the packer only words of one or more of
+  a to z. That they're the list's words, and in order, is only tested.
+- A pattern is accepted just if it's one or more letters and blanks, and no other can be matched.
+- A grid that's accepted is read square for square, and its text is written in the same way. Every
+  slot is found, once, and nothing else is taken for one.
+- The encoding of a single arc reads back as it was written, by either decoder, and a shorter
+  distance never takes more bytes than a longer one.
 
 **Checked on every run**
-- A grid is only printed if it keeps your letters and blocks, and has a listed word in every slot,
-  with none repeated. The filler is proved to return nothing that fails this check, and the check is
-  proved to mean that. Finding the slots and looking up a word, which it relies on, are only tested.
-- A file's arcs are all checked before it's searched, and before `pack` saves it.
+- A grid is only printed if it keeps your letters and blocks, and has one of the file's words in
+  every slot, with none repeated. The filler is proved to return nothing that fails this check, and
+  the check is proved to mean just that, including how it finds the slots and looks up a word. If
+  the search broke a rule, the program would crash and print no grid.
+- `pack` opens its own file before saving it, so one that would be refused is never saved.
 
 **Only tested**
-- The file holds exactly the words that went in, and the automaton is minimal.
-- A pattern finds the same words as a scan of the list.
-- Arcs that point astray are refused, even if the checksum fits. The fast check that does so is
-  compared with the plain one, and so is the walk's own decoding of arcs with the proved one.
-- Neither that fast check nor a search of a file that it accepted crashes.
-- The packer writes the same bytes as a plain version, and the filler finds the same fill as one, in
-  the same number of tries.
-- A grid is only called impossible if it is. That's compared with trying every letter on small
-  grids, and tried on larger ones that are known to have a fill.
+- The file holds exactly the words that went in, and the automaton is minimal. The packer is
+  compared with a plain version, and files of up to half a million words are checked by a separate
+  reader, in test/packed_files.py. That `list` prints those words is tested too.
+- A pattern finds the same words as a scan of the list. What isn't proved is how `match` combines
+  patterns for one walk, sorts its words out among them and prints them.
+- A grid is only called impossible if it is. What isn't proved is how the filler combines walks,
+  narrows the squares and jumps back. It's compared with trying every letter on small grids, and
+  with a plain version that has to take as many tries. It's also tried on grids with a planted fill,
+  from a list of 300,000 words.
+- Neither packing nor a search of a file that was accepted crashes.
+- `pack`, `match` and `fill` give the same answers on one core, two, three and all of them.
 - A crash or a full disk during `pack` leaves the old file or the new one.
