@@ -10,12 +10,14 @@ import struct
 import subprocess
 import zlib
 from collections import defaultdict
+from itertools import combinations, islice, product
 from pathlib import Path
 
 
-def run(*arguments, given=""):
+def run(*arguments, given="", seconds=None):
     command = [os.environ["PROGRAM"], *arguments]
-    return subprocess.run(command, input=given, capture_output=True, text=True, check=True).stdout
+    return subprocess.run(
+        command, input=given, capture_output=True, text=True, check=True, timeout=seconds).stdout
 
 
 def read_states(file):
@@ -107,12 +109,24 @@ def word_lists(rng):
     # Long words in one group, which begin alike for longer than a sort key or a vector.
     yield ["zz" * rng.randint(1, 20) + spell("az", 0, 12) for _ in range(20_000)]
 
+    # Half a million words such as badokiling, whose stems all lead to states that are nearly alike.
+    # Each has the same six endings, after consonants whose places in the alphabet have one sum.
+    consonants = "bcdfghjklmnprstvwxyz"
+    choices = [own for own in combinations(consonants, 6) if sum(map(ord, own)) == 6 * ord("n")]
+    stems = map("".join, product("bdklmnrst", "aeiou", repeat=3))
+    yield [stem + consonant + ending
+           for stem in islice(stems, 83_333)
+           for consonant, ending in zip(rng.sample(rng.choice(choices), 6),
+                                        ["al", "ed", "ic", "ing", "or", "ust"])]
+
 
 def main():
     rng = random.Random(1)
     for given in word_lists(rng):
         rng.shuffle(given)
-        run("pack", "-", "-o", "words.xwd", given="\n".join(given))
+
+        # The spec allows seconds, and each of these should take about a tenth of one.
+        run("pack", "-", "-o", "words.xwd", given="\n".join(given), seconds=5)
         words = sorted(set(given))
         check_file(words)
         check_matches(words, rng)
