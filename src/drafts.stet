@@ -15,9 +15,15 @@ pub data State { first: Size = 0, hash: u64 = 0 }
 
 // A state's hash is the sum of these for its edges. It depends only on the words that follow the
 // state, so it's the same in every draft. The head is taken without its is_last bit.
+//
+// A product alone would factor out of the sum. States with the letters a and d would then collide
+// with those that have b and c, and so would any two with the same targets in another order.
 pub inline fn edge_hash(head: u64, target_hash: u64) -> u64 {
-  (target_hash.rotate_left(29) +% head +% 1) *% 0x9e37_79b9_7f4a_7c15
+  product = (target_hash.rotate_left(29) +% head +% 1) *% golden_ratio
+  (product ^ (product >> 32)) *% golden_ratio
 }
+
+const golden_ratio: u64 = 0x9e37_79b9_7f4a_7c15
 
 // What a group's first two letters lead to, and how many states the draft has by the group's end.
 pub data Root { group: Size, ends_word: Bool = false, state: Size = 0, state_count: Size = 0 }
