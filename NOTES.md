@@ -28,8 +28,8 @@
 - A word that's in the list more than once is stored once. Blank lines, space around a word or a
   row, and a byte-order mark are ignored.
 - A file holds at most 4,294,967,295 words. A word or a grid can be any size.
-- `pack` refuses to save over the list that it's told to read, and reports its totals on standard
-  error.
+- `pack` refuses to save over the list that it reads, whether that's named or redirected to standard
+  input. It reports its totals on standard error.
 - `list` and `match` give words in alphabetical order, and `match` answers its patterns in the order
   given. If any pattern is invalid, it answers none.
 - A slot is a run of two or more squares, across or down. A blank that's in no slot is refused, since

@@ -69,8 +69,15 @@ fn read_input(path: Path?) -> List<u8> {
   text
 }
 
+fn would_overwrite(list_path: Path?, out: Path) -> Bool {
+  if list_path is some(path) { return io.is_same_file(path, out) }
+
+  // Standard input may be redirected from the output. A terminal or a socket can safely be both.
+  io.stat(out)?.kind == :file and io.is_same_file("/dev/stdin", out)
+}
+
 fn pack(list_path: Path?, out: Path) {
-  if list_path is some(path) and io.is_same_file(path, out) { fail WouldOverwriteList {} }
+  if would_overwrite(list_path, out) { fail WouldOverwriteList {} }
 
   file = packer.pack(words.parse_list(read_input(list_path)))
 
