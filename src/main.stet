@@ -55,11 +55,17 @@ table Exit      | code: u8 {
 
 type WouldOverwriteList {}
 type NotAPattern { text: Text }
+type OutputLost {}
 
 const byte_order_mark = "\u{feff}"
 
 fn print_invented(count: Size, options: InventOptions) {
-  for word in invent.words(count, options.seed) { Console.print(word) }
+  io.with_stdout(
+    add => for word in invent.words(count, options.seed) {
+      add(word)
+      add("\n")
+    }
+  )
 }
 
 // Reads standard input if there's no path. Some editors begin a file with a byte-order mark.
@@ -106,9 +112,17 @@ fn print_matches(path: Path, given: [Text], options: MatchOptions) {
   io.with_stdout(add => if options.count {
     add(matcher.count_lines(opened, queries))
   } else {
-    // `add` can't be called beside a parallel loop. Lost output still makes `with_stdout` fail.
-    matcher.word_lines(opened, queries, matcher.Limits {}, bytes => Stdout.write(bytes))
+    // Once output is lost, this only has to stop, and `with_stdout` fails with the reason.
+    matcher.word_lines(opened, queries, matcher.Limits {}, print_piece) catch OutputLost(_) {}
   })
+}
+
+// This stands in for `with_stdout`'s `add`, which can't be called beside a parallel loop.
+fn print_piece(bytes: [u8]) {
+  Stdout.write(bytes)
+
+  // Output that's only waiting for a slow reader isn't lost.
+  if Stdout.flush() is :failed(reason) and reason is not :busy { fail OutputLost {} }
 }
 
 fn print_filled(path: Path, grid_path: Path?, options: FillOptions) {
