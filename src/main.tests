@@ -73,6 +73,9 @@ test "match answers each pattern on a line, from the arguments or standard input
     expect run_command("match words.xwd --count", input: "???\r\n\nx??\n".repeat(300))
       == CommandResult { stdout: "???: 7\nx??: 0\n".repeat(300) }
 
+    expect run_command("match words.xwd", input: "C?T\n")
+      == CommandResult { stdout: "C?T: cat cot\n" }
+
     expect run_command("match words.xwd c?t c*t")
       == refusal(2, "\"c*t\" isn't a pattern of letters and ? or . for blanks")
   })
