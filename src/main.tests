@@ -81,6 +81,17 @@ test "match answers each pattern on a line, from the arguments or standard input
   })
 }
 
+test "it makes no difference which way the patterns are given" (picks: [[u8; 3]; 2])
+    with scenarios {
+  symbols = "????..cCoOtT3"
+  texts = picks.map(own => own.map(pick => symbols[Int(pick) % symbols.size]).utf8_lossy())
+  command = each("match words.xwd", "match words.xwd --count")
+  with_tool(() => {
+    expect run_command(command, input: texts.join("\n"))
+      == run_command("{command} {texts.join(" ")}")
+  })
+}
+
 test "fill prints the finished grid, or says why there isn't one" with scenarios {
   with_tool(() => {
     write_file("grid.txt", "..T\n...\nW..\n")
