@@ -31,7 +31,8 @@
 - `pack` refuses to save over the list that it reads, whether that's named or redirected to standard
   input. It reports its totals on standard error.
 - `list` and `match` give words in alphabetical order, and `match` answers its patterns in the order
-  given. If any pattern is invalid, it answers none.
+  given, each labeled as it was written. If any pattern is invalid, it answers none. On standard
+  input, any space separates patterns.
 - A slot is a run of two or more squares, across or down. A blank that's in no slot is refused, since
   no word would fill it.
 - Every slot costs at least one try of the budget, even one that the setter wrote out in full.

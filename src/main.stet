@@ -104,7 +104,7 @@ fn print_words(path: Path) {
 
 fn print_matches(path: Path, given: [Text], options: MatchOptions) {
   opened = dictionary.open(io.read(path))
-  input = if given.is_empty() { read_input(none).lower_ascii() } else { List<u8>() }
+  input = if given.is_empty() { read_input(none) } else { List<u8>() }
   texts = if given.is_empty() { input.words().list() } else { given.map(text => text.bytes) }
   queries =
     texts.map(text => patterns.parse(text) else fail NotAPattern { text: text.utf8_lossy() })
