@@ -12,6 +12,15 @@
   built. But `fill` keeps a slot's candidates once there are 4,096 or fewer, and about 20 MB of
   recent results, which for a short list can be most of its words. `match` keeps a batch's answers
   until they're printed.
+- **Should `pack` be warier of what it replaces?** It can't see where a pipe comes from, so
+  `cat words.txt | crossfill pack - -o words.txt` loses the list. And if the command before the pipe
+  fails, it saves a file of no words over a good one. It could refuse to replace anything but a
+  packed file, and refuse an empty list.
+- **Should a grid's rows have to line up?** The space around each row is dropped. So a setter who
+  draws a staircase with spaces for blocks has its rows moved into line, with no warning. It could
+  refuse rows that aren't indented alike.
+- **Should `fill` have a limit on its work, as well as on its tries?** It has none, so a very open
+  grid can take minutes, and prints nothing until then.
 
 ## Rules that must always hold
 1. The packed file holds exactly the words that went in.
@@ -26,7 +35,7 @@
 
 ## Other rules
 - A word that's in the list more than once is stored once. Blank lines, space around a word or a
-  row, and a byte-order mark are ignored.
+  row, and a byte-order mark are ignored. But a blank line between a grid's rows is refused.
 - A file holds at most 4,294,967,295 words. A word or a grid can be any size.
 - `pack` refuses to save over the list that it reads, whether that's named or redirected to standard
   input. It reports its totals on standard error.

@@ -46,7 +46,8 @@ Half a million invented words take 4.8 MB as text and 1.9 MB packed. On a four-c
 | Using it up on a 15 by 15 grid of only 44 slots | 10 s | 41 MB |
 
 `python3 bench/heavy_day.py FOLDER ./crossfill` times those jobs, and checks that a later build gives
-the same answers.
+the same answers. The budget counts tries and not time, and a try costs most among long, open slots.
+A 15 by 15 grid with no blocks at all takes over two minutes to be found impossible.
 
 Opening a file notes how long the words through each arc are, in as many bytes again as the file, so
 that a search can skip arcs. Patterns of one length share a single walk. `fill` walks the file for
@@ -76,10 +77,12 @@ memory, and assume that work on several cores gives a plain loop's result.
 - Reading a word list always ends and can't crash, and gives the packer only words of one or more of
   a to z. That they're the list's words, and in order, is only tested.
 - A pattern is accepted just if it's one or more letters and blanks, and no other can be matched.
-- A grid that's accepted is read square for square, and its text is written in the same way. Every
-  slot is found, once, and nothing else is taken for one.
+- A grid that's accepted is read square for square, once the space around each row is dropped, and
+  its text is written in the same way. Every slot is found, once, and nothing else is taken for one.
+  That a good grid is accepted is only tested.
 - The encoding of a single arc reads back as it was written, by either decoder, and a shorter
-  distance never takes more bytes than a longer one.
+  distance never takes more bytes than a longer one. That the packer gives it the right letter and
+  distance, and stores its bytes right, is only tested.
 
 **Checked on every run**
 - A grid is only printed if it keeps your letters and blocks, and has one of the file's words in
@@ -101,3 +104,6 @@ memory, and assume that work on several cores gives a plain loop's result.
 - Neither packing nor a search of a file that was accepted crashes.
 - `pack`, `match` and `fill` give the same answers on one core, two, three and all of them.
 - A crash or a full disk during `pack` leaves the old file or the new one.
+- `pack` doesn't save over the list that it reads, unless that comes through a pipe.
+- Packing stays quick when many endings are nearly alike.
+- Every command exits with 2 if the disk fills up as it prints.
