@@ -18,6 +18,10 @@ fn refusal(exit_code: u8, message: Str) -> CommandResult {
   CommandResult { exit_code, stderr: "crossfill: {message}\n" }
 }
 
+fn overwrite_refusal(name: Str) -> CommandResult {
+  refusal(2, "\"{name}\" isn't a packed dictionary, so pack won't overwrite it")
+}
+
 test "invent prints a word on each line" with scenarios {
   with_tool(() => {
     expect run_command("invent 3 --seed 5")
@@ -53,6 +57,16 @@ test "a pack that's refused changes no file" with scenarios {
       == refusal(2, "the packed file would overwrite the word list")
 
     expect (read_file("words.txt"), read_file_bytes("words.xwd")) == before
+  })
+}
+
+test "pack doesn't save over a list that's piped to it, or over another list" with scenarios {
+  with_tool(() => {
+    list = read_file("words.txt") else panic("it was just written")
+    expect run_command("pack - -o words.txt", input: list) == overwrite_refusal("words.txt")
+    expect run_command("pack words.txt -o other.txt") == overwrite_refusal("other.txt")
+    expect read_file("words.txt") == list
+    expect read_file("other.txt") == "emu\n"
   })
 }
 
