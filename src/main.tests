@@ -1,8 +1,10 @@
 // These tests run the real main on a simulated machine.
+import file_details
 import server/scenarios {
-  CommandResult, check_all_or_nothing, check_concurrent, read_file, read_file_bytes, run_command,
-  write_file,
+  CommandResult, check_all_or_nothing, check_concurrent, main_host, read_file, read_file_bytes,
+  run_command, start_command, write_file,
 }
+import tasks
 
 // Runs a test's commands on a machine that has two word lists, with the first one packed.
 fn with_tool(scene: fn()) {
@@ -67,6 +69,50 @@ test "pack doesn't save over a list that's piped to it, or over another list" wi
     expect run_command("pack words.txt -o other.txt") == overwrite_refusal("other.txt")
     expect read_file("words.txt") == list
     expect read_file("other.txt") == "emu\n"
+  })
+}
+
+test "a file is replaced just if it has no bytes or begins with the mark" (rest: List<u8>)
+    with scenarios {
+  starts = ["", "\n", "X", "XWD", "XWD1", "XWD2", "xwd1", " XWD1", "\u{feff}XWD1"]
+  with_tool(
+    () => for start in starts {
+      for command in ["pack words.txt -o out", "pack - -o out"] {
+        had = concat([start, rest])
+        write_file("out", had)
+        outcome = run_command(command, input: "cat\ncot\ncow\nore\nare\nwed\nted\n")
+        if had is [] | ['X', 'W', 'D', '1', ..] {
+          expect outcome.exit_code == 0
+          expect read_file_bytes("out") == read_file_bytes("words.xwd")
+        } else {
+          expect outcome == overwrite_refusal("out")
+          expect read_file_bytes("out") == had
+        }
+      }
+    }
+  )
+}
+
+test "a file that can be written but not read is left alone" with scenarios {
+  had = each("", "emu\n", "XWD1")
+  with_tool(() => {
+    write_file("out", had)
+    main_host().run_function(() => file_details.chmod("out", 0o200))
+    expect run_command("pack words.txt -o out") == refusal(2, "\"out\": access is denied")
+    expect read_file("out") == had
+  })
+}
+
+test "a file that's saved while pack waits for its list is left alone" with scenarios {
+  with_tool(() => {
+    packing = start_command("pack - -o late.txt")
+    packing.type_text("ant\n")
+    _ = tasks.sleep(1s)
+    write_file("late.txt", "emu\n")
+    packing.close_input()
+    expect packing.wait_for_exit(1m) == 2
+    expect packing.stderr() == overwrite_refusal("late.txt").stderr
+    expect read_file("late.txt") == "emu\n"
   })
 }
 
