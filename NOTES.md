@@ -12,10 +12,8 @@
   built. But `fill` keeps a slot's candidates once there are 4,096 or fewer, and about 20 MB of
   recent results, which for a short list can be most of its words. `match` keeps a batch's answers
   until they're printed.
-- **Should `pack` be warier of what it replaces?** It can't see where a pipe comes from, so
-  `cat words.txt | crossfill pack - -o words.txt` loses the list. And if the command before the pipe
-  fails, it saves a file of no words over a good one. It could refuse to replace anything but a
-  packed file, and refuse an empty list.
+- **Should `pack` refuse an empty list?** If the command before a pipe fails, it saves a file of no
+  words over a good one.
 - **Should a grid's rows have to line up?** The space around each row is dropped. So a setter who
   draws a staircase with spaces for blocks has its rows moved into line, with no warning. It could
   refuse rows that aren't indented alike.
@@ -32,6 +30,8 @@
    repeated.
 6. I'm told that a grid can't be filled only if it really can't. If the search budget ran out, I'm
    told that instead.
+7. `pack` never replaces a file that has anything in it, unless that's a packed file, and a `pack`
+   that's refused changes no file.
 
 ## Other rules
 - A word that's in the list more than once is stored once. Blank lines, space around a word or a
@@ -39,6 +39,8 @@
 - A file holds at most 4,294,967,295 words. A word or a grid can be any size.
 - `pack` refuses to save over the list that it reads, whether that's named or redirected to standard
   input. It reports its totals on standard error.
+- `pack` writes to /dev/stdout or /dev/stderr, or a link straight to either, whatever the stream is
+  redirected to. The same file under any other name is judged by what it holds.
 - `list` and `match` give words in alphabetical order, and `match` answers its patterns in the order
   given, each labeled as it was written. If any pattern is invalid, it answers none. On standard
   input, any space separates patterns.

@@ -19,6 +19,11 @@ Words have the letters A to Z, in either case and any order, and come back in lo
 pattern or a grid, `?` or `.` is a blank. A grid has a line for each row, and `#` for a block. If
 `match` is given no patterns, it reads them from standard input.
 
+`pack` replaces a file only if it has no bytes, or begins with `XWD1` as a packed file does, so a
+damaged dictionary can be rebuilt in place. Any other file, or one that can't be read, is left alone:
+remove it first if you want its name. A link is judged by what it leads to. A device, a pipe and
+/dev/stdout are simply written to.
+
 `fill` always takes the slot with the fewest candidates, and tries first the word that leaves its
 crossings the most choice. When a slot has none left, it goes back to the word that's to blame. It
 gives up after trying 10,000 words, or as many as `--budget` says.
@@ -104,6 +109,7 @@ memory, and assume that work on several cores gives a plain loop's result.
 - Neither packing nor a search of a file that was accepted crashes.
 - `pack`, `match` and `fill` give the same answers on one core, two, three and all of them.
 - A crash or a full disk during `pack` leaves the old file or the new one.
-- `pack` doesn't save over the list that it reads, unless that comes through a pipe.
+- `pack` doesn't save over the list that it reads, or any other file that it should leave alone. It
+  looks just before it saves, so it can miss what another program writes there during the save.
 - Packing stays quick when many endings are nearly alike.
 - Every command exits with 2 if the disk fills up as it prints.

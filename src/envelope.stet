@@ -9,7 +9,7 @@ must not panic
 
 import crc
 
-const magic = "XWD1"
+pub const magic = "XWD1"
 pub const header_size = 12
 pub const trailer_size = 8
 

@@ -1,5 +1,6 @@
 // The crossfill command. This is the only module that reads or writes files.
 import cli
+import file_details
 import io
 import system
 import ./dictionary { Dictionary }
@@ -54,10 +55,18 @@ table Exit      | code: u8 {
 }
 
 type WouldOverwriteList {}
+type WouldOverwriteFile { name: Text }
 type NotAPattern { text: Text }
 type OutputLost {}
 
 const byte_order_mark = "\u{feff}"
+
+// No file is changed except by a save, and only once its path has been found safe to write.
+claim never uses files except [files.read, io.save_or_print]
+
+claim before io.save_or_print(target, _) {
+  target is some(path) and last is_safe_to_write(path) returned true
+}
 
 fn print_invented(count: Size, options: InventOptions) {
   io.with_stdout(
@@ -75,20 +84,56 @@ fn read_input(path: Path?) -> List<u8> {
   text
 }
 
-fn would_overwrite(list_path: Path?, out: Path) -> Bool {
+fn would_overwrite_list(list_path: Path?, out: Path) -> Bool {
   if list_path is some(path) { return io.is_same_file(path, out) }
 
   // Standard input may be redirected from the output. A terminal or a socket can safely be both.
   io.stat(out)?.kind == :file and io.is_same_file("/dev/stdin", out)
 }
 
+// This goes by name, since the file that a stream is redirected to may be named as the output too.
+fn names_output_stream(path: Path) -> Bool {
+  streams = [
+    "/dev/stdout", "/dev/fd/1", "/proc/self/fd/1", "/dev/stderr", "/dev/fd/2", "/proc/self/fd/2",
+  ]
+  if streams.has(path.display()) { return true }
+
+  // It's `invalid` if it isn't a link, and `denied` for another descriptor, such as /dev/fd/3.
+  target = file_details.link_target(path) catch io.Error { reason: :invalid | :denied, .. } {
+    return false
+  }
+
+  streams.has(target.utf8_lossy())
+}
+
+fn is_empty_or_packed(file: io.File) -> Bool {
+  claim never uses files except [files.read]
+  claim every contents: List<u8> {
+    if succeeds and io.holds(file.name, contents) {
+      result == (contents.size == 0 or contents.starts_with("XWD1"))
+    }
+  }
+
+  start = file.read_exact(0, envelope.magic.size) else return file.read_exact(0, 1) is none
+  start == envelope.magic.bytes
+}
+
+fn is_safe_to_write(out: Path) -> Bool {
+  // Only a regular file is replaced. A stream is just written to, even if it leads to one.
+  io.stat(out)?.kind != :file or names_output_stream(out) or is_empty_or_packed(io.open(out))
+}
+
 fn pack(list_path: Path?, out: Path) {
-  if would_overwrite(list_path, out) { fail WouldOverwriteList {} }
+  if would_overwrite_list(list_path, out) { fail WouldOverwriteList {} }
 
   file = packer.pack(words.parse_list(read_input(list_path)))
 
   // Opening the file checks it, so one that would be refused later never replaces a good one.
   packed = dictionary.open(file) catch _ { panic("the packer wrote a damaged file") }
+
+  // This comes last, since the file may have changed while the list was arriving.
+  if not is_safe_to_write(out) { fail WouldOverwriteFile { name: out.display() } }
+
   io.save_or_print(out, add => add(packed.file()))
   words_packed = Int(packed.word_count).with_noun("word", "words")
   io.print_error("packed {words_packed} into {packed.file().size.with_commas()} bytes")
@@ -155,6 +200,8 @@ fn main() -> u8 {
         report(:bad_input, "line {e.line_number}: a word can have only the letters A to Z")
       packer.TooManyWords(_) => report(:bad_input, "a file can hold only {u32.max_value()} words")
       WouldOverwriteList(_) => report(:bad_input, "the packed file would overwrite the word list")
+      WouldOverwriteFile(e) =>
+        report(:bad_input, "\"{e.name}\" isn't a packed dictionary, so pack won't overwrite it")
       NotAPattern(e) =>
         report(:bad_input, "\"{e.text}\" isn't a pattern of letters and ? or . for blanks")
       grids.BadGrid(e) => report(:bad_input, "{e}")

@@ -11,7 +11,8 @@ printf XWD1cut > damaged.xwd
 : > nothing
 
 ln -s out soft
-ln -s soft softer
+mkdir folder
+ln -s ../soft folder/softer
 ln -s /dev/stdout printer
 mkfifo pipe
 failures=0
@@ -32,12 +33,12 @@ while read -r before expected after command; do
 done <<'CASES'
 list.txt     2  list.txt    pack_to out
 list.txt     2  list.txt    pack_to soft
-list.txt     2  list.txt    pack_to softer
+list.txt     2  list.txt    pack_to folder/softer
 list.txt     2  list.txt    cat out | "$PROGRAM" pack - -o out
 list.txt     2  list.txt    pack_to out >> out
 list.txt     2  list.txt    pack_to soft >> out
 damaged.xwd  0  packed.xwd  pack_to out
-damaged.xwd  0  packed.xwd  pack_to softer
+damaged.xwd  0  packed.xwd  pack_to folder/softer
 nothing      0  packed.xwd  pack_to out
 nothing      0  packed.xwd  pack_to soft
 nothing      0  packed.xwd  rm out; pack_to soft
