@@ -40,9 +40,6 @@ test "a list is packed whatever its order and case, and can be listed again" wit
       == CommandResult { stderr: "packed 4 words into 26 bytes\n" }
 
     expect run_command("list new.xwd") == CommandResult { stdout: "tap\ntaps\ntop\ntops\n" }
-
-    expect run_command("pack - -o new.xwd").stderr == "packed 0 words into 20 bytes\n"
-    expect run_command("list new.xwd") == CommandResult {}
   })
 }
 
@@ -113,6 +110,25 @@ test "a file that's saved while pack waits for its list is left alone" with scen
     expect packing.wait_for_exit(1m) == 2
     expect packing.stderr() == overwrite_refusal("late.txt").stderr
     expect read_file("late.txt") == "emu\n"
+  })
+}
+
+test "an empty list doesn't wipe a good dictionary" with scenarios {
+  input = each("", "\n  \r\n")
+  with_tool(() => {
+    expect run_command("pack - -o words.xwd", input: input) == refusal(2, "the word list is empty")
+    expect run_command("list words.xwd")
+      == CommandResult { stdout: "are\ncat\ncot\ncow\nore\nted\nwed\n" }
+  })
+}
+
+test "a file of no words that was packed earlier still opens" with scenarios {
+  with_tool(() => {
+    write_file("none.xwd", concat(["XWD1", [0; 12], [0x16, 0xbb, 0x93, 0xc0]]))
+    expect run_command("list none.xwd") == CommandResult {}
+    expect run_command("match none.xwd c?t") == CommandResult { stdout: "c?t:\n" }
+    expect run_command("fill none.xwd -", input: "...\n")
+      == refusal(1, "this grid can't be filled from these words")
   })
 }
 
