@@ -16,6 +16,8 @@ fn with_tool(scene: fn()) {
   })
 }
 
+fn all_files() -> Map<Text, List<u8>> { main_host().edit_disk(disk => copy disk.files) }
+
 fn refusal(exit_code: u8, message: Str) -> CommandResult {
   CommandResult { exit_code, stderr: "crossfill: {message}\n" }
 }
@@ -119,6 +121,25 @@ test "an empty list doesn't wipe a good dictionary" with scenarios {
     expect run_command("pack - -o words.xwd", input: input) == refusal(2, "the word list is empty")
     expect run_command("list words.xwd")
       == CommandResult { stdout: "are\ncat\ncot\ncow\nore\nted\nwed\n" }
+  })
+}
+
+test "a list is packed just if it has a word, from any source to any output" (picks: List<u8>)
+    with scenarios {
+  blank = picks.map(pick => " \t\r\n\u{c}"[Int(pick) % 5])
+  list = concat([each("", byte_order_mark), blank])
+  command = "pack {each("-", "list.txt")} -o"
+  with_tool(() => {
+    write_file("list.txt", list)
+    before = all_files()
+    for out in ["words.xwd", "new.xwd", "other.txt", "/dev/null", "/dev/stdout"] {
+      expect run_command("{command} {out}", input: list) == refusal(2, "the word list is empty")
+      expect all_files() == before
+    }
+
+    write_file("list.txt", list + ['a'])
+    expect run_command("{command} words.xwd", input: list + ['a']).exit_code == 0
+    expect run_command("list words.xwd") == CommandResult { stdout: "a\n" }
   })
 }
 
