@@ -12,8 +12,6 @@
   built. But `fill` keeps a slot's candidates once there are 4,096 or fewer, and about 20 MB of
   recent results, which for a short list can be most of its words. `match` keeps a batch's answers
   until they're printed.
-- **Should `pack` refuse an empty list?** If the command before a pipe fails, it saves a file of no
-  words over a good one.
 - **Should a grid's rows have to line up?** The space around each row is dropped. So a setter who
   draws a staircase with spaces for blocks has its rows moved into line, with no warning. It could
   refuse rows that aren't indented alike.
@@ -39,6 +37,8 @@
 - A file holds at most 4,294,967,295 words. A word or a grid can be any size.
 - `pack` refuses to save over the list that it reads, whether that's named or redirected to standard
   input. It reports its totals on standard error.
+- A list that's empty or has a mistake is reported ahead of an output that can't be replaced. A file
+  of no words that was packed earlier still opens.
 - `pack` writes to /dev/stdout or /dev/stderr, or a link straight to either, whatever the stream is
   redirected to. The same file under any other name is judged by what it holds.
 - `list` and `match` give words in alphabetical order, and `match` answers its patterns in the order

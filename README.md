@@ -24,6 +24,9 @@ damaged dictionary can be rebuilt in place. Any other file, or one that can't be
 remove it first if you want its name. A link is judged by what it leads to. A device, a pipe and
 /dev/stdout are simply written to.
 
+`pack` refuses a list with no words. But it can't tell that a pipe stopped halfway: it packs the words
+that arrived, and they replace the old dictionary.
+
 `fill` always takes the slot with the fewest candidates, and tries first the word that leaves its
 crossings the most choice. When a slot has none left, it goes back to the word that's to blame. It
 gives up after trying 10,000 words, or as many as `--budget` says.
@@ -111,5 +114,6 @@ memory, and assume that work on several cores gives a plain loop's result.
 - A crash or a full disk during `pack` leaves the old file or the new one.
 - `pack` doesn't save over the list that it reads, or any other file that it should leave alone. It
   looks just before it saves, so it can miss what another program writes there during the save.
+- `pack` refuses a list with no words, and changes no file when it refuses.
 - Packing stays quick when many endings are nearly alike.
 - Every command exits with 2 if the disk fills up as it prints.

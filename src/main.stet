@@ -56,6 +56,7 @@ table Exit      | code: u8 {
 
 type WouldOverwriteList {}
 type WouldOverwriteFile { name: Text }
+type EmptyList {}
 type NotAPattern { text: Text }
 type OutputLost {}
 
@@ -126,7 +127,10 @@ fn is_safe_to_write(out: Path) -> Bool {
 fn pack(list_path: Path?, out: Path) {
   if would_overwrite_list(list_path, out) { fail WouldOverwriteList {} }
 
-  file = packer.pack(words.parse_list(read_input(list_path)))
+  list = words.parse_list(read_input(list_path))
+  if list.count == 0 { fail EmptyList {} }
+
+  file = packer.pack(list)
 
   // Opening the file checks it, so one that would be refused later never replaces a good one.
   packed = dictionary.open(file) catch _ { panic("the packer wrote a damaged file") }
@@ -198,6 +202,7 @@ fn main() -> u8 {
       io.Error(e) => report(:bad_input, "{e}")
       words.NotAWord(e) =>
         report(:bad_input, "line {e.line_number}: a word can have only the letters A to Z")
+      EmptyList(_) => report(:bad_input, "the word list is empty")
       packer.TooManyWords(_) => report(:bad_input, "a file can hold only {u32.max_value()} words")
       WouldOverwriteList(_) => report(:bad_input, "the packed file would overwrite the word list")
       WouldOverwriteFile(e) =>

@@ -46,7 +46,9 @@ done <<'COMMANDS'
 { read -r heading; "$PROGRAM" pack - -o "$out"; } < words.txt
 COMMANDS
 
-# A device has no contents to lose.
-"$PROGRAM" pack - -o /dev/null < /dev/null
+# A device has no contents to lose, so this is refused only for having no words.
+try '"$PROGRAM" pack - -o /dev/null < /dev/null'
+test "$code" -eq 2
+grep -qx 'crossfill: the word list is empty' error.txt
 
 test "$failures" -eq 0
