@@ -205,6 +205,20 @@ test "fill prints the finished grid, or says why there isn't one" with scenarios
   })
 }
 
+test "fill refuses a grid whose rows aren't indented alike" with scenarios {
+  with_tool(() => {
+    for grid in ["c..\n ...\n  ..d\n", " ..t\n...\nw..\n"] {
+      expect run_command("fill words.xwd -", input: grid)
+        == refusal(2, "row 2 isn't indented like the first")
+    }
+
+    for grid in [" \n  ..T \r\n  ...\n  W..\t\n\n", "\u{feff}\t..t\n\t...\n\tw.."] {
+      expect run_command("fill words.xwd -", input: grid)
+        == CommandResult { stdout: "cat\nore\nwed\n" }
+    }
+  })
+}
+
 test "a damaged file is refused before anything is printed" with scenarios {
   command = each("list bad.xwd", "match bad.xwd c?t", "fill bad.xwd -")
   with_tool(() => {
