@@ -37,6 +37,13 @@ pub fn parse(text: [u8]) -> Grid {
       and every y, line in lines { is_row(result.squares, result.width, y, line.trim()) }
   }
 
+  // No row has been moved into line.
+  claim if succeeds {
+    every line in text.lines() {
+      every other in text.lines() { are_lined_up(line, other) }
+    }
+  }
+
   rows = text.trim().lines().map(line => line.trim())
   width = (rows.first() else fail BadGrid.empty).size
 
@@ -52,6 +59,13 @@ pub fn parse(text: [u8]) -> Grid {
   grid = Grid { width, squares }
   if grid.lone_blank() is some(at) { fail BadGrid.lone_blank(at / width + 1, at % width + 1) }
   grid
+}
+
+// They have the same space before their first squares, unless one of them has no squares.
+spec fn are_lined_up(line: [u8], other: [u8]) -> Bool {
+  start = line.find_where(byte => not byte.is_space()) else return true
+  other_start = other.find_where(byte => not byte.is_space()) else return true
+  line[..start] == other[..other_start]
 }
 
 spec fn is_row(squares: [Square], width: Int, y: Int, symbols: [u8]) -> Bool {

@@ -17,6 +17,28 @@ test "a mistake is refused, with its place" {
   expect parse("..#\n##.") fails :lone_blank(2, 3)
 }
 
+fn reading(text: Str) -> Text {
+  parse(text).render().utf8_lossy() catch e { "{e}" }
+}
+
+test "a grid is read just if its rows are indented alike" (
+  usual: u8,
+  odd: [u8?; 4],
+  ends: [u8; 6],
+) {
+  spaces = ["", " ", "  ", "        ", "\t", " \t", "\t ", "\r", "\u{c}"]
+  indents = odd.map(pick => spaces[Int(pick else usual) % spaces.size])
+  after = ends.map(pick => spaces[Int(pick) % spaces.size])
+  rows = ["ab.", "#..", "...", "c.#"]
+  lines = List.filled_by(rows.size, y => "{indents[y]}{rows[y]}{after[y]}")
+  text = "{after[4]}\n".repeat(each(0, 2)) + lines.join("\n") + "\n{after[5]}".repeat(each(0, 2))
+  if indents.find_where(indent => indent != indents[0]) is some(y) {
+    expect reading(text) == "row {y + 1} isn't indented like the first"
+  } else {
+    expect reading(text) == "ab.\n#..\n...\nc.#\n"
+  }
+}
+
 test "any text is read or refused" (text: List<u8>) {
   grid = parse(text) catch _ { return }
   expect parse(grid.render()) == grid
