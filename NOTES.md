@@ -12,9 +12,6 @@
   built. But `fill` keeps a slot's candidates once there are 4,096 or fewer, and about 20 MB of
   recent results, which for a short list can be most of its words. `match` keeps a batch's answers
   until they're printed.
-- **Should a grid's rows have to line up?** The space around each row is dropped. So a setter who
-  draws a staircase with spaces for blocks has its rows moved into line, with no warning. It could
-  refuse rows that aren't indented alike.
 - **Should `fill` have a limit on its work, as well as on its tries?** It has none, so a very open
   grid can take minutes, and prints nothing until then.
 
@@ -30,10 +27,12 @@
    told that instead.
 7. `pack` never replaces a file that has anything in it, unless that's a packed file, and a `pack`
    that's refused changes no file.
+8. A grid is read with its rows lined up as I drew them, or it's refused.
 
 ## Other rules
-- A word that's in the list more than once is stored once. Blank lines, space around a word or a
-  row, and a byte-order mark are ignored. But a blank line between a grid's rows is refused.
+- A word that's in the list more than once is stored once. Blank lines, space around a word or
+  after a row, and a byte-order mark are ignored. But a blank line between a grid's rows is refused.
+- A message counts rows and columns from the grid's first square, without blank lines or the indent.
 - A file holds at most 4,294,967,295 words. A word or a grid can be any size.
 - `pack` refuses to save over the list that it reads, whether that's named or redirected to standard
   input. It reports its totals on standard error.

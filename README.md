@@ -16,8 +16,9 @@ The file is a minimal acyclic automaton, with arcs of 1 to 8 bytes, and is never
     printf '..t\n...\ns..\n' | ./crossfill fill words.xwd -
 
 Words have the letters A to Z, in either case and any order, and come back in lower case. In a
-pattern or a grid, `?` or `.` is a blank. A grid has a line for each row, and `#` for a block. If
-`match` is given no patterns, it reads them from standard input.
+pattern or a grid, `?` or `.` is a blank. A grid has a line for each row, and `#` for a block. Its
+rows may be indented, but each needs just the same spaces and tabs before it as the first, or the
+grid is refused. If `match` is given no patterns, it reads them from standard input.
 
 `pack` replaces a file only if it has no bytes, or begins with `XWD1` as a packed file does, so a
 damaged dictionary can be rebuilt in place. Any other file, or one that can't be read, is left alone:
@@ -85,9 +86,9 @@ memory, and assume that work on several cores gives a plain loop's result.
 - Reading a word list always ends and can't crash, and gives the packer only words of one or more of
   a to z. That they're the list's words, and in order, is only tested.
 - A pattern is accepted just if it's one or more letters and blanks, and no other can be matched.
-- A grid that's accepted is read square for square, once the space around each row is dropped, and
-  its text is written in the same way. Every slot is found, once, and nothing else is taken for one.
-  That a good grid is accepted is only tested.
+- A grid that's accepted has the same space before every row. It's read square for square, and its
+  text is written in the same way. Every slot is found, once, and nothing else is taken for one.
+  That a good grid is accepted, and which row a refusal names, are only tested.
 - The encoding of a single arc reads back as it was written, by either decoder, and a shorter
   distance never takes more bytes than a longer one. That the packer gives it the right letter and
   distance, and stores its bytes right, is only tested.

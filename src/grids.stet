@@ -15,6 +15,7 @@ pub data Slot { direction: Direction, line: Size, start: Size, end: Size } where
 // Rows and columns count from 1.
 pub type BadGrid =
   | empty
+  | uneven_indent(row: Int)
   | ragged(row: Int)
   | bad_square(row: Int, column: Int)
   | lone_blank(row: Int, column: Int)
@@ -23,6 +24,7 @@ pub BadGrid is Shown {
   fn text(self) -> Text {
     match self {
       :empty => "the grid is empty"
+      :uneven_indent(row) => "row {row} isn't indented like the first"
       :ragged(row) => "row {row} isn't as wide as the first"
       :bad_square(row, column) => "row {row}, column {column}: expected a letter, # or ."
       :lone_blank(row, column) => "row {row}, column {column}: this blank isn't in any slot"
@@ -31,7 +33,7 @@ pub BadGrid is Shown {
 }
 
 pub fn parse(text: [u8]) -> Grid {
-  spec lines = text.trim().lines()
+  spec lines = without_blank_ends(text.lines())
   claim if succeeds {
     result.squares.size == lines.size * result.width
       and every y, line in lines { is_row(result.squares, result.width, y, line.trim()) }
@@ -44,21 +46,53 @@ pub fn parse(text: [u8]) -> Grid {
     }
   }
 
-  rows = text.trim().lines().map(line => line.trim())
-  width = (rows.first() else fail BadGrid.empty).size
+  rows = without_blank_ends(text.lines())
+  first = rows.first() else fail BadGrid.empty
+  (indent, width) = (indent_of(first), first.trim().size)
 
   var squares = List<Square>()
   for y, row in rows {
     invariant squares.size == y * width
-    invariant every done in 0..y { is_row(squares, width, done, rows[done]) }
+    invariant every done in 0..y { is_row(squares, width, done, rows[done].trim()) }
+    invariant every done in 0..y { is_blank(rows[done]) or indent_of(rows[done]) == indent }
 
-    squares.append(parse_row(row, y + 1))
-    if row.size != width { fail BadGrid.ragged(y + 1) }
+    // A blank line has no indent to compare, and is refused for its width.
+    if not is_blank(row) and indent_of(row) != indent { fail BadGrid.uneven_indent(y + 1) }
+
+    symbols = row.trim()
+    squares.append(parse_row(symbols, y + 1))
+    if symbols.size != width { fail BadGrid.ragged(y + 1) }
   }
+
+  prove every line in text.lines() { is_blank(line) or indent_of(line) == indent }
 
   grid = Grid { width, squares }
   if grid.lone_blank() is some(at) { fail BadGrid.lone_blank(at / width + 1, at % width + 1) }
   grid
+}
+
+fn is_blank(line: [u8]) -> Bool {
+  claim result == line.all(byte => byte.is_space())
+
+  line.trim_start().is_empty()
+}
+
+fn indent_of(line: [u8]) -> [u8] {
+  claim result == line[..line.find_where(byte => not byte.is_space()) else line.size]
+
+  line[..line.size - line.trim_start().size]
+}
+
+fn without_blank_ends(lines: [[u8]]) -> [[u8]] {
+  // Only blank lines are dropped.
+  spec start = lines.find_where(line => not is_blank(line)) else 0
+  claim start + result.size <= lines.size and result == lines[start..start + result.size]
+  claim every y, line in lines { start <= y < start + result.size or is_blank(line) }
+  claim result.size == 0 or not (is_blank(result[0]) or is_blank(result[result.size - 1]))
+
+  first = lines.find_where(line => not is_blank(line)) else return lines[..0]
+  last = lines.find_last_where(line => not is_blank(line)) else never
+  lines[first..=last]
 }
 
 // They have the same space before their first squares, unless one of them has no squares.

@@ -1,7 +1,7 @@
 fn spellings(text: Str) -> List<Text> { parse(text).entries().map(entry => entry.utf8_lossy()) }
 
 test "a grid reads back in one notation" {
-  expect parse("\n  Ca? \r\n#..\n\n").render() == "ca.\n#..\n".bytes
+  expect parse("\n  Ca? \r\n  #..\n\n").render() == "ca.\n#..\n".bytes
 }
 
 test "a slot is a run of two or more squares, which ends at a block or the edge" {
@@ -13,6 +13,8 @@ test "a slot is a run of two or more squares, which ends at a block or the edge"
 test "a mistake is refused, with its place" {
   expect parse(each("", " \n\n")) fails :empty
   expect parse(each("...\n..", "...\n....", "...\n\n...")) fails :ragged(2)
+  expect parse(each(" ...\n ..", " ...\n\n ...", "...\n \n...")) fails :ragged(2)
+  expect parse(each("...\n ..\n  .", "\n\n\t...\n ...")) fails :uneven_indent(2)
   expect parse("...\n..3") fails :bad_square(2, 3)
   expect parse("..#\n##.") fails :lone_blank(2, 3)
 }
