@@ -1,19 +1,7 @@
 # Notes
 
 ## Open questions
-- **What is a word?** The spec doesn't say. Here it's one or more of the letters A to Z, and case
-  doesn't matter, as in a crossword. So `Paris` and `paris` are one word, which comes back as
-  `paris`. A list with anything else in a word, such as a digit, a hyphen or an accent, is refused,
-  so that no word is dropped or respelled unnoticed.
-- **Does a word that the setter wrote out in full have to be listed?** The spec wants a listed word
-  in every slot, so it does. A theme entry has to be added to the list first.
-- **May a search keep the words that it has found?** The spec wants the file's bytes walked without
-  unpacking them. Every word is found by such a walk, and no list or index of the whole dictionary is
-  built. But `fill` keeps a slot's candidates once there are 4,096 or fewer, and about 20 MB of
-  recent results, which for a short list can be most of its words. `match` keeps a batch's answers
-  until they're printed.
-- **Should `fill` have a limit on its work, as well as on its tries?** It has none, so a very open
-  grid can take minutes, and prints nothing until then.
+None.
 
 ## Rules that must always hold
 1. The packed file holds exactly the words that went in.
@@ -30,6 +18,8 @@
 8. A grid is read with its rows lined up as I drew them, or it's refused.
 
 ## Other rules
+- A word is one or more of A to Z, in either case, so `Paris` and `paris` are one word. Anything
+  else refuses the list, and for now that includes a score, as in `cat;50`.
 - A word that's in the list more than once is stored once. Blank lines, space around a word or
   after a row, and a byte-order mark are ignored. But a blank line between a grid's rows is refused.
 - A message counts rows and columns from the grid's first square, without blank lines or the indent.
@@ -45,7 +35,12 @@
   input, any space separates patterns.
 - A slot is a run of two or more squares, across or down. A blank that's in no slot is refused, since
   no word would fill it.
-- Every slot costs at least one try of the budget, even one that the setter wrote out in full.
+- A word that the setter wrote in full has to be listed.
+- A search may keep words that it has found, within bounds. It may not build a list or an index of
+  the whole dictionary. `fill` keeps a slot's candidates once there are 4,096 or fewer, and about
+  20 MB of recent results. `match` keeps a batch's answers until they're printed.
+- The budget counts only tries, so that an answer doesn't depend on the machine. Every slot costs at
+  least one, even if the setter wrote it out in full.
 - The same words and grid always give the same fill, on any number of cores. A grid that isn't finished isn't printed.
 - `invent` gives different words of two or more letters, in alphabetical order, and the same ones
   for the same count and `--seed`.

@@ -56,7 +56,8 @@ Half a million invented words take 4.8 MB as text and 1.9 MB packed. On a four-c
 
 `python3 bench/heavy_day.py FOLDER ./crossfill` times those jobs, and checks that a later build gives
 the same answers. The budget counts tries and not time, and a try costs most among long, open slots.
-A 15 by 15 grid with no blocks at all takes over two minutes to be found impossible.
+A 15 by 15 grid with no blocks at all takes over two minutes to be found impossible. A grid with
+tens of thousands of slots can take minutes too.
 
 Opening a file notes how long the words through each arc are, in as many bytes again as the file, so
 that a search can skip arcs. Patterns of one length share a single walk. `fill` walks the file for
@@ -92,6 +93,9 @@ memory, and assume that work on several cores gives a plain loop's result.
 - The encoding of a single arc reads back as it was written, by either decoder, and a shorter
   distance never takes more bytes than a longer one. That the packer gives it the right letter and
   distance, and stores its bytes right, is only tested.
+- The program changes a file only by saving to a path that has just passed its check. If that check
+  reads a file, and the file isn't changing, it passes just one that has no bytes or begins with
+  `XWD1`. That it reads every regular file, and no device or stream, is only tested.
 
 **Checked on every run**
 - A grid is only printed if it keeps your letters and blocks, and has one of the file's words in
