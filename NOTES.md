@@ -16,10 +16,19 @@ None.
 7. `pack` never replaces a file that has anything in it, unless that's a packed file, and a `pack`
    that's refused changes no file.
 8. A grid is read with its rows lined up as I drew them, or it's refused.
+9. Every word comes back with the score that I last gave it, and no word under my floor is listed,
+   matched, counted or chosen for a grid.
+10. A fill is called the best possible only if no fill has a higher weakest score.
+11. With no scores in the list and none of the options for them, the packed bytes and every answer
+    are as they were before there were scores.
 
 ## Other rules
 - A word is one or more of A to Z, in either case, so `Paris` and `paris` are one word. Anything
-  else refuses the list, and for now that includes a score, as in `cat;50`.
+  else refuses the list, and so does a score with no word. If a line's word and score are both wrong,
+  the score is reported.
+- The same words and scores always give the same bytes, so `cat;50` packs just as `cat` does. A
+  word's last line decides even if it has no score, and then the word scores 50.
+- A file with a score above 100, or without a score for each word, is damaged.
 - A word that's in the list more than once is stored once. Blank lines, space around a word or
   after a row, and a byte-order mark are ignored. But a blank line between a grid's rows is refused.
 - A message counts rows and columns from the grid's first square, without blank lines or the indent.
@@ -35,12 +44,14 @@ None.
   input, any space separates patterns.
 - A slot is a run of two or more squares, across or down. A blank that's in no slot is refused, since
   no word would fill it.
-- A word that the setter wrote in full has to be listed.
+- A word that the setter wrote in full has to be listed. An entry is written in full if the grid
+  gives a letter for each of its squares.
 - A search may keep words that it has found, within bounds. It may not build a list or an index of
   the whole dictionary. `fill` keeps a slot's candidates once there are 4,096 or fewer, and about
   20 MB of recent results. `match` keeps a batch's answers until they're printed.
 - The budget counts only tries, so that an answer doesn't depend on the machine. Every slot costs at
-  least one, even if the setter wrote it out in full.
-- The same words and grid always give the same fill, on any number of cores. A grid that isn't finished isn't printed.
+  least one, even if the setter wrote it out in full, and costs it again in each search of `--best`.
+- The same words, scores, grid and options always give the same fill, on any number of cores. A grid
+  that isn't finished isn't printed.
 - `invent` gives different words of two or more letters, in alphabetical order, and the same ones
   for the same count and `--seed`.
