@@ -6,6 +6,7 @@ import ./automata { Automaton, Step }
 import ./envelope
 import ./flaws
 import ./lengths
+import ./scores { Score }
 
 // A walk reads this many bytes at once, from the start of any state.
 pub const window = 32
@@ -16,9 +17,14 @@ pub type Dictionary {
   hints: List<u8>,  // See src/lengths.stet.
   pub readonly end: Size,
   pub readonly word_count: u32,
-} where envelope.header_size + end + window <= padded_file.size, end + window <= hints.size
+} where scores_start(end) + 4 + window <= padded_file.size, end + window <= hints.size
   claim automaton_in(@padded_file, @end).is_sound(@word_count)
   claim lengths.are_hints(automaton_in(@padded_file, @end), @hints)
+  claim are_scores(scores_in(@padded_file, @end), @word_count)
+
+spec fn are_scores(bytes: [u8], word_count: Int) -> Bool {
+  (bytes.size == 0 or bytes.size == word_count) and every score in bytes { score <= 100 }
+}
 
 pub fn Dictionary.file(self) -> [u8] { @padded_file[..@padded_file.size - window] }
 
@@ -34,6 +40,16 @@ pub inline fn Dictionary.step_at(self, at: Size) -> Step {
   @automaton().step_at(at)
 }
 
+// If it has none, every word is unrated.
+pub inline fn Dictionary.has_scores(self) -> Bool { scores_in(@padded_file, @end).size > 0 }
+
+// The words are numbered from 0, in alphabetical order.
+pub inline fn Dictionary.score_at(self, number: Size) -> Score {
+  require number < @word_count
+
+  if @has_scores() { scores_in(@padded_file, @end)[number] } else { scores.unrated }
+}
+
 // Keeps the file's bytes, once they've passed every check.
 pub fn open(take file: List<u8>) -> Dictionary {
   claim if succeeds { result.file() == file and envelope.is_accepted(file) }
@@ -41,7 +57,8 @@ pub fn open(take file: List<u8>) -> Dictionary {
   // Nothing else is refused.
   claim every padded: List<u8> {
     if envelope.is_accepted(file) and padded == file + repeated_byte(0, window) {
-      succeeds == automaton_in(padded, file.size - 20).is_sound(file.load_le32(file.size - 8))
+      size = Int(file.load_le64(4))
+      succeeds == automaton_in(padded, size).is_sound(file.load_le32(12 + size))
     }
   }
 
@@ -49,7 +66,7 @@ pub fn open(take file: List<u8>) -> Dictionary {
   claim terminates
 
   contents = envelope.open(file)
-  (end, word_count) = (contents.padded_automaton.size - envelope.trailer_size, contents.word_count)
+  (end, word_count) = (contents.automaton.size, contents.word_count)
   file.reserve_exact(window)
   file.grow_by(window, 0)
 
@@ -66,4 +83,13 @@ inline fn automaton_in(padded_file: [u8], end: Size) -> Automaton {
   require envelope.header_size + end + window <= padded_file.size
 
   Automaton { bytes: padded_file[envelope.header_size..][..end + window], end }
+}
+
+// The scores lie between the word count and the checksum, which are four bytes each.
+inline fn scores_start(end: Size) -> Int { envelope.header_size + end + 4 }
+
+inline fn scores_in(padded_file: [u8], end: Size) -> [u8] {
+  require scores_start(end) + 4 + window <= padded_file.size
+
+  padded_file[scores_start(end)..padded_file.size - window - 4]
 }

@@ -12,6 +12,7 @@ import ./invent
 import ./matcher
 import ./packer
 import ./patterns
+import ./scores { Score }
 import ./search
 import ./words
 
@@ -19,7 +20,7 @@ import ./words
 type Command =
   | invent(count: Size, InventOptions)        // print made-up, pronounceable words
   | pack(words: cli.FileOrDash, PackOptions)  // pack a list that has a word on each line
-  | list(dictionary: cli.File)                // print every word in a packed file
+  | list(dictionary: cli.File, ListOptions)   // print every word in a packed file
   // find the words that fit patterns such as c?t (by default, from standard input)
   | match(dictionary: cli.File, patterns: List<Text>, MatchOptions)
   // fill a grid that has # for a block, . for a blank and any letters to keep
@@ -33,6 +34,11 @@ data PackOptions {
   out: cli.File,  // where to save the packed file
 }
 
+data ListOptions {
+  scores: Bool,          // print each word with its score, as in cat;60
+  min_score: Score = 0,  // leave out the words that score less
+}
+
 data MatchOptions {
   count: Bool,  // print how many words fit, and not the words
 }
@@ -44,6 +50,7 @@ data FillOptions {
 Command is cli.Cli
 InventOptions is cli.Cli { seed as "--seed N" }
 PackOptions is cli.Cli { out as "-o --out DICTIONARY" }
+ListOptions is cli.Cli { min_score as "--min-score N" }
 MatchOptions is cli.Cli { count as "-c --count" }
 FillOptions is cli.Cli { budget as "--budget N" }
 
@@ -111,12 +118,12 @@ fn is_empty_or_packed(file: io.File) -> Bool {
   claim never uses files except [files.read]
   claim every contents: List<u8> {
     if succeeds and io.holds(file.name, contents) {
-      result == (contents.size == 0 or contents.starts_with("XWD1"))
+      result == (contents.size == 0 or contents.starts_with("XWD1") or contents.starts_with("XWD2"))
     }
   }
 
-  start = file.read_exact(0, envelope.magic.size) else return file.read_exact(0, 1) is none
-  start == envelope.magic.bytes
+  start = file.read_exact(0, envelope.mark_size) else return file.read_exact(0, 1) is none
+  envelope.is_mark(start)
 }
 
 fn is_safe_to_write(out: Path) -> Bool {
@@ -143,10 +150,13 @@ fn pack(list_path: Path?, out: Path) {
   io.print_error("packed {words_packed} into {packed.file().size.with_commas()} bytes")
 }
 
-fn print_words(path: Path) {
+fn print_words(path: Path, options: ListOptions) {
   opened = dictionary.open(io.read(path))
-  io.with_stdout(add => search.each_word(opened, word => {
+  io.with_stdout(add => search.each_word(opened, (word, score) => {
+    if score < options.min_score { return }
+
     add(word)
+    if options.scores { add(";{score}") }
     add("\n")
   }))
 }
@@ -185,7 +195,7 @@ fn run(command: Command) {
   match command {
     :invent(count, options) => print_invented(count, options)
     :pack(list, options) => pack(list.path(), options.out.path())
-    :list(file) => print_words(file.path())
+    :list(file, options) => print_words(file.path(), options)
     :match(file, given, options) => print_matches(file.path(), given, options)
     :fill(file, grid, options) => print_filled(file.path(), grid.path(), options)
   }

@@ -5,6 +5,7 @@ import server/scenarios {
   run_command, start_command, write_file,
 }
 import tasks
+import ./samples
 
 // Runs a test's commands on a machine that has two word lists, with the first one packed.
 fn with_tool(scene: fn()) {
@@ -71,16 +72,16 @@ test "pack doesn't save over a list that's piped to it, or over another list" wi
   })
 }
 
-test "a file is replaced just if it has no bytes or begins with the mark" (rest: List<u8>)
+test "a file is replaced just if it has no bytes or begins with a mark" (rest: List<u8>)
     with scenarios {
-  starts = ["", "\n", "X", "XWD", "XWD1", "XWD2", "xwd1", " XWD1", "\u{feff}XWD1"]
+  starts = ["", "\n", "X", "XWD", "XWD1", "XWD2", "XWD0", "XWD3", "xwd1", " XWD1", "\u{feff}XWD1"]
   with_tool(
     () => for start in starts {
       for command in ["pack words.txt -o out", "pack - -o out"] {
         had = concat([start, rest])
         write_file("out", had)
         outcome = run_command(command, input: "cat\ncot\ncow\nore\nare\nwed\nted\n")
-        if had is [] | ['X', 'W', 'D', '1', ..] {
+        if had is [] | ['X', 'W', 'D', '1' | '2', ..] {
           expect outcome.exit_code == 0
           expect read_file_bytes("out") == read_file_bytes("words.xwd")
         } else {
@@ -233,4 +234,37 @@ test "a damaged file is refused before anything is printed" with scenarios {
     write_file("bad.xwd", envelope.seal([0x60, 0b1111_1101], 1))
     expect run_command(command) == refusal(4, "the dictionary is refused: an arc points astray")
   })
+}
+
+test "list gives the scores, and leaves out the words under a floor" with scenarios {
+  with_tool(() => {
+    write_file("rated.xwd", envelope.seal(samples.automaton_of(["a", "at", "ox"]), 3, [100, 0, 60]))
+    expect run_command("list rated.xwd") == CommandResult { stdout: "a\nat\nox\n" }
+    expect run_command("list rated.xwd --scores")
+      == CommandResult { stdout: "a;100\nat;0\nox;60\n" }
+    expect run_command("list rated.xwd --min-score 60") == CommandResult { stdout: "a\nox\n" }
+    expect run_command("list rated.xwd --min-score 100 --scores")
+      == CommandResult { stdout: "a;100\n" }
+  })
+}
+
+test "in a file without scores, every word scores 50" with scenarios {
+  with_tool(() => {
+    expect run_command("pack other.txt -o other.xwd").exit_code == 0
+    expect run_command("list other.xwd --scores --min-score 50")
+      == CommandResult { stdout: "emu;50\n" }
+    expect run_command("list other.xwd --min-score 51") == CommandResult {}
+  })
+}
+
+test "a floor is from 0 to 100" with scenarios {
+  command = "list words.xwd"
+  with_tool(
+    () => for floor in ["101", "256", "-1", "5.5", "high"] {
+      outcome = run_command("{command} --min-score {floor}", input: "...\n")
+      expect outcome.exit_code == 2
+        and outcome.stdout == ""
+        and outcome.stderr.contains("--min-score")
+    }
+  )
 }

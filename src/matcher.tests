@@ -104,7 +104,7 @@ test "a forged file is refused, or else is a sound list of words" (changes: [(u8
 
   dictionary = dictionaries.open(envelope.seal(automaton, u32(list.size))) catch _ { return }
   var found = List<Text>()
-  search.each_word(dictionary, word => found.push(word.utf8_lossy()))
+  search.each_word(dictionary, (word, _) => found.push(word.utf8_lossy()))
   expect found.is_sorted() and Set.of(found).size == list.size
   expect_same_as_scan(dictionary, found, ["???", "c???", "?o?"])
 }

@@ -3,7 +3,7 @@ import ./samples { ShortWord, packed }
 
 fn all_words(file: [u8]) -> List<Text> {
   var found = List<Text>()
-  each_word(dictionaries.open(file), word => found.push(word.utf8_lossy()))
+  each_word(dictionaries.open(file), (word, _) => found.push(word.utf8_lossy()))
   found
 }
 
