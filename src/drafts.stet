@@ -5,6 +5,7 @@
 // it's finished, and is merged with an identical state if a small cache has one. That catches the
 // common endings. The packer then merges the rest, so the cache can't change the file.
 import ./arcs { ends_word_bit, head_bits, is_last_bit }
+import ./scores { Score }
 import ./words { Slab, WordList }
 
 // An edge has an arc's head in its lowest bits, and its target above them.
@@ -35,7 +36,7 @@ pub data Draft {
   state_count: Size = 1,
   edges: List<Edge> = [],
   roots: List<Root> = [],
-  word_count: Size = 0,
+  scores: List<Score> = [],  // one for each word
 }
 
 // A state along the latest word. Its edges so far are those from `first` in the path's.
@@ -58,8 +59,9 @@ const slab_size = 256
 
 // Starts again with the words of these groups, and keeps the memory.
 pub fn Draft.redo(edit self, list: WordList, first_group: Size, end_group: Size) {
-  (@state_count, @word_count) = (1, 0)
+  @state_count = 1
   @roots.clear()
+  @scores.clear()
 
   var cache = Cache {}
   for number in first_group..end_group {
@@ -71,6 +73,7 @@ pub fn Draft.redo(edit self, list: WordList, first_group: Size, end_group: Size)
       slab = group.slab(first, slab_size)
       @make_room(slab, edit path)
       @add(slab, edit path, edit root, edit cache)
+      for word in slab.spellings { @scores.push(word.score) }
     }
 
     @roots.push(Root { ..root, state_count: @state_count })
@@ -90,7 +93,6 @@ fn Draft.make_room(edit self, slab: Slab, edit path: Path) {
   @edges.grow_to(@states[@state_count].first + unfinished, 0)
   path.states.grow_to(longest + 1, OpenState {})
   path.edges.grow_to(unfinished, 0)
-  @word_count += slab.spellings.size
 }
 
 // Whether a state is new is hard to predict. So each is stored, and only counted if it's new.

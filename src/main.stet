@@ -19,7 +19,7 @@ import ./words
 // Packs word lists into small files, and fills crossword grids from them.
 type Command =
   | invent(count: Size, InventOptions)        // print made-up, pronounceable words
-  | pack(words: cli.FileOrDash, PackOptions)  // pack a list that has a word on each line
+  | pack(words: cli.FileOrDash, PackOptions)  // pack a list with WORD or WORD;SCORE on each line
   | list(dictionary: cli.File, ListOptions)   // print every word in a packed file
   // find the words that fit patterns such as c?t (by default, from standard input)
   | match(dictionary: cli.File, patterns: List<Text>, MatchOptions)
@@ -210,8 +210,7 @@ fn main() -> u8 {
   run(command) catch failure {
     return match failure {
       io.Error(e) => report(:bad_input, "{e}")
-      words.NotAWord(e) =>
-        report(:bad_input, "line {e.line_number}: a word can have only the letters A to Z")
+      words.BadLine(e) => report(:bad_input, "line {e.number}: {e.mistake.message}")
       EmptyList(_) => report(:bad_input, "the word list is empty")
       packer.TooManyWords(_) => report(:bad_input, "a file can hold only {u32.max_value()} words")
       WouldOverwriteList(_) => report(:bad_input, "the packed file would overwrite the word list")

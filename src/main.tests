@@ -17,6 +17,19 @@ fn with_tool(scene: fn()) {
   })
 }
 
+// The same, with a list of scored words packed as well.
+fn with_rated(scene: fn()) {
+  with_tool(() => {
+    write_file(
+      "rated.txt",
+      "cot;90\nCAT;60\nted;10\nare;99\ncow;70\nore;55\nwed;80\nzinc;100\nza;30\noboe;48\nox;47\n"
+        + " cot ; 0 \r\nTED;45\nare\n",
+    )
+    expect run_command("pack rated.txt -o rated.xwd").stderr.starts_with("packed 11 words")
+    scene()
+  })
+}
+
 fn all_files() -> Map<Text, List<u8>> { main_host().edit_disk(disk => copy disk.files) }
 
 fn refusal(exit_code: u8, message: Str) -> CommandResult {
@@ -267,4 +280,22 @@ test "a floor is from 0 to 100" with scenarios {
         and outcome.stderr.contains("--min-score")
     }
   )
+}
+
+test "each word keeps its last score, and a bad score changes no file" with scenarios {
+  with_rated(() => {
+    expect run_command("pack - -o rated.xwd", input: "cat;60\nemu;101\n")
+      == refusal(2, "line 2: a semicolon has to be followed by a score from 0 to 100")
+
+    expect run_command("list rated.xwd --scores").stdout
+      == "are;50\ncat;60\ncot;0\ncow;70\noboe;48\nore;55\nox;47\nted;45\nwed;80\nza;30\nzinc;100\n"
+  })
+}
+
+test "either kind of packed file can replace the other" with scenarios {
+  (list, out) = each(("rated", "words.xwd"), ("words", "rated.xwd"))
+  with_rated(() => {
+    expect run_command("pack {list}.txt -o {out}").exit_code == 0
+    expect read_file_bytes(out) == read_file_bytes("{list}.xwd")
+  })
 }

@@ -19,7 +19,7 @@ type Packer {
   register: Register,
   start: TopState = TopState {},
   initial: Initial = Initial { letter: 0 },
-  word_count: Size = 0,
+  scores: List<u8> = [],  // one for each word
 }
 
 const drafts_per_round = 4
@@ -51,12 +51,12 @@ pub fn pack(list: WordList, stretch_size: Size = 1 << 16) -> List<u8> {
 
   packer.finish_initial()
   _ = packer.start.finish(edit packer.register)
-  word_count = u32.of(packer.word_count) else fail TooManyWords {}
-  envelope.seal(packer.register.finish(), word_count)
+  word_count = u32.of(packer.scores.size) else fail TooManyWords {}
+  envelope.seal(packer.register.finish(), word_count, packer.scores)
 }
 
 fn Packer.add(edit self, draft: Draft) {
-  @word_count += draft.word_count
+  @scores.extend(draft.scores)
 
   var places = List.filled(draft.state_count, Size(0)), done: Size = 1
   for root in draft.roots {

@@ -2,7 +2,7 @@ import random
 import ./dictionary { Dictionary }
 import ./invent
 import ./plain_packer
-import ./samples { ShortWord, automaton_of, packed }
+import ./samples { Line, ShortWord, automaton_of, packed }
 
 // The plain way to read the words that go on from a state.
 fn endings_from(opened: Dictionary, state: Size) -> List<Text> {
@@ -109,4 +109,15 @@ test "so is one of any shape" (endings: List<ShortWord>, prefixes: [ShortWord; 3
   texts = endings.map(ending => ending.text())
   starts = prefixes.map(prefix => prefix.text()) + ["c", "dd"]
   expect_exact_and_minimal(starts.flat_map(start => texts.map(ending => start + ending)))
+}
+
+test "scores don't change the automaton, and only the last ones change the file" (
+  lines: List<Line>,
+) {
+  list = lines.map(line => line.text())
+  expect_same_as_plain(list)
+
+  last = samples.last_scores(list)
+  expect envelope.open(packed(list)).automaton == automaton_of(last.keys())
+  expect packed(list) == packed(last.map((word, score) => "{word};{score}"))
 }

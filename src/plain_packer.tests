@@ -2,6 +2,7 @@
 // write the same bytes.
 import ./arcs
 import ./envelope
+import ./samples
 
 data Edge { letter: u8, ends_word: Bool, target: Size }
 
@@ -15,10 +16,10 @@ type Packer {
   reversed_bytes: List<u8> = [],
 }
 
-// Returns the packed file. The words can be in any order, and may repeat.
+// Returns the packed file. The words can be in any order, and may repeat or have scores.
 pub fn pack(list: [Text]) -> List<u8> {
-  var sorted = list.sorted()
-  sorted.dedup()
+  scores = samples.last_scores(list)
+  sorted = scores.keys()
 
   var packer = Packer {}, previous: [u8] = []
   for word in sorted {
@@ -26,7 +27,7 @@ pub fn pack(list: [Text]) -> List<u8> {
     previous = word
   }
 
-  envelope.seal(packer.finish(), u32(sorted.size))
+  envelope.seal(packer.finish(), u32(sorted.size), scores.values())
 }
 
 // Adds a word that sorts after the latest one, and begins with that many of the same letters.

@@ -7,3 +7,5 @@ pub const highest = 100
 pub const unrated = 50
 
 pub type Score = u8 where it <= highest
+
+pub fn parse(digits: [u8]) -> Score? { Score.of(try digits.parse_digits(10)) }

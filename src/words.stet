@@ -10,8 +10,15 @@ import masks
 import parallel
 import sorted/numbers
 import ./patterns { alphabet_size }
+import ./scores { Score }
 
-pub type NotAWord { pub line_number: Int }
+pub table Mistake | message: Str {
+  not_a_word      | "a word can have only the letters A to Z"
+  bad_score       | "a semicolon has to be followed by a score from 0 to 100"
+  no_word         | "a score has to follow a word"
+}
+
+pub data BadLine { number: Int, mistake: Mistake }
 
 // Here a word is spelled with 1 for a, 2 for b and so on, and a zero follows it.
 const codes = alphabet_size + 1
@@ -25,14 +32,19 @@ const padding = 64
 pub type WordList {
   text: List<u8>,
   pieces: List<Piece>,
+  scores: List<PieceScores>,
   pub readonly count: Size,  // with any repeats
 }
-  claim are_pieces(@text, @pieces)
+  claim are_pieces(@text, @pieces) and @scores.size == @pieces.size
 
 // Where in the text each of a piece's groups starts, and then where the last one ends.
 data Piece { bounds: List<Size>, count: Size } where bounds.size == group_count + 1
 
-// Reads a word in either case from each line that isn't blank.
+// For each of a piece's groups, this has a word's score for each byte that the word takes there. It
+// has no groups if none of the piece's lines has a score.
+type PieceScores = List<List<Score>>
+
+// Reads a word in either case, and perhaps its score, from each line that isn't blank.
 pub fn parse_list(take text: List<u8>, piece_size: Size = 1 << 18) -> WordList {
   require piece_size > 0
   claim never panics
@@ -41,7 +53,7 @@ pub fn parse_list(take text: List<u8>, piece_size: Size = 1 << 18) -> WordList {
   if text.last() != '\n' { text.push('\n') }
 
   cuts = cuts_between_lines(text, piece_size)
-  parallel.each_index(cuts.size - 1, i => check_lines(text, cuts[i], cuts[i + 1]))
+  piece_scores = parallel.filled_by(cuts.size - 1, i => read_lines(text, cuts[i], cuts[i + 1]))
   pieces = regroup_all(edit text, cuts)
 
   var count: Size = 0
@@ -51,7 +63,7 @@ pub fn parse_list(take text: List<u8>, piece_size: Size = 1 << 18) -> WordList {
     count += piece.count
   }
 
-  WordList { text, pieces, count }
+  WordList { text, pieces, scores: piece_scores, count }
 }
 
 fn cuts_between_lines(text: [u8], piece_size: Size) -> List<Int> {
@@ -83,16 +95,42 @@ fn regroup_all(edit text: [u8], cuts: [Int]) -> List<Piece> {
   })
 }
 
-fn check_lines(text: [u8], from: Size, to: Size) {
+// Checks a piece's lines, and returns their scores.
+fn read_lines(text: [u8], from: Size, to: Size) -> PieceScores {
   require from < to <= text.size
 
-  if has_only_letters_and_line_ends(text[from..to]) { return }
+  if has_only_letters_and_line_ends(text[from..to]) { return [] }
 
+  has_scores = text[from..to].has(';')
+  var by_group = List.filled(if has_scores { group_count } else { 0 }, List<Score>())
   for index, line in text[from..to].lines() {
-    if not line.trim().all(byte => is_letter(byte)) {
-      fail NotAWord { line_number: text[..from].count(byte => byte == '\n') + index + 1 }
+    (word, score) = parse_line(line) catch mistake {
+      fail BadLine { number: text[..from].count(byte => byte == '\n') + index + 1, mistake }
     }
+
+    if has_scores and word.size > 0 { by_group[group_of(word)].grow_by(word.size + 1, score) }
   }
+
+  by_group
+}
+
+// A blank line's word is empty.
+inline fn parse_line(line: [u8]) -> ([u8], Score) {
+  trimmed = line.trim()
+  if trimmed.all(byte => is_letter(byte)) { return (trimmed, scores.unrated) }
+
+  (before, some(after)) = trimmed.cut(';') else fail Mistake.not_a_word
+  score = scores.parse(after.trim()) else fail Mistake.bad_score
+  word = before.trim()
+  if word.is_empty() { fail Mistake.no_word }
+  if not word.all(byte => is_letter(byte)) { fail Mistake.not_a_word }
+  (word, score)
+}
+
+inline fn group_of(word: [u8]) -> Int {
+  require word.size > 0
+
+  Int(code_for(word[0])) * codes + if word.size > 1 { code_for(word[1]) } else { 0 }
 }
 
 inline fn is_letter(byte: u8) -> Bool { (byte | 0x20) -% 'a' < alphabet_size }
@@ -300,23 +338,31 @@ pub fn WordList.group_size(self, group: Size) -> Size {
 }
 
 // One group's words, in order. Each key has a word's offset in the bits of `offset_mask`, and above
-// them the letters that follow its first two.
-pub type Group { text: List<u8>, keys: List<u64>, offset_mask: u64 }
+// them the letters that follow its first two. A word's score is at its offset too, unless no word
+// has one.
+pub type Group { text: List<u8>, scores: List<Score>, keys: List<u64>, offset_mask: u64 }
   claim is_padded(@text) and are_keys(@text, @keys, @offset_mask)
+  claim @scores.size == 0 or @scores.size + padding >= @text.size
 
 pub simd fn WordList.sorted_group(self, group: Size) -> Group {
   require group < group_count
   claim never panics
   claim terminates
 
-  var text = List<u8>()
+  var text = List<u8>(), group_scores = List<Score>()
   text.reserve(@group_size(group) + padding)
-  for piece in @pieces {
+  for i, piece in @pieces {
+    if @scores[i].get(group) is some(own) {
+      group_scores.grow_to(text.size, scores.unrated)
+      group_scores.extend(own)
+    }
+
     text.extend(@text[piece.bounds[group]..piece.bounds[group + 1]])
   }
 
   size = text.size
   text.grow_by(padding, 0)
+  if not group_scores.is_empty() { group_scores.grow_to(size, scores.unrated) }
 
   offset_mask = mask_for(size)
   var keys = List<u64>(), after_letter: u64 = 0
@@ -351,7 +397,7 @@ pub simd fn WordList.sorted_group(self, group: Size) -> Group {
     tie_start = i
   }
 
-  Group { text, keys, offset_mask }
+  Group { text, scores: group_scores, keys, offset_mask }
 }
 
 fn mask_for(size: Size) -> u64 {
@@ -383,7 +429,7 @@ fn sort_by_spelling(edit keys: [u64], text: [u8], offset_mask: u64) {
 }
 
 // A word in a group's text. The last word shares no letters with a next one.
-pub data Spelling { start: Size, size: Size, shared_with_next: Size }
+pub data Spelling { start: Size, size: Size, shared_with_next: Size, score: Score }
 
 // Some of a group's words. Each is one or more of the letters a to z.
 pub type Slab { pub readonly text: [u8], pub readonly spellings: List<Spelling> }
@@ -412,12 +458,30 @@ pub simd fn Group.slab(self, first: Size, count: Size) -> Slab {
     next = if i + 1 < @keys.size { Int(@keys[i + 1] & @offset_mask) } else { @text.size - padding }
     shared_with_next = match_size(@text, start, next)
     if @text[start + shared_with_next] != @text[next + shared_with_next] {
-      spelling = Spelling { start, size: match_size(@text, start, start), shared_with_next }
+      score = if @scores.is_empty() { scores.unrated } else { @last_score(i) }
+      spelling = Spelling { start, size: match_size(@text, start, start), shared_with_next, score }
       spellings.push(spelling)
     }
   }
 
   Slab { text: @text, spellings }
+}
+
+// Returns the score on a word's last line, given the last of its keys. The text is in the list's
+// order, but a word's keys needn't be, since each may run on into the word after.
+inline fn Group.last_score(self, last_key: Size) -> Score {
+  proved require last_key < @keys.size, @scores.size > 0
+
+  var latest = Int(@keys[last_key] & @offset_mask)
+  for key in reverse @keys[..last_key] {
+    start = Int(key & @offset_mask)
+    same = match_size(@text, start, latest)
+    if @text[start + same] != @text[latest + same] { break }
+
+    latest = max(latest, start)
+  }
+
+  @scores[latest]
 }
 
 // Returns how many letters the words at these offsets begin with in common.
