@@ -6,6 +6,7 @@ import ./automata { Automaton, Step }
 import ./envelope
 import ./flaws
 import ./lengths
+import ./numbering
 import ./scores { Score }
 
 // A walk reads this many bytes at once, from the start of any state.
@@ -14,13 +15,16 @@ pub const window = 32
 // Every command gets its words from one of these, so none can answer from an unsound file.
 pub type Dictionary {
   padded_file: List<u8>,
-  hints: List<u8>,  // See src/lengths.stet.
+  hints: List<u8>,    // See src/lengths.stet.
+  counts: List<u32>,  // See src/numbering.stet.
   pub readonly end: Size,
   pub readonly word_count: u32,
 } where scores_start(end) + 4 + window <= padded_file.size, end + window <= hints.size
   claim automaton_in(@padded_file, @end).is_sound(@word_count)
   claim lengths.are_hints(automaton_in(@padded_file, @end), @hints)
   claim are_scores(scores_in(@padded_file, @end), @word_count)
+  claim scores_in(@padded_file, @end).size == 0
+    or numbering.are_counts(automaton_in(@padded_file, @end), @counts)
 
 spec fn are_scores(bytes: [u8], word_count: Int) -> Bool {
   (bytes.size == 0 or bytes.size == word_count) and every score in bytes { score <= 100 }
@@ -50,6 +54,28 @@ pub inline fn Dictionary.score_at(self, number: Size) -> Score {
   if @has_scores() { scores_in(@padded_file, @end)[number] } else { scores.unrated }
 }
 
+// How many words go through the later arcs of this one's state.
+pub inline fn Dictionary.later_words(self, at: Size) -> u32 {
+  proved require @has_scores(), @automaton().starts_arc(at)
+  claim result == numbering.later_words(@automaton(), at)
+
+  step = @step_at(at)
+  @counts[step.next] * u32(not step.is_last)
+}
+
+// How many words go on from this arc's target.
+pub inline fn Dictionary.longer_words(self, at: Size) -> u32 {
+  proved require @has_scores(), @automaton().starts_arc(at)
+  claim result == @automaton().words_from(@automaton().target(at))
+
+  @counts[@step_at(at).target]
+}
+
+// What the file says that one of its words scores.
+pub spec fn Dictionary.score(self, word: [u8]) -> Int {
+  scores_in(@padded_file, @end).get(numbering.number_of(@automaton(), word)) else 50
+}
+
 // Keeps the file's bytes, once they've passed every check.
 pub fn open(take file: List<u8>) -> Dictionary {
   claim if succeeds { result.file() == file and envelope.is_accepted(file) }
@@ -76,7 +102,13 @@ pub fn open(take file: List<u8>) -> Dictionary {
     never
   }
 
-  Dictionary { padded_file: file, hints, end, word_count }
+  counts = if scores_in(file, end).is_empty() {
+    List<u32>()
+  } else {
+    numbering.count_words(automaton, hints)
+  }
+
+  Dictionary { padded_file: file, hints, counts, end, word_count }
 }
 
 inline fn automaton_in(padded_file: [u8], end: Size) -> Automaton {

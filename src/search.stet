@@ -1,5 +1,6 @@
-// Lists the words by walking a dictionary's bytes. Words can be any length, so nothing here
-// recurses.
+// Lists the words, or looks one up, by walking a dictionary's bytes. Words can be any length, so
+// nothing here recurses.
+import ./automata { Automaton }
 import ./dictionary { Dictionary }
 import ./scores { Score }
 
@@ -22,4 +23,63 @@ pub fn each_word<E>(dictionary: Dictionary, visit: fn([u8], Score) fails E) {
     if not step.is_last { branches.push(Branch { at: step.next, depth: branch.depth }) }
     if step.target < dictionary.end { branches.push(Branch { at: step.target, depth: word.size }) }
   }
+}
+
+// Returns none if the word isn't listed.
+pub fn score_of(dictionary: Dictionary, word: [u8]) -> Score? {
+  claim (result is not none) == dictionary.automaton().has_word(word)
+  claim if result is some(score) { score == dictionary.score(word) }
+  claim never panics
+  claim terminates
+
+  (automaton, has_scores) = (dictionary.automaton(), dictionary.has_scores())
+  var state: Size = 0, number = Int(dictionary.word_count) - 1
+  for i, letter in word {
+    at = try find_arc(automaton, state, letter)
+    step = automaton.step_at(at)
+    if has_scores { number -= dictionary.later_words(at) }
+    if i + 1 == word.size {
+      if not step.ends_word { return none }
+      if not has_scores { return scores.unrated }
+      return dictionary.score_at(number - dictionary.longer_words(at))
+    }
+
+    state = step.target
+  }
+
+  none
+}
+
+// Returns the state's arc that has this letter.
+fn find_arc(automaton: Automaton, state: Size, letter: u8) -> Size? {
+  proved require automaton.is_sound(automaton.words_from(0)), automaton.starts_state(state)
+  claim if result is some(at) {
+    automaton.starts_arc(at) and 'a' + automaton.letter(at) == letter
+  }
+
+  claim every word: List<u8> {
+    if word.first() == letter {
+      automaton.has_word_from(state, word)
+        == (result is some(at) and automaton.has_word_through(at, word))
+    }
+  }
+
+  var at = state
+  while at < automaton.end {
+    invariant every word: List<u8> {
+      if word.first() == letter {
+        automaton.has_word_from(state, word) == automaton.has_word_from(at, word)
+      }
+    }
+
+    decreases automaton.end - at
+
+    step = automaton.step_at(at)
+    proof automata.one_arc_per_letter(automaton, at)
+    if 'a' + step.letter == letter { return at }
+    if step.is_last { return none }
+    at = step.next
+  }
+
+  none
 }

@@ -1,5 +1,5 @@
 import ./dictionary as dictionaries
-import ./samples { ShortWord, packed }
+import ./samples { Line, ShortWord, packed }
 
 fn all_words(file: [u8]) -> List<Text> {
   var found = List<Text>()
@@ -15,4 +15,13 @@ test "the words that come out are the ones that went in" (list: List<ShortWord>)
 test "a word can be far longer than the stack is deep" {
   long = "ab".repeat(100_000)
   expect all_words(packed([long, "b"])) == [long, "b"]
+}
+
+test "each word is listed and looked up with its last score" (lines: List<Line>, other: ShortWord) {
+  list = lines.map(line => line.text())
+  (dictionary, last) = (dictionaries.open(packed(list)), samples.last_scores(list))
+  var listed = Map<Text, Score>()
+  each_word(dictionary, (word, score) => { listed[word.utf8_lossy()] = score })
+  expect listed == last
+  for word in last.keys() + [other.text()] { expect score_of(dictionary, word) == last.get(word) }
 }

@@ -1,8 +1,9 @@
-// What makes a grid finished. This shares nothing with the filler's search, whose answers it
-// checks.
+// What makes a grid finished. This checks the answers of the filler's search, and shares only the
+// proved lookup of a word with it.
 import ./automata { Automaton }
 import ./dictionary { Dictionary }
 import ./grids { Grid, Slot, Square, are_different }
+import ./search
 
 pub fn is_solution(filled: Grid, puzzle: Grid, dictionary: Dictionary) -> Bool {
   claim result == is_finished(filled, puzzle, dictionary.automaton())
@@ -90,47 +91,5 @@ fn is_listed(word: [u8], dictionary: Dictionary) -> Bool {
   claim never panics
   claim terminates
 
-  automaton = dictionary.automaton()
-  var state: Size = 0
-  for i, letter in word {
-    step = automaton.step_at(find_arc(automaton, state, letter) else return false)
-    if i + 1 == word.size { return step.ends_word }
-    state = step.target
-  }
-
-  false
-}
-
-// Returns the state's arc that has this letter.
-fn find_arc(automaton: Automaton, state: Size, letter: u8) -> Size? {
-  proved require automaton.is_sound(automaton.words_from(0)), automaton.starts_state(state)
-  claim if result is some(at) {
-    automaton.starts_arc(at) and 'a' + automaton.letter(at) == letter
-  }
-
-  claim every word: List<u8> {
-    if word.first() == letter {
-      automaton.has_word_from(state, word)
-        == (result is some(at) and automaton.has_word_through(at, word))
-    }
-  }
-
-  var at = state
-  while at < automaton.end {
-    invariant every word: List<u8> {
-      if word.first() == letter {
-        automaton.has_word_from(state, word) == automaton.has_word_from(at, word)
-      }
-    }
-
-    decreases automaton.end - at
-
-    step = automaton.step_at(at)
-    proof automata.one_arc_per_letter(automaton, at)
-    if 'a' + step.letter == letter { return at }
-    if step.is_last { return none }
-    at = step.next
-  }
-
-  none
+  search.score_of(dictionary, word) is not none
 }

@@ -1,0 +1,81 @@
+// A word's score is found by its number in alphabetical order, and its number by counting the words
+// that come after it, along its path. For that, opening a file with scores notes how many words go
+// through each arc or a later one of its state. Like the length hints, these counts aren't saved.
+must not panic
+
+import ./automata { Automaton }
+import ./lengths
+
+// There's a count for each byte of the automaton and for its end, which is 0 unless an arc starts
+// there.
+pub fn count_words(automaton: Automaton, hints: [u8]) -> List<u32> {
+  proved require automaton.is_sound(automaton.words_from(0)), lengths.are_hints(automaton, hints)
+  proved require automaton.words_from(0) <= u32.max_value()
+  claim are_counts(automaton, result)
+  claim terminates
+
+  var counts = List.filled(automaton.end + 1, u32(0))
+  for at in reverse 0..automaton.end {
+    if hints[at] == 0 { continue }
+
+    step = automaton.step_at(at)
+    later = if step.is_last { u32(0) } else { counts[step.next] }
+    counts[at] = u32(step.ends_word) + counts[step.target] + later
+  }
+
+  counts
+}
+
+pub spec fn are_counts(automaton: Automaton, counts: [u32]) -> Bool {
+  counts.size == automaton.end + 1 and every at, count in counts {
+    count == if automaton.starts_arc(at) { automaton.words_from(at) } else { 0 }
+  }
+}
+
+// This counts from 0.
+pub spec fn number_of(automaton: Automaton, word: [u8]) -> Int {
+  longer = automaton.words_from(state_after(automaton, word))
+  automaton.words_from(0) - 1 - longer - words_beyond(automaton, word)
+}
+
+// How many words come after the prefix, and don't begin with it.
+pub spec fn words_beyond(automaton: Automaton, prefix: [u8]) -> Int {
+  opaque
+
+  decreases prefix.size
+  claim result >= 0
+
+  if prefix.size == 0 { return 0 }
+  words_beyond(automaton, prefix[..prefix.size - 1])
+    + later_words(automaton, last_arc(automaton, prefix))
+}
+
+// How many words go through the later arcs of this one's state.
+pub spec fn later_words(automaton: Automaton, at: Int) -> Int {
+  if automaton.is_last(at) { 0 } else { automaton.words_from(automaton.next(at)) }
+}
+
+pub spec fn state_after(automaton: Automaton, prefix: [u8]) -> Int {
+  opaque
+
+  decreases prefix.size
+
+  last = prefix.last() else return 0
+  automaton.target(arc_for(automaton, state_after(automaton, prefix[..prefix.size - 1]), last))
+}
+
+pub spec fn last_arc(automaton: Automaton, prefix: [u8]) -> Int {
+  last = prefix.last() else return automaton.end
+  arc_for(automaton, state_after(automaton, prefix[..prefix.size - 1]), last)
+}
+
+// The arc with this letter, from `at` to the end of its state, or else the automaton's end.
+pub spec fn arc_for(automaton: Automaton, at: Int, letter: Int) -> Int {
+  opaque
+
+  decreases max(automaton.end - at, 0)
+
+  if at >= automaton.end { return automaton.end }
+  if 'a' + automaton.letter(at) == letter { return at }
+  if automaton.is_last(at) { automaton.end } else { arc_for(automaton, automaton.next(at), letter) }
+}
