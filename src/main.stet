@@ -40,7 +40,8 @@ data ListOptions {
 }
 
 data MatchOptions {
-  count: Bool,  // print how many words fit, and not the words
+  count: Bool,           // print how many words fit, and not the words
+  min_score: Score = 0,  // leave out the words that score less
 }
 
 data FillOptions {
@@ -51,7 +52,7 @@ Command is cli.Cli
 InventOptions is cli.Cli { seed as "--seed N" }
 PackOptions is cli.Cli { out as "-o --out DICTIONARY" }
 ListOptions is cli.Cli { min_score as "--min-score N" }
-MatchOptions is cli.Cli { count as "-c --count" }
+MatchOptions is cli.Cli { count as "-c --count", min_score as "--min-score N" }
 FillOptions is cli.Cli { budget as "--budget N" }
 
 table Exit      | code: u8 {
@@ -169,10 +170,16 @@ fn print_matches(path: Path, given: [Text], options: MatchOptions) {
     texts.map(text => patterns.parse(text) else fail NotAPattern { text: text.utf8_lossy() })
 
   io.with_stdout(add => if options.count {
-    add(matcher.count_lines(opened, queries))
+    add(matcher.count_lines(opened, queries, options.min_score))
   } else {
     // Once output is lost, this only has to stop, and `with_stdout` fails with the reason.
-    matcher.word_lines(opened, queries, matcher.Limits {}, print_piece) catch OutputLost(_) {}
+    matcher.word_lines(
+      opened,
+      queries,
+      options.min_score,
+      matcher.Limits {},
+      print_piece,
+    ) catch OutputLost(_) {}
   })
 }
 

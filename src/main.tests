@@ -271,7 +271,7 @@ test "in a file without scores, every word scores 50" with scenarios {
 }
 
 test "a floor is from 0 to 100" with scenarios {
-  command = "list words.xwd"
+  command = each("list words.xwd", "match words.xwd")
   with_tool(
     () => for floor in ["101", "256", "-1", "5.5", "high"] {
       outcome = run_command("{command} --min-score {floor}", input: "...\n")
@@ -297,5 +297,15 @@ test "either kind of packed file can replace the other" with scenarios {
   with_rated(() => {
     expect run_command("pack {list}.txt -o {out}").exit_code == 0
     expect read_file_bytes(out) == read_file_bytes("{list}.xwd")
+  })
+}
+
+test "match leaves out the words under a floor, from counts too" with scenarios {
+  with_rated(() => {
+    expect run_command("match rated.xwd c??") == CommandResult { stdout: "c??: cat cot cow\n" }
+    expect run_command("match rated.xwd --min-score 61 c??")
+      == CommandResult { stdout: "c??: cow\n" }
+    expect run_command("match rated.xwd --count --min-score 60 c?? ??")
+      == CommandResult { stdout: "c??: 2\n??: 0\n" }
   })
 }

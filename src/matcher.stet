@@ -2,6 +2,7 @@
 import parallel
 import ./dictionary { Dictionary }
 import ./patterns { Pattern }
+import ./scores { Score }
 import ./sieves { Answers, Sieve }
 
 // So many patterns share a walk, if they're of one length. More would leave cores idle.
@@ -24,8 +25,8 @@ fn teams_of(queries: [Pattern]) -> List<Team> {
   teams
 }
 
-fn sieve_for(team: Team, queries: [Pattern]) -> Sieve {
-  Sieve.of(team.map(number => queries[number]))
+fn sieve_for(team: Team, queries: [Pattern], min_score: Score) -> Sieve {
+  Sieve.of(team.map(number => queries[number]), min_score)
 }
 
 // Returns each pattern's team, and its number in that.
@@ -38,9 +39,9 @@ fn seats_in(teams: [Team]) -> List<(Size, Size)> {
   seats
 }
 
-pub fn count_lines(dictionary: Dictionary, queries: [Pattern]) -> List<u8> {
+pub fn count_lines(dictionary: Dictionary, queries: [Pattern], min_score: Score) -> List<u8> {
   teams = teams_of(queries)
-  counts = parallel.map(teams, team => sieve_for(team, queries).counts(dictionary))
+  counts = parallel.map(teams, team => sieve_for(team, queries, min_score).counts(dictionary))
   var lines = List<u8>()
   for number, (team, member) in seats_in(teams) {
     lines.extend(queries[number].text)
@@ -67,6 +68,7 @@ const pieces_per_round = 6
 pub inline fn word_lines<E>(
   dictionary: Dictionary,
   queries: [Pattern],
+  min_score: Score,
   limits: Limits,
   add: nonblocking fn([u8]) fails E,
 ) {
@@ -76,7 +78,7 @@ pub inline fn word_lines<E>(
     teams = teams_of(batch)
     answers = parallel.map(teams, team => {
       room = if team.size > small_team_size { limits.room / teams.size } else { Size.largest() }
-      sieve_for(team, batch).answers(dictionary, room)
+      sieve_for(team, batch, min_score).answers(dictionary, room)
     }) catch sieves.OutOfRoom(_) {
       batch_size = batch.size.ceil_div(4)
       continue

@@ -2,12 +2,12 @@ import random
 import ./dictionary as dictionaries
 import ./envelope
 import ./invent
-import ./samples { ShortWord, automaton_of, packed }
+import ./samples { Line, ShortWord, automaton_of, packed }
 import ./search
 
 // The plain version.
-fn scan(list: [Text], pattern: Str) -> List<Text> {
-  Set.of(list.filter(word => fits(word, pattern))).keys().sorted()
+fn scan(list: Map<Text, Score>, pattern: Str, min_score: Score) -> List<Text> {
+  list.filter((word, score) => fits(word, pattern) and score >= min_score).keys().sorted()
 }
 
 fn fits(word: Str, pattern: Str) -> Bool {
@@ -31,28 +31,34 @@ fn blank_out(word: Str, blanks: u64) -> Text {
 
 // Tries the patterns together, with plenty of room and with little, and the first few by
 // themselves.
-fn expect_same_as_scan(dictionary: Dictionary, list: [Text], queries: [Text]) {
+fn expect_same_as_scan(
+  dictionary: Dictionary,
+  list: [Text],
+  queries: [Text],
+  min_score: Score = 0,
+) {
+  last = samples.last_scores(list)
   var counts = List<Text>(), lines = List<Text>()
   for pattern in queries {
-    found = scan(list, pattern)
+    found = scan(last, pattern, min_score)
     counts.push("{pattern}: {found.size}\n")
     lines.push("{pattern}:{found.map(word => " {word}").join("")}\n")
   }
 
   parsed = queries.map(text => patterns.parse(text) else panic("not a pattern"))
-  expect count_lines(dictionary, parsed).utf8_lossy() == counts.join("")
+  expect count_lines(dictionary, parsed, min_score).utf8_lossy() == counts.join("")
   for limits in [Limits {}, Limits { batch: 1000, room: 3000, piece: 100 }] {
-    expect lines_for(dictionary, parsed, limits) == lines.join("")
+    expect lines_for(dictionary, parsed, min_score, limits) == lines.join("")
   }
 
   for i in 0..min(3, parsed.size) {
-    expect lines_for(dictionary, parsed[i..=i], Limits {}) == lines[i]
+    expect lines_for(dictionary, parsed[i..=i], min_score, Limits {}) == lines[i]
   }
 }
 
-fn lines_for(dictionary: Dictionary, parsed: [Pattern], limits: Limits) -> Text {
+fn lines_for(dictionary: Dictionary, parsed: [Pattern], min_score: Score, limits: Limits) -> Text {
   var lines = List<u8>()
-  word_lines(dictionary, parsed, limits, piece => lines.extend(piece))
+  word_lines(dictionary, parsed, min_score, limits, piece => lines.extend(piece))
   lines.utf8_lossy()
 }
 
@@ -77,6 +83,24 @@ test "and among several blocks of words of one length" {
     List.filled_by(3000, _ => List.filled_by(length, _ => 'a' + u8(rng.below(26))).utf8_lossy())
   queries = List.filled_by(20, i => blank_out(list[i], ~(u64(1) << i))) + list[..5]
   expect_same_as_scan(dictionaries.open(packed(list)), list, queries)
+}
+
+test "a floor leaves out just the words that score less" (lines: List<Line>, model: Line) {
+  list = lines.map(line => line.text()) + [model.text()]
+  queries = List.filled_by(32, blanks => blank_out(model.word.text(), u64(blanks)))
+  floor = Score.of((model.score else 50) + each(0, 1)) else return
+  expect_same_as_scan(dictionaries.open(packed(list)), list, queries, floor)
+}
+
+test "and so it does among several blocks of scored words" {
+  set_time_limit(120s)
+  (length, floor) = each((4, 1), (4, 100), (17, 20))
+  var rng = random.new(1)
+  spellings =
+    List.filled_by(3000, _ => List.filled_by(length, _ => 'a' + u8(rng.below(26))).utf8_lossy())
+  list = spellings.map(word => "{word};{rng.below(101)}")
+  queries = List.filled_by(20, i => blank_out(spellings[i], ~(u64(1) << i)))
+  expect_same_as_scan(dictionaries.open(packed(list)), list, queries, Score(floor))
 }
 
 test "more patterns than one walk takes are all answered" {

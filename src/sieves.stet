@@ -4,6 +4,7 @@
 import masks
 import ./dictionary { Dictionary }
 import ./patterns { Letters, Pattern, alphabet_size }
+import ./scores { Score }
 import ./walks { Query, Walk, letters_per_plane }
 
 const lanes = 16
@@ -18,17 +19,18 @@ data Clue { position: Size, letter: u8 }
 // Pattern i's clues are those that `clue_numbers` gives, from `clue_starts[i]` to the next start.
 pub type Sieve {
   letters: List<Letters>,  // those that any of the patterns allows
+  min_score: Score,
   clues: List<Clue> = [],
   clues_by_position: List<Size> = [],
   clue_numbers: List<Size> = [],
   clue_starts: List<Size> = [0],
 }
 
-pub fn Sieve.of(team: [Pattern]) -> Sieve {
+pub fn Sieve.of(team: [Pattern], min_score: Score = 0) -> Sieve {
   require team.size > 0, team.all(pattern => pattern.text.size == team[0].text.size)
 
   length = team[0].text.size
-  var sieve = Sieve { letters: List.filled(length, 0) }
+  var sieve = Sieve { letters: List.filled(length, 0), min_score }
   for pattern in team {
     for position in 0..length { sieve.letters[position] |= pattern.letters_at(position) }
   }
@@ -108,7 +110,7 @@ inline fn Sieve.each_block<E>(self, dictionary: Dictionary, visit: fn(Block) fai
   (stride, plane_count) = (capacity + max_found, walks.plane_count(@letters.size))
   var planes = List.filled(plane_count * stride, u64(0)), waiting: Size = 0
   var rows = List.filled(@clues.size, [u64(0); lanes]), walk = Walk()
-  walk.run(dictionary, Query.of(@letters), found => {
+  walk.run(dictionary, Query.of(@letters, @min_score), found => {
     found.spell(edit planes, waiting, stride)
     waiting += found.count
     if waiting < capacity { return }

@@ -52,7 +52,7 @@ pub inline fn Survey.with_words(self, dictionary: Dictionary, visit: fn(Shortlis
   if @detail is :few(words) { return visit(words) }
 
   var part = Part {}
-  part.run(dictionary, Query.of(@letters), Plan { keeps: @count, tallies: false })
+  part.run(dictionary, Query.of(@letters, 0), Plan { keeps: @count, tallies: false })
   visit(Shortlist.of([part.words[..]], @letters.size))
 }
 
@@ -124,7 +124,7 @@ pub fn Surveyor.survey(edit self, pattern: [Letters]) -> Frozen<Survey> {
   edit parts = @parts[..]
   @walked.recall(pattern, limits.memory, () => {
     plan = Plan { keeps: limits.shortlist, tallies: true }
-    walk(dictionary, Query.of(pattern), plan, [], limits, edit parts)
+    walk(dictionary, Query.of(pattern, 0), plan, [], limits, edit parts)
   })
 }
 
@@ -205,13 +205,13 @@ fn walk_again(
       tallies: at_most > limits.shortlist,
     }
 
-    return walk(dictionary, Query.of(pattern), plan, uses, limits, edit parts)
+    return walk(dictionary, Query.of(pattern, 0), plan, uses, limits, edit parts)
   }
 
   // Most of the words still fit, so it's quicker to find the others.
   lost = walk(
     dictionary,
-    Query { letters: wider.letters, marked: dropped },
+    Query { letters: wider.letters, marked: dropped, min_score: 0 },
     Plan { keeps: 0, tallies: true },
     uses,
     limits,
@@ -257,7 +257,7 @@ fn walk(
   parts.parallel_each((i, edit part) => {
     var letters = copy query.letters
     letters[split_at] = shares[i]
-    part.run(dictionary, Query { letters, marked: query.marked }, plan)
+    part.run(dictionary, Query { ..query, letters }, plan)
   })
 
   if parts.sum(part => Int(part.count)) <= plan.keeps {

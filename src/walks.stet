@@ -12,14 +12,16 @@ import ./automata { Automaton }
 import ./dictionary { Dictionary, window }
 import ./lengths
 import ./patterns { Letters, alphabet_size }
+import ./scores { Score }
 
-// The words that have one of `letters` at every position, and one of `marked` at some position.
-pub data Query { letters: [Letters], marked: [Letters] }
+// The words that have one of `letters` at every position, and one of `marked` at some position, and
+// score at least `min_score`.
+pub data Query { letters: [Letters], marked: [Letters], min_score: Score }
   where letters.size > 0, marked.size <= letters.size
 
 const any_first_letter: [Letters; 1] = [patterns.any_letter]
 
-pub fn Query.of(pattern: [Letters]) -> Query {
+pub fn Query.of(pattern: [Letters], min_score: Score) -> Query {
   // Its mark asks nothing more of a word.
   claim every word: List<u8> {
     if word.first() is some('a'..='z') {
@@ -29,7 +31,7 @@ pub fn Query.of(pattern: [Letters]) -> Query {
     }
   }
 
-  Query { letters: pattern, marked: any_first_letter }
+  Query { letters: pattern, marked: any_first_letter, min_score }
 }
 
 pub spec fn Query.fits(self, word: [u8]) -> Bool {
@@ -103,6 +105,11 @@ pub fn Walk.new() -> Walk { Walk {} }
 // Some of the words that were found, as the last level's arcs.
 pub type Found { bytes: [u8], nodes: [u64], levels: [Level], pub readonly count: Size }
 
+inline fn Found.of(dictionary: Dictionary, nodes: [u64], levels: [Level]) -> Found {
+  last = levels[levels.size - 1]
+  Found { bytes: dictionary.bytes(), nodes, levels: levels[1..], count: last.end - last.start }
+}
+
 pub spec fn Found.words(self) -> [List<u8>] {
   range_list(0, @count).map(index => spelling(@bytes, @nodes, @levels, index))
 }
@@ -136,14 +143,9 @@ pub inline fn Walk.run<E>(
   while @find_more(dictionary, query) {
     invariant @visited + pending(automaton, query, @levels) == matches_from(automaton, query, 0, [])
 
-    last = @levels[@levels.size - 1]
-    found = Found {
-      bytes: dictionary.bytes(),
-      nodes: @nodes,
-      levels: @levels[1..],
-      count: last.end - last.start,
-    }
+    if query.min_score > 0 { @drop_weak_words(dictionary, query) }
 
+    found = Found.of(dictionary, @nodes, @levels)
     proof last_level_is_found(automaton, query, self, found)
     @visited = proof_only(@visited + found.words())
     visit(found)
@@ -151,6 +153,19 @@ pub inline fn Walk.run<E>(
   }
 
   proof plain_search_is_right(automaton, query)
+}
+
+// Takes the words that score too little out of the last level.
+fn Walk.drop_weak_words(edit self, dictionary: Dictionary, query: Query) {
+  start = @levels[@levels.size - 1].start
+  found = Found.of(dictionary, @nodes, @levels)
+  var kept = List<u64>()
+  for word in 0..found.count {
+    if found.score(dictionary, word) >= query.min_score { kept.push(@nodes[start + word]) }
+  }
+
+  @nodes[start..start + kept.size].copy_from(kept)
+  @levels[@levels.size - 1].end = start + kept.size
 }
 
 fn Walk.begin(edit self, dictionary: Dictionary, query: Query) {
@@ -441,6 +456,21 @@ pub spec fn Found.letter(self, word: Int, position: Int) -> Int {
   }
 
   Int(spelling(@bytes, @nodes, @levels, word).get(position) else 0) - 'a'
+}
+
+pub simd fn Found.score(self, dictionary: Dictionary, word: Size) -> Score {
+  if not dictionary.has_scores() { return scores.unrated }
+
+  last_arc = Int(@nodes[@levels[@levels.size - 1].start + word] & offset_mask)
+  var number = Int(dictionary.word_count) - 1 - dictionary.longer_words(last_arc)
+  var ancestor: Size = word
+  for level in reverse @levels {
+    node = @nodes[level.start + ancestor]
+    number -= dictionary.later_words(Int(node & offset_mask))
+    ancestor = parent_of(node)
+  }
+
+  dictionary.score_at(number)
 }
 
 // Writes word i's first eight letters to `planes[first + i]`, its next eight `stride` after, and so
