@@ -41,6 +41,7 @@ data ListOptions {
 
 data MatchOptions {
   count: Bool,           // print how many words fit, and not the words
+  scores: Bool,          // print each word with its score, as in cat;60
   min_score: Score = 0,  // leave out the words that score less
 }
 
@@ -177,6 +178,7 @@ fn print_matches(path: Path, given: [Text], options: MatchOptions) {
       opened,
       queries,
       options.min_score,
+      options.scores,
       matcher.Limits {},
       print_piece,
     ) catch OutputLost(_) {}

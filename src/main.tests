@@ -309,3 +309,16 @@ test "match leaves out the words under a floor, from counts too" with scenarios 
       == CommandResult { stdout: "c??: 2\n??: 0\n" }
   })
 }
+
+test "match prints the scores, unless it's only counting" with scenarios {
+  with_rated(() => {
+    expect run_command("match rated.xwd --scores --min-score 60 c?? ?ed ??")
+      == CommandResult { stdout: "c??: cat;60 cow;70\n?ed: wed;80\n??:\n" }
+
+    expect run_command("match rated.xwd --scores co? ????")
+      == CommandResult { stdout: "co?: cot;0 cow;70\n????: oboe;48 zinc;100\n" }
+
+    expect run_command("match rated.xwd --scores --count c??")
+      == CommandResult { stdout: "c??: 3\n" }
+  })
+}

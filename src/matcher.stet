@@ -69,6 +69,7 @@ pub inline fn word_lines<E>(
   dictionary: Dictionary,
   queries: [Pattern],
   min_score: Score,
+  with_scores: Bool,
   limits: Limits,
   add: nonblocking fn([u8]) fails E,
 ) {
@@ -78,7 +79,7 @@ pub inline fn word_lines<E>(
     teams = teams_of(batch)
     answers = parallel.map(teams, team => {
       room = if team.size > small_team_size { limits.room / teams.size } else { Size.largest() }
-      sieve_for(team, batch, min_score).answers(dictionary, room)
+      sieve_for(team, batch, min_score).answers(dictionary, room, with_scores)
     }) catch sieves.OutOfRoom(_) {
       batch_size = batch.size.ceil_div(4)
       continue

@@ -38,27 +38,41 @@ fn expect_same_as_scan(
   min_score: Score = 0,
 ) {
   last = samples.last_scores(list)
-  var counts = List<Text>(), lines = List<Text>()
-  for pattern in queries {
-    found = scan(last, pattern, min_score)
-    counts.push("{pattern}: {found.size}\n")
-    lines.push("{pattern}:{found.map(word => " {word}").join("")}\n")
-  }
-
+  found = queries.map(pattern => (pattern, scan(last, pattern, min_score)))
   parsed = queries.map(text => patterns.parse(text) else panic("not a pattern"))
+  counts = found.map(((pattern, words)) => "{pattern}: {words.size}\n")
   expect count_lines(dictionary, parsed, min_score).utf8_lossy() == counts.join("")
-  for limits in [Limits {}, Limits { batch: 1000, room: 3000, piece: 100 }] {
-    expect lines_for(dictionary, parsed, min_score, limits) == lines.join("")
-  }
 
-  for i in 0..min(3, parsed.size) {
-    expect lines_for(dictionary, parsed[i..=i], min_score, Limits {}) == lines[i]
+  for with_scores in [false, true] {
+    lines = found.map(((pattern, words)) => {
+      shown = words.map(word => if with_scores {
+        " {word};{last.get(word) else never}"
+      } else {
+        " {word}"
+      })
+
+      "{pattern}:{shown.join("")}\n"
+    })
+
+    for limits in [Limits {}, Limits { batch: 1000, room: 3000, piece: 100 }] {
+      expect lines_for(dictionary, parsed, min_score, with_scores, limits) == lines.join("")
+    }
+
+    for i in 0..min(3, parsed.size) {
+      expect lines_for(dictionary, parsed[i..=i], min_score, with_scores, Limits {}) == lines[i]
+    }
   }
 }
 
-fn lines_for(dictionary: Dictionary, parsed: [Pattern], min_score: Score, limits: Limits) -> Text {
+fn lines_for(
+  dictionary: Dictionary,
+  parsed: [Pattern],
+  min_score: Score,
+  with_scores: Bool,
+  limits: Limits,
+) -> Text {
   var lines = List<u8>()
-  word_lines(dictionary, parsed, min_score, limits, piece => lines.extend(piece))
+  word_lines(dictionary, parsed, min_score, with_scores, limits, piece => lines.extend(piece))
   lines.utf8_lossy()
 }
 

@@ -63,14 +63,15 @@ pub fn Sieve.of(team: [Pattern], min_score: Score = 0) -> Sieve {
 // Returns how many words fit each pattern.
 pub fn Sieve.counts(self, dictionary: Dictionary) -> List<Size> {
   var counts = List.filled(@clue_starts.size - 1, Size(0))
-  @each_block(dictionary, block => @count_block(block, edit counts))
+  @each_block(dictionary, with_scores: false, block => @count_block(block, edit counts))
   counts
 }
 
 // The words that fit some patterns. Most that fit one also fit others, so each is spelled once, and
 // a pattern has about a byte for each of its own.
 pub type Answers {
-  word_size: Size,  // with the space before it
+  word_size: Size,  // with the space before it, and any score
+  with_scores: Bool,
   words: List<u8> = [],
   trails: List<Trail>,
   memory: Size = 0,
@@ -85,13 +86,22 @@ const page_size = 255
 // A word is copied in one step of this many bytes, so both ends need as many to spare.
 const slack = 16
 
+// A score such as ;60 is padded with zeros to this size, until it's written.
+const score_size = 4
+
 pub type OutOfRoom {}
 
 // Fails if the answers take more than `room` bytes.
-pub fn Sieve.answers(self, dictionary: Dictionary, room: Size) -> Answers {
+pub fn Sieve.answers(
+  self,
+  dictionary: Dictionary,
+  room: Size,
+  with_scores: Bool = false,
+) -> Answers {
   trails = List.filled(@clue_starts.size - 1, Trail {})
-  var answers = Answers { word_size: 1 + @letters.size, trails }
-  @each_block(dictionary, block => {
+  word_size = 1 + @letters.size + if with_scores { score_size } else { 0 }
+  var answers = Answers { word_size, with_scores, trails }
+  @each_block(dictionary, with_scores, block => {
     answers.add(self, block)
     if answers.memory > room { fail OutOfRoom {} }
   })
@@ -100,18 +110,30 @@ pub fn Sieve.answers(self, dictionary: Dictionary, room: Size) -> Answers {
   answers
 }
 
-// Some words, as a walk spells them, and a row for each clue.
+// Some words, as a walk spells them, and a row for each clue. Any scores are in one more plane.
 data Block { planes: [u64], stride: Size, count: Size, rows: [Row] }
 
-inline fn Sieve.each_block<E>(self, dictionary: Dictionary, visit: fn(Block) fails E) {
+inline fn Sieve.each_block<E>(
+  self,
+  dictionary: Dictionary,
+  with_scores: Bool,
+  visit: fn(Block) fails E,
+) {
   // A walk finds fewer long words at a time, and their blocks are smaller too.
   max_found = walks.max_found(@letters.size)
   capacity = min(block_size, max_found)
-  (stride, plane_count) = (capacity + max_found, walks.plane_count(@letters.size))
+  (stride, score_plane) = (capacity + max_found, walks.plane_count(@letters.size))
+  plane_count = score_plane + Int(with_scores)
   var planes = List.filled(plane_count * stride, u64(0)), waiting: Size = 0
   var rows = List.filled(@clues.size, [u64(0); lanes]), walk = Walk()
   walk.run(dictionary, Query.of(@letters, @min_score), found => {
     found.spell(edit planes, waiting, stride)
+    if with_scores {
+      for word in 0..found.count {
+        planes[score_plane * stride + waiting + word] = u64(found.score(dictionary, word))
+      }
+    }
+
     waiting += found.count
     if waiting < capacity { return }
 
@@ -191,13 +213,22 @@ simd fn Answers.add(edit self, sieve: Sieve, block: Block) {
   first_page = @words.size / @word_size / page_size
   var pages = [u8(0); block_size], numbers = [u8(0); block_size]
   var word_count = @words.size / @word_size
+  length = sieve.letters.size
   each_set_bit(wanted, word => {
     (pages[word], numbers[word]) =
       (u8(word_count / page_size - first_page), u8(word_count % page_size + 1))
     word_count += 1
     @words.push(' ')
-    for plane in 0..walks.plane_count(@word_size - 1) {
+    word_end = @words.size + length
+    for plane in 0..walks.plane_count(length) {
       @words.put_le64(block.planes[plane * block.stride + word] + 0x6161_6161_6161_6161)
+    }
+
+    if @with_scores {
+      @words.truncate(word_end)
+      @words.push(';')
+      @words.extend_number(Int(block.planes[walks.plane_count(length) * block.stride + word]), 10)
+      @words.grow_to(word_end + score_size, 0)
     }
 
     @words.truncate(word_count * @word_size)
@@ -249,7 +280,8 @@ pub fn Answers.size_of(self, pattern: Size) -> Size { @trails[pattern].count * @
 
 // Adds each word that fits the pattern, after a space.
 pub simd fn Answers.write(self, pattern: Size, edit out: List<u8>) {
-  var to: Size = out.size
+  start = out.size
+  var to: Size = start
   out.grow_by(@size_of(pattern) + slack, 0)
   edit bytes = out[..]
   size = @word_size
@@ -263,5 +295,17 @@ pub simd fn Answers.write(self, pattern: Size, edit out: List<u8>) {
     page += page_size & -is_turn
   }
 
+  if @with_scores { to = start + drop_zeros(edit bytes[start..to]) }
   out.truncate(to)
+}
+
+// Moves the other bytes to the front, and returns how many there are.
+fn drop_zeros(edit bytes: [u8]) -> Size {
+  var size: Size = 0
+  for at in 0..bytes.size {
+    bytes[size] = bytes[at]
+    size += Int(bytes[at] != 0)
+  }
+
+  size
 }
