@@ -4,6 +4,7 @@ import bitset { BitSet }
 import ./dictionary { Dictionary }
 import ./grids { Grid, Square }
 import ./patterns { Letters, alphabet_size }
+import ./search
 import ./surveys { Limits, Survey, Surveyor }
 
 // The placed words that are the reason for something, numbered from 0 in the order of their
@@ -16,7 +17,11 @@ pub data Candidates {
   blame: Blame,  // why the slot has no other candidates
 }
 
-data Scored { score: F64, start: Size }
+data Ranked { merit: F64, start: Size }
+
+// What a point of a word's score adds to its merit, which is a logarithm. So ten points make up for
+// leaving the crossings a third as much choice.
+const merit_per_point = 3.0.ln() / 10.0
 
 // One of the slots that a square is in, and the square's position there.
 data Seat { slot: Size, position: Size }
@@ -117,11 +122,12 @@ pub fn Board.most_constrained_slot(self) -> Size? {
 }
 
 // Ranks the unused words that fit the slot, and returns up to `limit` of them from the rank
-// `first`. The best leave the crossings the most choice, which is the product of their counts.
+// `first`. The best score well, and leave the crossings the most choice, which is the product of
+// their counts.
 pub fn Board.candidates(self, slot: Size, first: Size, limit: Size) -> Candidates {
   entry = @entries[slot]
   length = entry.links.size
-  var letters = List<u8>(), ranking = List<Scored>(), blame = Blame()
+  var letters = List<u8>(), ranking = List<Ranked>(), blame = Blame()
   for link in entry.links { blame.add_all(@blame_at(@cells[link.square].blame)) }
 
   weights = List.filled_by(
@@ -132,22 +138,28 @@ pub fn Board.candidates(self, slot: Size, first: Size, limit: Size) -> Candidate
     @dictionary,
     words => for word in 0..words.count {
       start = letters.size
-      var score = 0.0
+      var merit = 0.0
       for position in 0..length {
         letter = words.letter(word, position)
-        score += weights[position][letter]
+        merit += weights[position][letter]
         letters.push('a' + letter)
       }
 
       if @placed_words.get(letters[start..]) is some(number) {
         blame.add(number)
-      } else {
-        ranking.push(Scored { score, start })
+        continue
       }
+
+      if @dictionary.has_scores() {
+        score = search.score_of(@dictionary, letters[start..]) else panic("a candidate is listed")
+        merit += merit_per_point * F64(score)
+      }
+
+      ranking.push(Ranked { merit, start })
     },
   )
 
-  ranking.sort_by(word => (-word.score, letters[word.start..][..length]))
+  ranking.sort_by(word => (-word.merit, letters[word.start..][..length]))
   words = ranking[first..].first_items(limit).map(word => copy letters[word.start..][..length])
   Candidates { words, total: ranking.size, blame }
 }

@@ -18,6 +18,17 @@ test "a small grid is filled around the setter's letters" {
   expect fill_text("..t\n...\nw..", square_words) == "cat\nore\nwed\n"
 }
 
+test "of two words that leave the same choice, the one that scores more is tried first" {
+  expect fill_text("c..", ["cat;60", "cot;0", "cow;61"]) == "cow\n"
+  expect fill_text("...\n.##", ["cat;0", "dog;1", "co", "do"]) == "dog\no##\n"
+}
+
+test "ten points make up for leaving a third as much choice" {
+  list: List<Text> = ["cat;50", "ca", "ce", "co", "do"]
+  expect fill_text("...\n.##", list + ["dog;59"]) == "cat\na##\n"
+  expect fill_text("...\n.##", list + ["dog;61"]) == "dog\no##\n"
+}
+
 test "a word is never used twice, even if the setter wrote it twice" {
   expect fill_text("..#..", ["am", "be"]) == "am#be\n"
   expect fill_text("..#..", ["am"]) fails Unfilled.impossible
@@ -63,7 +74,7 @@ fn expect_same_as_plain(text: Str, list: [Text], budget: Size, shortlists: [Size
   dictionary = dictionaries.open(packed(list))
   plain = plain_filler.fill(
     puzzle,
-    Set.of(list).keys().sorted(),
+    samples.last_scores(list),
     budget,
   ) catch plain_filler.OutOfBudget(_) {
     expect fill(puzzle, dictionary, budget) fails Unfilled.out_of_budget
@@ -88,6 +99,13 @@ test "invented words fill a grid as they do in the plain filler" {
   set_time_limit(120s)
   puzzle = each("....\n....\n....\n....", "...#...\n...#...\n.......\n##...##")
   expect_same_as_plain(puzzle, invent.words(4000, 1), 300, [100])
+}
+
+test "and so do words with scores" {
+  set_time_limit(120s)
+  var rng = random.new(1)
+  list = invent.words(4000, 1).map(word => "{word};{rng.below(101)}")
+  expect_same_as_plain("...#...\n...#...\n.......\n##...##", list, 300, [100])
 }
 
 // Which word gets the blame seldom changes the number of tries, so this needs many hard grids.

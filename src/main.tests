@@ -322,3 +322,9 @@ test "match prints the scores, unless it's only counting" with scenarios {
       == CommandResult { stdout: "c??: 3\n" }
   })
 }
+
+test "fill favors the word with the higher score" with scenarios {
+  with_rated(() => {
+    expect run_command("fill rated.xwd -", input: "c..\n") == CommandResult { stdout: "cow\n" }
+  })
+}

@@ -3,6 +3,7 @@
 // tries.
 import ./grids { Grid, Square }
 import ./patterns { Letters }
+import ./scores { Score }
 
 pub data Outcome { squares: List<Square>?, tries: Size }
 
@@ -12,6 +13,7 @@ pub type OutOfBudget {}
 type Blame = Set<Int>
 
 type Board {
+  scores: Frozen<Map<Text, Score>>,
   slots: Frozen<List<List<Size>>>,
   letters: List<Letters>,
   blames: List<Blame>,
@@ -20,10 +22,12 @@ type Board {
   placed: List<(Size, Text)> = [],
 }
 
-// The list has to be sorted, with no repeats.
-pub fn fill(puzzle: Grid, list: [Text], budget: Size) -> Outcome {
+// The words have to be in alphabetical order.
+pub fn fill(puzzle: Grid, scores: Map<Text, Score>, budget: Size) -> Outcome {
+  list = scores.keys()
   slots = puzzle.slots().map(slot => puzzle.indexes(slot))
   var board = Board {
+    scores: Frozen.of(scores),
     slots: Frozen.of(slots),
     letters: puzzle.squares.map(square => match square {
       :block => Letters(0)
@@ -57,7 +61,7 @@ fn Board.search(self, budget: Size, edit outcome: Outcome) -> Blame? {
 
   number = @placed.size
   var blame = @blame(slot)
-  for word in @words[slot].sorted_by(word => -@score(slot, word)) {
+  for word in @words[slot].sorted_by(word => -@merit(slot, word)) {
     if @placed.find_where(placed => placed.1 == word) is some(earlier) {
       blame.add(earlier)
       continue
@@ -96,15 +100,16 @@ fn Board.crossing(self, slot: Size, at: Size) -> (Size, Size)? {
   none
 }
 
-fn Board.score(self, slot: Size, word: Str) -> F64 {
-  var score = 0.0
+fn Board.merit(self, slot: Size, word: Str) -> F64 {
+  var merit = 0.0
   for at, letter in word.bytes {
     if @crossing(slot, at) is some((other, position)) {
-      score += F64(@words[other].count(across => across[position] == letter)).ln()
+      merit += F64(@words[other].count(across => across[position] == letter)).ln()
     }
   }
 
-  score
+  if @scores.all((_, score) => score == 50) { return merit }
+  merit + 3.0.ln() / 10.0 * F64(@scores.get(word) else never)
 }
 
 fn Board.settle(edit self, take pending: List<Size>) -> Blame? {
