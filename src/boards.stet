@@ -4,6 +4,7 @@ import bitset { BitSet }
 import ./dictionary { Dictionary }
 import ./grids { Grid, Square }
 import ./patterns { Letters, alphabet_size }
+import ./scores { Score }
 import ./search
 import ./surveys { Limits, Survey, Surveyor }
 
@@ -64,9 +65,14 @@ pub type Board {
 }
 
 // Returns none if the setter's letters already leave some slot with no candidates.
-pub fn Board.of(puzzle: Grid, dictionary: Dictionary, limits: Limits = Limits {}) -> Board? {
+pub fn Board.of(
+  puzzle: Grid,
+  dictionary: Dictionary,
+  min_score: Score = 0,
+  limits: Limits = Limits {},
+) -> Board? {
   cells = puzzle.squares.map(square => Cell { letters: letters_for(square) })
-  var surveyor = Surveyor(dictionary, limits), entries = List<Entry>()
+  var surveyor = Surveyor(dictionary, limits, min_score), entries = List<Entry>()
   var seats = List<Seat?>.filled(cells.size, none)
   for index, slot in puzzle.slots() {
     squares = puzzle.indexes(slot)
@@ -80,7 +86,13 @@ pub fn Board.of(puzzle: Grid, dictionary: Dictionary, limits: Limits = Limits {}
       links.push(Link { square, crossing: replace(edit seats[square], seat) })
     }
 
-    survey = surveyor.survey(squares.map(square => cells[square].letters))
+    pattern = squares.map(square => cells[square].letters)
+    survey = if puzzle.has_blank(slot) {
+      surveyor.survey(pattern)
+    } else {
+      surveyor.survey_written(pattern)
+    }
+
     if survey.count == 0 { return none }
     entries.push(Entry { links, survey })
   }
@@ -136,6 +148,7 @@ pub fn Board.candidates(self, slot: Size, first: Size, limit: Size) -> Candidate
   )
   entry.survey.with_words(
     @dictionary,
+    @surveyor.min_score,
     words => for word in 0..words.count {
       start = letters.size
       var merit = 0.0

@@ -2,6 +2,7 @@
 import ./boards { Blame, Board, Checkpoint }
 import ./dictionary { Dictionary }
 import ./grids { Grid }
+import ./scores { Score }
 import ./solutions
 import ./surveys { Limits }
 
@@ -22,11 +23,13 @@ data Choice {
   blame: Blame = Blame.new(),  // why no other word will do here
 }
 
-// The budget is how many times a word may be tried in a slot.
+// The budget is how many times a word may be tried in a slot. Only an entry that the setter wrote
+// in full may score less than `min_score`.
 pub fn fill(
   puzzle: Grid,
   dictionary: Dictionary,
   budget: Size,
+  min_score: Score = 0,
   batch_size: Size = default_batch_size,
   limits: Limits = Limits {},
 ) -> Grid {
@@ -34,9 +37,10 @@ pub fn fill(
 
   claim if succeeds {
     solutions.is_finished(result, puzzle, dictionary.automaton())
+      and solutions.reaches(result, puzzle, dictionary, min_score)
   }
 
-  var board = Board.of(puzzle, dictionary, limits) else fail Unfilled.impossible
+  var board = Board.of(puzzle, dictionary, min_score, limits) else fail Unfilled.impossible
   var choices = List<Choice>(), tries_left = budget
   while board.most_constrained_slot() is some(slot) {
     choices.push(Choice { slot, checkpoint: board.checkpoint() })
@@ -45,6 +49,10 @@ pub fn fill(
 
   filled = Grid { width: puzzle.width, squares: board.squares() }
   if not solutions.is_solution(filled, puzzle, dictionary) { panic("the filler broke a rule") }
+  if solutions.weakest_score(filled, puzzle, dictionary) < min_score {
+    panic("the filler chose a word under the floor")
+  }
+
   filled
 }
 

@@ -5,11 +5,13 @@ import ./invent
 import ./plain_filler
 import ./samples { packed }
 
-fn fill_text(puzzle: Str, list: [Text], budget: Size = 1_000_000) -> Text {
+fn fill_text(puzzle: Str, list: [Text], budget: Size = 1_000_000, min_score: Score = 0) -> Text {
   file = packed(list)
 
   // With batches this small, even a short list needs several.
-  fill(grids.parse(puzzle), dictionaries.open(file), budget, batch_size: 2).render().utf8_lossy()
+  fill(grids.parse(puzzle), dictionaries.open(file), budget, min_score, batch_size: 2)
+    .render()
+    .utf8_lossy()
 }
 
 const square_words: List<Text> = ["are", "cat", "cot", "cow", "ore", "ted", "wed"]
@@ -27,6 +29,15 @@ test "ten points make up for leaving a third as much choice" {
   list: List<Text> = ["cat;50", "ca", "ce", "co", "do"]
   expect fill_text("...\n.##", list + ["dog;59"]) == "cat\na##\n"
   expect fill_text("...\n.##", list + ["dog;61"]) == "dog\no##\n"
+}
+
+test "only an entry that's written in full may be under the floor" {
+  list: List<Text> = ["at;0", "an;70", "to;70", "no;70"]
+  expect fill_text("at\n..", list, min_score: 70) == "at\nno\n"
+  expect fill_text("at\n..", list, min_score: 71) fails Unfilled.impossible
+  expect fill_text("at\nno", list, min_score: 100) == "at\nno\n"
+  expect fill_text("a.\nno", list, min_score: 1) fails Unfilled.impossible
+  expect fill_text("ox", list, min_score: 1) fails Unfilled.impossible
 }
 
 test "a word is never used twice, even if the setter wrote it twice" {
@@ -69,29 +80,36 @@ test "the search returns to a word that only spoils a slot from afar" {
 
 // The fill has to be the plain filler's, and take exactly as many tries, whether the candidates are
 // found by walks, by sifting or by both.
-fn expect_same_as_plain(text: Str, list: [Text], budget: Size, shortlists: [Size] = [0, 4, 4096]) {
+fn expect_same_as_plain(
+  text: Str,
+  list: [Text],
+  budget: Size,
+  shortlists: [Size] = [0, 4, 4096],
+  min_score: Score = 0,
+) {
   puzzle = grids.parse(text)
   dictionary = dictionaries.open(packed(list))
   plain = plain_filler.fill(
     puzzle,
     samples.last_scores(list),
     budget,
+    min_score,
   ) catch plain_filler.OutOfBudget(_) {
-    expect fill(puzzle, dictionary, budget) fails Unfilled.out_of_budget
+    expect fill(puzzle, dictionary, budget, min_score) fails Unfilled.out_of_budget
     return
   }
 
   for shortlist in shortlists {
     limits = Limits { shortlist, parallel_size: 0 }
     if plain.squares is some(squares) {
-      expect fill(puzzle, dictionary, plain.tries, 2, limits).squares == squares
+      expect fill(puzzle, dictionary, plain.tries, min_score, 2, limits).squares == squares
     } else {
-      expect fill(puzzle, dictionary, plain.tries, 2, limits) fails Unfilled.impossible
+      expect fill(puzzle, dictionary, plain.tries, min_score, 2, limits) fails Unfilled.impossible
     }
   }
 
   if plain.tries > 0 {
-    expect fill(puzzle, dictionary, plain.tries - 1) fails Unfilled.out_of_budget
+    expect fill(puzzle, dictionary, plain.tries - 1, min_score) fails Unfilled.out_of_budget
   }
 }
 
@@ -105,7 +123,7 @@ test "and so do words with scores" {
   set_time_limit(120s)
   var rng = random.new(1)
   list = invent.words(4000, 1).map(word => "{word};{rng.below(101)}")
-  expect_same_as_plain("...#...\n...#...\n.......\n##...##", list, 300, [100])
+  expect_same_as_plain("...#...\n...#...\n.......\n##...##", list, 300, [100], each(0, 40))
 }
 
 // Which word gets the blame seldom changes the number of tries, so this needs many hard grids.
@@ -202,6 +220,41 @@ test "a grid is filled by the rules, or else trying every letter finds no fill" 
   for at, given in puzzle.bytes {
     expect if given == '.' { filled[at].is_letter() } else { filled[at] == given }
   }
+}
+
+// Either a few scores that often tie, or any.
+fn with_scores(list: [Text], edit rng: random.Rng) -> List<Text> {
+  step = if rng.chance(0.5) { 1 } else { 25 }
+  list.map(word => "{word};{rng.below(100 / step + 1) * step}")
+}
+
+// No word is used twice, so one that's written in full can't be anywhere else.
+fn allowed_words(puzzle: Str, list: [Text], floor: Int) -> Set<List<u8>> {
+  written = runs(puzzle)
+  allowed =
+    samples.last_scores(list).filter((word, score) => score >= floor or written.has(word.bytes))
+  Set.of(allowed.keys().map(word => copy word.bytes))
+}
+
+fn can_fill(puzzle: Str, list: [Text], floor: Int) -> Bool {
+  var text = copy puzzle.bytes
+  has_fill(edit text, allowed_words(puzzle, list, floor))
+}
+
+test "and so it is above a floor" (seed: Int) {
+  set_time_limit(120s)
+  var rng = random.new(seed)
+  list = with_scores(random_list(edit rng), edit rng)
+  (puzzle, min_score) = (random_puzzle(edit rng), Score(rng.below(76)))
+  _ = grids.parse(puzzle) catch :lone_blank(_, _) { return }
+  expect_same_as_plain(puzzle, list, 1000, min_score: min_score)
+
+  filled = fill_text(puzzle, list, min_score: min_score) catch Unfilled.impossible {
+    expect not can_fill(puzzle, list, min_score)
+    return
+  }
+
+  expect not filled.has('.') and full_runs_are_sound(filled, allowed_words(puzzle, list, min_score))
 }
 
 // These grids are too large for the plain version, and need long jumps back. Each is made from a

@@ -252,11 +252,19 @@ pub fn Grid.entries(self) -> List<List<u8>> {
   @slots().map(slot => @entry(slot))
 }
 
-fn Grid.entry(self, slot: Slot) -> List<u8> {
+pub fn Grid.entry(self, slot: Slot) -> List<u8> {
   proved require @has_slot(slot)
   claim result == @word_in(slot)
 
   @indexes(slot).map(at => @squares[at].symbol())
+}
+
+// If it has none, the setter wrote its entry in full.
+pub fn Grid.has_blank(self, slot: Slot) -> Bool {
+  proved require @has_slot(slot)
+  claim result == @word_in(slot).has('.')
+
+  @entry(slot).has('.')
 }
 
 pub fn Grid.render(self) -> List<u8> {

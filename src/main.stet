@@ -47,6 +47,7 @@ data MatchOptions {
 
 data FillOptions {
   budget: Size = 10_000,  // give up after trying this many words
+  min_score: Score = 0,   // choose no word that scores less
 }
 
 Command is cli.Cli
@@ -54,7 +55,7 @@ InventOptions is cli.Cli { seed as "--seed N" }
 PackOptions is cli.Cli { out as "-o --out DICTIONARY" }
 ListOptions is cli.Cli { min_score as "--min-score N" }
 MatchOptions is cli.Cli { count as "-c --count", min_score as "--min-score N" }
-FillOptions is cli.Cli { budget as "--budget N" }
+FillOptions is cli.Cli { budget as "--budget N", min_score as "--min-score N" }
 
 table Exit      | code: u8 {
   impossible    | 1
@@ -196,7 +197,7 @@ fn print_piece(bytes: [u8]) {
 fn print_filled(path: Path, grid_path: Path?, options: FillOptions) {
   opened = dictionary.open(io.read(path))
   puzzle = grids.parse(read_input(grid_path))
-  filled = filler.fill(puzzle, opened, options.budget)
+  filled = filler.fill(puzzle, opened, options.budget, options.min_score)
   io.with_stdout(add => add(filled.render()))
 }
 

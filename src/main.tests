@@ -271,7 +271,7 @@ test "in a file without scores, every word scores 50" with scenarios {
 }
 
 test "a floor is from 0 to 100" with scenarios {
-  command = each("list words.xwd", "match words.xwd")
+  command = each("list words.xwd", "match words.xwd", "fill words.xwd -")
   with_tool(
     () => for floor in ["101", "256", "-1", "5.5", "high"] {
       outcome = run_command("{command} --min-score {floor}", input: "...\n")
@@ -326,5 +326,18 @@ test "match prints the scores, unless it's only counting" with scenarios {
 test "fill favors the word with the higher score" with scenarios {
   with_rated(() => {
     expect run_command("fill rated.xwd -", input: "c..\n") == CommandResult { stdout: "cow\n" }
+  })
+}
+
+test "fill keeps to a floor, apart from what the setter wrote in full" with scenarios {
+  with_rated(() => {
+    expect run_command("fill rated.xwd - --min-score 50", input: "..t\n...\nw..\n")
+      == refusal(1, "this grid can't be filled from these words")
+
+    expect run_command("fill rated.xwd - --min-score 50", input: "..t\n..e\nw.d\n")
+      == CommandResult { stdout: "cat\nore\nwed\n" }
+
+    expect run_command("fill words.xwd - --min-score 50", input: "c..").stdout == "cat\n"
+    expect run_command("fill words.xwd - --min-score 51", input: "c..").exit_code == 1
   })
 }

@@ -23,8 +23,7 @@ type Board {
 }
 
 // The words have to be in alphabetical order.
-pub fn fill(puzzle: Grid, scores: Map<Text, Score>, budget: Size) -> Outcome {
-  list = scores.keys()
+pub fn fill(puzzle: Grid, scores: Map<Text, Score>, budget: Size, min_score: Score) -> Outcome {
   slots = puzzle.slots().map(slot => puzzle.indexes(slot))
   var board = Board {
     scores: Frozen.of(scores),
@@ -35,7 +34,10 @@ pub fn fill(puzzle: Grid, scores: Map<Text, Score>, budget: Size) -> Outcome {
       :letter(letter) => patterns.only(letter)
     }),
     blames: List.filled(puzzle.squares.size, Set()),
-    words: slots.map(slot => Frozen.of(list.filter(word => word.size == slot.size))),
+    words: slots.map(slot => {
+      floor: Score = if slot.any(at => puzzle.squares[at] is :blank) { min_score } else { 0 }
+      Frozen.of(scores.filter((word, score) => word.size == slot.size and score >= floor).keys())
+    }),
   }
 
   var outcome = Outcome { squares: none, tries: 0 }

@@ -3,6 +3,7 @@
 import ./automata { Automaton }
 import ./dictionary { Dictionary }
 import ./grids { Grid, Slot, Square, are_different }
+import ./scores { Score }
 import ./search
 
 pub fn is_solution(filled: Grid, puzzle: Grid, dictionary: Dictionary) -> Bool {
@@ -92,4 +93,30 @@ fn is_listed(word: [u8], dictionary: Dictionary) -> Bool {
   claim terminates
 
   search.score_of(dictionary, word) is not none
+}
+
+// Returns the lowest score among the entries that the setter didn't write in full, or 100 if there
+// are none.
+pub fn weakest_score(filled: Grid, puzzle: Grid, dictionary: Dictionary) -> Score {
+  proved require is_finished(filled, puzzle, dictionary.automaton())
+  claim reaches(filled, puzzle, dictionary, result)
+  claim result == 100 or not reaches(filled, puzzle, dictionary, result + 1)
+
+  var weakest: Score = scores.highest
+  for slot in filled.slots() {
+    if puzzle.has_blank(slot) {
+      weakest = min(weakest, search.score_of(dictionary, filled.entry(slot)) else never)
+    }
+  }
+
+  weakest
+}
+
+// No word under the floor was chosen.
+pub spec fn reaches(filled: Grid, puzzle: Grid, dictionary: Dictionary, floor: Int) -> Bool {
+  every slot: Slot {
+    if filled.has_slot(slot) and puzzle.word_in(slot).has('.') {
+      dictionary.score(filled.word_in(slot)) >= floor
+    }
+  }
 }

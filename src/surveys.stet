@@ -1,7 +1,8 @@
-// Sums up the words that fit a slot's pattern. They're found by walking the dictionary, and aren't
-// kept unless they're few.
+// Sums up the words that fit a slot's pattern and score enough. They're found by walking the
+// dictionary, and aren't kept unless they're few.
 import ./dictionary { Dictionary }
 import ./patterns { Letters, alphabet_size }
+import ./scores { Score }
 import ./shortlists { Shortlist, Sifter }
 import ./walks { Query, Walk }
 
@@ -47,12 +48,17 @@ pub fn Survey.uses_at(self, position: Size) -> Uses {
   }
 }
 
-// Visits a list of the words, in no particular order.
-pub inline fn Survey.with_words(self, dictionary: Dictionary, visit: fn(Shortlist)) {
+// Visits a list of the words, in no particular order. `min_score` has to be the surveyor's.
+pub inline fn Survey.with_words(
+  self,
+  dictionary: Dictionary,
+  min_score: Score,
+  visit: fn(Shortlist),
+) {
   if @detail is :few(words) { return visit(words) }
 
   var part = Part {}
-  part.run(dictionary, Query.of(@letters, 0), Plan { keeps: @count, tallies: false })
+  part.run(dictionary, Query.of(@letters, min_score), Plan { keeps: @count, tallies: false })
   visit(Shortlist.of([part.words[..]], @letters.size))
 }
 
@@ -108,6 +114,7 @@ const max_unremembered = 200
 
 pub type Surveyor {
   dictionary: read Dictionary,
+  pub readonly min_score: Score,
   limits: Limits,
   walked: Memory = Memory {},  // These cost far more, so the sifted ones mustn't push them out.
   sifted: Memory = Memory {},
@@ -115,22 +122,29 @@ pub type Surveyor {
   sifter: Sifter = Sifter {},
 }
 
-pub fn Surveyor.new(dictionary: Dictionary, limits: Limits) -> Surveyor {
-  Surveyor { dictionary, limits }
+pub fn Surveyor.new(dictionary: Dictionary, limits: Limits, min_score: Score = 0) -> Surveyor {
+  Surveyor { dictionary, min_score, limits }
 }
 
 pub fn Surveyor.survey(edit self, pattern: [Letters]) -> Frozen<Survey> {
-  (dictionary, limits) = (@dictionary, @limits)
+  (dictionary, limits, min_score) = (@dictionary, @limits, @min_score)
   edit parts = @parts[..]
   @walked.recall(pattern, limits.memory, () => {
     plan = Plan { keeps: limits.shortlist, tallies: true }
-    walk(dictionary, Query.of(pattern, 0), plan, [], limits, edit parts)
+    walk(dictionary, Query.of(pattern, min_score), plan, [], limits, edit parts)
   })
+}
+
+// Surveys a word that the setter wrote in full, whatever it scores. The word is always kept, and
+// its survey is never remembered, so it's never walked for again or given to another slot.
+pub fn Surveyor.survey_written(edit self, pattern: [Letters]) -> Frozen<Survey> {
+  plan = Plan { keeps: 1, tallies: false }
+  Frozen.of(walk(@dictionary, Query.of(pattern, 0), plan, [], @limits, edit @parts))
 }
 
 // Returns the survey for a pattern that allows only some of an earlier survey's letters.
 pub fn Surveyor.narrow(edit self, wider: Survey, pattern: [Letters]) -> Frozen<Survey> {
-  (dictionary, limits) = (@dictionary, @limits)
+  (dictionary, limits, min_score) = (@dictionary, @limits, @min_score)
   match wider.detail {
     :few(words) => {
       edit sifter = @sifter
@@ -151,7 +165,7 @@ pub fn Surveyor.narrow(edit self, wider: Survey, pattern: [Letters]) -> Frozen<S
       @walked.recall(
         pattern,
         limits.memory,
-        () => walk_again(dictionary, wider, uses, pattern, limits, edit parts),
+        () => walk_again(dictionary, wider, uses, pattern, min_score, limits, edit parts),
       )
     }
   }
@@ -191,6 +205,7 @@ fn walk_again(
   wider: Survey,
   uses: [Uses],
   pattern: [Letters],
+  min_score: Score,
   limits: Limits,
   edit parts: [Part],
 ) -> Survey {
@@ -205,13 +220,13 @@ fn walk_again(
       tallies: at_most > limits.shortlist,
     }
 
-    return walk(dictionary, Query.of(pattern, 0), plan, uses, limits, edit parts)
+    return walk(dictionary, Query.of(pattern, min_score), plan, uses, limits, edit parts)
   }
 
   // Most of the words still fit, so it's quicker to find the others.
   lost = walk(
     dictionary,
-    Query { letters: wider.letters, marked: dropped, min_score: 0 },
+    Query { letters: wider.letters, marked: dropped, min_score },
     Plan { keeps: 0, tallies: true },
     uses,
     limits,

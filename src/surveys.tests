@@ -37,6 +37,7 @@ test "the surveys that are remembered stay within their room" {
 fn expect_same_as_scan(
   survey: Survey,
   dictionary: Dictionary,
+  min_score: Score,
   list: [List<u8>],
   pattern: [Letters],
 ) {
@@ -55,7 +56,7 @@ fn expect_same_as_scan(
     expect survey.uses_at(at) == uses and survey.letters[at] == letters
   }
 
-  survey.with_words(dictionary, words => {
+  survey.with_words(dictionary, min_score, words => {
     found =
       List.filled_by(words.count, i => List.filled_by(pattern.size, at => words.letter(i, at)))
     expect found.sorted() == fitting
@@ -69,6 +70,7 @@ fn narrow_to_nothing(
   letter_count: Size,
   word_count: Size,
   limits: Limits,
+  min_score: Score = 0,
 ) {
   var rng = random.new(seed)
   var list = List.filled_by(word_count, _ => {
@@ -77,12 +79,19 @@ fn narrow_to_nothing(
 
   list.sort()
   list.dedup()
-  dictionary =
-    dictionaries.open(packed(list.map(word => word.map(letter => 'a' + letter).utf8_lossy())))
-  var surveyor = Surveyor(dictionary, limits), pattern = List.filled(length, patterns.any_letter)
+  weak = Set.of(list.filter(_ => min_score > 0 and rng.chance(0.3)))
+  lines = list.map(word => {
+    text = word.map(letter => 'a' + letter).utf8_lossy()
+    if weak.has(word) { "{text};{min_score - 1}" } else { text }
+  })
+
+  list.retain(word => not weak.has(word))
+  dictionary = dictionaries.open(packed(lines))
+  var surveyor = Surveyor(dictionary, limits, min_score)
+  var pattern = List.filled(length, patterns.any_letter)
   var survey = surveyor.survey(pattern)
   loop {
-    expect_same_as_scan(survey, dictionary, list, pattern)
+    expect_same_as_scan(survey, dictionary, min_score, list, pattern)
     if survey.count == 0 { return }
 
     pattern = copy survey.letters
@@ -105,4 +114,9 @@ test "and so it is among enough words to fill a walk's levels" {
   set_time_limit(120s)
   limits = Limits { shortlist: 600, parallel_size: each(0, 1 << 20) }
   narrow_to_nothing(each(1, 2), each(4, 9), 14, 4000, limits)
+}
+
+test "and with some words under a floor" (seed: Int, length: u8, letters: u8, shortlist: u8) {
+  limits = Limits { shortlist: shortlist % 40, parallel_size: 0 }
+  narrow_to_nothing(seed, 1 + length % 19, 1 + letters % 8, 100, limits, min_score: 50)
 }
