@@ -40,8 +40,48 @@ pub fn fill(
       and solutions.reaches(result, puzzle, dictionary, min_score)
   }
 
+  var tries_left = budget
+  search(puzzle, dictionary, edit tries_left, min_score, batch_size, limits)
+}
+
+// If it isn't known to be the best possible, the budget ran out.
+pub data Best { grid: Grid, weakest: Score, is_best_possible: Bool }
+
+// Fills the grid as `fill` does, and then again and again with a floor just above the weakest score
+// so far. A bolder floor could use up the whole budget, and leave nothing to show for it.
+pub fn fill_best(puzzle: Grid, dictionary: Dictionary, budget: Size, min_score: Score = 0) -> Best {
+  claim if succeeds {
+    solutions.is_finished(result.grid, puzzle, dictionary.automaton())
+      and result.weakest >= min_score
+      and solutions.is_weakest(result.grid, puzzle, dictionary, result.weakest)
+  }
+
+  var tries_left = budget
+  var grid = search(puzzle, dictionary, edit tries_left, min_score)
+  loop {
+    weakest = solutions.weakest_score(grid, puzzle, dictionary)
+    floor = Score.of(weakest + 1) else return Best { grid, weakest, is_best_possible: true }
+    grid = search(puzzle, dictionary, edit tries_left, floor) catch reason {
+      return Best { grid, weakest, is_best_possible: reason is :impossible }
+    }
+  }
+}
+
+fn search(
+  puzzle: Grid,
+  dictionary: Dictionary,
+  edit tries_left: Size,
+  min_score: Score,
+  batch_size: Size = default_batch_size,
+  limits: Limits = Limits {},
+) -> Grid {
+  claim if succeeds {
+    solutions.is_finished(result, puzzle, dictionary.automaton())
+      and solutions.reaches(result, puzzle, dictionary, min_score)
+  }
+
   var board = Board.of(puzzle, dictionary, min_score, limits) else fail Unfilled.impossible
-  var choices = List<Choice>(), tries_left = budget
+  var choices = List<Choice>()
   while board.most_constrained_slot() is some(slot) {
     choices.push(Choice { slot, checkpoint: board.checkpoint() })
     place_next_word(edit board, edit choices, edit tries_left, batch_size)

@@ -257,6 +257,45 @@ test "and so it is above a floor" (seed: Int) {
   expect not filled.has('.') and full_runs_are_sound(filled, allowed_words(puzzle, list, min_score))
 }
 
+test "a fill is only called the best if trying every letter finds no better" (seed: Int) {
+  set_time_limit(120s)
+  var rng = random.new(seed)
+  list = with_scores(random_list(edit rng), edit rng)
+  (text, min_score) = (random_puzzle(edit rng), Score(rng.below(2) * rng.below(40)))
+  puzzle = grids.parse(text) catch :lone_blank(_, _) { return }
+  dictionary = dictionaries.open(packed(list))
+  for budget in [rng.below(30), 1_000_000] {
+    first = fill(puzzle, dictionary, budget, min_score) catch reason {
+      _ = fill_best(puzzle, dictionary, budget, min_score) catch same {
+        expect same == reason
+        continue
+      }
+
+      panic("only --best found a fill")
+    }
+
+    best = fill_best(puzzle, dictionary, budget, min_score)
+    reaches_own = full_runs_are_sound(best.grid.render(), allowed_words(text, list, best.weakest))
+    expect reaches_own and best.weakest >= min_score
+    expect best.is_best_possible or budget < 30
+    if best.weakest == 100 { continue }
+
+    stronger = allowed_words(text, list, best.weakest + 1)
+    for grid in [first, best.grid] { expect not full_runs_are_sound(grid.render(), stronger) }
+    if best.is_best_possible { expect not can_fill(text, list, best.weakest + 1) }
+  }
+}
+
+test "one budget covers every search for the best fill" {
+  dictionary = dictionaries.open(packed(["zinc;100", "za;30", "oboe;48", "ox;47"]))
+  puzzle = grids.parse("....\n.###")
+  expect fill_best(puzzle, dictionary, 1) fails Unfilled.out_of_budget
+  expect fill_best(puzzle, dictionary, each(2, 3))
+    == Best { grid: grids.parse("zinc\na###"), weakest: 30, is_best_possible: false }
+  expect fill_best(puzzle, dictionary, 4)
+    == Best { grid: grids.parse("oboe\nx###"), weakest: 47, is_best_possible: true }
+}
+
 // These grids are too large for the plain version, and need long jumps back. Each is made from a
 // fill, and its list has that fill's words among enough others to lead the search astray.
 test "a grid that has a fill is never called impossible" (seed: Int) {

@@ -48,6 +48,7 @@ data MatchOptions {
 data FillOptions {
   budget: Size = 10_000,  // give up after trying this many words
   min_score: Score = 0,   // choose no word that scores less
+  best: Bool,             // make the weakest score as high as the budget allows
 }
 
 Command is cli.Cli
@@ -197,9 +198,22 @@ fn print_piece(bytes: [u8]) {
 fn print_filled(path: Path, grid_path: Path?, options: FillOptions) {
   opened = dictionary.open(io.read(path))
   puzzle = grids.parse(read_input(grid_path))
-  filled = filler.fill(puzzle, opened, options.budget, options.min_score)
-  io.with_stdout(add => add(filled.render()))
+  if not options.best {
+    return print_grid(filler.fill(puzzle, opened, options.budget, options.min_score))
+  }
+
+  best = filler.fill_best(puzzle, opened, options.budget, options.min_score)
+  print_grid(best.grid)
+  verdict = if best.is_best_possible {
+    "which is the best possible"
+  } else {
+    "and the budget ran out, though a better fill may exist"
+  }
+
+  io.print_error("the weakest score is {best.weakest}, {verdict}")
 }
+
+fn print_grid(filled: grids.Grid) { io.with_stdout(add => add(filled.render())) }
 
 fn run(command: Command) {
   match command {

@@ -341,3 +341,29 @@ test "fill keeps to a floor, apart from what the setter wrote in full" with scen
     expect run_command("fill words.xwd - --min-score 51", input: "c..").exit_code == 1
   })
 }
+
+test "fill --best gives the weakest score, and says whether any could be higher" with scenarios {
+  with_rated(() => {
+    expect run_command("fill rated.xwd - --best", input: "....\n.###\n") == CommandResult {
+      stdout: "oboe\nx###\n",
+      stderr: "the weakest score is 47, which is the best possible\n",
+    }
+
+    expect run_command("fill rated.xwd - --best --budget 2", input: "....\n.###\n")
+      == CommandResult {
+        stdout: "zinc\na###\n",
+        stderr: "the weakest score is 30, and the budget ran out, though a better fill may exist\n",
+      }
+
+    expect run_command("fill rated.xwd - --best", input: "cot\n") == CommandResult {
+      stdout: "cot\n",
+      stderr: "the weakest score is 100, which is the best possible\n",
+    }
+
+    expect run_command("fill rated.xwd - --best --min-score 48", input: "....\n.###\n")
+      == refusal(1, "this grid can't be filled from these words")
+
+    expect run_command("fill rated.xwd - --best --budget 1", input: "....\n.###\n")
+      == refusal(3, "the search budget ran out, though a fill may exist (see --budget)")
+  })
+}

@@ -99,8 +99,7 @@ fn is_listed(word: [u8], dictionary: Dictionary) -> Bool {
 // are none.
 pub fn weakest_score(filled: Grid, puzzle: Grid, dictionary: Dictionary) -> Score {
   proved require is_finished(filled, puzzle, dictionary.automaton())
-  claim reaches(filled, puzzle, dictionary, result)
-  claim result == 100 or not reaches(filled, puzzle, dictionary, result + 1)
+  claim is_weakest(filled, puzzle, dictionary, result)
 
   var weakest: Score = scores.highest
   for slot in filled.slots() {
@@ -110,6 +109,11 @@ pub fn weakest_score(filled: Grid, puzzle: Grid, dictionary: Dictionary) -> Scor
   }
 
   weakest
+}
+
+pub spec fn is_weakest(filled: Grid, puzzle: Grid, dictionary: Dictionary, score: Int) -> Bool {
+  reaches(filled, puzzle, dictionary, score)
+    and (score == 100 or not reaches(filled, puzzle, dictionary, score + 1))
 }
 
 // No word under the floor was chosen.
