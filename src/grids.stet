@@ -259,6 +259,23 @@ pub fn Grid.entry(self, slot: Slot) -> List<u8> {
   @indexes(slot).map(at => @squares[at].symbol())
 }
 
+pub data Numbered { number: Size, direction: Direction, word: List<u8> }
+
+// Each square that starts a slot takes the next number, in reading order. The across entries come
+// first, and then the down ones, each by number.
+pub fn Grid.numbered_entries(self) -> List<Numbered> {
+  slots = @slots()
+  var numbered = List<Numbered>(), number: Size = 0, latest_start = -1
+  for slot in slots.sorted_by(own => @indexes(own)[0]) {
+    start = @indexes(slot)[0]
+    if replace(edit latest_start, start) != start { number += 1 }
+    numbered.push(Numbered { number, direction: slot.direction, word: @entry(slot) })
+  }
+
+  numbered.sort_by(entry => entry.direction is :down)
+  numbered
+}
+
 // If it has none, the setter wrote its entry in full.
 pub fn Grid.has_blank(self, slot: Slot) -> Bool {
   proved require @has_slot(slot)

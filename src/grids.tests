@@ -45,3 +45,11 @@ test "any text is read or refused" (text: List<u8>) {
   grid = parse(text) catch _ { return }
   expect parse(grid.render()) == grid
 }
+
+test "entries are numbered in reading order, with the across ones first" {
+  entries = parse("x#a#\n#bcd\nef#g\nh#ij").numbered_entries()
+  expect entries.map(own => "{own.number} {own.direction.name} {own.word.utf8_lossy()}") == [
+    "2 across bcd", "4 across ef", "5 across ij", "1 down ac", "2 down bf", "3 down dgj",
+    "4 down eh",
+  ]
+}

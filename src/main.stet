@@ -49,6 +49,7 @@ data FillOptions {
   budget: Size = 10_000,  // give up after trying this many words
   min_score: Score = 0,   // choose no word that scores less
   best: Bool,             // make the weakest score as high as the budget allows
+  scores: Bool,           // follow the grid with its entries and their scores
 }
 
 Command is cli.Cli
@@ -199,11 +200,12 @@ fn print_filled(path: Path, grid_path: Path?, options: FillOptions) {
   opened = dictionary.open(io.read(path))
   puzzle = grids.parse(read_input(grid_path))
   if not options.best {
-    return print_grid(filler.fill(puzzle, opened, options.budget, options.min_score))
+    filled = filler.fill(puzzle, opened, options.budget, options.min_score)
+    return print_grid(filled, opened, options.scores)
   }
 
   best = filler.fill_best(puzzle, opened, options.budget, options.min_score)
-  print_grid(best.grid)
+  print_grid(best.grid, opened, options.scores)
   verdict = if best.is_best_possible {
     "which is the best possible"
   } else {
@@ -213,7 +215,18 @@ fn print_filled(path: Path, grid_path: Path?, options: FillOptions) {
   io.print_error("the weakest score is {best.weakest}, {verdict}")
 }
 
-fn print_grid(filled: grids.Grid) { io.with_stdout(add => add(filled.render())) }
+fn print_grid(filled: grids.Grid, opened: Dictionary, with_scores: Bool) {
+  io.with_stdout(add => {
+    add(filled.render())
+    if not with_scores { return }
+
+    add("\n")
+    for entry in filled.numbered_entries() {
+      score = search.score_of(opened, entry.word) else panic("a finished grid's words are listed")
+      add("{entry.number} {entry.direction.name} {entry.word.utf8_lossy()};{score}\n")
+    }
+  })
+}
 
 fn run(command: Command) {
   match command {

@@ -367,3 +367,19 @@ test "fill --best gives the weakest score, and says whether any could be higher"
       == refusal(3, "the search budget ran out, though a fill may exist (see --budget)")
   })
 }
+
+test "fill --scores follows the grid with its entries" with scenarios {
+  with_rated(() => {
+    entries = "1 across cat;60\n4 across ore;55\n5 across wed;80\n"
+      + "1 down cow;70\n2 down are;50\n3 down ted;45\n"
+    expect run_command("fill rated.xwd - --min-score 50 --scores", input: "..t\n..e\nw.d\n")
+      == CommandResult { stdout: "cat\nore\nwed\n\n{entries}" }
+
+    expect run_command("fill rated.xwd - --best --min-score 1 --scores", input: "....\n.###").stdout
+      == "oboe\nx###\n\n1 across oboe;48\n1 down ox;47\n"
+
+    expect run_command("fill words.xwd - --scores", input: "c..").stdout
+      == "cat\n\n1 across cat;50\n"
+    expect run_command("fill words.xwd - --scores", input: "a#").stdout == "a#\n\n"
+  })
+}
