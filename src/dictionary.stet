@@ -59,8 +59,9 @@ pub inline fn Dictionary.later_words(self, at: Size) -> u32 {
   proved require @has_scores(), @automaton().starts_arc(at)
   claim result == numbering.later_words(@automaton(), at)
 
+  proof numbering.words_add_up(@automaton(), at)
   step = @step_at(at)
-  @counts[step.next] * u32(not step.is_last)
+  @counts[if step.is_last { @end } else { step.next }]
 }
 
 // How many words go on from this arc's target.
@@ -68,6 +69,7 @@ pub inline fn Dictionary.longer_words(self, at: Size) -> u32 {
   proved require @has_scores(), @automaton().starts_arc(at)
   claim result == @automaton().words_from(@automaton().target(at))
 
+  proof numbering.words_add_up(@automaton(), at)
   @counts[@step_at(at).target]
 }
 

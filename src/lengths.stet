@@ -94,3 +94,13 @@ pub proof fn tells_of_a_word(automaton: Automaton, at: Int, letters: Size) {
 
   unfold from_arc(automaton, automaton.target(at))
 }
+
+// Every arc leads to a word of some length, so the hints also show where the arcs start.
+pub proof fn arc_has_a_length(automaton: Automaton, at: Int) {
+  require automaton.is_sound(automaton.words_from(0)), automaton.starts_arc(at)
+  decreases automaton.end - at
+  claim through_arc(automaton, at) != 0 and hint(automaton, at) != 0
+
+  if automaton.target(at) < automaton.end { arc_has_a_length(automaton, automaton.target(at)) }
+  unfold from_arc(automaton, automaton.target(at))
+}

@@ -16,8 +16,15 @@ pub fn count_words(automaton: Automaton, hints: [u8]) -> List<u32> {
 
   var counts = List.filled(automaton.end + 1, u32(0))
   for at in reverse 0..automaton.end {
+    invariant counts.size == automaton.end + 1
+    invariant every i, count in counts {
+      count == if i >= at and automaton.starts_arc(i) { automaton.words_from(i) } else { 0 }
+    }
+
+    proof if automaton.starts_arc(at) { lengths.arc_has_a_length(automaton, at) }
     if hints[at] == 0 { continue }
 
+    proof words_add_up(automaton, at)
     step = automaton.step_at(at)
     later = if step.is_last { u32(0) } else { counts[step.next] }
     counts[at] = u32(step.ends_word) + counts[step.target] + later
@@ -78,4 +85,33 @@ pub spec fn arc_for(automaton: Automaton, at: Int, letter: Int) -> Int {
   if at >= automaton.end { return automaton.end }
   if 'a' + automaton.letter(at) == letter { return at }
   if automaton.is_last(at) { automaton.end } else { arc_for(automaton, automaton.next(at), letter) }
+}
+
+pub proof fn words_add_up(automaton: Automaton, at: Int) {
+  require automaton.is_sound(automaton.words_from(0)), automaton.starts_arc(at)
+
+  spec target = automaton.target(at)
+  claim automaton.words_from(at)
+    == Int(automaton.ends_word(at)) + automaton.words_from(target) + later_words(automaton, at)
+  claim automaton.words_from(at) <= automaton.words_from(0)
+  claim automaton.is_last(at) or automaton.starts_arc(automaton.next(at))
+  claim target > at and automaton.starts_state(target)
+  claim automaton.starts_arc(target) or automaton.words_from(target) == 0
+
+  automata.no_arc_has_more_words(automaton, automaton.words_from(0), at)
+  automata.arcs_adjoin(automaton, at)
+  unfold automaton.words_from(at)
+  unfold automaton.words_from(target)
+}
+
+pub proof fn path_goes_on(automaton: Automaton, prefix: [u8], letter: u8) {
+  spec at = arc_for(automaton, state_after(automaton, prefix), letter)
+  claim last_arc(automaton, prefix + [letter]) == at
+  claim state_after(automaton, prefix + [letter]) == automaton.target(at)
+  claim words_beyond(automaton, prefix + [letter])
+    == words_beyond(automaton, prefix) + later_words(automaton, at)
+
+  prove (prefix + [letter])[..prefix.size] == prefix
+  unfold state_after(automaton, prefix + [letter])
+  unfold words_beyond(automaton, prefix + [letter])
 }

@@ -2,6 +2,7 @@
 // nothing here recurses.
 import ./automata { Automaton }
 import ./dictionary { Dictionary }
+import ./numbering
 import ./scores { Score }
 
 // An arc that's still to be tried, and how many letters come before it.
@@ -35,7 +36,17 @@ pub fn score_of(dictionary: Dictionary, word: [u8]) -> Score? {
   (automaton, has_scores) = (dictionary.automaton(), dictionary.has_scores())
   var state: Size = 0, number = Int(dictionary.word_count) - 1
   for i, letter in word {
+    invariant automaton.starts_state(state) and state == numbering.state_after(automaton, word[..i])
+    invariant automaton.has_word(word) == automaton.has_word_from(state, word[i..])
+    invariant if has_scores {
+      number == dictionary.word_count - 1 - numbering.words_beyond(automaton, word[..i])
+        and number + 1 >= automaton.words_from(state)
+    }
+
     at = try find_arc(automaton, state, letter)
+    proof numbering.words_add_up(automaton, at)
+    proof numbering.path_goes_on(automaton, word[..i], letter)
+    prove word[..i + 1] == word[..i] + [letter]
     step = automaton.step_at(at)
     if has_scores { number -= dictionary.later_words(at) }
     if i + 1 == word.size {
@@ -54,7 +65,10 @@ pub fn score_of(dictionary: Dictionary, word: [u8]) -> Score? {
 fn find_arc(automaton: Automaton, state: Size, letter: u8) -> Size? {
   proved require automaton.is_sound(automaton.words_from(0)), automaton.starts_state(state)
   claim if result is some(at) {
-    automaton.starts_arc(at) and 'a' + automaton.letter(at) == letter
+    automaton.starts_arc(at)
+      and 'a' + automaton.letter(at) == letter
+      and at == numbering.arc_for(automaton, state, letter)
+      and automaton.words_from(at) <= automaton.words_from(state)
   }
 
   claim every word: List<u8> {
@@ -72,8 +86,13 @@ fn find_arc(automaton: Automaton, state: Size, letter: u8) -> Size? {
       }
     }
 
+    invariant numbering.arc_for(automaton, at, letter)
+      == numbering.arc_for(automaton, state, letter)
+    invariant automaton.words_from(at) <= automaton.words_from(state)
     decreases automaton.end - at
 
+    proof numbering.words_add_up(automaton, at)
+    proof unfold numbering.arc_for(automaton, at, letter)
     step = automaton.step_at(at)
     proof automata.one_arc_per_letter(automaton, at)
     if 'a' + step.letter == letter { return at }
