@@ -115,3 +115,51 @@ pub proof fn path_goes_on(automaton: Automaton, prefix: [u8], letter: u8) {
   unfold state_after(automaton, prefix + [letter])
   unfold words_beyond(automaton, prefix + [letter])
 }
+
+// The arc is one of the state's.
+pub spec fn is_in_state(automaton: Automaton, state: Int, at: Int) -> Bool {
+  opaque
+
+  claim result or state != at
+
+  every letter in 'a' + automaton.letter(at)..256 {
+    arc_for(automaton, state, letter) == arc_for(automaton, at, letter)
+  }
+}
+
+pub proof fn next_is_in_state(automaton: Automaton, state: Int, at: Int) {
+  require automaton.is_sound(automaton.words_from(0)), automaton.starts_arc(at)
+  require is_in_state(automaton, state, at), not automaton.is_last(at)
+  claim is_in_state(automaton, state, automaton.next(at))
+
+  automata.arcs_adjoin(automaton, at)
+  prove automaton.letter(at) < automaton.letter(automaton.next(at))
+  unfold is_in_state(automaton, state, at)
+  unfold is_in_state(automaton, state, automaton.next(at))
+  prove every letter in 'a' + automaton.letter(at) + 1..256 {
+    arc_for(automaton, at, letter) == arc_for(automaton, automaton.next(at), letter)
+  } by {
+    unfold arc_for(automaton, at, letter)
+  }
+}
+
+pub spec fn ends_with_arc(automaton: Automaton, prefix: [u8], at: Int) -> Bool {
+  opaque
+
+  claim if result { automaton.starts_arc(at) and prefix.size > 0 }
+
+  automaton.starts_arc(at) and last_arc(automaton, prefix) == at
+}
+
+pub proof fn arc_is_taken(automaton: Automaton, prefix: [u8], at: Int) {
+  require automaton.starts_arc(at), is_in_state(automaton, state_after(automaton, prefix), at)
+
+  spec letter = u8('a' + automaton.letter(at))
+  claim ends_with_arc(automaton, prefix + [letter], at)
+  claim state_after(automaton, prefix + [letter]) == automaton.target(at)
+
+  unfold is_in_state(automaton, state_after(automaton, prefix), at)
+  unfold arc_for(automaton, at, letter)
+  path_goes_on(automaton, prefix, letter)
+  unfold ends_with_arc(automaton, prefix + [letter], at)
+}

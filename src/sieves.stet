@@ -130,7 +130,7 @@ inline fn Sieve.each_block<E>(
     found.spell(edit planes, waiting, stride)
     if with_scores {
       for word in 0..found.count {
-        planes[score_plane * stride + waiting + word] = u64(found.score(dictionary, word))
+        planes[score_plane * stride + waiting + word] = u64(found.score(word))
       }
     }
 

@@ -4,13 +4,14 @@
 // targets are worked out together, and then each of those states is read in one step, as a vector.
 // Once the next level is full, it's followed to the end before this one goes on. So the walk takes
 // little memory, and finds the words in alphabetical order.
-part proofs/states, proofs/matches, proofs/levels, proofs/spelling
+part proofs/states, proofs/matches, proofs/levels, proofs/spelling, proofs/floors
 
 import masks
 import ./arcs
 import ./automata { Automaton }
 import ./dictionary { Dictionary, window }
 import ./lengths
+import ./numbering
 import ./patterns { Letters, alphabet_size }
 import ./scores { Score }
 
@@ -46,8 +47,19 @@ spec fn Query.has_mark(self, prefix: [u8]) -> Bool {
   any i, letter in prefix { has_bit32(@marked.get(i) else 0, Int(letter) - 'a') }
 }
 
-// These are just the automaton's words that fit, each once and in alphabetical order.
-pub spec fn Query.has_answer(self, automaton: Automaton, words: [List<u8>]) -> Bool {
+// These are just the dictionary's words that fit and score enough, each once and in alphabetical
+// order.
+pub spec fn Query.has_answer(self, dictionary: Dictionary, words: [List<u8>]) -> Bool {
+  (every word: List<u8> {
+    words.has(word)
+      == (dictionary.automaton().has_word(word)
+        and @fits(word)
+        and dictionary.score(word) >= @min_score)
+  }) and are_in_order(words)
+}
+
+// The same, whatever they score.
+pub spec fn Query.has_matches(self, automaton: Automaton, words: [List<u8>]) -> Bool {
   (every word: List<u8> {
     words.has(word) == (automaton.has_word(word) and @fits(word))
   }) and are_in_order(words)
@@ -103,11 +115,23 @@ pub type Walk {
 pub fn Walk.new() -> Walk { Walk {} }
 
 // Some of the words that were found, as the last level's arcs.
-pub type Found { bytes: [u8], nodes: [u64], levels: [Level], pub readonly count: Size }
+pub type Found {
+  dictionary: read Dictionary,
+  bytes: [u8],
+  nodes: [u64],
+  levels: [Level],
+  pub readonly count: Size,
+}
 
 inline fn Found.of(dictionary: Dictionary, nodes: [u64], levels: [Level]) -> Found {
   last = levels[levels.size - 1]
-  Found { bytes: dictionary.bytes(), nodes, levels: levels[1..], count: last.end - last.start }
+  Found {
+    dictionary,
+    bytes: dictionary.bytes(),
+    nodes,
+    levels: levels[1..],
+    count: last.end - last.start,
+  }
 }
 
 pub spec fn Found.words(self) -> [List<u8>] {
@@ -137,35 +161,68 @@ pub inline fn Walk.run<E>(
   visit: fn(Found) fails E,
 ) {
   spec automaton = dictionary.automaton()
-  claim if succeeds { query.has_answer(automaton, @visited) }
+  claim if succeeds { query.has_answer(dictionary, @visited) }
 
   @begin(dictionary, query)
   while @find_more(dictionary, query) {
-    invariant @visited + pending(automaton, query, @levels) == matches_from(automaton, query, 0, [])
+    invariant @visited + strong(dictionary, query, pending(automaton, query, @levels))
+      == strong(dictionary, query, matches_from(automaton, query, 0, []))
 
-    if query.min_score > 0 { @drop_weak_words(dictionary, query) }
-
+    @drop_weak_words(dictionary, query)
     found = Found.of(dictionary, @nodes, @levels)
     proof last_level_is_found(automaton, query, self, found)
+    prove every word in 0..found.count { is_path(automaton, found.nodes, found.levels, word) } by {
+      prefix_is_spelled(automaton, query, @nodes, @targets, @levels, word)
+    }
+
     @visited = proof_only(@visited + found.words())
     visit(found)
     @levels.pop()
   }
 
-  proof plain_search_is_right(automaton, query)
+  proof strong_matches_are_the_answer(dictionary, query)
 }
 
 // Takes the words that score too little out of the last level.
 fn Walk.drop_weak_words(edit self, dictionary: Dictionary, query: Query) {
-  start = @levels[@levels.size - 1].start
+  spec automaton = dictionary.automaton()
+  spec last = query.letters.size
+  proved require @is_valid(automaton, query), @levels.size == last + 1
+  claim @is_valid(automaton, query) and @visited == old @visited
+  claim @levels.size == last + 1
+    and strong(dictionary, query, pending(automaton, query, old @levels))
+      == prefixes(@levels[last].branches)
+        + strong(dictionary, query, pending(automaton, query, @levels[..last]))
+
   found = Found.of(dictionary, @nodes, @levels)
+  proof last_level_is_found(automaton, query, self, found)
+  proof strong_words_join(
+    dictionary,
+    query,
+    found.words(),
+    pending(automaton, query, @levels[..last]),
+  )
+  if query.min_score == 0 { return }
+
+  start = @levels[query.letters.size].start
+  spec before = self
+  spec all = @levels[last].branches
   var kept = List<u64>()
+  var branches: ProofOnly<List<Branch>> = proof_only([])
   for word in 0..found.count {
-    if found.score(dictionary, word) >= query.min_score { kept.push(@nodes[start + word]) }
+    invariant before.could_end_with(automaton, kept, branches)
+    invariant prefixes(branches) == strong(dictionary, query, prefixes(all[..word]))
+
+    proof word_is_judged(dictionary, query, before, kept, branches, word)
+    if found.score(word) >= query.min_score {
+      kept.push(@nodes[start + word])
+      branches = proof_only(branches + [all[word]])
+    }
   }
 
   @nodes[start..start + kept.size].copy_from(kept)
-  @levels[@levels.size - 1].end = start + kept.size
+  @levels[query.letters.size] = Level { start, next: start, end: start + kept.size, branches }
+  proof last_level_is_replaced(automaton, query, before, self, kept)
 }
 
 fn Walk.begin(edit self, dictionary: Dictionary, query: Query) {
@@ -458,19 +515,33 @@ pub spec fn Found.letter(self, word: Int, position: Int) -> Int {
   Int(spelling(@bytes, @nodes, @levels, word).get(position) else 0) - 'a'
 }
 
-pub simd fn Found.score(self, dictionary: Dictionary, word: Size) -> Score {
-  if not dictionary.has_scores() { return scores.unrated }
+pub simd fn Found.score(self, word: Size) -> Score {
+  spec automaton = @dictionary.automaton()
+  spec letters = spelling(automaton.bytes, @nodes, @levels, word)
+  proved require @levels.size > 0, is_path(automaton, @nodes, @levels, word)
+  claim result == @dictionary.score(letters)
 
+  if not @dictionary.has_scores() { return scores.unrated }
+
+  proof path_goes_back(automaton, @nodes, @levels, word)
   last_arc = Int(@nodes[@levels[@levels.size - 1].start + word] & offset_mask)
-  var number = Int(dictionary.word_count) - 1 - dictionary.longer_words(last_arc)
+  var number = Int(@dictionary.word_count) - 1 - @dictionary.longer_words(last_arc)
   var ancestor: Size = word
-  for level in reverse @levels {
+  for depth, level in reverse @levels {
+    invariant is_path(automaton, @nodes, @levels[..depth], ancestor)
+    invariant numbering.number_of(automaton, letters)
+      == number - numbering.words_beyond(
+        automaton,
+        spelling(automaton.bytes, @nodes, @levels[..depth], ancestor),
+      )
+
+    proof path_goes_back(automaton, @nodes, @levels[..depth + 1], ancestor)
     node = @nodes[level.start + ancestor]
-    number -= dictionary.later_words(Int(node & offset_mask))
+    number -= @dictionary.later_words(Int(node & offset_mask))
     ancestor = parent_of(node)
   }
 
-  dictionary.score_at(number)
+  @dictionary.score_at(number)
 }
 
 // Writes word i's first eight letters to `planes[first + i]`, its next eight `stride` after, and so

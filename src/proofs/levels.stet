@@ -82,6 +82,7 @@ spec fn has_nodes(
     nodes.get(start + i) is some(node)
       and parent_of(node) < parents.size
       and branch.prefix == parents[parent_of(node)].prefix + [letter_for(automaton.bytes, node)]
+      and numbering.ends_with_arc(automaton, branch.prefix, offset_of(node))
   }
 }
 
@@ -107,6 +108,7 @@ spec fn continues(automaton: Automaton, query: Query, node: u64, index: Int, pre
     and parent_of(node) == index
     and is_marked(node) == query.has_mark(prefix)
     and query.allows(prefix)
+    and numbering.is_in_state(automaton, numbering.state_after(automaton, prefix), offset_of(node))
 }
 
 spec fn is_head(automaton: Automaton, node: u64, head: u64) -> Bool {
@@ -162,6 +164,7 @@ proof fn last_level_is_found(automaton: Automaton, query: Query, walk: Walk, fou
   claim are_levels(automaton, query, walk.nodes, walk.targets, walk.levels[..depth])
   claim pending(automaton, query, walk.levels)
     == found.words() + pending(automaton, query, walk.levels[..depth])
+  claim found.words() == prefixes(walk.levels[depth].branches)
 
   branches = walk.levels[depth].branches
   unfold are_levels(automaton, query, walk.nodes, walk.targets, walk.levels)
@@ -186,6 +189,7 @@ proof fn prefix_is_spelled(
   decreases levels.size
 
   claim spelling(automaton.bytes, nodes, levels[1..], index) == levels[depth].branches[index].prefix
+  claim is_path(automaton, nodes, levels[1..], index)
 
   if depth > 0 {
     prefix_is_spelled(
@@ -347,6 +351,7 @@ proof fn arcs_are_followed(
     automata.one_arc_per_letter(automaton, at)
     passes_over_arc(automaton, filter, node, size)
     moves_on(node, size)
+    numbering.next_is_in_state(automaton, numbering.state_after(automaton, prefix), at)
     unfold continues(automaton, query, next, index, prefix)
     arcs_are_followed(automaton, query, parents, index, next)
   }
@@ -473,6 +478,7 @@ proof fn level_is_added(
       and branch.prefix.size == depth + 1
       and branch.prefix
         == parents[parent_of(found[i])].prefix + [letter_for(automaton.bytes, found[i])]
+      and numbering.ends_with_arc(automaton, branch.prefix, offset_of(found[i]))
       and (depth + 1 == query.letters.size
         or offset_of(targets[level.start + i]) == branch.state
           and continues(automaton, query, targets[level.start + i], i, branch.prefix))
@@ -504,6 +510,7 @@ proof fn child_is_branch(
   claim parent_of(node) < parents.size
     and branch.prefix.size == position + 1
     and branch.prefix == parents[parent_of(node)].prefix + [letter_for(automaton.bytes, node)]
+    and numbering.ends_with_arc(automaton, branch.prefix, offset_of(node))
   claim if position + 1 < query.letters.size
       and is_target(automaton, query.marked.get(position) else 0, node, index, target) {
     offset_of(target) == branch.state and continues(automaton, query, target, index, branch.prefix)
@@ -513,5 +520,6 @@ proof fn child_is_branch(
   (prefix, at) = (parents[parent_of(node)].prefix, offset_of(node))
   automata.reads_letter(automaton, at)
   wanted_arc_leads_on(automaton, query, prefix, at)
+  numbering.arc_is_taken(automaton, prefix, at)
   prefix_grows(query, prefix, u8('a' + automaton.letter(at)))
 }

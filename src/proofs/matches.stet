@@ -103,7 +103,7 @@ proof fn matches_are_in_order(automaton: Automaton, query: Query, at: Int, prefi
 
 pub proof fn plain_search_is_right(automaton: Automaton, query: Query) {
   require automaton.is_sound(automaton.words_from(0))
-  claim query.has_answer(automaton, matches_from(automaton, query, 0, []))
+  claim query.has_matches(automaton, matches_from(automaton, query, 0, []))
 
   matches_are_in_order(automaton, query, 0, [])
   prove every word: List<u8> {
