@@ -69,7 +69,6 @@ pub inline fn Dictionary.longer_words(self, at: Size) -> u32 {
   proved require @has_scores(), @automaton().starts_arc(at)
   claim result == @automaton().words_from(@automaton().target(at))
 
-  proof numbering.words_add_up(@automaton(), at)
   @counts[@step_at(at).target]
 }
 

@@ -16,7 +16,6 @@ pub fn count_words(automaton: Automaton, hints: [u8]) -> List<u32> {
 
   var counts = List.filled(automaton.end + 1, u32(0))
   for at in reverse 0..automaton.end {
-    invariant counts.size == automaton.end + 1
     invariant every i, count in counts {
       count == if i >= at and automaton.starts_arc(i) { automaton.words_from(i) } else { 0 }
     }
@@ -100,8 +99,6 @@ pub proof fn words_add_up(automaton: Automaton, at: Int) {
 
   automata.no_arc_has_more_words(automaton, automaton.words_from(0), at)
   automata.arcs_adjoin(automaton, at)
-  unfold automaton.words_from(at)
-  unfold automaton.words_from(target)
 }
 
 pub proof fn path_goes_on(automaton: Automaton, prefix: [u8], letter: u8) {
@@ -110,10 +107,6 @@ pub proof fn path_goes_on(automaton: Automaton, prefix: [u8], letter: u8) {
   claim state_after(automaton, prefix + [letter]) == automaton.target(at)
   claim words_beyond(automaton, prefix + [letter])
     == words_beyond(automaton, prefix) + later_words(automaton, at)
-
-  prove (prefix + [letter])[..prefix.size] == prefix
-  unfold state_after(automaton, prefix + [letter])
-  unfold words_beyond(automaton, prefix + [letter])
 }
 
 // The arc is one of the state's.
@@ -133,14 +126,6 @@ pub proof fn next_is_in_state(automaton: Automaton, state: Int, at: Int) {
   claim is_in_state(automaton, state, automaton.next(at))
 
   automata.arcs_adjoin(automaton, at)
-  prove automaton.letter(at) < automaton.letter(automaton.next(at))
-  unfold is_in_state(automaton, state, at)
-  unfold is_in_state(automaton, state, automaton.next(at))
-  prove every letter in 'a' + automaton.letter(at) + 1..256 {
-    arc_for(automaton, at, letter) == arc_for(automaton, automaton.next(at), letter)
-  } by {
-    unfold arc_for(automaton, at, letter)
-  }
 }
 
 pub spec fn ends_with_arc(automaton: Automaton, prefix: [u8], at: Int) -> Bool {
@@ -157,9 +142,4 @@ pub proof fn arc_is_taken(automaton: Automaton, prefix: [u8], at: Int) {
   spec letter = u8('a' + automaton.letter(at))
   claim ends_with_arc(automaton, prefix + [letter], at)
   claim state_after(automaton, prefix + [letter]) == automaton.target(at)
-
-  unfold is_in_state(automaton, state_after(automaton, prefix), at)
-  unfold arc_for(automaton, at, letter)
-  path_goes_on(automaton, prefix, letter)
-  unfold ends_with_arc(automaton, prefix + [letter], at)
 }

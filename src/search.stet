@@ -46,7 +46,6 @@ pub fn score_of(dictionary: Dictionary, word: [u8]) -> Score? {
     at = try find_arc(automaton, state, letter)
     proof numbering.words_add_up(automaton, at)
     proof numbering.path_goes_on(automaton, word[..i], letter)
-    prove word[..i + 1] == word[..i] + [letter]
     step = automaton.step_at(at)
     if has_scores { number -= dictionary.later_words(at) }
     if i + 1 == word.size {
@@ -88,11 +87,9 @@ fn find_arc(automaton: Automaton, state: Size, letter: u8) -> Size? {
 
     invariant numbering.arc_for(automaton, at, letter)
       == numbering.arc_for(automaton, state, letter)
-    invariant automaton.words_from(at) <= automaton.words_from(state)
     decreases automaton.end - at
 
     proof numbering.words_add_up(automaton, at)
-    proof unfold numbering.arc_for(automaton, at, letter)
     step = automaton.step_at(at)
     proof automata.one_arc_per_letter(automaton, at)
     if 'a' + step.letter == letter { return at }

@@ -210,6 +210,7 @@ fn Walk.drop_weak_words(edit self, dictionary: Dictionary, query: Query) {
   var kept = List<u64>()
   var branches: ProofOnly<List<Branch>> = proof_only([])
   for word in 0..found.count {
+    // What's kept so far would make a sound last level.
     invariant before.could_end_with(automaton, kept, branches)
     invariant prefixes(branches) == strong(dictionary, query, prefixes(all[..word]))
 
@@ -353,6 +354,7 @@ simd fn follow(
   bytes = dictionary.bytes()[..hints.size]
   var size: Size = 0
   for i in 0..count {
+    // It has found the wanted arcs of the states so far.
     invariant size <= found.size and found[..size] == wanted_in_all(automaton, filter, states[..i])
 
     ahead = Int(states[i + lookahead] & offset_mask)
@@ -528,6 +530,7 @@ pub simd fn Found.score(self, word: Size) -> Score {
   var number = Int(@dictionary.word_count) - 1 - @dictionary.longer_words(last_arc)
   var ancestor: Size = word
   for depth, level in reverse @levels {
+    // The levels that are left spell the start of the word.
     invariant is_path(automaton, @nodes, @levels[..depth], ancestor)
     invariant numbering.number_of(automaton, letters)
       == number - numbering.words_beyond(

@@ -73,9 +73,6 @@ proof fn path_goes_back(automaton: Automaton, nodes: [u64], levels: [Level], ind
     == numbering.words_beyond(automaton, prefix) + numbering.later_words(automaton, offset_of(node))
 
   unfold is_path(automaton, nodes, levels, index)
-  unfold spelling(automaton.bytes, nodes, levels, index)
-  unfold numbering.ends_with_arc(automaton, word, offset_of(node))
-  numbering.path_goes_on(automaton, prefix, letter_for(automaton.bytes, node))
 }
 
 // These nodes could take the place of the last level's.
@@ -110,8 +107,6 @@ proof fn word_is_judged(
       + if dictionary.score(branch.prefix) >= query.min_score { [branch.prefix] } else { [] }
 
   prefix_is_spelled(automaton, query, walk.nodes, walk.targets, walk.levels, word)
-  unfold are_levels(automaton, query, walk.nodes, walk.targets, walk.levels)
-  prove prefixes(last.branches[..word + 1]) == prefixes(last.branches[..word]) + [branch.prefix]
   strong_words_join(dictionary, query, prefixes(last.branches[..word]), [branch.prefix])
   unfold strong(dictionary, query, [branch.prefix])
 }
@@ -140,7 +135,5 @@ proof fn last_level_is_replaced(
 
   claim after.is_valid(automaton, query)
 
-  unfold are_levels(automaton, query, before.nodes, before.targets, before.levels)
   levels_stay(automaton, query, before, after.nodes, after.targets, before.levels[..depth])
-  unfold are_levels(automaton, query, after.nodes, after.targets, after.levels)
 }
