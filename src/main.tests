@@ -383,3 +383,16 @@ test "fill --scores follows the grid with its entries" with scenarios {
     expect run_command("fill words.xwd - --scores", input: "a#").stdout == "a#\n\n"
   })
 }
+
+test "a file whose scores are damaged is refused" with scenarios {
+  command = each("list bad.xwd", "match bad.xwd c?t", "fill bad.xwd -")
+  with_rated(() => {
+    var file = read_file_bytes("rated.xwd") else panic("it was just packed")
+    file[file.size - 5] ^= 1
+    write_file("bad.xwd", file)
+    expect run_command(command) == refusal(4, "the dictionary is refused: its checksum is wrong")
+
+    write_file("bad.xwd", envelope.seal(samples.automaton_of(["cat"]), 1, [101]))
+    expect run_command(command) == refusal(4, "the dictionary is refused: it has a score above 100")
+  })
+}
