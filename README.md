@@ -20,25 +20,55 @@ pattern or a grid, `?` or `.` is a blank. A grid has a line for each row, and `#
 rows may be indented, but each needs just the same spaces and tabs before it as the first, or the
 grid is refused. If `match` is given no patterns, it reads them from standard input.
 
-`pack` replaces a file only if it has no bytes, or begins with `XWD1` as a packed file does, so a
-damaged dictionary can be rebuilt in place. Any other file, or one that can't be read, is left alone:
-remove it first if you want its name. A link is judged by what it leads to. A device, a pipe and
-/dev/stdout are simply written to.
+`pack` replaces a file only if it has no bytes, or begins with `XWD1` or `XWD2` as a packed file
+does, so a damaged dictionary can be rebuilt in place. Any other file, or one that can't be read, is
+left alone: remove it first if you want its name. A link is judged by what it leads to. A device, a
+pipe and /dev/stdout are simply written to.
 
 `pack` refuses a list with no words. But it can't tell that a pipe stopped halfway: it packs the words
 that arrived, and they replace the old dictionary.
 
 `fill` always takes the slot with the fewest candidates, and tries first the word that leaves its
 crossings the most choice. When a slot has none left, it goes back to the word that's to blame. It
-gives up after trying 10,000 words, or as many as `--budget` says.
+gives up after trying 10,000 words, or as many as `--budget` says. Scores change the order of the
+words, as described below.
 
 | Exit code | Meaning |
 |-|-|
-| 0 | Done, even if a pattern has no matches |
-| 1 | The grid can't be filled from these words |
-| 2 | A mistake in the command, a word, a pattern or the grid, or a file that can't be read or saved |
+| 0 | Done, even if a pattern has no matches, or `--best` ran out of budget after finding a fill |
+| 1 | The grid can't be filled from these words, or from those that reach `--min-score` |
+| 2 | A mistake in the command, a word, a score, a pattern or the grid, or a file that can't be read or saved |
 | 3 | The search budget ran out, though a fill may exist |
 | 4 | The packed file is damaged |
+
+## Scores
+
+A line of the list may be `WORD;SCORE`, with a score from 0 to 100 and any space around either part.
+A line with no semicolon scores 50. If a word is listed more than once, its last line decides.
+
+    ./crossfill pack rated.txt -o rated.xwd
+    ./crossfill list rated.xwd --scores                       # are;50 and so on
+    ./crossfill match rated.xwd --scores --min-score 60 'c??' # c??: cat;60 cow;70
+    ./crossfill fill rated.xwd examples/daily.txt --min-score 50 --best --scores
+
+- `--min-score N` leaves out the words that score less, from `list`, `match`, its counts and `fill`.
+  An entry that you wrote in full is exempt, though it has to be listed. One that its crossings
+  complete isn't exempt.
+- `--scores` prints each word as `cat;60`. `fill` follows the grid with a blank line, and then a
+  numbered line for each slot, such as `4 across ore;55`.
+- `fill --best` raises the weakest score among the entries that you didn't write in full. It fills
+  the grid as usual, and then again and again with a floor just above the weakest score so far, all
+  from one budget. Standard error gives the last fill's weakest score, and says either that it's the
+  best possible or that the budget ran out.
+
+**How `fill` weighs a word.** The choice that a word leaves is the product, over its crossings, of
+how many candidates each would have left. That's tripled for every ten points of the word's score,
+and the word with the most is tried first. So a word that scores 70 comes before one that scores 50,
+unless it leaves under a ninth as much choice. Ties go in alphabetical order.
+
+Scores take a byte for each word, after the same minimal automaton, in a file that's marked `XWD2`.
+If every word scores 50 they're left out, and the file is the `XWD1` that earlier versions wrote.
+Those versions can't open an `XWD2`.
 
 ## Size and speed
 
@@ -59,9 +89,15 @@ the same answers. The budget counts tries and not time, and a try costs most amo
 A 15 by 15 grid with no blocks at all takes over two minutes to be found impossible. A grid with
 tens of thousands of slots can take minutes too.
 
+With scores drawn evenly from 0 to 100, the half million words pack into 2.4 MB in 0.1 s. The
+entries of examples/daily.txt then average about 90. `--best` takes 2 to 3 s there, and over twelve
+such lists it reached weakest scores from 82 to 94.
+
 Opening a file notes how long the words through each arc are, in as many bytes again as the file, so
 that a search can skip arcs. Patterns of one length share a single walk. `fill` walks the file for
 each slot until it has no more than 4,096 candidates, and from then on sifts the ones that it found.
+If a file has scores, opening it also notes how many words go through each arc, in four bytes for each
+of the automaton's. Adding those up along a word's path says where its score is.
 
 The format is described at the top of src/envelope.stet, src/automata.stet and src/arcs.stet.
 
@@ -73,15 +109,17 @@ memory, and assume that work on several cores gives a plain loop's result.
 **Proved**
 - Opening a file always ends and can't crash, whatever its bytes.
 - A good file that's cut short anywhere, or has any one byte changed, is refused. So is any file
-  whose size or checksum isn't the one that it states.
-- Any other file that begins with `XWD1` is accepted just if its automaton is sound: each state's
+  whose size or checksum isn't the one that it states, or that has a score above 100.
+- Any other file with either mark is accepted just if its automaton is sound: each state's
   letters are in order, each arc leads forward to the start of a state and on to some word, each
   state is reached, and it has as many words as it says. The fast check and the plain one, which
   names the flaw, are each proved to mean that. Nothing can search a file that hasn't passed.
 - The length hints never hide a word.
-- The walk that `match` and `fill` share finds just the file's words that fit what it's asked, each
-  once and in alphabetical order, and spells and tallies their letters right. The proof stops where
-  it hands those over, and doesn't say that it ends or can't crash.
+- The walk that `match` and `fill` share finds just the file's words that fit what it's asked and
+  reach its floor, each once and in alphabetical order, and spells and tallies their letters right.
+  The proof stops where it hands those over, and doesn't say that it ends or can't crash.
+- That walk and the lookup of a single word give a word the same score. That it's the score that your
+  list gave is only tested.
 - Sifting a slot's candidates keeps just those that fit, and notes just the letters that they have.
   This doesn't cover joining the walks' words into such a list, or remembering one for later.
 - Reading a word list always ends and can't crash, and gives the packer only words of one or more of
@@ -95,19 +133,27 @@ memory, and assume that work on several cores gives a plain loop's result.
   distance, and stores its bytes right, is only tested.
 - The program changes a file only by saving to a path that has just passed its check. If that check
   reads a file, and the file isn't changing, it passes just one that has no bytes or begins with
-  `XWD1`. That it reads every regular file, and no device or stream, is only tested.
+  `XWD1` or `XWD2`. That it reads every regular file, and no device or stream, is only tested.
 
 **Checked on every run**
 - A grid is only printed if it keeps your letters and blocks, and has one of the file's words in
   every slot, with none repeated. The filler is proved to return nothing that fails this check, and
   the check is proved to mean just that, including how it finds the slots and looks up a word. If
   the search broke a rule, the program would crash and print no grid.
+- In the same way, a grid is only printed if each entry that you didn't write in full reaches the
+  floor. The weakest score that `--best` finds is proved to be that of the grid that it returns.
 - `pack` opens its own file before saving it, so one that would be refused is never saved.
 
 **Only tested**
 - The file holds exactly the words that went in, and the automaton is minimal. The packer is
   compared with a plain version, and files of up to half a million words are checked by a separate
   reader, in test/packed_files.py. That `list` prints those words is tested too.
+- Each word is packed and printed with the score on its last line, and `list` keeps to its floor.
+  test/scores.py tries half a million, and checks the file's size and the daily grid's scores.
+- A fill is only called the best possible if none has a higher weakest score, and `--best` is never
+  weaker than a plain `fill`. It's compared with trying every letter on small grids, as is a grid
+  that's called impossible above a floor.
+- `fill` tries words in the order that's described above, and numbers its entries right.
 - A pattern finds the same words as a scan of the list. What isn't proved is how `match` combines
   patterns for one walk, sorts its words out among them and prints them.
 - A grid is only called impossible if it is. What isn't proved is how the filler combines walks,
