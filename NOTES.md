@@ -1,7 +1,9 @@
 # Notes
 
 ## Open questions
-None.
+- Should `--backup OLD` replace any file at OLD? The ticket says that the copy takes the place of what
+  was there, but rule 7 protects a file that isn't packed, such as a word list. The rule is kept, so
+  `pack` refuses such an OLD and changes nothing.
 
 ## Rules that must always hold
 1. The packed file holds exactly the words that went in.
@@ -21,6 +23,12 @@ None.
 10. A fill is called the best possible only if no fill has a higher weakest score.
 11. With no scores in the list and none of the options for them, the packed bytes and every answer
     are as they were before there were scores.
+12. With `--backup`, the dictionary that I had is always whole under at least one of the two names,
+    even after a crash or a full disk.
+13. A later `pack` to the same output never alters a backup, except by making a new one. Running a
+    command twice doesn't cost me my backup.
+14. The new dictionary has the same bytes with `--backup` as without it, and without the option
+    everything is as it was before there were backups.
 
 ## Other rules
 - A word is one or more of A to Z, in either case, so `Paris` and `paris` are one word. Anything
@@ -39,6 +47,15 @@ None.
   of no words that was packed earlier still opens.
 - `pack` writes to /dev/stdout or /dev/stderr, or a link straight to either, whatever the stream is
   redirected to. The same file under any other name is judged by what it holds.
+- `pack --backup OLD` copies the dictionary that it replaces to OLD, byte for byte, and says so after
+  its totals. If the output is missing, has no bytes, is simply written to or already has the new
+  bytes, OLD is neither looked at nor mentioned.
+- OLD has to be a new name, or a regular file that has no bytes or is packed. A link there stays, and
+  the backup goes where it leads. If OLD is anything else, is the output under any name or can't be
+  saved, `pack` exits with 2, names OLD and leaves the dictionary as it was.
+- A mistake in the list, or an output that can't be replaced, is reported ahead of a problem with
+  OLD, and leaves the earlier backup alone. A crash or a failing disk between the two saves may leave
+  the dictionary that I had under both names.
 - `list` and `match` give words in alphabetical order, and `match` answers its patterns in the order
   given, each labeled as it was written. If any pattern is invalid, it answers none. On standard
   input, any space separates patterns.
