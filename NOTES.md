@@ -47,13 +47,14 @@
   of no words that was packed earlier still opens.
 - `pack` writes to /dev/stdout or /dev/stderr, or a link straight to either, whatever the stream is
   redirected to. The same file under any other name is judged by what it holds.
-- `pack --backup OLD` copies the dictionary that it replaces to OLD, byte for byte, and says so after
-  its totals. If the output is missing, has no bytes, is simply written to or already has the new
+- `pack --backup OLD` copies the dictionary that it replaces to OLD, byte for byte, and says so ahead
+  of its totals. If the output is missing, has no bytes, is simply written to or already has the new
   bytes, OLD is neither looked at nor mentioned.
 - OLD has to be a new name, or a regular file that has no bytes or is packed. A link there stays, and
   the backup goes where it leads. If OLD is anything else, is the output under any name or can't be
   saved, `pack` exits with 2, names OLD and leaves the dictionary as it was.
-- A mistake in the list, or an output that can't be replaced, is reported ahead of a problem with
+- A new OLD gets the dictionary's permissions, less the umask. One that's there keeps its own.
+- A mistake in the list, or an output that `pack` may not replace, is reported ahead of a problem with
   OLD, and leaves the earlier backup alone. A crash or a failing disk between the two saves may leave
   the dictionary that I had under both names.
 - `list` and `match` give words in alphabetical order, and `match` answers its patterns in the order

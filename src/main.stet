@@ -1,8 +1,9 @@
 // The crossfill command. This is the only module that reads or writes files.
 import cli
+import file_changes
 import file_details
 import io
-import system
+import system { Disk }
 import ./dictionary { Dictionary }
 import ./envelope
 import ./filler
@@ -31,7 +32,8 @@ data InventOptions {
 }
 
 data PackOptions {
-  out: cli.File,  // where to save the packed file
+  out: cli.File,      // where to save the packed file
+  backup: cli.File?,  // keep the dictionary that's replaced as OLD, unless nothing would be lost
 }
 
 data ListOptions {
@@ -54,7 +56,7 @@ data FillOptions {
 
 Command is cli.Cli
 InventOptions is cli.Cli { seed as "--seed N" }
-PackOptions is cli.Cli { out as "-o --out DICTIONARY" }
+PackOptions is cli.Cli { out as "-o --out DICTIONARY", backup as "--backup OLD" }
 ListOptions is cli.Cli { min_score as "--min-score N" }
 MatchOptions is cli.Cli { count as "-c --count", min_score as "--min-score N" }
 FillOptions is cli.Cli { budget as "--budget N", min_score as "--min-score N" }
@@ -68,6 +70,7 @@ table Exit      | code: u8 {
 
 type WouldOverwriteList {}
 type WouldOverwriteFile { name: Text }
+type BackupNotSaved { name: Text, reason: Text }
 type EmptyList {}
 type NotAPattern { text: Text }
 type OutputLost {}
@@ -75,10 +78,18 @@ type OutputLost {}
 const byte_order_mark = "\u{feff}"
 
 // No file is changed except by a save, and only once its path has been found safe to write.
-claim never uses files except [files.read, io.save_or_print]
+claim never uses files except [
+  files.read,
+  io.save_or_print,
+  file_changes.Snapshot.replace_if_unchanged,
+]
 
 claim before io.save_or_print(target, _) {
   target is some(path) and last is_safe_to_write(path) returned true
+}
+
+claim before file_changes.Snapshot.replace_if_unchanged(_, path) {
+  last is_safe_to_write(path) returned true
 }
 
 fn print_invented(count: Size, options: InventOptions) {
@@ -136,7 +147,43 @@ fn is_safe_to_write(out: Path) -> Bool {
   io.stat(out)?.kind != :file or names_output_stream(out) or is_empty_or_packed(io.open(out))
 }
 
-fn pack(list_path: Path?, out: Path) {
+// Whether a save to this path would put a new file in place of one that's there.
+fn would_replace_file(path: Path) -> Bool {
+  if io.stat(path)?.kind != :file { return false }
+
+  // A stream that's redirected to a file looks like a link to it, but one that no save follows.
+  io.stat_no_follow(path)?.kind == :file or Disk.save_target(path) is :other(_)
+}
+
+fn backup_failure(backup: Path, reason: Str) -> BackupNotSaved {
+  BackupNotSaved { name: backup.display(), reason }
+}
+
+// Keeps the dictionary at `out` as `backup`. If nothing would be lost, it doesn't look at `backup`.
+fn back_up(out: Path, new_contents: [u8], backup: Path) {
+  if not would_replace_file(out) { return }
+
+  // The bytes that are compared are the ones to keep, even if another pack replaces them meanwhile.
+  old_file = io.open(out)
+  contents = old_file.read_all()
+  if contents.is_empty() or contents == new_contents { return }
+
+  if io.is_same_file(backup, out) { fail backup_failure(backup, "it's the output itself") }
+  if io.stat(backup) is not none and not would_replace_file(backup) {
+    fail backup_failure(backup, "it isn't a regular file")
+  }
+
+  if not is_safe_to_write(backup) {
+    fail backup_failure(backup, "it isn't a packed dictionary, so pack won't overwrite it")
+  }
+
+  // Unlike `io.save`, this takes a mode, so a new backup of a private dictionary is private too.
+  mode = (file_details.metadata_of(old_file).mode & 0o666) | 0o600
+  file_changes.snapshot(backup).replace_if_unchanged(backup, contents, mode)
+  io.print_error("kept the old dictionary as \"{backup.display()}\"")
+}
+
+fn pack(list_path: Path?, out: Path, backup_path: Path?) {
   if would_overwrite_list(list_path, out) { fail WouldOverwriteList {} }
 
   list = words.parse_list(read_input(list_path))
@@ -150,7 +197,16 @@ fn pack(list_path: Path?, out: Path) {
   // This comes last, since the file may have changed while the list was arriving.
   if not is_safe_to_write(out) { fail WouldOverwriteFile { name: out.display() } }
 
-  io.save_or_print(out, add => add(packed.file()))
+  // The output is only replaced once this closure succeeds. Saving the backup inside it means that
+  // a read-only output doesn't cost the earlier backup.
+  io.save_or_print(out, add => {
+    if backup_path is some(backup) {
+      back_up(out, packed.file(), backup) catch io.Error(e) { fail backup_failure(backup, "{e}") }
+    }
+
+    add(packed.file())
+  })
+
   words_packed = Int(packed.word_count).with_noun("word", "words")
   io.print_error("packed {words_packed} into {packed.file().size.with_commas()} bytes")
 }
@@ -231,7 +287,7 @@ fn print_grid(filled: grids.Grid, opened: Dictionary, with_scores: Bool) {
 fn run(command: Command) {
   match command {
     :invent(count, options) => print_invented(count, options)
-    :pack(list, options) => pack(list.path(), options.out.path())
+    :pack(list, options) => pack(list.path(), options.out.path(), options.backup?.path())
     :list(file, options) => print_words(file.path(), options)
     :match(file, given, options) => print_matches(file.path(), given, options)
     :fill(file, grid, options) => print_filled(file.path(), grid.path(), options)
@@ -253,6 +309,7 @@ fn main() -> u8 {
       WouldOverwriteList(_) => report(:bad_input, "the packed file would overwrite the word list")
       WouldOverwriteFile(e) =>
         report(:bad_input, "\"{e.name}\" isn't a packed dictionary, so pack won't overwrite it")
+      BackupNotSaved(e) => report(:bad_input, "can't save the backup as \"{e.name}\": {e.reason}")
       NotAPattern(e) =>
         report(:bad_input, "\"{e.text}\" isn't a pattern of letters and ? or . for blanks")
       grids.BadGrid(e) => report(:bad_input, "{e}")

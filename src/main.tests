@@ -7,6 +7,8 @@ import server/scenarios {
 import tasks
 import ./samples
 
+const repack = "pack other.txt -o words.xwd --backup"
+
 // Runs a test's commands on a machine that has two word lists, with the first one packed.
 fn with_tool(scene: fn()) {
   scenarios.run(main, autostart: false, () => {
@@ -38,6 +40,10 @@ fn refusal(exit_code: u8, message: Str) -> CommandResult {
 
 fn overwrite_refusal(name: Str) -> CommandResult {
   refusal(2, "\"{name}\" isn't a packed dictionary, so pack won't overwrite it")
+}
+
+fn backup_refusal(name: Str, reason: Str) -> CommandResult {
+  refusal(2, "can't save the backup as \"{name}\": {reason}")
 }
 
 test "invent prints a word on each line" with scenarios {
@@ -394,5 +400,94 @@ test "a file whose scores are damaged is refused" with scenarios {
 
     write_file("bad.xwd", envelope.seal(samples.automaton_of(["cat"]), 1, [101]))
     expect run_command(command) == refusal(4, "the dictionary is refused: it has a score above 100")
+  })
+}
+
+test "pack --backup goes back one step, however often a command is run" with scenarios {
+  with_tool(() => {
+    write_file("first.txt", "cat\ndog\n")
+    write_file("second.txt", "EMU;70\ncat;60\n")
+    write_file("third.txt", "owl;35\n")
+    kept = "kept the old dictionary as \"mine.old\"\n"
+    expect run_command("pack first.txt -o mine.xwd --backup missing/mine.old")
+      == CommandResult { stderr: "packed 2 words into 28 bytes\n" }
+
+    expect run_command("pack second.txt -o mine.xwd --backup mine.old")
+      == CommandResult { stderr: "{kept}packed 2 words into 30 bytes\n" }
+
+    expect run_command("pack third.txt -o mine.xwd --backup mine.old")
+      == CommandResult { stderr: "{kept}packed 1 word into 24 bytes\n" }
+
+    expect run_command("pack - -o mine.xwd --backup mine.old", input: "owl;90\nOWL ; 35\n")
+      == CommandResult { stderr: "packed 1 word into 24 bytes\n" }
+
+    expect run_command("list mine.old --scores") == CommandResult { stdout: "cat;60\nemu;70\n" }
+    expect run_command("pack first.txt -o mine.xwd --backup missing/mine.old")
+      == backup_refusal("missing/mine.old", "\"missing/mine.old\": no such file or folder")
+
+    expect run_command("pack first.txt -o mine.xwd --backup ./mine.xwd")
+      == backup_refusal("./mine.xwd", "it's the output itself")
+
+    expect run_command("list mine.xwd --scores") == CommandResult { stdout: "owl;35\n" }
+    expect run_command("pack --help").stdout.contains("--backup OLD")
+  })
+}
+
+test "a backup has the old bytes, even damaged ones, and outlasts a later pack" (rest: List<u8>)
+    with scenarios {
+  had = concat([each("XWD1", "XWD2"), rest])
+  with_tool(() => {
+    write_file("out", had)
+    expect run_command("pack words.txt -o out --backup old").exit_code == 0
+    expect read_file_bytes("out") == read_file_bytes("words.xwd")
+    expect read_file_bytes("old") == had
+
+    expect run_command("pack other.txt -o out").exit_code == 0
+    expect read_file_bytes("old") == had
+  })
+}
+
+test "if nothing would be lost, --backup makes no difference" with scenarios {
+  out = each("new.xwd", "empty.xwd", "words.xwd", "other.txt", "/dev/null", "/dev/stdout")
+  backup = each("old", "rated.xwd", "words.txt", "missing/old", out)
+  with_rated(() => {
+    write_file("empty.xwd", "")
+    before = all_files()
+    outcome = run_command("pack words.txt -o {out} --backup {backup}")
+    after = all_files()
+    expect after.all((name, contents) => name == out or before.get(name) == contents)
+    expect run_command("pack words.txt -o {out}") == outcome
+    expect all_files() == after
+  })
+}
+
+test "a backup that's refused changes no file" with scenarios {
+  not_packed = "it isn't a packed dictionary, so pack won't overwrite it"
+  (backup, reason) = each(
+    ("words.xwd", "it's the output itself"),
+    ("words.txt", not_packed),
+    ("other.txt", not_packed),
+    ("/dev/null", "it isn't a regular file"),
+    ("folder", "it isn't a regular file"),
+    ("rated.xwd", "\"rated.xwd\": access is denied"),
+  )
+  with_rated(() => {
+    write_file("folder/file", "")
+    main_host().run_function(() => file_details.chmod("rated.xwd", 0o400))
+    before = all_files()
+    expect run_command("{repack} {backup}") == backup_refusal(backup, reason)
+    expect all_files() == before
+  })
+}
+
+test "a bad list or a read-only dictionary doesn't cost the earlier backup" with scenarios {
+  with_rated(() => {
+    before = all_files()
+    expect run_command("pack - -o words.xwd --backup rated.xwd")
+      == refusal(2, "the word list is empty")
+
+    main_host().run_function(() => file_details.chmod("words.xwd", 0o400))
+    expect run_command("{repack} rated.xwd") == refusal(2, "\"words.xwd\": access is denied")
+    expect all_files() == before
   })
 }
