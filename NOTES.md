@@ -57,6 +57,8 @@
 - A mistake in the list, or an output that `pack` may not replace, is reported ahead of a problem with
   OLD, and leaves the earlier backup alone. A crash or a failing disk between the two saves may leave
   the dictionary that I had under both names.
+- Packs that run at once don't take turns. The last to finish wins, and each backs up the dictionary
+  that it found. One that finds OLD changing as it saves there gives way, and exits with 2.
 - `list` and `match` give words in alphabetical order, and `match` answers its patterns in the order
   given, each labeled as it was written. If any pattern is invalid, it answers none. On standard
   input, any space separates patterns.

@@ -34,6 +34,10 @@ fn with_rated(scene: fn()) {
 
 fn all_files() -> Map<Text, List<u8>> { main_host().edit_disk(disk => copy disk.files) }
 
+fn dictionary_and(backup: Str) -> (List<u8>?, List<u8>?) {
+  (read_file_bytes("words.xwd"), read_file_bytes(backup))
+}
+
 fn refusal(exit_code: u8, message: Str) -> CommandResult {
   CommandResult { exit_code, stderr: "crossfill: {message}\n" }
 }
@@ -489,5 +493,64 @@ test "a bad list or a read-only dictionary doesn't cost the earlier backup" with
     main_host().run_function(() => file_details.chmod("words.xwd", 0o400))
     expect run_command("{repack} rated.xwd") == refusal(2, "\"words.xwd\": access is denied")
     expect all_files() == before
+  })
+}
+
+test "whatever fails, the dictionary that I had is whole under one of the names" with scenarios {
+  backup = each("new.old", "rated.xwd")
+  with_rated(() => {
+    expect run_command("pack other.txt -o other.xwd").exit_code == 0
+    (had, wanted) = (read_file_bytes("words.xwd"), read_file_bytes("other.xwd"))
+    earlier = read_file_bytes(backup)
+
+    outcome = simulate(() => run_command("{repack} {backup}"))
+    expect [(had, earlier), (had, had), (wanted, had)].has(dictionary_and(backup))
+    if outcome.exit_code == 0 { expect dictionary_and(backup) == (wanted, had) }
+
+    // Running it again finishes the job, and doesn't cost the backup.
+    expect run_command("{repack} {backup}").exit_code == 0
+    expect dictionary_and(backup) == (wanted, had)
+  })
+}
+
+test "a disk with no room for the backup leaves both files as they were" with scenarios {
+  with_rated(() => {
+    before = all_files()
+    main_host().edit_disk(disk => disk.free_bytes = 0)
+    expect run_command("{repack} rated.xwd")
+      == backup_refusal("rated.xwd", "\"rated.xwd\": the disk is full")
+
+    expect all_files() == before
+  })
+}
+
+test "a backup is kept while another run reads it or does the same" with scenarios {
+  other = each("list words.xwd", "list rated.xwd", "{repack} rated.xwd")
+  reads: List<Text> = ["list words.xwd", "list rated.xwd"]
+
+  // A run gives way if another saves the backup while it's doing so, and is then run again.
+  with_rated(() => check_concurrent("{repack} rated.xwd", other, reads, busy: ["has changed"]))
+}
+
+test "two different packs at once keep the dictionary that I had, or each other's" with scenarios {
+  with_rated(() => {
+    expect run_command("pack other.txt -o other.xwd").exit_code == 0
+    had = read_file_bytes("words.xwd")
+    (first, second) = (read_file_bytes("other.xwd"), read_file_bytes("rated.xwd"))
+    exit_codes = simulate(only: [], () => {
+      one = start_command("{repack} old")
+      another = start_command("pack rated.txt -o words.xwd --backup old")
+      (one.wait_for_exit(1h), another.wait_for_exit(1h))
+    })
+
+    saved = dictionary_and("old")
+    if exit_codes == (0, 2) {
+      expect saved == (first, had)
+    } else if exit_codes == (2, 0) {
+      expect saved == (second, had)
+    } else {
+      expect exit_codes == (0, 0)
+      expect [(first, had), (second, had), (first, second), (second, first)].has(saved)
+    }
   })
 }
