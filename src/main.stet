@@ -161,11 +161,23 @@ fn backup_failure(backup: Path, reason: Str) -> BackupNotSaved {
 
 // Keeps the dictionary at `out` as `backup`. If nothing would be lost, it doesn't look at `backup`.
 fn back_up(out: Path, new_contents: [u8], backup: Path) {
+  // A backup has just the bytes that were read from the output, and is never spent on ones that
+  // wouldn't be lost.
+  claim before file_changes.Snapshot.replace_if_unchanged(_, path, kept) {
+    path == backup and io.read(out) returned kept and kept.size > 0 and kept != new_contents
+  }
+
+  // Bytes that would be lost have been saved by the time this returns.
+  claim if succeeds {
+    after io.read(_) returned had {
+      had.size == 0 or had == new_contents or file_changes.Snapshot.replace_if_unchanged returned _
+    }
+  }
+
   if not would_replace_file(out) { return }
 
   // The bytes that are compared are the ones to keep, even if another pack replaces them meanwhile.
-  old_file = io.open(out)
-  contents = old_file.read_all()
+  contents = io.read(out)
   if contents.is_empty() or contents == new_contents { return }
 
   if io.is_same_file(backup, out) { fail backup_failure(backup, "it's the output itself") }
@@ -178,12 +190,14 @@ fn back_up(out: Path, new_contents: [u8], backup: Path) {
   }
 
   // Unlike `io.save`, this takes a mode, so a new backup of a private dictionary is private too.
-  mode = (file_details.metadata_of(old_file).mode & 0o666) | 0o600
+  mode = (file_details.metadata_of(io.open(out)).mode & 0o666) | 0o600
   file_changes.snapshot(backup).replace_if_unchanged(backup, contents, mode)
   io.print_error("kept the old dictionary as \"{backup.display()}\"")
 }
 
 fn pack(list_path: Path?, out: Path, backup_path: Path?) {
+  claim if succeeds and backup_path is some(backup) { back_up(out: out, backup: backup) returned _ }
+
   if would_overwrite_list(list_path, out) { fail WouldOverwriteList {} }
 
   list = words.parse_list(read_input(list_path))
