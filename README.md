@@ -26,7 +26,7 @@ left alone: remove it first if you want its name. A link is judged by what it le
 pipe and /dev/stdout are simply written to.
 
 `pack` refuses a list with no words. But it can't tell that a pipe stopped halfway: it packs the words
-that arrived, and they replace the old dictionary.
+that arrived, and they replace the old dictionary. `--backup`, below, keeps that one.
 
 `fill` always takes the slot with the fewest candidates, and tries first the word that leaves its
 crossings the most choice. When a slot has none left, it goes back to the word that's to blame. It
@@ -69,6 +69,25 @@ unless it leaves under a ninth as much choice. Ties go in alphabetical order.
 Scores take a byte for each word, after the same minimal automaton, in a file that's marked `XWD2`.
 If every word scores 50 they're left out, and the file is the `XWD1` that earlier versions wrote.
 Those versions can't open an `XWD2`.
+
+## Going back one step
+
+    ./crossfill pack words.txt -o words.xwd --backup words.old
+    cp words.old words.xwd                                     # to go back
+
+With `--backup OLD`, `pack` keeps the dictionary that it replaces as OLD, byte for byte, even if it's
+damaged, and says so on standard error. If the output is a link, OLD gets the bytes that it led to.
+The copy is on the disk before the output is replaced, so after a crash or a full disk the dictionary
+that you had is whole under at least one of the two names.
+
+- No backup is made if the output doesn't exist, has no bytes, is simply written to or already has
+  just the new bytes. OLD is then neither looked at nor mentioned, so running a command twice doesn't
+  cost you your backup.
+- The copy takes the place of an earlier backup, so you can give the same name every time. But as
+  with the output, a file is replaced only if it has no bytes or begins as a packed file does, so
+  `--backup words.txt` can't cost you a list. A link at OLD is followed.
+- If OLD is any other file, a device, a pipe or the output itself under any name, or can't be saved,
+  `pack` exits with 2, names OLD and leaves the dictionary as it was.
 
 ## Size and speed
 
@@ -134,6 +153,9 @@ memory, and assume that work on several cores gives a plain loop's result.
 - The program changes a file only by saving to a path that has just passed its check. If that check
   reads a file, and the file isn't changing, it passes just one that has no bytes or begins with
   `XWD1` or `XWD2`. That it reads every regular file, and no device or stream, is only tested.
+- A backup is given just the bytes that were read from the output, and never if there are none or
+  they're the new dictionary's. Once it has read any others, `pack --backup` succeeds only if it has
+  saved them. That it reads every output that it replaces, and saves the backup first, is only tested.
 
 **Checked on every run**
 - A grid is only printed if it keeps your letters and blocks, and has one of the file's words in
@@ -162,7 +184,11 @@ memory, and assume that work on several cores gives a plain loop's result.
   from a list of 300,000 words.
 - Neither packing nor a search of a file that was accepted crashes.
 - `pack`, `match` and `fill` give the same answers on one core, two, three and all of them.
-- A crash or a full disk during `pack` leaves the old file or the new one.
+- A crash or a full disk during `pack` leaves the old file or the new one. With `--backup`, it leaves
+  the old one whole under at least one of the two names, and running the command again finishes the job.
+- `--backup` doesn't change the new dictionary, refuses an OLD that's the output, and makes a copy that
+  a later `pack` doesn't alter. Packs that run at once don't take turns: each backs up the dictionary
+  that it found, so one that's saved in the meantime can be replaced without being kept.
 - `pack` doesn't save over the list that it reads, or any other file that it should leave alone. It
   looks just before it saves, so it can miss what another program writes there during the save.
 - `pack` refuses a list with no words, and changes no file when it refuses.
