@@ -46,3 +46,69 @@ I tried each of these, and left it as it is. The first four are among NOTES.md's
 - The arc's round trip is proved of `arcs.encode`, which the packer doesn't call. They share
   `arcs.join`, but the packer works out its own address. `grids.parse`'s claim would let it refuse
   every grid. README.md now says both.
+
+## 2027-01-07: independent review, after scores and backups
+
+### Bugs, worst first
+Neither is fixed. The first needs an unusual command, and the second only changes which good fill
+is printed.
+
+1. **`pack --backup` damages the dictionary, keeps no backup and exits with 0,** if the output is a
+   link to a dictionary that standard output or standard error is redirected to.
+
+       printf 'emu;70\nowl;35\n' | crossfill pack - -o real.xwd
+       ln -s real.xwd link.xwd
+       echo cat > words.txt
+       crossfill pack words.txt -o link.xwd --backup mine.old >> real.xwd
+
+   - Right: real.xwd has the new dictionary and mine.old the old one, as with `-o real.xwd`, or else
+     `pack` exits with 2 and changes nothing. README.md says that a link is judged by what it leads
+     to, and rule 12 that the old dictionary is always whole under one of the two names.
+   - Seen: it says "packed 1 word into 23 bytes", and there's no mine.old. The new bytes are added
+     to the end of real.xwd, which `list` then refuses with 4. `2>> real.xwd` damages it too. With
+     `1<> real.xwd` they overwrite the old words, which are lost.
+2. **`fill` doesn't always break a tie in alphabetical order,** as README.md says that it does.
+
+       printf 'axx;60\ncxx;50\nae\nce\ncf\ncg\n' | crossfill pack - -o tie.xwd
+       printf '...\n.##\n' | crossfill fill tie.xwd -
+
+   - Right: `axx`. It leaves one down word, tripled for its ten extra points, and `cxx` leaves three.
+   - Seen: `cxx`. With scores of 61 and 51, or 50 and 40, it does choose `axx`.
+   - It happens without scores too. Pack `axb cxd a{e,f} b{e..i} ce d{e..n}`, a word to a line, and
+     fill the rows `...` and `.#.`. `axb` leaves 2 × 5 and `cxd` leaves 1 × 10, but it chooses `cxd`.
+
+### For the owner to decide
+I tried each of these. The program does what its documents or the ticket say.
+
+- Two corrections at once can lose one without warning. I ran two of
+  `(list D --scores; echo WORD) | pack - -o D --backup OLD` together, 100 times. In 30, both exited
+  with 0 and one's word was in neither file.
+- If the dictionary is damaged, that same command packs just the new lines and exits with 0, and the
+  damaged file takes the place of the last good backup.
+- If the backup fits on the disk but the new dictionary doesn't, `pack` exits with 2 and the earlier
+  backup is gone. The dictionary is then under both names.
+- A new backup doesn't get the dictionary's group. One of mode 640, for a chosen group, gave a backup
+  that the runner's own group could read instead. An OLD that's already there keeps its own mode.
+- A dictionary whose first four bytes are damaged is neither replaced nor backed up, though the
+  ticket says "even if it's damaged".
+- A byte-order mark is only ignored at the very start. So corrections from an editor that writes one
+  are refused when they follow `list --scores`, as "a word can have only the letters A to Z".
+- A 15 by 15 grid with no blocks still takes 140 s, within the default budget.
+
+### What showed nothing wrong
+- 4,400 random lists of up to 150,000 lines, with repeats, mixed line ends and few or many scores,
+  through `pack`, `list` and `match` with floors, against a scan.
+- 60,000 grids through `fill`, checking its numbering, scores and floor. A separate solver agreed on
+  14,268 small ones that were called impossible and 17,313 that were called the best possible. One
+  more was too hard for it.
+- 400 kills during `pack --backup`, each followed by the same command, and 150 rounds of four such
+  packs at once. The old dictionary was always kept.
+- About 40 other ways to name the output or OLD: chains of links, other descriptors, closed streams,
+  /dev/shm, and long or non-UTF-8 names. I ran as root, so I didn't try files that can't be read.
+- `--best` and floors on lattices, stacks, open squares and a grid of 31 by 32, from half a million
+  scored words. None took over 9 s. Also words of three million letters, and five million repeats.
+
+### What the claims permit
+In a copy, I made three slips in src/main.stet, and `stet prove` still passed: `pack` replaced just the
+files that it should leave alone, compared the old dictionary with the wrong bytes before a backup,
+and `fill` ignored `--min-score`. README.md now says that those steps are only tested.
