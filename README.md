@@ -123,7 +123,9 @@ The format is described at the top of src/envelope.stet, src/automata.stet and s
 ## What's proved, checked and tested
 
 The claims are beside the code, and their lemmas are in src/proofs/. They leave out running out of
-memory, and assume that work on several cores gives a plain loop's result.
+memory, and assume that work on several cores gives a plain loop's result. Each proof covers one part
+of the program. That a command passes your files and options to those parts, and prints their
+answers, is only tested.
 
 **Proved**
 - Opening a file always ends and can't crash, whatever its bytes.
@@ -131,31 +133,30 @@ memory, and assume that work on several cores gives a plain loop's result.
   whose size or checksum isn't the one that it states, or that has a score above 100.
 - Any other file with either mark is accepted just if its automaton is sound: each state's
   letters are in order, each arc leads forward to the start of a state and on to some word, each
-  state is reached, and it has as many words as it says. The fast check and the plain one, which
-  names the flaw, are each proved to mean that. Nothing can search a file that hasn't passed.
-- The length hints never hide a word.
-- The walk that `match` and `fill` share finds just the file's words that fit what it's asked and
-  reach its floor, each once and in alphabetical order, and spells and tallies their letters right.
-  The proof stops where it hands those over, and doesn't say that it ends or can't crash.
+  state is reached, and it has as many words as it says. Nothing can search a file that hasn't passed.
+- Skipping arcs by the lengths of their words never hides a word.
+- `match` and `fill` find words by the same walk through the file. It finds just the words that fit
+  its pattern and reach its floor (the lowest score allowed), each once and in alphabetical order,
+  and spells and counts their letters right. That it ends and can't crash is only tested.
 - That walk and the lookup of a single word give a word the same score. That it's the score that your
   list gave is only tested.
-- Sifting a slot's candidates keeps just those that fit, and notes just the letters that they have.
-  This doesn't cover joining the walks' words into such a list, or remembering one for later.
+- When `fill` narrows a slot's list of candidates, it keeps just those that fit, and notes just the
+  letters that they have. Building that list, and remembering it for later, are only tested.
 - Reading a word list always ends and can't crash, and gives the packer only words of one or more of
   a to z. That they're the list's words, and in order, is only tested.
 - A pattern is accepted just if it's one or more letters and blanks, and no other can be matched.
 - A grid that's accepted has the same space before every row. It's read square for square, and its
   text is written in the same way. Every slot is found, once, and nothing else is taken for one.
   That a good grid is accepted, and which row a refusal names, are only tested.
-- The encoding of a single arc reads back as it was written, by either decoder, and a shorter
-  distance never takes more bytes than a longer one. That the packer gives it the right letter and
-  distance, and stores its bytes right, is only tested.
-- The program changes a file only by saving to a path that has just passed its check. If that check
-  reads a file, and the file isn't changing, it passes just one that has no bytes or begins with
-  `XWD1` or `XWD2`. That it reads every regular file, and no device or stream, is only tested.
-- A backup is given just the bytes that were read from the output, and never if there are none or
-  they're the new dictionary's. Once it has read any others, `pack --backup` succeeds only if it has
-  saved them. That it reads every output that it replaces, and saves the backup first, is only tested.
+- A single arc reads back as it was written, and a shorter distance never takes more bytes than a
+  longer one. That the packer gives it the right letter and distance, and stores its bytes right, is
+  only tested.
+- `pack` should replace only a file that has no bytes or begins with `XWD1` or `XWD2`. It's proved
+  to recognize just those, if the file isn't changing, and to check a path before saving there. That
+  the check then refuses any other file is only tested.
+- A backup has just the bytes that were read from the output, and is never empty. Once `pack` finds
+  that those bytes would be lost, it succeeds only if it saves them. It's only tested that it reads
+  every output that it replaces, compares that with the new dictionary, and saves the backup first.
 
 **Checked on every run**
 - A grid is only printed if it keeps your letters and blocks, and has one of the file's words in
@@ -163,7 +164,8 @@ memory, and assume that work on several cores gives a plain loop's result.
   the check is proved to mean just that, including how it finds the slots and looks up a word. If
   the search broke a rule, the program would crash and print no grid.
 - In the same way, a grid is only printed if each entry that you didn't write in full reaches the
-  floor. The weakest score that `--best` finds is proved to be that of the grid that it returns.
+  floor. The weakest score that `--best` finds is proved to be the lowest among those entries, or 100
+  if there are none.
 - `pack` opens its own file before saving it, so one that would be refused is never saved.
 
 **Only tested**
@@ -175,7 +177,8 @@ memory, and assume that work on several cores gives a plain loop's result.
 - A fill is only called the best possible if none has a higher weakest score, and `--best` is never
   weaker than a plain `fill`. It's compared with trying every letter on small grids, as is a grid
   that's called impossible above a floor.
-- `fill` tries words in the order that's described above, and numbers its entries right.
+- `fill` tries words in the order that's described above, and numbers its entries right. Some ties
+  are known to go out of alphabetical order (see REVIEWS.md).
 - A pattern finds the same words as a scan of the list. What isn't proved is how `match` combines
   patterns for one walk, sorts its words out among them and prints them.
 - A grid is only called impossible if it is. What isn't proved is how the filler combines walks,
@@ -186,6 +189,8 @@ memory, and assume that work on several cores gives a plain loop's result.
 - `pack`, `match` and `fill` give the same answers on one core, two, three and all of them.
 - A crash or a full disk during `pack` leaves the old file or the new one. With `--backup`, it leaves
   the old one whole under at least one of the two names, and running the command again finishes the job.
+  But don't redirect `pack`'s output or errors to a dictionary that `-o` names through a link: that's
+  known to damage it, with no backup (see REVIEWS.md).
 - `--backup` doesn't change the new dictionary, refuses an OLD that's the output, and makes a copy that
   a later `pack` doesn't alter. Packs that run at once don't take turns: each backs up the dictionary
   that it found, so one that's saved in the meantime can be replaced without being kept.
