@@ -112,3 +112,77 @@ I tried each of these. The program does what its documents or the ticket say.
 In a copy, I made three slips in src/main.stet, and `stet prove` still passed: `pack` replaced just the
 files that it should leave alone, compared the old dictionary with the wrong bytes before a backup,
 and `fill` ignored `--min-score`. README.md now says that those steps are only tested.
+
+## 2027-01-07: a further review, where the last one didn't look
+
+### Bugs, worst first
+None is fixed, and the code hasn't changed since the two above were found. The first needs a shared
+folder, and the second a very large job.
+
+1. **A `pack` that may not replace its output can still cost the earlier backup.** It happens when
+   the dictionary is someone else's, in a shared folder with the sticky bit. I ran this as root, with
+   `setpriv` taking away the rights that an ordinary user lacks.
+
+       mkdir -m 1777 club
+       echo 'emu;70' | crossfill pack - -o mine.old
+       echo 'owl;35' | crossfill pack - -o club/words.xwd
+       chmod 666 club/words.xwd; chown 5 club club/words.xwd
+       echo cat | setpriv --bounding-set=-fowner,-chown \
+         crossfill pack - -o club/words.xwd --backup mine.old
+
+   - Right: exit code 2, and mine.old still has `emu;70`. NOTES.md says that an output that `pack` may
+     not replace leaves the earlier backup alone, and rule 7 that a refused `pack` changes no file.
+     That's what happens if the dictionary or its folder is read-only.
+   - Seen: "kept the old dictionary", then "access is denied" and exit code 2. Both files have
+     `owl;35`, and `emu;70` is lost.
+2. **`match` can take minutes where seconds would do, if a few wide patterns come first.**
+
+       crossfill invent 5000000 > five.txt
+       crossfill pack five.txt -o five.xwd
+       awk 'BEGIN { for (s = "???"; length(s) <= 15; s = s "?") print s }' > open.txt
+       awk 'length > 6 && NR % 20 == 0 {
+         for (i = 1; i <= length; i++) printf "%s", rand() < 0.25 ? "?" : substr($0, i, 1)
+         print ""
+       }' five.txt | shuf --random-source=five.txt > slots.txt
+       cat open.txt slots.txt | crossfill match five.xwd --scores | cksum
+
+   - Right: seconds. Matching open.txt's 13 patterns takes 0.2 s, and then matching the 213,153 slots
+     in runs of 8,000 gives just the same 222 MB in 12 s in all.
+   - Seen: 186 s on four cores. With open.txt last it takes 46 s, and without `--scores` 11 s.
+   - With half a million words it's milder. 2,600 patterns of only blanks take 0.7 s, and a million
+     partly filled slots 1.2 s, but one run of both, in that order, takes 22 s. With only 20,000
+     slots, which is the spec's scale, it takes under a second.
+3. **A bad `--min-score` can be told the wrong range.** `crossfill list words.xwd --min-score -1` says
+   that it "must be from 0 to 255", and so does 256. It should say 0 to 100, since 101 to 255 are
+   refused too. The exit code is right.
+
+### For the owner to decide
+I tried each of these. The program does what its documents say.
+
+- `pack words.txt -o /dev/stderr 2> words.xwd` exits with 0, but its totals follow the packed bytes,
+  so `list` refuses the file. So does `-o /dev/stdout > words.xwd 2>&1`.
+- A list that stops inside a line is packed as it stands, so `cat;85` cut short gives `cat;8`.
+- If the disk fails just after the output is replaced, `pack` exits with 2, though the new dictionary
+  is in place. The old one is in the backup.
+- An entry that's written in full but isn't listed, or is written twice, gives only "this grid can't
+  be filled from these words". It doesn't say which entry, and theme entries often aren't listed.
+
+### What showed nothing wrong
+- About 20 other arrangements of files and folders that can't be read or written, again with
+  `setpriv`, and low limits on open files and on the stack.
+- 1,855 runs of `pack --backup`, with a kill or one of four errors at each of its system calls on
+  files in turn. The old dictionary was always whole under one name, and no file was partly written.
+  Failed reads in `pack` and `list` never gave a short answer with exit code 0.
+- Rules 11 and 14, against builds from before scores and before backups: 270 lists and 2,160 grids
+  gave the same bytes, messages and exit codes. So did 432 of those commands under valgrind, which
+  hides AVX-512 from the program.
+- 1,327 symmetric grids of 15 to 25 squares a side, with theme entries, floors and `--best`, from
+  invented words and from 56,602 taken from program text. None took over 9 s. The 263 fills kept the
+  rules, and were accepted as grids in their turn. I didn't check the verdicts of "impossible".
+- A list of over 4 GiB, five million scored words with the same first two letters and corrections
+  after them, and 15,000 words that each begin the next. A budget of a million took 44 MB.
+- Readers and writers that stall for 70 s, on blocking and nonblocking streams, a terminal as input,
+  signals while `pack` reads, and 3,000 matches while the dictionary and its backup were replaced.
+- About 60 odd commands and lists, including `pack` piped into `list`.
+
+As the issue asked, I didn't go through what README.md calls proved.
