@@ -554,3 +554,15 @@ test "two different packs at once keep the dictionary that I had, or each other'
     }
   })
 }
+
+test "a dictionary that's cut short doesn't take the place of a good backup" with scenarios {
+  with_rated(() => {
+    file = read_file_bytes("words.xwd") else panic("it was just packed")
+    write_file("words.xwd", file[..file.size - 1])
+    before = all_files()
+    expect run_command("pack - -o words.xwd --backup rated.xwd", input: "dog\n")
+      == backup_refusal("rated.xwd", "the dictionary is damaged, and that backup is sound")
+
+    expect all_files() == before
+  })
+}
