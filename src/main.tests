@@ -566,3 +566,48 @@ test "a dictionary that's cut short doesn't take the place of a good backup" wit
     expect all_files() == before
   })
 }
+
+// The last two have a checksum that fits.
+type Harm = unharmed | cut(u8) | flipped(u8) | extended(u8) | stray_arc | high_score
+
+// The file keeps its mark.
+fn harmed(name: Str, harm: Harm) -> List<u8> {
+  var file = read_file_bytes(name) else panic("it was just packed")
+  past_mark = file.size - envelope.mark_size
+  match harm {
+    :unharmed => {}
+    :cut(at) => file.truncate(envelope.mark_size + Int(at) % past_mark)
+    :flipped(at) => file[envelope.mark_size + Int(at) % past_mark] ^= 1
+    :extended(byte) => file.push(byte)
+    :stray_arc => return envelope.seal([0x60, 0b1111_1101], 1)
+    :high_score => return envelope.seal(samples.automaton_of(["cat"]), 1, [101])
+  }
+
+  file
+}
+
+fn can_list(name: Str) -> Bool { run_command("list {name}").exit_code == 0 }
+
+test "a backup that opens still opens after a pack, and no other holds one up" (harm: Harm)
+    with scenarios {
+  (out, backup) = each(("words.xwd", "rated.xwd"), ("rated.xwd", "words.xwd"))
+  with_rated(() => {
+    had = harmed(out, harm)
+    for earlier in [harmed(backup, :unharmed), harmed(backup, harm), List<u8>()] {
+      write_file(out, had)
+      write_file(backup, earlier)
+      (before, would_lose_backup) = (all_files(), can_list(backup) and not can_list(out))
+      outcome = run_command("pack other.txt -o {out} --backup {backup}")
+      if would_lose_backup {
+        expect outcome
+          == backup_refusal(backup, "the dictionary is damaged, and that backup is sound")
+        expect all_files() == before
+        expect run_command("pack other.txt -o {out}").exit_code == 0
+      } else {
+        expect outcome.exit_code == 0 and read_file_bytes(backup) == had
+      }
+
+      expect run_command("list {out}") == CommandResult { stdout: "emu\n" }
+    }
+  })
+}
