@@ -29,6 +29,7 @@
     command twice doesn't cost me my backup.
 14. The new dictionary has the same bytes with `--backup` as without it, and without the option
     everything is as it was before there were backups.
+15. A sound backup, which is one that `list` would open, is never replaced by a damaged dictionary.
 
 ## Other rules
 - A word is one or more of A to Z, in either case, so `Paris` and `paris` are one word. Anything

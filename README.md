@@ -75,8 +75,8 @@ Those versions can't open an `XWD2`.
     ./crossfill pack words.txt -o words.xwd --backup words.old
     cp words.old words.xwd                                     # to go back
 
-With `--backup OLD`, `pack` keeps the dictionary that it replaces as OLD, byte for byte, even if it's
-damaged, and says so on standard error. If the output is a link, OLD gets the bytes that it led to.
+With `--backup OLD`, `pack` keeps the dictionary that it replaces as OLD, byte for byte, and says so
+on standard error. If the output is a link, OLD gets the bytes that it led to.
 The copy is on the disk before the output is replaced, so after a crash or a full disk the dictionary
 that you had is whole under at least one of the two names.
 
@@ -86,6 +86,9 @@ that you had is whole under at least one of the two names.
 - The copy takes the place of an earlier backup, so you can give the same name every time. But as
   with the output, a file is replaced only if it has no bytes or begins as a packed file does, so
   `--backup words.txt` can't cost you a list. A link at OLD is followed.
+- A damaged dictionary is backed up too, unless OLD is sound, which means that `list` would open it.
+  Then `pack` exits with 2, names OLD and changes no file. Go back to OLD, or leave out `--backup` to
+  rebuild the dictionary in place.
 - If OLD is any other file, a device, a pipe or the output itself under any name, or can't be saved,
   `pack` exits with 2, names OLD and leaves the dictionary as it was.
 

@@ -155,6 +155,11 @@ fn would_replace_file(path: Path) -> Bool {
   io.stat_no_follow(path)?.kind == :file or Disk.save_target(path) is :other(_)
 }
 
+fn is_sound(file: [u8]) -> Bool {
+  _ = dictionary.open(file) catch _ { return false }
+  true
+}
+
 fn backup_failure(backup: Path, reason: Str) -> BackupNotSaved {
   BackupNotSaved { name: backup.display(), reason }
 }
@@ -189,9 +194,14 @@ fn back_up(out: Path, new_contents: [u8], backup: Path) {
     fail backup_failure(backup, "it isn't a packed dictionary, so pack won't overwrite it")
   }
 
+  earlier = file_changes.snapshot(backup)
+  if earlier.bytes is some(bytes) and not is_sound(contents) and is_sound(bytes) {
+    fail backup_failure(backup, "the dictionary is damaged, and that backup is sound")
+  }
+
   // Unlike `io.save`, this takes a mode, so a new backup of a private dictionary is private too.
   mode = (file_details.metadata_of(io.open(out)).mode & 0o666) | 0o600
-  file_changes.snapshot(backup).replace_if_unchanged(backup, contents, mode)
+  earlier.replace_if_unchanged(backup, contents, mode)
   io.print_error("kept the old dictionary as \"{backup.display()}\"")
 }
 
