@@ -37,6 +37,7 @@ while read -r expected out old named command; do
 done <<'CASES'
 0  new   had      old          pack_to out old
 0  new   had      old          pack_to out old >> out
+0  new   had      old          pack_to soft old >> out && test -L soft
 0  new   had      old          rm old; pack_to soft old && test -L soft && test ! -L old
 0  new   had      old_link     pack_to out old_link && test -L old_link
 0  new   had      old_link     rm old; pack_to out old_link && test -L old_link
