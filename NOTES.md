@@ -30,6 +30,8 @@
 14. The new dictionary has the same bytes with `--backup` as without it, and without the option
     everything is as it was before there were backups.
 15. A sound backup, which is one that `list` would open, is never replaced by a damaged dictionary.
+16. When `pack` replaces a dictionary, by name or through a link, the new one opens and has just my
+    words.
 
 ## Other rules
 - A word is one or more of A to Z, in either case, so `Paris` and `paris` are one word. Anything
@@ -47,7 +49,9 @@
 - A list that's empty or has a mistake is reported ahead of an output that can't be replaced. A file
   of no words that was packed earlier still opens.
 - `pack` writes to /dev/stdout or /dev/stderr, or a link straight to either, whatever the stream is
-  redirected to. The same file under any other name is judged by what it holds.
+  redirected to. The same file under any other name is judged by what it holds, and replaced. But if
+  that name only gets there through a descriptor, as /dev/fd/3 or a link to a link to /dev/stdout does,
+  `pack` exits with 2, unless the file is empty and isn't standard error's.
 - `pack --backup OLD` copies the dictionary that it replaces to OLD, byte for byte, and says so ahead
   of its totals. If the output is missing, has no bytes, is simply written to or already has the new
   bytes, OLD is neither looked at nor mentioned.

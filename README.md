@@ -22,8 +22,9 @@ grid is refused. If `match` is given no patterns, it reads them from standard in
 
 `pack` replaces a file only if it has no bytes, or begins with `XWD1` or `XWD2` as a packed file
 does, so a damaged dictionary can be rebuilt in place. Any other file, or one that can't be read, is
-left alone: remove it first if you want its name. A link is judged by what it leads to. A device, a
-pipe and /dev/stdout are simply written to.
+left alone: remove it first if you want its name. A link stays, and the file that it leads to is
+judged and replaced, even if `pack`'s own output or errors are redirected there. A device, a pipe,
+/dev/stdout, /dev/stderr and a link straight to either are simply written to.
 
 `pack` refuses a list with no words. But it can't tell that a pipe stopped halfway: it packs the words
 that arrived, and they replace the old dictionary. `--backup`, below, keeps that one.
@@ -192,8 +193,8 @@ answers, is only tested.
 - `pack`, `match` and `fill` give the same answers on one core, two, three and all of them.
 - A crash or a full disk during `pack` leaves the old file or the new one. With `--backup`, it leaves
   the old one whole under at least one of the two names, and running the command again finishes the job.
-  But don't redirect `pack`'s output or errors to a dictionary that `-o` names through a link: that's
-  known to damage it, with no backup (see REVIEWS.md).
+- A dictionary that `-o` names through a link is replaced and backed up, wherever `pack`'s output and
+  errors are redirected.
 - `--backup` doesn't change the new dictionary, refuses an OLD that's the output, and makes a copy that
   a later `pack` doesn't alter. Packs that run at once don't take turns: each backs up the dictionary
   that it found, so one that's saved in the meantime can be replaced without being kept.

@@ -155,6 +155,19 @@ fn would_replace_file(path: Path) -> Bool {
   io.stat_no_follow(path)?.kind == :file or Disk.save_target(path) is :other(_)
 }
 
+// A save takes any link to the file that standard output or error is redirected to for that stream,
+// and writes among what's there. Under its real name, the file is replaced. The program's limits
+// refuse that name if the link only gets there through a descriptor, as /dev/fd/3 does.
+fn name_to_save(out: Path) -> Path {
+  stat = io.stat(out) else return out
+  if stat.kind != :file or would_replace_file(out) or names_output_stream(out) { return out }
+
+  // Even an empty file would get the totals, if it's standard error.
+  would_be_mixed =
+    io.is_same_file(out, "/dev/stderr") or (stat.size > 0 and io.is_same_file(out, "/dev/stdout"))
+  if would_be_mixed and is_safe_to_write(out) { system.any_path(io.real_path(out)) } else { out }
+}
+
 fn is_sound(file: [u8]) -> Bool {
   _ = dictionary.open(file) catch _ { return false }
   true
@@ -206,7 +219,10 @@ fn back_up(out: Path, new_contents: [u8], backup: Path) {
 }
 
 fn pack(list_path: Path?, out: Path, backup_path: Path?) {
-  claim if succeeds and backup_path is some(backup) { back_up(out: out, backup: backup) returned _ }
+  claim if succeeds { name_to_save(out) returned _ }
+  claim if succeeds and backup_path is some(backup) {
+    after name_to_save(_) returned target { back_up(out: target, backup: backup) returned _ }
+  }
 
   if would_overwrite_list(list_path, out) { fail WouldOverwriteList {} }
 
@@ -219,13 +235,16 @@ fn pack(list_path: Path?, out: Path, backup_path: Path?) {
   packed = dictionary.open(file) catch _ { panic("the packer wrote a damaged file") }
 
   // This comes last, since the file may have changed while the list was arriving.
-  if not is_safe_to_write(out) { fail WouldOverwriteFile { name: out.display() } }
+  target = name_to_save(out)
+  if not is_safe_to_write(target) { fail WouldOverwriteFile { name: out.display() } }
 
   // The output is only replaced once this closure succeeds. Saving the backup inside it means that
   // a read-only output doesn't cost the earlier backup.
-  io.save_or_print(out, add => {
+  io.save_or_print(target, add => {
     if backup_path is some(backup) {
-      back_up(out, packed.file(), backup) catch io.Error(e) { fail backup_failure(backup, "{e}") }
+      back_up(target, packed.file(), backup) catch io.Error(e) {
+        fail backup_failure(backup, "{e}")
+      }
     }
 
     add(packed.file())

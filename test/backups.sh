@@ -57,7 +57,9 @@ done <<'CASES'
 0  new   earlier  -            pack_to /dev/fd/3 old 3> out
 0  new   earlier  -            timeout 20 cat pipe > out & pack_to pipe old && wait
 0  both  earlier  -            pack_to /dev/stdout old >> out
-0  both  earlier  -            pack_to far_printer old >> out
+0  both  earlier  -            pack_to printer old >> out
+2  had   earlier  -            pack_to far_printer old >> out
+0  new   earlier  -            pack_to far_printer old > out
 CASES
 
 test "$failures" -eq 0

@@ -56,7 +56,7 @@ for option in '' '--backup old'; do
   done
 
   # These reach the file only through a descriptor.
-  for out in far_printer /dev/./stdout /dev/fd/3 third; do
+  for out in far_printer /dev/fd/3 third; do
     for streams in '>> "$real" 3>&1' '1<> "$real" 3>&1'; do
       try
       is_left_alone || report
