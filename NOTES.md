@@ -29,7 +29,8 @@
     command twice doesn't cost me my backup.
 14. The new dictionary has the same bytes with `--backup` as without it, and without the option
     everything is as it was before there were backups.
-15. A sound backup, which is one that `list` would open, is never replaced by a damaged dictionary.
+15. A sound backup, which is one that `list` would open, is never replaced by a damaged dictionary,
+    or lost to a `pack` that isn't allowed to replace its output.
 16. When `pack` replaces a dictionary, by name or through a link, the new one opens and has just my
     words.
 
@@ -62,6 +63,9 @@
 - A mistake in the list, or an output that `pack` may not replace, is reported ahead of a problem with
   OLD, and leaves the earlier backup alone. A crash or a failing disk between the two saves may leave
   the dictionary that I had under both names.
+- If the system gives no warning that it will refuse to replace the output, as for a file that's
+  mounted by itself, `pack` puts OLD back as it was and says so, or says that it couldn't. A crash
+  before then leaves the dictionary that I had under both names.
 - Packs that run at once don't take turns. The last to finish wins, and each backs up the dictionary
   that it found. One that finds OLD changing as it saves there gives way, and exits with 2.
 - `list` and `match` give words in alphabetical order, and `match` answers its patterns in the order

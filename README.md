@@ -92,6 +92,8 @@ that you had is whole under at least one of the two names.
   rebuild the dictionary in place.
 - If OLD is any other file, a device, a pipe or the output itself under any name, or can't be saved,
   `pack` exits with 2, names OLD and leaves the dictionary as it was.
+- If you may not replace the dictionary, as when it's someone else's in a folder with the sticky bit,
+  `pack` exits with 2, and OLD is left with the bytes that it had, or absent if it was absent.
 
 ## Size and speed
 
@@ -198,6 +200,8 @@ answers, is only tested.
 - `--backup` doesn't change the new dictionary, refuses an OLD that's the output, and makes a copy that
   a later `pack` doesn't alter. Packs that run at once don't take turns: each backs up the dictionary
   that it found, so one that's saved in the meantime can be replaced without being kept.
+- A sound backup isn't replaced by a damaged dictionary, or lost to a `pack` that may not replace its
+  output. test/refused_late.sh tries a sticky folder and refused renames, but only if root runs it.
 - `pack` doesn't save over the list that it reads, or any other file that it should leave alone. It
   looks just before it saves, so it can miss what another program writes there during the save.
 - `pack` refuses a list with no words, and changes no file when it refuses.

@@ -4,6 +4,7 @@ import file_changes
 import file_details
 import io
 import system { Disk }
+import unix { FileControl, FileInfo }
 import ./dictionary { Dictionary }
 import ./envelope
 import ./filler
@@ -77,11 +78,14 @@ type OutputLost {}
 
 const byte_order_mark = "\u{feff}"
 
-// No file is changed except by a save, and only once its path has been found safe to write.
+// No file is changed except by a save, and only once its path has been found safe to write, or by
+// removing a backup that's taken back.
 claim never uses files except [
   files.read,
   io.save_or_print,
   file_changes.Snapshot.replace_if_unchanged,
+  file_changes.Snapshot.remove_if_unchanged,
+  is_name_protected,
 ]
 
 claim before io.save_or_print(target, _) {
@@ -168,6 +172,18 @@ fn name_to_save(out: Path) -> Path {
   if would_be_mixed and is_safe_to_write(out) { system.any_path(io.real_path(out)) } else { out }
 }
 
+// Whether the system keeps this user from replacing a file that they may write, as a folder's
+// sticky bit does. Linux holds the removal of a folder to the same rules, and checks them before it
+// sees that this is a file. So asking for one changes nothing.
+fn is_name_protected(file: Path) -> Bool {
+  claim never uses files except [files.read, FileInfo.open_parent, FileControl.remove_folder_in]
+
+  path = file_details.resolve_link(file)
+  name = path.name() else return false
+  :ok(folder) = FileInfo.open_parent(path, :manage) else return false
+  FileControl.remove_folder_in(folder, name.bytes) is :failed(:denied)
+}
+
 fn is_sound(file: [u8]) -> Bool {
   _ = dictionary.open(file) catch _ { return false }
   true
@@ -177,8 +193,11 @@ fn backup_failure(backup: Path, reason: Str) -> BackupNotSaved {
   BackupNotSaved { name: backup.display(), reason }
 }
 
+// What a backup's file holds, and what it held before, if it was there.
+data BackupMade { contents: List<u8>, earlier: List<u8>? }
+
 // Keeps the dictionary at `out` as `backup`. If nothing would be lost, it doesn't look at `backup`.
-fn back_up(out: Path, new_contents: [u8], backup: Path) {
+fn back_up(out: Path, new_contents: [u8], backup: Path) -> BackupMade? {
   // A backup has just the bytes that were read from the output, and is never spent on ones that
   // wouldn't be lost.
   claim before file_changes.Snapshot.replace_if_unchanged(_, path, kept) {
@@ -192,11 +211,11 @@ fn back_up(out: Path, new_contents: [u8], backup: Path) {
     }
   }
 
-  if not would_replace_file(out) { return }
+  if not would_replace_file(out) { return none }
 
   // The bytes that are compared are the ones to keep, even if another pack replaces them meanwhile.
   contents = io.read(out)
-  if contents.is_empty() or contents == new_contents { return }
+  if contents.is_empty() or contents == new_contents { return none }
 
   if io.is_same_file(backup, out) { fail backup_failure(backup, "it's the output itself") }
   if io.stat(backup) is not none and not would_replace_file(backup) {
@@ -216,10 +235,44 @@ fn back_up(out: Path, new_contents: [u8], backup: Path) {
   mode = (file_details.metadata_of(io.open(out)).mode & 0o666) | 0o600
   earlier.replace_if_unchanged(backup, contents, mode)
   io.print_error("kept the old dictionary as \"{backup.display()}\"")
+  BackupMade { contents, earlier: earlier.bytes }
+}
+
+// Undoes `back_up`, unless its copy is needed after all because the output has changed.
+fn take_back(out: Path, backup: Path, made: BackupMade) {
+  if io.read(out) != made.contents or not is_safe_to_write(backup) { return }
+
+  saved = file_changes.Snapshot { bytes: made.contents }
+  if made.earlier is some(bytes) {
+    saved.replace_if_unchanged(backup, bytes)
+  } else {
+    saved.remove_if_unchanged(file_details.resolve_link(backup))
+  }
+
+  io.print_error("put \"{backup.display()}\" back as it was")
+}
+
+fn save_with_backup(out: Path, contents: [u8], backup: Path) {
+  // The output is only replaced once this closure succeeds. Saving the backup inside it means that
+  // a read-only output doesn't cost the earlier backup.
+  var made: BackupMade? = none
+  io.save_or_print(out, add => {
+    if would_replace_file(out) and is_name_protected(out) { fail io.error(out, :denied) }
+
+    made = back_up(out, contents, backup) catch io.Error(e) { fail backup_failure(backup, "{e}") }
+    add(contents)
+  }) catch io.Error(refusal) {
+    // Some refusals only come with the rename, as for a file that's mounted by itself.
+    if refusal.reason is :denied | :busy and made is some(own) {
+      take_back(out, backup, own) catch e { io.print_error("can't put back the backup: {e}") }
+    }
+
+    fail refusal
+  }
 }
 
 fn pack(list_path: Path?, out: Path, backup_path: Path?) {
-  claim if succeeds { name_to_save(out) returned _ }
+  claim if succeeds { name_to_save(out) returned _ and take_back never called }
   claim if succeeds and backup_path is some(backup) {
     after name_to_save(_) returned target { back_up(out: target, backup: backup) returned _ }
   }
@@ -238,17 +291,11 @@ fn pack(list_path: Path?, out: Path, backup_path: Path?) {
   target = name_to_save(out)
   if not is_safe_to_write(target) { fail WouldOverwriteFile { name: out.display() } }
 
-  // The output is only replaced once this closure succeeds. Saving the backup inside it means that
-  // a read-only output doesn't cost the earlier backup.
-  io.save_or_print(target, add => {
-    if backup_path is some(backup) {
-      back_up(target, packed.file(), backup) catch io.Error(e) {
-        fail backup_failure(backup, "{e}")
-      }
-    }
-
-    add(packed.file())
-  })
+  if backup_path is some(backup) {
+    save_with_backup(target, packed.file(), backup)
+  } else {
+    io.save_or_print(target, add => add(packed.file()))
+  }
 
   words_packed = Int(packed.word_count).with_noun("word", "words")
   io.print_error("packed {words_packed} into {packed.file().size.with_commas()} bytes")
