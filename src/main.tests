@@ -292,6 +292,14 @@ test "a floor is from 0 to 100" with scenarios {
   )
 }
 
+test "a floor that's out of range is told that 100 is the top" with scenarios {
+  floor = each(-1, 256)
+  with_tool(() => {
+    expect run_command("list words.xwd --min-score {floor}")
+      == refusal(2, "--min-score must be 0 to 100 (see --help)")
+  })
+}
+
 test "each word keeps its last score, and a bad score changes no file" with scenarios {
   with_rated(() => {
     expect run_command("pack - -o rated.xwd", input: "cat;60\nemu;101\n")
