@@ -300,6 +300,20 @@ test "a floor that's out of range is told that 100 is the top" with scenarios {
   })
 }
 
+test "every command takes any floor in the range, and gives that range for any other" (floor: Int)
+    with scenarios {
+  with_tool(
+    () => for command in ["list words.xwd", "match words.xwd", "fill words.xwd -"] {
+      outcome = run_command("{command} --min-score {floor}", input: "cat\n")
+      if 0 <= floor <= 100 {
+        expect outcome.exit_code == 0
+      } else {
+        expect outcome == refusal(2, "--min-score must be 0 to 100 (see --help)")
+      }
+    }
+  )
+}
+
 test "each word keeps its last score, and a bad score changes no file" with scenarios {
   with_rated(() => {
     expect run_command("pack - -o rated.xwd", input: "cat;60\nemu;101\n")
