@@ -37,20 +37,23 @@ data PackOptions {
   backup: cli.File?,  // keep the dictionary that's replaced as OLD, unless nothing would be lost
 }
 
+// This isn't a Score, since a number that doesn't fit a byte would be told a byte's range.
+type Floor = Int where 0 <= it <= scores.highest
+
 data ListOptions {
   scores: Bool,          // print each word with its score, as in cat;60
-  min_score: Score = 0,  // leave out the words that score less
+  min_score: Floor = 0,  // leave out the words that score less
 }
 
 data MatchOptions {
   count: Bool,           // print how many words fit, and not the words
   scores: Bool,          // print each word with its score, as in cat;60
-  min_score: Score = 0,  // leave out the words that score less
+  min_score: Floor = 0,  // leave out the words that score less
 }
 
 data FillOptions {
   budget: Size = 10_000,  // give up after trying this many words
-  min_score: Score = 0,   // choose no word that scores less
+  min_score: Floor = 0,   // choose no word that scores less
   best: Bool,             // make the weakest score as high as the budget allows
   scores: Bool,           // follow the grid with its entries and their scores
 }
@@ -320,13 +323,13 @@ fn print_matches(path: Path, given: [Text], options: MatchOptions) {
     texts.map(text => patterns.parse(text) else fail NotAPattern { text: text.utf8_lossy() })
 
   io.with_stdout(add => if options.count {
-    add(matcher.count_lines(opened, queries, options.min_score))
+    add(matcher.count_lines(opened, queries, Score(options.min_score)))
   } else {
     // Once output is lost, this only has to stop, and `with_stdout` fails with the reason.
     matcher.word_lines(
       opened,
       queries,
-      options.min_score,
+      Score(options.min_score),
       options.scores,
       matcher.Limits {},
       print_piece,
@@ -346,11 +349,11 @@ fn print_filled(path: Path, grid_path: Path?, options: FillOptions) {
   opened = dictionary.open(io.read(path))
   puzzle = grids.parse(read_input(grid_path))
   if not options.best {
-    filled = filler.fill(puzzle, opened, options.budget, options.min_score)
+    filled = filler.fill(puzzle, opened, options.budget, Score(options.min_score))
     return print_grid(filled, opened, options.scores)
   }
 
-  best = filler.fill_best(puzzle, opened, options.budget, options.min_score)
+  best = filler.fill_best(puzzle, opened, options.budget, Score(options.min_score))
   print_grid(best.grid, opened, options.scores)
   verdict = if best.is_best_possible {
     "which is the best possible"
