@@ -146,3 +146,30 @@ test "a forged file is refused, or else is a sound list of words" (changes: [(u8
   expect found.is_sorted() and Set.of(found).size == list.size
   expect_same_as_scan(dictionary, found, ["???", "c???", "?o?"])
 }
+
+// So many copies of a pattern that fits every word, or of one that fits at most one.
+type Run = wide(u8) | narrow(u8)
+
+// Each round of answers walks the dictionary again. If pieces may be any size, it's one piece.
+test "a batch only takes another round for each roomful of words that it prints" (runs: [Run; 4]) {
+  list = List.filled_by(100, i => ['a' + u8(i / 10), 'a' + u8(i % 10)].utf8_lossy())
+  texts = runs.flat_map(run => match run {
+    :wide(count) => List.filled(Int(count) / 4, "??")
+    :narrow(count) => List.filled(Int(count) * 4, "az")
+  })
+
+  parsed = texts.map(text => patterns.parse(text) else panic("not a pattern"))
+  limits = Limits { batch: 200, room: 2000, piece: Size.largest() }
+  var rounds = 0
+  word_lines(
+    dictionaries.open(packed(list)),
+    parsed,
+    0,
+    each(false, true),
+    limits,
+    _ => rounds += 1,
+  )
+
+  most_printed = texts.count(text => text == "??") * list.size * " aa;100".size
+  expect rounds <= texts.size.ceil_div(limits.batch) + most_printed / limits.room
+}
