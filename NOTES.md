@@ -78,6 +78,8 @@
 - A search may keep words that it has found, within bounds. It may not build a list or an index of
   the whole dictionary. `fill` keeps a slot's candidates once there are 4,096 or fewer, and about
   20 MB of recent results. `match` keeps a batch's answers until they're printed.
+- One run of `match` takes about as long as its patterns do in smaller runs, or less, in any order.
+  The memory for their answers doesn't grow with their number.
 - The budget counts only tries, so that an answer doesn't depend on the machine. Every slot costs at
   least one, even if the setter wrote it out in full, and costs it again in each search of `--best`.
 - The same words, scores, grid and options always give the same fill, on any number of cores. A grid

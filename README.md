@@ -119,8 +119,9 @@ entries of examples/daily.txt then average about 90. `--best` takes 2 to 3 s the
 such lists it reached weakest scores from 82 to 94.
 
 Opening a file notes how long the words through each arc are, in as many bytes again as the file, so
-that a search can skip arcs. Patterns of one length share a single walk. `fill` walks the file for
-each slot until it has no more than 4,096 candidates, and from then on sifts the ones that it found.
+that a search can skip arcs. Patterns of one length share a single walk. If their answers are too
+large to keep, `match` only counts them, and finds them again in portions as it prints. `fill` walks the
+file for each slot until it has no more than 4,096 candidates, and from then on sifts the ones that it found.
 If a file has scores, opening it also notes how many words go through each arc, in four bytes for each
 of the automaton's. Adding those up along a word's path says where its score is.
 
@@ -205,5 +206,7 @@ answers, is only tested.
 - `pack` doesn't save over the list that it reads, or any other file that it should leave alone. It
   looks just before it saves, so it can miss what another program writes there during the save.
 - `pack` refuses a list with no words, and changes no file when it refuses.
+- One run of `match` takes about as long as its parts, in any order and in bounded memory.
+  test/match_pace.py tries a million patterns, and slow/match_pace.sh five million words.
 - Packing stays quick when many endings are nearly alike.
 - Every command exits with 2 if the disk fills up as it prints.

@@ -54,12 +54,12 @@ pub fn count_lines(dictionary: Dictionary, queries: [Pattern], min_score: Score)
 }
 
 pub data Limits {
-  batch: Size = 1 << 15,    // patterns that are answered before any is written
-  room: Size = 128 << 20,   // bytes for their answers, or else the batch is made smaller
+  batch: Size = 1 << 15,  // patterns that are answered before any is written
+  room: Size = 128 << 20,  // bytes for their answers, and as many for those that don't fit at first
   piece: Size = 256 << 10,  // bytes of lines that one core spells out at a time
 }
 
-// So few patterns are given whatever room they need.
+// So few patterns of one length are given whatever room they need.
 const small_team_size = 16
 
 const pieces_per_round = 6
@@ -73,21 +73,58 @@ pub inline fn word_lines<E>(
   limits: Limits,
   add: nonblocking fn([u8]) fails E,
 ) {
-  var done: Size = 0, batch_size = limits.batch
-  while done < queries.size {
-    batch = queries[done..].first_items(batch_size)
+  for batch in queries.chunks(limits.batch) {
     teams = teams_of(batch)
-    answers = parallel.map(teams, team => {
+    var seats = seats_in(teams)
+    var answers = parallel.map(teams, team => {
       room = if team.size > small_team_size { limits.room / teams.size } else { Size.largest() }
       sieve_for(team, batch, min_score).answers(dictionary, room, with_scores)
-    }) catch sieves.OutOfRoom(_) {
-      batch_size = batch.size.ceil_div(4)
-      continue
-    }
+    })
 
-    write_lines(batch, seats_in(teams), answers, limits.piece, add)
-    done += batch.size
+    // A team that outgrew its share has only been counted. Its patterns are answered again, a
+    // roomful at a time, as their turn comes. No other team or batch pays for that.
+    var done: Size = 0
+    while done < batch.size {
+      (end, numbers) = next_roomful(batch, seats, answers, done, limits.room)
+      again = numbers.map(number => batch[number])
+      new_teams = teams_of(again)
+      for i, (team, member) in seats_in(new_teams) {
+        seats[numbers[i]] = (teams.size + team, member)
+      }
+
+      answers.append(parallel.map(new_teams, team => {
+        sieve_for(team, again, min_score).answers(dictionary, Size.largest(), with_scores)
+      }))
+
+      write_lines(batch[done..end], seats[done..end], answers, limits.piece, add)
+      answers.truncate(teams.size)
+      done = end
+    }
   }
+}
+
+// Goes on from `start` until the answers that weren't kept would fill the room. Returns where it
+// stopped, and the numbers of their patterns.
+fn next_roomful(
+  batch: [Pattern],
+  seats: [(Size, Size)],
+  answers: [Answers],
+  start: Size,
+  room: Size,
+) -> (Size, List<Size>) {
+  var numbers = List<Size>(), counts_by_length = Map<Size, Int>(), size = 0
+  for number in start..batch.size {
+    (team, member) = seats[number]
+    if answers[team].are_kept { continue }
+
+    numbers.push(number)
+    edit count = counts_by_length.get_or_insert(batch[number].text.size, 0)
+    count += 1
+    if count > small_team_size { size += answers[team].size_of(member) }
+    if size > room { return (number + 1, numbers) }
+  }
+
+  (batch.size, numbers)
 }
 
 // Other cores spell out the next pieces while this one passes some on.

@@ -173,3 +173,16 @@ test "a batch only takes another round for each roomful of words that it prints"
   most_printed = texts.count(text => text == "??") * list.size * " aa;100".size
   expect rounds <= texts.size.ceil_div(limits.batch) + most_printed / limits.room
 }
+
+test "answers that don't fit are printed a roomful at a time, and are the same" {
+  list = List.filled_by(100, i => ['a' + u8(i / 10), 'a' + u8(i % 10)].utf8_lossy()) + ["cat"]
+  texts = List.filled_by(900, i => copy ["??", "c?t", "a?", "??"][i % 4])
+  parsed = texts.map(text => patterns.parse(text) else panic("not a pattern"))
+  dictionary = dictionaries.open(packed(list))
+  limits = Limits { batch: 400, room: 8000, piece: Size.largest() }
+  word_lines(dictionary, parsed, 0, false, limits, round => {
+    expect round.size <= 2 * limits.room
+  })
+
+  expect_same_as_scan(dictionary, list, texts)
+}

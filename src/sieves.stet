@@ -75,6 +75,7 @@ pub type Answers {
   words: List<u8> = [],
   trails: List<Trail>,
   memory: Size = 0,
+  pub readonly are_kept: Bool = true,  // If not, only their sizes are known.
 }
 
 // The words are divided into pages. Each byte of a trail is the number of a word on the current
@@ -89,9 +90,7 @@ const slack = 16
 // A score such as ;60 is padded with zeros to this size, until it's written.
 const score_size = 4
 
-pub type OutOfRoom {}
-
-// Fails if the answers take more than `room` bytes.
+// If the answers take more than `room` bytes, they're dropped, and the rest are only counted.
 pub fn Sieve.answers(
   self,
   dictionary: Dictionary,
@@ -102,8 +101,8 @@ pub fn Sieve.answers(
   word_size = 1 + @letters.size + if with_scores { score_size } else { 0 }
   var answers = Answers { word_size, with_scores, trails }
   @each_block(dictionary, with_scores, block => {
-    answers.add(self, block)
-    if answers.memory > room { fail OutOfRoom {} }
+    if answers.are_kept { answers.add(self, block) } else { answers.count(self, block) }
+    if answers.memory > room { answers.drop_words() }
   })
 
   answers.words.grow_by(slack, 0)
@@ -255,6 +254,20 @@ simd fn Answers.add(edit self, sieve: Sieve, block: Block) {
   }
 }
 
+simd fn Answers.count(edit self, sieve: Sieve, block: Block) {
+  present = block.present()
+  for pattern, edit trail in @trails {
+    trail.count += count_bits(sieve.matches(pattern, block.rows, present))
+  }
+}
+
+fn Answers.drop_words(edit self) {
+  @words = []
+  for edit trail in @trails { trail.bytes = [] }
+  @memory = 0
+  @are_kept = false
+}
+
 inline fn count_bits(row: Row) -> Size {
   var sum: u64 = 0
   for k in 0..lanes { sum += u64(row[k].count_ones()) }
@@ -280,6 +293,8 @@ pub fn Answers.size_of(self, pattern: Size) -> Size { @trails[pattern].count * @
 
 // Adds each word that fits the pattern, after a space.
 pub simd fn Answers.write(self, pattern: Size, edit out: List<u8>) {
+  require @are_kept
+
   start = out.size
   var to: Size = start
   out.grow_by(@size_of(pattern) + slack, 0)

@@ -13,6 +13,10 @@ from pathlib import Path
 PROGRAM = os.environ["PROGRAM"]
 word_count, set_count, slot_count, megabytes = map(int, sys.argv[1:] or [500_000, 200, 1_000_000, 400])
 
+if not os.path.exists("/usr/bin/time"):
+    Path(os.environ["SKIP_FILE"]).write_text("this machine has no /usr/bin/time")
+    sys.exit()
+
 
 def match(patterns, options):
     """Returns the run's seconds on all cores, which a busy machine changes least, and its size."""
