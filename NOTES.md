@@ -1,9 +1,7 @@
 # Notes
 
 ## Open questions
-- Should `--backup OLD` replace any file at OLD? The ticket says that the copy takes the place of what
-  was there, but rule 7 protects a file that isn't packed, such as a word list. The rule is kept, so
-  `pack` refuses such an OLD and changes nothing.
+None.
 
 ## Rules that must always hold
 1. The packed file holds exactly the words that went in.
@@ -33,6 +31,7 @@
     or lost to a `pack` that isn't allowed to replace its output.
 16. When `pack` replaces a dictionary, by name or through a link, the new one opens and has just my
     words.
+17. `pack` refuses to back up over an OLD that isn't empty or packed, and changes nothing.
 
 ## Other rules
 - A word is one or more of A to Z, in either case, so `Paris` and `paris` are one word. Anything
@@ -82,7 +81,7 @@
   The memory for their answers doesn't grow with their number.
 - The budget counts only tries, so that an answer doesn't depend on the machine. Every slot costs at
   least one, even if the setter wrote it out in full, and costs it again in each search of `--best`.
-- The same words, scores, grid and options always give the same fill, on any number of cores. A grid
-  that isn't finished isn't printed.
+- The same words, scores, grid and options always give the same fill, on any number of cores. Words
+  that weigh the same needn't be tried alphabetically. A grid that isn't finished isn't printed.
 - `invent` gives different words of two or more letters, in alphabetical order, and the same ones
   for the same count and `--seed`.

@@ -65,7 +65,8 @@ A line with no semicolon scores 50. If a word is listed more than once, its last
 **How `fill` weighs a word.** The choice that a word leaves is the product, over its crossings, of
 how many candidates each would have left. That's tripled for every ten points of the word's score,
 and the word with the most is tried first. So a word that scores 70 comes before one that scores 50,
-unless it leaves under a ninth as much choice. Ties go in alphabetical order.
+unless it leaves under a ninth as much choice. Words that weigh the same may be tried in any
+order, but the same input always gives the same fill.
 
 Scores take a byte for each word, after the same minimal automaton, in a file that's marked `XWD2`.
 If every word scores 50 they're left out, and the file is the `XWD1` that earlier versions wrote.
@@ -184,8 +185,7 @@ answers, is only tested.
 - A fill is only called the best possible if none has a higher weakest score, and `--best` is never
   weaker than a plain `fill`. It's compared with trying every letter on small grids, as is a grid
   that's called impossible above a floor.
-- `fill` tries words in the order that's described above, and numbers its entries right. Some ties
-  are known to go out of alphabetical order (see REVIEWS.md).
+- `fill` tries words in the order that's described above, and numbers its entries right.
 - A pattern finds the same words as a scan of the list. What isn't proved is how `match` combines
   patterns for one walk, sorts its words out among them and prints them.
 - A grid is only called impossible if it is. What isn't proved is how the filler combines walks,

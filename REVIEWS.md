@@ -50,8 +50,8 @@ I tried each of these, and left it as it is. The first four are among NOTES.md's
 ## 2027-01-07: independent review, after scores and backups
 
 ### Bugs, worst first
-Neither is fixed. The first needs an unusual command, and the second only changes which good fill
-is printed.
+The first is fixed, and the commits tell how. The second only changes which good fill is printed,
+and the owner has settled that ties needn't be alphabetical.
 
 1. **`pack --backup` damages the dictionary, keeps no backup and exits with 0,** if the output is a
    link to a dictionary that standard output or standard error is redirected to.
@@ -84,7 +84,7 @@ I tried each of these. The program does what its documents or the ticket say.
   `(list D --scores; echo WORD) | pack - -o D --backup OLD` together, 100 times. In 30, both exited
   with 0 and one's word was in neither file.
 - If the dictionary is damaged, that same command packs just the new lines and exits with 0, and the
-  damaged file takes the place of the last good backup.
+  damaged file takes the place of the last good backup. (That's now refused.)
 - If the backup fits on the disk but the new dictionary doesn't, `pack` exits with 2 and the earlier
   backup is gone. The dictionary is then under both names.
 - A new backup doesn't get the dictionary's group. One of mode 640, for a chosen group, gave a backup
@@ -116,8 +116,7 @@ and `fill` ignored `--min-score`. README.md now says that those steps are only t
 ## 2027-01-07: a further review, where the last one didn't look
 
 ### Bugs, worst first
-None is fixed, and the code hasn't changed since the two above were found. The first needs a shared
-folder, and the second a very large job.
+All three are fixed, and the commits tell how.
 
 1. **A `pack` that may not replace its output can still cost the earlier backup.** It happens when
    the dictionary is someone else's, in a shared folder with the sticky bit. I ran this as root, with
