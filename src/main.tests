@@ -653,3 +653,21 @@ test "a backup isn't taken back once another run has replaced either file" with 
     expect all_files() == before
   })
 }
+
+test "a damaged dictionary is backed up over a damaged backup, but not a sound one" with scenarios {
+  with_tool(() => {
+    write_file("mine.xwd", "XWD2 and then it was cut short")
+    write_file("bad.old", "XWD1 is all that's right here")
+    expect run_command("pack - -o good.old", input: "emu;70\nowl;35\n").exit_code == 0
+    expect run_command("pack - -o mine.xwd --backup good.old", input: "dog\n")
+      == backup_refusal("good.old", "the dictionary is damaged, and that backup is sound")
+
+    expect run_command("list good.old --scores") == CommandResult { stdout: "emu;70\nowl;35\n" }
+    expect run_command("list mine.xwd").exit_code == 4
+    expect run_command("pack - -o mine.xwd --backup bad.old", input: "dog;60\n") == CommandResult {
+      stderr: "kept the old dictionary as \"bad.old\"\npacked 1 word into 24 bytes\n",
+    }
+
+    expect run_command("list mine.xwd --scores") == CommandResult { stdout: "dog;60\n" }
+  })
+}
