@@ -24,7 +24,8 @@ grid is refused. If `match` is given no patterns, it reads them from standard in
 does, so a damaged dictionary can be rebuilt in place. Any other file, or one that can't be read, is
 left alone: remove it first if you want its name. A link stays, and the file that it leads to is
 judged and replaced, even if `pack`'s own output or errors are redirected there. A device, a pipe,
-/dev/stdout, /dev/stderr and a link straight to either are simply written to.
+/dev/stdout, /dev/stderr and a link straight to either are simply written to. Any other way to a
+dictionary through a descriptor, such as /dev/fd/3, is refused.
 
 `pack` refuses a list with no words. But it can't tell that a pipe stopped halfway: it packs the words
 that arrived, and they replace the old dictionary. `--backup`, below, keeps that one.
@@ -122,9 +123,9 @@ such lists it reached weakest scores from 82 to 94.
 Opening a file notes how long the words through each arc are, in as many bytes again as the file, so
 that a search can skip arcs. Patterns of one length share a single walk. If their answers are too
 large to keep, `match` only counts them, and finds them again in portions as it prints. `fill` walks the
-file for each slot until it has no more than 4,096 candidates, and from then on sifts the ones that it found.
-If a file has scores, opening it also notes how many words go through each arc, in four bytes for each
-of the automaton's. Adding those up along a word's path says where its score is.
+file for each slot until it has no more than 4,096 candidates, and from then on sifts the ones that it
+found. If a file has scores, opening it also notes how many words go through each arc, in four bytes
+for each of the automaton's. Adding those up along a word's path says where its score is.
 
 The format is described at the top of src/envelope.stet, src/automata.stet and src/arcs.stet.
 

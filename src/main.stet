@@ -162,8 +162,8 @@ fn would_replace_file(path: Path) -> Bool {
   io.stat_no_follow(path)?.kind == :file or Disk.save_target(path) is :other(_)
 }
 
-// A save takes any link to the file that standard output or error is redirected to for that stream,
-// and writes among what's there. Under its real name, the file is replaced. The program's limits
+// If a link leads to the file that standard output or error is redirected to, a save writes to that
+// stream, among what's there. Under its real name, the file is replaced. The program's limits
 // refuse that name if the link only gets there through a descriptor, as /dev/fd/3 does.
 fn name_to_save(out: Path) -> Path {
   stat = io.stat(out) else return out
