@@ -671,3 +671,57 @@ test "a damaged dictionary is backed up over a damaged backup, but not a sound o
     expect run_command("list mine.xwd --scores") == CommandResult { stdout: "dog;60\n" }
   })
 }
+
+// Runs a test's commands on a machine that has just enough words for a square of 2 by 2.
+fn with_small(scene: fn()) {
+  with_tool(() => {
+    write_file("small.txt", "AT;0\nan;70\nto;65\nno;80\ncat;60\ncot\n")
+    expect run_command("pack small.txt -o small.xwd")
+      == CommandResult { stderr: "packed 6 words into 43 bytes\n" }
+
+    scene()
+  })
+}
+
+test "a list isn't overwritten by a backup, even if the words come from elsewhere" with scenarios {
+  with_small(() => {
+    before = all_files()
+    expect run_command("pack - -o small.xwd --backup small.txt", input: "dog\n")
+      == backup_refusal("small.txt", "it isn't a packed dictionary, so pack won't overwrite it")
+
+    expect all_files() == before
+  })
+}
+
+test "any space separates patterns, and one that's invalid leaves all unanswered" with scenarios {
+  with_small(() => {
+    expect run_command("match small.xwd --count --min-score 60", input: "C.T ??\n\n????\n")
+      == CommandResult { stdout: "C.T: 1\n??: 3\n????: 0\n" }
+
+    expect run_command("match small.xwd c?t c*t")
+      == refusal(2, "\"c*t\" isn't a pattern of letters and ? or . for blanks")
+  })
+}
+
+test "fill uses no word twice, and refuses a blank that's in no slot" with scenarios {
+  with_small(() => {
+    expect run_command("fill small.xwd -", input: "cat#c.t#.o.\n")
+      == refusal(1, "this grid can't be filled from these words")
+
+    expect run_command("fill small.xwd -", input: "a.#.\n")
+      == refusal(2, "row 1, column 4: this blank isn't in any slot")
+  })
+}
+
+test "an entry that's written in full costs a try, but needn't reach the floor" with scenarios {
+  with_small(() => {
+    expect run_command("fill small.xwd - --min-score 60 --best --scores", input: "at\n..\n")
+      == CommandResult {
+        stdout: "at\nno\n\n1 across at;0\n3 across no;80\n1 down an;70\n2 down to;65\n",
+        stderr: "the weakest score is 65, which is the best possible\n",
+      }
+
+    expect run_command("fill small.xwd - --budget 3", input: "at\n..\n")
+      == refusal(3, "the search budget ran out, though a fill may exist (see --budget)")
+  })
+}
