@@ -4,4 +4,5 @@ stet 55 sha384:26ddffcae810c9e652173bd82c143449b901fbec22662ef3d37be99e9c436ea6b
 limits src/main.stet
   may read args, /dev/stdin, /dev/stdout, /dev/stderr
   may edit $--out, $--backup
-  only src/main may use files
+  only src/main, src/saving may use files.read
+  only src/saving may use files except files.read

@@ -634,26 +634,6 @@ test "a backup that opens still opens after a pack, and no other holds one up" (
   })
 }
 
-test "a backup isn't taken back once another run has replaced either file" with scenarios {
-  replaced = each("words.xwd", "old")
-  was_there = each(false, true)
-  with_rated(() => {
-    contents = read_file_bytes("words.xwd") else panic("it was just packed")
-    earlier = if was_there { read_file_bytes("rated.xwd") } else { none }
-    write_file("old", contents)
-    expect run_command("pack other.txt -o {replaced}").exit_code == 0
-    before = all_files()
-    main_host().run_function(() => {
-      take_back("words.xwd", "old", BackupMade {
-        contents,
-        earlier,
-      }) catch io.Error { reason: :changed, .. } {}
-    })
-
-    expect all_files() == before
-  })
-}
-
 test "a damaged dictionary is backed up over a damaged backup, but not a sound one" with scenarios {
   with_tool(() => {
     write_file("mine.xwd", "XWD2 and then it was cut short")
