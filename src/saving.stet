@@ -1,4 +1,5 @@
 // Saves a packed dictionary, and backs up the one that it replaces. No other module changes a file.
+// `kind_of` says what a path leads to, and `name_to_save` what happens to each kind of output.
 import file_changes
 import file_details
 import io
@@ -9,6 +10,16 @@ import ./envelope
 
 pub data WouldOverwriteFile { name: Text }
 pub data BackupNotSaved { name: Text, reason: Text }
+
+// What a save would find at a path, after following any links.
+type Kind =
+  | new_name
+  | stream      // standard output or error by name, or anything that isn't a regular file
+  | dictionary  // a file that begins as a packed one does, even if it's damaged, or has no bytes
+  | other_file
+  // A file behind a link that no save follows, such as /dev/fd/3, or any link to the file that
+  // standard output or error is redirected to. A save would write among what's there.
+  | behind_descriptor
 
 pub fn save(out: Path, contents: [u8], backup_path: Path?) {
   // No file is changed except by a save, and only once its path has been found safe to write, or by
@@ -21,12 +32,9 @@ pub fn save(out: Path, contents: [u8], backup_path: Path?) {
     is_name_protected,
   ]
 
-  claim before io.save_or_print(saved, _) {
-    saved is some(path) and last is_safe_to_write(path) returned true
-  }
-
+  claim before io.save_or_print(saved, _) { saved is some(path) and was_found_safe(path) }
   claim before file_changes.Snapshot.replace_if_unchanged(_, path) {
-    last is_safe_to_write(path) returned true
+    last kind_of(path) returned :new_name | :dictionary
   }
 
   claim if succeeds { name_to_save(out) returned _ and take_back never called }
@@ -35,13 +43,28 @@ pub fn save(out: Path, contents: [u8], backup_path: Path?) {
   }
 
   target = name_to_save(out)
-  if not is_safe_to_write(target) { fail WouldOverwriteFile { name: out.display() } }
-
   if backup_path is some(backup) {
     save_with_backup(target, contents, backup)
   } else {
     io.save_or_print(target, add => add(contents))
   }
+}
+
+spec fn was_found_safe(path: Path) -> Bool {
+  last kind_of(path) returned :new_name | :stream | :dictionary
+    or (last kind_of(path) returned :behind_descriptor
+      and last is_empty_or_packed(file) returned true
+      and file.name == path.display())
+}
+
+fn kind_of(path: Path) -> Kind {
+  stat = io.stat(path) else return :new_name
+  if stat.kind != :file or names_output_stream(path) { return :stream }
+  if io.stat_no_follow(path)?.kind != :file and Disk.save_target(path) is :same {
+    return :behind_descriptor
+  }
+
+  if is_empty_or_packed(io.open(path)) { :dictionary } else { :other_file }
 }
 
 // This goes by name, since the file that a stream is redirected to may be named as the output too.
@@ -71,31 +94,36 @@ fn is_empty_or_packed(file: io.File) -> Bool {
   envelope.is_mark(start)
 }
 
-fn is_safe_to_write(out: Path) -> Bool {
-  // Only a regular file is replaced. A stream is just written to, even if it leads to one.
-  io.stat(out)?.kind != :file or names_output_stream(out) or is_empty_or_packed(io.open(out))
-}
-
-// Whether a save to this path would put a new file in place of one that's there.
-fn would_replace_file(path: Path) -> Bool {
-  if io.stat(path)?.kind != :file { return false }
-
-  // A stream that's redirected to a file looks like a link to it, but one that no save follows.
-  io.stat_no_follow(path)?.kind == :file or Disk.save_target(path) is :other(_)
-}
-
-// If a link leads to the file that standard output or error is redirected to, a save writes to that
-// stream, among what's there. Under its real name, the file is replaced. The program's limits
-// refuse that name if the link only gets there through a descriptor, as /dev/fd/3 does.
+// Refuses an output that has to be left alone. Otherwise it returns the name under which a save
+// makes a new file, simply writes to a stream or replaces a dictionary.
 fn name_to_save(out: Path) -> Path {
-  stat = io.stat(out) else return out
-  if stat.kind != :file or would_replace_file(out) or names_output_stream(out) { return out }
+  claim if succeeds { was_found_safe(result) }
 
-  // Even an empty file would get the totals, if it's standard error.
-  would_be_mixed =
-    io.is_same_file(out, "/dev/stderr") or (stat.size > 0 and io.is_same_file(out, "/dev/stdout"))
-  if would_be_mixed and is_safe_to_write(out) { system.any_path(io.real_path(out)) } else { out }
+  refusal = WouldOverwriteFile { name: out.display() }
+  match kind_of(out) {
+    :new_name | :stream | :dictionary => out
+    :other_file => fail refusal
+    :behind_descriptor => {
+      if not is_empty_or_packed(io.open(out)) { fail refusal }
+      if not would_be_mixed(out) { return out }
+
+      // Under its real name, the file is replaced. The program's limits refuse that name if the
+      // link only gets there through a descriptor, as /dev/fd/3 does.
+      real_name = system.any_path(io.real_path(out))
+      if kind_of(real_name) is not :new_name | :dictionary { fail refusal }
+      real_name
+    }
+  }
 }
+
+// Whether writing to the stream that's redirected to this file would leave other bytes in it. Even
+// an empty file would get the totals, if it's standard error.
+fn would_be_mixed(file: Path) -> Bool {
+  io.is_same_file(file, "/dev/stderr")
+    or (io.is_same_file(file, "/dev/stdout") and io.stat(file)?.size != 0)
+}
+
+fn Kind.is_replaced_by_a_save(self) -> Bool { self is :dictionary | :other_file }
 
 // Whether the system keeps this user from replacing a file that they may write, as a folder's
 // sticky bit does. Linux holds the removal of a folder to the same rules, and checks them before it
@@ -136,19 +164,18 @@ fn back_up(out: Path, new_contents: [u8], backup: Path) -> BackupMade? {
     }
   }
 
-  if not would_replace_file(out) { return none }
+  if not kind_of(out).is_replaced_by_a_save() { return none }
 
   // The bytes that are compared are the ones to keep, even if another pack replaces them meanwhile.
   contents = io.read(out)
   if contents.is_empty() or contents == new_contents { return none }
 
   if io.is_same_file(backup, out) { fail backup_failure(backup, "it's the output itself") }
-  if io.stat(backup) is not none and not would_replace_file(backup) {
-    fail backup_failure(backup, "it isn't a regular file")
-  }
-
-  if not is_safe_to_write(backup) {
-    fail backup_failure(backup, "it isn't a packed dictionary, so pack won't overwrite it")
+  match kind_of(backup) {
+    :new_name | :dictionary => {}
+    :stream | :behind_descriptor => fail backup_failure(backup, "it isn't a regular file")
+    :other_file =>
+      fail backup_failure(backup, "it isn't a packed dictionary, so pack won't overwrite it")
   }
 
   earlier = file_changes.snapshot(backup)
@@ -165,7 +192,7 @@ fn back_up(out: Path, new_contents: [u8], backup: Path) -> BackupMade? {
 
 // Undoes `back_up`, unless its copy is needed after all because the output has changed.
 fn take_back(out: Path, backup: Path, made: BackupMade) {
-  if io.read(out) != made.contents or not is_safe_to_write(backup) { return }
+  if io.read(out) != made.contents or kind_of(backup) is not :new_name | :dictionary { return }
 
   saved = file_changes.Snapshot { bytes: made.contents }
   if made.earlier is some(bytes) {
@@ -182,7 +209,9 @@ fn save_with_backup(out: Path, contents: [u8], backup: Path) {
   // a read-only output doesn't cost the earlier backup.
   var made: BackupMade? = none
   io.save_or_print(out, add => {
-    if would_replace_file(out) and is_name_protected(out) { fail io.error(out, :denied) }
+    if kind_of(out).is_replaced_by_a_save() and is_name_protected(out) {
+      fail io.error(out, :denied)
+    }
 
     made = back_up(out, contents, backup) catch io.Error(e) { fail backup_failure(backup, "{e}") }
     add(contents)
