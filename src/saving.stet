@@ -1,6 +1,7 @@
 // Saves a packed dictionary, and backs up the one that it replaces. No other module changes a file.
-// `kind_of` says what a path leads to, and `name_to_save` what happens to each kind of output.
-import file_changes
+// `kind_of` says what a path leads to. `name_to_save` says what happens to each kind of output, and
+// `BackupChange.check` to each kind of backup.
+import file_changes { Snapshot }
 import file_details
 import io
 import system { Disk }
@@ -27,17 +28,20 @@ pub fn save(out: Path, contents: [u8], backup_path: Path?) {
   claim never uses files except [
     files.read,
     io.save_or_print,
-    file_changes.Snapshot.replace_if_unchanged,
-    file_changes.Snapshot.remove_if_unchanged,
+    Snapshot.replace_if_unchanged,
+    Snapshot.remove_if_unchanged,
     is_name_protected,
   ]
 
   claim before io.save_or_print(saved, _) { saved is some(path) and was_found_safe(path) }
-  claim before file_changes.Snapshot.replace_if_unchanged(_, path) {
+  claim before Snapshot.replace_if_unchanged(_, path) {
     last kind_of(path) returned :new_name | :dictionary
   }
 
-  claim if succeeds { name_to_save(out) returned _ and take_back never called }
+  claim if succeeds {
+    name_to_save(out) returned _ and BackupChange.take_back never called
+  }
+
   claim if succeeds and backup_path is some(backup) {
     after name_to_save(_) returned target { back_up(out: target, backup: backup) returned _ }
   }
@@ -123,7 +127,27 @@ fn would_be_mixed(file: Path) -> Bool {
     or (io.is_same_file(file, "/dev/stdout") and io.stat(file)?.size != 0)
 }
 
-fn Kind.is_replaced_by_a_save(self) -> Bool { self is :dictionary | :other_file }
+// Saves the backup once the new dictionary's file has been opened, and before that takes the
+// output's name. So a read-only output is refused before it can cost the earlier backup, as is a
+// protected name. Other refusals only come with the rename, as for a file that's mounted by itself,
+// and then the backup is taken back.
+fn save_with_backup(out: Path, contents: [u8], backup: Path) {
+  var change: BackupChange? = none
+  io.save_or_print(out, add => {
+    if would_be_replaced(out) and is_name_protected(out) { fail io.error(out, :denied) }
+
+    change = back_up(out, contents, backup) catch io.Error(e) { fail backup_failure(backup, "{e}") }
+    add(contents)
+  }) catch io.Error(refusal) {
+    if refusal.reason is :denied | :busy and change is some(made) {
+      made.take_back(out, backup) catch e { io.print_error("can't put back the backup: {e}") }
+    }
+
+    fail refusal
+  }
+}
+
+fn would_be_replaced(out: Path) -> Bool { kind_of(out) is :dictionary | :other_file }
 
 // Whether the system keeps this user from replacing a file that they may write, as a folder's
 // sticky bit does. Linux holds the removal of a folder to the same rules, and checks them before it
@@ -137,40 +161,41 @@ fn is_name_protected(file: Path) -> Bool {
   FileControl.remove_folder_in(folder, name.bytes) is :failed(:denied)
 }
 
-fn is_sound(file: [u8]) -> Bool {
-  _ = dictionary.open(file) catch _ { return false }
-  true
-}
-
-fn backup_failure(backup: Path, reason: Str) -> BackupNotSaved {
-  BackupNotSaved { name: backup.display(), reason }
-}
-
-// What a backup's file holds, and what it held before, if it was there.
-data BackupMade { contents: List<u8>, earlier: List<u8>? }
-
 // Keeps the dictionary at `out` as `backup`. If nothing would be lost, it doesn't look at `backup`.
-fn back_up(out: Path, new_contents: [u8], backup: Path) -> BackupMade? {
+fn back_up(out: Path, new_contents: [u8], backup: Path) -> BackupChange? {
   // A backup has just the bytes that were read from the output, and is never spent on ones that
   // wouldn't be lost.
-  claim before file_changes.Snapshot.replace_if_unchanged(_, path, kept) {
+  claim before Snapshot.replace_if_unchanged(_, path, kept) {
     path == backup and io.read(out) returned kept and kept.size > 0 and kept != new_contents
   }
 
   // Bytes that would be lost have been saved by the time this returns.
   claim if succeeds {
     after io.read(_) returned had {
-      had.size == 0 or had == new_contents or file_changes.Snapshot.replace_if_unchanged returned _
+      had.size == 0 or had == new_contents or Snapshot.replace_if_unchanged returned _
     }
   }
 
-  if not kind_of(out).is_replaced_by_a_save() { return none }
+  if not would_be_replaced(out) { return none }
 
   // The bytes that are compared are the ones to keep, even if another pack replaces them meanwhile.
   contents = io.read(out)
   if contents.is_empty() or contents == new_contents { return none }
 
+  change = BackupChange.check(out, contents, backup)
+  change.make(out, backup)
+  change
+}
+
+// What a backup's file holds before the dictionary is copied there, and after.
+data BackupChange { before: Snapshot, after: List<u8> }
+
+// Has all the reasons to refuse a backup, and changes nothing.
+fn BackupChange.check(out: Path, take contents: List<u8>, backup: Path) -> BackupChange {
+  claim never uses files except [files.read]
+
   if io.is_same_file(backup, out) { fail backup_failure(backup, "it's the output itself") }
+
   match kind_of(backup) {
     :new_name | :dictionary => {}
     :stream | :behind_descriptor => fail backup_failure(backup, "it isn't a regular file")
@@ -178,25 +203,28 @@ fn back_up(out: Path, new_contents: [u8], backup: Path) -> BackupMade? {
       fail backup_failure(backup, "it isn't a packed dictionary, so pack won't overwrite it")
   }
 
-  earlier = file_changes.snapshot(backup)
-  if earlier.bytes is some(bytes) and not is_sound(contents) and is_sound(bytes) {
+  before = file_changes.snapshot(backup)
+  if before.bytes is some(earlier) and not is_sound(contents) and is_sound(earlier) {
     fail backup_failure(backup, "the dictionary is damaged, and that backup is sound")
   }
 
-  // Unlike `io.save`, this takes a mode, so a new backup of a private dictionary is private too.
-  mode = (file_details.metadata_of(io.open(out)).mode & 0o666) | 0o600
-  earlier.replace_if_unchanged(backup, contents, mode)
-  io.print_error("kept the old dictionary as \"{backup.display()}\"")
-  BackupMade { contents, earlier: earlier.bytes }
+  BackupChange { before, after: contents }
 }
 
-// Undoes `back_up`, unless its copy is needed after all because the output has changed.
-fn take_back(out: Path, backup: Path, made: BackupMade) {
-  if io.read(out) != made.contents or kind_of(backup) is not :new_name | :dictionary { return }
+fn BackupChange.make(self, out: Path, backup: Path) {
+  // Unlike `io.save`, this takes a mode, so a new backup of a private dictionary is private too.
+  mode = (file_details.metadata_of(io.open(out)).mode & 0o666) | 0o600
+  @before.replace_if_unchanged(backup, @after, mode)
+  io.print_error("kept the old dictionary as \"{backup.display()}\"")
+}
 
-  saved = file_changes.Snapshot { bytes: made.contents }
-  if made.earlier is some(bytes) {
-    saved.replace_if_unchanged(backup, bytes)
+// Undoes `make`, unless its copy is needed after all because the output has changed.
+fn BackupChange.take_back(self, out: Path, backup: Path) {
+  if io.read(out) != @after or kind_of(backup) is not :new_name | :dictionary { return }
+
+  saved = Snapshot { bytes: @after }
+  if @before.bytes is some(earlier) {
+    saved.replace_if_unchanged(backup, earlier)
   } else {
     saved.remove_if_unchanged(file_details.resolve_link(backup))
   }
@@ -204,23 +232,11 @@ fn take_back(out: Path, backup: Path, made: BackupMade) {
   io.print_error("put \"{backup.display()}\" back as it was")
 }
 
-fn save_with_backup(out: Path, contents: [u8], backup: Path) {
-  // The output is only replaced once this closure succeeds. Saving the backup inside it means that
-  // a read-only output doesn't cost the earlier backup.
-  var made: BackupMade? = none
-  io.save_or_print(out, add => {
-    if kind_of(out).is_replaced_by_a_save() and is_name_protected(out) {
-      fail io.error(out, :denied)
-    }
+fn is_sound(file: [u8]) -> Bool {
+  _ = dictionary.open(file) catch _ { return false }
+  true
+}
 
-    made = back_up(out, contents, backup) catch io.Error(e) { fail backup_failure(backup, "{e}") }
-    add(contents)
-  }) catch io.Error(refusal) {
-    // Some refusals only come with the rename, as for a file that's mounted by itself.
-    if refusal.reason is :denied | :busy and made is some(own) {
-      take_back(out, backup, own) catch e { io.print_error("can't put back the backup: {e}") }
-    }
-
-    fail refusal
-  }
+fn backup_failure(backup: Path, reason: Str) -> BackupNotSaved {
+  BackupNotSaved { name: backup.display(), reason }
 }

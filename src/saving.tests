@@ -12,7 +12,7 @@ test "a backup isn't taken back once another run has replaced either file" {
   save(each("words.xwd", "old"), packed(["emu"]), none)
 
   before = copy Fs.files
-  made = BackupMade { contents, earlier }
-  take_back("words.xwd", "old", made) catch io.Error { reason: :changed, .. } {}
+  made = BackupChange { before: Snapshot { bytes: earlier }, after: contents }
+  made.take_back("words.xwd", "old") catch io.Error { reason: :changed, .. } {}
   expect Fs.files == before
 }
