@@ -120,7 +120,7 @@ fn next_roomful(
     numbers.push(number)
     edit count = counts_by_length.get_or_insert(batch[number].text.size, 0)
     count += 1
-    if count > small_team_size { size += answers[team].size_of(member) }
+    if count > small_team_size { size += answers[team].max_size_of(member) }
     if size > room { return (number + 1, numbers) }
   }
 
@@ -137,7 +137,7 @@ inline fn write_lines<E>(
 ) {
   var cuts: List<Size> = [0], size = 0
   for number, (team, member) in seats {
-    size += queries[number].text.size + answers[team].size_of(member)
+    size += queries[number].text.size + answers[team].max_size_of(member)
     if size >= piece_size or number + 1 == seats.size {
       cuts.push(number + 1)
       size = 0

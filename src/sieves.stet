@@ -200,58 +200,88 @@ simd fn Sieve.count_block(self, block: Block, edit counts: [Size]) {
   for pattern, edit count in counts { count += count_bits(@matches(pattern, block.rows, present)) }
 }
 
-simd fn Answers.add(edit self, sieve: Sieve, block: Block) {
-  present = block.present()
+// The words of a block that fit at least one pattern.
+inline fn Sieve.wanted(self, rows: [Row], present: Row) -> Row {
   var wanted = [u64(0); lanes]
-  for pattern in 0..@trails.size {
-    matches = sieve.matches(pattern, block.rows, present)
+  for pattern in 0..@clue_starts.size - 1 {
+    matches = @matches(pattern, rows, present)
     for k in 0..lanes { wanted[k] |= matches[k] }
   }
 
-  // Each word that some pattern wants is spelled, and gets a page and a number there.
-  first_page = @words.size / @word_size / page_size
-  var pages = [u8(0); block_size], numbers = [u8(0); block_size]
-  var word_count = @words.size / @word_size
-  length = sieve.letters.size
+  wanted
+}
+
+simd fn Answers.add(edit self, sieve: Sieve, block: Block) {
+  present = block.present()
+  wanted = sieve.wanted(block.rows, present)
+  places = Places.of(wanted, @words.size / @word_size)
+  each_set_bit(wanted, word => @add_word(block, word, sieve.letters.size))
+
+  for pattern, edit trail in @trails {
+    size_before = trail.bytes.size
+    trail.extend(sieve.matches(pattern, block.rows, present), places)
+    @memory += trail.bytes.size - size_before
+  }
+}
+
+// Spells one of a block's words, after a space.
+inline fn Answers.add_word(edit self, block: Block, word: Size, length: Size) {
+  start = @words.size
+  @words.push(' ')
+  for plane in 0..walks.plane_count(length) {
+    @words.put_le64(block.planes[plane * block.stride + word] + 0x6161_6161_6161_6161)
+  }
+
+  @words.truncate(start + 1 + length)
+  if @with_scores {
+    @add_score(block.planes[walks.plane_count(length) * block.stride + word])
+  }
+
+  @memory += @word_size
+}
+
+inline fn Answers.add_score(edit self, score: u64) {
+  end = @words.size + score_size
+  @words.push(';')
+  @words.extend_number(Int(score), 10)
+  @words.grow_to(end, 0)
+}
+
+// For each wanted word of a block, its page, counting from `first_page`, and its number there.
+data Places {
+  first_page: Size,
+  last_page: Size,
+  pages: [u8; block_size] = [0; block_size],
+  numbers: [u8; block_size] = [0; block_size],
+}
+
+inline fn Places.of(wanted: Row, earlier_words: Size) -> Places {
+  first_page = earlier_words / page_size
+  var places = Places { first_page, last_page: first_page }, word_count = earlier_words
   each_set_bit(wanted, word => {
-    (pages[word], numbers[word]) =
-      (u8(word_count / page_size - first_page), u8(word_count % page_size + 1))
+    places.last_page = word_count / page_size
+    places.pages[word] = u8(places.last_page - first_page)
+    places.numbers[word] = u8(word_count % page_size + 1)
     word_count += 1
-    @words.push(' ')
-    word_end = @words.size + length
-    for plane in 0..walks.plane_count(length) {
-      @words.put_le64(block.planes[plane * block.stride + word] + 0x6161_6161_6161_6161)
-    }
-
-    if @with_scores {
-      @words.truncate(word_end)
-      @words.push(';')
-      @words.extend_number(Int(block.planes[walks.plane_count(length) * block.stride + word]), 10)
-      @words.grow_to(word_end + score_size, 0)
-    }
-
-    @words.truncate(word_count * @word_size)
-    @memory += @word_size
   })
 
-  last_page = (word_count - 1) / page_size
-  for pattern, edit trail in @trails {
-    matches = sieve.matches(pattern, block.rows, present)
-    count = count_bits(matches)
-    if count == 0 { continue }
+  places
+}
 
-    // Before a match come the earlier ones, and a zero for each earlier page.
-    @memory += trail.count + count + last_page - trail.bytes.size
-    trail.bytes.grow_to(trail.count + count + last_page, 0)
-    edit bytes = trail.bytes[trail.count + first_page..]
-    var earlier: Size = 0
-    each_set_bit(matches, word => {
-      bytes[earlier + pages[word]] = numbers[word]
-      earlier += 1
-    })
+inline fn Trail.extend(edit self, matches: Row, places: Places) {
+  count = count_bits(matches)
+  if count == 0 { return }
 
-    trail.count += count
-  }
+  // Before a match come the earlier ones, and a zero for each earlier page.
+  @bytes.grow_to(@count + count + places.last_page, 0)
+  edit bytes = @bytes[@count + places.first_page..]
+  var earlier: Size = 0
+  each_set_bit(matches, word => {
+    bytes[earlier + places.pages[word]] = places.numbers[word]
+    earlier += 1
+  })
+
+  @count += count
 }
 
 simd fn Answers.count(edit self, sieve: Sieve, block: Block) {
@@ -288,8 +318,8 @@ inline fn each_set_bit(row: Row, visit: fn(Size)) {
   }
 }
 
-// How many bytes `write` adds.
-pub fn Answers.size_of(self, pattern: Size) -> Size { @trails[pattern].count * @word_size }
+// The most bytes that `write` adds. It adds fewer if a score has under three digits.
+pub fn Answers.max_size_of(self, pattern: Size) -> Size { @trails[pattern].count * @word_size }
 
 // Adds each word that fits the pattern, after a space.
 pub simd fn Answers.write(self, pattern: Size, edit out: List<u8>) {
@@ -297,7 +327,7 @@ pub simd fn Answers.write(self, pattern: Size, edit out: List<u8>) {
 
   start = out.size
   var to: Size = start
-  out.grow_by(@size_of(pattern) + slack, 0)
+  out.grow_by(@max_size_of(pattern) + slack, 0)
   edit bytes = out[..]
   size = @word_size
   var page: Size = 0

@@ -11,6 +11,6 @@ test "answers are only counted once they take more than their room" {
   needed = list.size * (8 + 20)
   room = each(needed + list.size, needed - 1, 0)
   answers = sieve.answers(dictionary, room)
-  expect answers.are_kept == (room > needed) and answers.size_of(19) == list.size * 8
+  expect answers.are_kept == (room > needed) and answers.max_size_of(19) == list.size * 8
   expect answers.words.size + answers.trails.sum(trail => Int(trail.bytes.size)) <= room + slack
 }
