@@ -75,7 +75,6 @@ pub type Answers {
   words: List<u8> = [],
   trails: List<Trail>,
   memory: Size = 0,
-  pub readonly are_kept: Bool = true,  // If not, only their sizes are known.
 }
 
 // The words are divided into pages. Each byte of a trail is the number of a word on the current
@@ -90,23 +89,26 @@ const slack = 16
 // A score such as ;60 is padded with zeros to this size, until it's written.
 const score_size = 4
 
-// If the answers take more than `room` bytes, they're dropped, and the rest are only counted.
-pub fn Sieve.answers(
-  self,
-  dictionary: Dictionary,
-  room: Size,
-  with_scores: Bool = false,
-) -> Answers {
+// Answers that outgrow their room are dropped, and all that's left is how many words fit each
+// pattern.
+pub type Outcome = kept(Answers) | counted(counts: List<Size>, word_size: Size)
+
+pub fn Sieve.answer(self, dictionary: Dictionary, room: Size, with_scores: Bool) -> Outcome {
   trails = List.filled(@clue_starts.size - 1, Trail {})
   word_size = 1 + @letters.size + if with_scores { score_size } else { 0 }
-  var answers = Answers { word_size, with_scores, trails }
-  @each_block(dictionary, with_scores, block => {
-    if answers.are_kept { answers.add(self, block) } else { answers.count(self, block) }
-    if answers.memory > room { answers.drop_words() }
+  var outcome = Outcome.kept(Answers { word_size, with_scores, trails })
+  @each_block(dictionary, with_scores, block => match edit outcome {
+    :kept(answers) => {
+      answers.add(self, block)
+      if answers.memory > room {
+        outcome = :counted(answers.trails.map(trail => trail.count), word_size)
+      }
+    }
+    :counted(counts, _) => @count_block(block, edit counts)
   })
 
-  answers.words.grow_by(slack, 0)
-  answers
+  if edit outcome is :kept(answers) { answers.words.grow_by(slack, 0) }
+  outcome
 }
 
 // Some words, as a walk spells them, and a row for each clue. Any scores are in one more plane.
@@ -284,20 +286,6 @@ inline fn Trail.extend(edit self, matches: Row, places: Places) {
   @count += count
 }
 
-simd fn Answers.count(edit self, sieve: Sieve, block: Block) {
-  present = block.present()
-  for pattern, edit trail in @trails {
-    trail.count += count_bits(sieve.matches(pattern, block.rows, present))
-  }
-}
-
-fn Answers.drop_words(edit self) {
-  @words = []
-  for edit trail in @trails { trail.bytes = [] }
-  @memory = 0
-  @are_kept = false
-}
-
 inline fn count_bits(row: Row) -> Size {
   var sum: u64 = 0
   for k in 0..lanes { sum += u64(row[k].count_ones()) }
@@ -323,8 +311,6 @@ pub fn Answers.max_size_of(self, pattern: Size) -> Size { @trails[pattern].count
 
 // Adds each word that fits the pattern, after a space.
 pub simd fn Answers.write(self, pattern: Size, edit out: List<u8>) {
-  require @are_kept
-
   start = out.size
   var to: Size = start
   out.grow_by(@max_size_of(pattern) + slack, 0)
