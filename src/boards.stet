@@ -4,9 +4,8 @@ import bitset { BitSet }
 import ./dictionary { Dictionary }
 import ./grids { Grid, Square }
 import ./patterns { Letters, alphabet_size }
-import ./scores { Score }
 import ./search
-import ./surveys { Limits, Survey, Surveyor }
+import ./surveys { Source, Survey, Surveyor }
 
 // The placed words that are the reason for something, numbered from 0 in the order of their
 // placing. It would be so whatever the other placed words were.
@@ -65,14 +64,9 @@ pub type Board {
 }
 
 // Returns none if the setter's letters already leave some slot with no candidates.
-pub fn Board.of(
-  puzzle: Grid,
-  dictionary: Dictionary,
-  min_score: Score = 0,
-  limits: Limits = Limits {},
-) -> Board? {
+pub fn Board.of(puzzle: Grid, source: Source) -> Board? {
   cells = puzzle.squares.map(square => Cell { letters: letters_for(square) })
-  var surveyor = Surveyor(dictionary, limits, min_score), entries = List<Entry>()
+  var surveyor = Surveyor(source), entries = List<Entry>()
   var seats = List<Seat?>.filled(cells.size, none)
   for index, slot in puzzle.slots() {
     squares = puzzle.indexes(slot)
@@ -99,7 +93,7 @@ pub fn Board.of(
 
   blame_size = entries.size.ceil_div(64)
   var board = Board {
-    dictionary,
+    dictionary: source.dictionary,
     surveyor,
     cells,
     entries,
@@ -146,9 +140,8 @@ pub fn Board.candidates(self, slot: Size, first: Size, limit: Size) -> Candidate
     length,
     at => @weights(entry.links[at], entry.survey.letters[at], entry.survey.count),
   )
-  entry.survey.with_words(
-    @dictionary,
-    @surveyor.min_score,
+  @surveyor.with_words(
+    entry.survey,
     words => for word in 0..words.count {
       start = letters.size
       var merit = 0.0

@@ -9,7 +9,8 @@ const corner = "...\n.##\n.##\n.##"
 
 fn with_board(puzzle: Str, scene: fn(edit Board)) {
   dictionary = dictionaries.open(packed(list))
-  var board = Board.of(grids.parse(puzzle), dictionary) else panic("no candidates")
+  var board =
+    Board.of(grids.parse(puzzle), Source { dictionary, min_score: 0 }) else panic("no candidates")
   scene(edit board)
 }
 

@@ -1,10 +1,9 @@
 // Fills a grid by backtracking, always in the slot that has the fewest candidates.
 import ./boards { Blame, Board, Checkpoint }
-import ./dictionary { Dictionary }
 import ./grids { Grid }
 import ./scores { Score }
 import ./solutions
-import ./surveys { Limits }
+import ./surveys { Source }
 
 pub type Unfilled = impossible | out_of_budget
 
@@ -24,24 +23,22 @@ data Choice {
 }
 
 // The budget is how many times a word may be tried in a slot. Only an entry that the setter wrote
-// in full may score less than `min_score`.
+// in full may score less than the source's floor.
 pub fn fill(
   puzzle: Grid,
-  dictionary: Dictionary,
+  source: Source,
   budget: Size,
-  min_score: Score = 0,
   batch_size: Size = default_batch_size,
-  limits: Limits = Limits {},
 ) -> Grid {
   require batch_size > 0
 
   claim if succeeds {
-    solutions.is_finished(result, puzzle, dictionary.automaton())
-      and solutions.reaches(result, puzzle, dictionary, min_score)
+    solutions.is_finished(result, puzzle, source.dictionary.automaton())
+      and solutions.reaches(result, puzzle, source.dictionary, source.min_score)
   }
 
   var tries_left = budget
-  search(puzzle, dictionary, edit tries_left, min_score, batch_size, limits)
+  search(puzzle, source, edit tries_left, batch_size)
 }
 
 // If it isn't known to be the best possible, the budget ran out.
@@ -49,19 +46,19 @@ pub data Best { grid: Grid, weakest: Score, is_best_possible: Bool }
 
 // Fills the grid as `fill` does, and then again and again with a floor just above the weakest score
 // so far. A bolder floor could use up the whole budget, and leave nothing to show for it.
-pub fn fill_best(puzzle: Grid, dictionary: Dictionary, budget: Size, min_score: Score = 0) -> Best {
+pub fn fill_best(puzzle: Grid, source: Source, budget: Size) -> Best {
   claim if succeeds {
-    solutions.is_finished(result.grid, puzzle, dictionary.automaton())
-      and result.weakest >= min_score
-      and solutions.is_weakest(result.grid, puzzle, dictionary, result.weakest)
+    solutions.is_finished(result.grid, puzzle, source.dictionary.automaton())
+      and result.weakest >= source.min_score
+      and solutions.is_weakest(result.grid, puzzle, source.dictionary, result.weakest)
   }
 
   var tries_left = budget
-  var grid = search(puzzle, dictionary, edit tries_left, min_score)
+  var grid = search(puzzle, source, edit tries_left)
   loop {
-    weakest = solutions.weakest_score(grid, puzzle, dictionary)
+    weakest = solutions.weakest_score(grid, puzzle, source.dictionary)
     floor = Score.of(weakest + 1) else return Best { grid, weakest, is_best_possible: true }
-    grid = search(puzzle, dictionary, edit tries_left, floor) catch reason {
+    grid = search(puzzle, Source { ..source, min_score: floor }, edit tries_left) catch reason {
       return Best { grid, weakest, is_best_possible: reason is :impossible }
     }
   }
@@ -69,18 +66,16 @@ pub fn fill_best(puzzle: Grid, dictionary: Dictionary, budget: Size, min_score: 
 
 fn search(
   puzzle: Grid,
-  dictionary: Dictionary,
+  source: Source,
   edit tries_left: Size,
-  min_score: Score,
   batch_size: Size = default_batch_size,
-  limits: Limits = Limits {},
 ) -> Grid {
   claim if succeeds {
-    solutions.is_finished(result, puzzle, dictionary.automaton())
-      and solutions.reaches(result, puzzle, dictionary, min_score)
+    solutions.is_finished(result, puzzle, source.dictionary.automaton())
+      and solutions.reaches(result, puzzle, source.dictionary, source.min_score)
   }
 
-  var board = Board.of(puzzle, dictionary, min_score, limits) else fail Unfilled.impossible
+  var board = Board.of(puzzle, source) else fail Unfilled.impossible
   var choices = List<Choice>()
   while board.most_constrained_slot() is some(slot) {
     choices.push(Choice { slot, checkpoint: board.checkpoint() })
@@ -88,8 +83,11 @@ fn search(
   }
 
   filled = Grid { width: puzzle.width, squares: board.squares() }
-  if not solutions.is_solution(filled, puzzle, dictionary) { panic("the filler broke a rule") }
-  if solutions.weakest_score(filled, puzzle, dictionary) < min_score {
+  if not solutions.is_solution(filled, puzzle, source.dictionary) {
+    panic("the filler broke a rule")
+  }
+
+  if solutions.weakest_score(filled, puzzle, source.dictionary) < source.min_score {
     panic("the filler chose a word under the floor")
   }
 

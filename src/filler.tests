@@ -4,14 +4,14 @@ import ./grids
 import ./invent
 import ./plain_filler
 import ./samples { packed }
+import ./surveys { Limits }
 
 fn fill_text(puzzle: Str, list: [Text], budget: Size = 1_000_000, min_score: Score = 0) -> Text {
-  file = packed(list)
+  dictionary = dictionaries.open(packed(list))
 
   // With batches this small, even a short list needs several.
-  fill(grids.parse(puzzle), dictionaries.open(file), budget, min_score, batch_size: 2)
-    .render()
-    .utf8_lossy()
+  filled = fill(grids.parse(puzzle), Source { dictionary, min_score }, budget, batch_size: 2)
+  filled.render().utf8_lossy()
 }
 
 const square_words: List<Text> = ["are", "cat", "cot", "cow", "ore", "ted", "wed"]
@@ -89,27 +89,28 @@ fn expect_same_as_plain(
 ) {
   puzzle = grids.parse(text)
   dictionary = dictionaries.open(packed(list))
+  source = Source { dictionary, min_score }
   plain = plain_filler.fill(
     puzzle,
     samples.last_scores(list),
     budget,
     min_score,
   ) catch plain_filler.OutOfBudget(_) {
-    expect fill(puzzle, dictionary, budget, min_score) fails Unfilled.out_of_budget
+    expect fill(puzzle, source, budget) fails Unfilled.out_of_budget
     return
   }
 
   for shortlist in shortlists {
-    limits = Limits { shortlist, parallel_size: 0 }
+    limited = Source { ..source, limits: Limits { shortlist, parallel_size: 0 } }
     if plain.squares is some(squares) {
-      expect fill(puzzle, dictionary, plain.tries, min_score, 2, limits).squares == squares
+      expect fill(puzzle, limited, plain.tries, 2).squares == squares
     } else {
-      expect fill(puzzle, dictionary, plain.tries, min_score, 2, limits) fails Unfilled.impossible
+      expect fill(puzzle, limited, plain.tries, 2) fails Unfilled.impossible
     }
   }
 
   if plain.tries > 0 {
-    expect fill(puzzle, dictionary, plain.tries - 1, min_score) fails Unfilled.out_of_budget
+    expect fill(puzzle, source, plain.tries - 1) fails Unfilled.out_of_budget
   }
 }
 
@@ -264,9 +265,10 @@ test "a fill is only called the best if trying every letter finds no better" (se
   (text, min_score) = (random_puzzle(edit rng), Score(rng.below(2) * rng.below(40)))
   puzzle = grids.parse(text) catch :lone_blank(_, _) { return }
   dictionary = dictionaries.open(packed(list))
+  source = Source { dictionary, min_score }
   for budget in [rng.below(30), 1_000_000] {
-    first = fill(puzzle, dictionary, budget, min_score) catch reason {
-      _ = fill_best(puzzle, dictionary, budget, min_score) catch same {
+    first = fill(puzzle, source, budget) catch reason {
+      _ = fill_best(puzzle, source, budget) catch same {
         expect same == reason
         continue
       }
@@ -274,7 +276,7 @@ test "a fill is only called the best if trying every letter finds no better" (se
       panic("only --best found a fill")
     }
 
-    best = fill_best(puzzle, dictionary, budget, min_score)
+    best = fill_best(puzzle, source, budget)
     reaches_own = full_runs_are_sound(best.grid.render(), allowed_words(text, list, best.weakest))
     expect reaches_own and best.weakest >= min_score
     expect best.is_best_possible or budget < 30
@@ -288,11 +290,11 @@ test "a fill is only called the best if trying every letter finds no better" (se
 
 test "one budget covers every search for the best fill" {
   dictionary = dictionaries.open(packed(["zinc;100", "za;30", "oboe;48", "ox;47"]))
-  puzzle = grids.parse("....\n.###")
-  expect fill_best(puzzle, dictionary, 1) fails Unfilled.out_of_budget
-  expect fill_best(puzzle, dictionary, each(2, 3))
+  (puzzle, source) = (grids.parse("....\n.###"), Source { dictionary, min_score: 0 })
+  expect fill_best(puzzle, source, 1) fails Unfilled.out_of_budget
+  expect fill_best(puzzle, source, each(2, 3))
     == Best { grid: grids.parse("zinc\na###"), weakest: 30, is_best_possible: false }
-  expect fill_best(puzzle, dictionary, 4)
+  expect fill_best(puzzle, source, 4)
     == Best { grid: grids.parse("oboe\nx###"), weakest: 47, is_best_possible: true }
 }
 

@@ -14,6 +14,7 @@ import ./patterns
 import ./saving
 import ./scores { Score }
 import ./search
+import ./surveys { Source }
 import ./words
 
 // Packs word lists into small files, and fills crossword grids from them.
@@ -167,12 +168,13 @@ fn print_piece(bytes: [u8]) {
 fn print_filled(path: Path, grid_path: Path?, options: FillOptions) {
   opened = dictionary.open(io.read(path))
   puzzle = grids.parse(read_input(grid_path))
+  source = Source { dictionary: opened, min_score: Score(options.min_score) }
   if not options.best {
-    filled = filler.fill(puzzle, opened, options.budget, Score(options.min_score))
+    filled = filler.fill(puzzle, source, options.budget)
     return print_grid(filled, opened, options.scores)
   }
 
-  best = filler.fill_best(puzzle, opened, options.budget, Score(options.min_score))
+  best = filler.fill_best(puzzle, source, options.budget)
   print_grid(best.grid, opened, options.scores)
   verdict = if best.is_best_possible {
     "which is the best possible"

@@ -26,7 +26,7 @@ pub type Sieve {
   clue_starts: List<Size> = [0],
 }
 
-pub fn Sieve.of(team: [Pattern], min_score: Score = 0) -> Sieve {
+pub fn Sieve.of(team: [Pattern], min_score: Score) -> Sieve {
   require team.size > 0, team.all(pattern => pattern.text.size == team[0].text.size)
 
   length = team[0].text.size

@@ -5,7 +5,8 @@ import ./samples { packed }
 test "answers are only counted once they take more than their room" {
   list = invent.words(4000, 1).filter(word => word.size == 7)
   blank = patterns.parse("???????") else panic("it's a pattern")
-  (sieve, dictionary) = (Sieve.of(List.filled(20, blank)), dictionaries.open(packed(list)))
+  (sieve, dictionary) =
+    (Sieve.of(List.filled(20, blank), min_score: 0), dictionaries.open(packed(list)))
 
   // Each word takes its letters and a space, and a byte for each pattern that it fits.
   needed = list.size * (8 + 20)

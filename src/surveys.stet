@@ -48,20 +48,6 @@ pub fn Survey.uses_at(self, position: Size) -> Uses {
   }
 }
 
-// Visits a list of the words, in no particular order. `min_score` has to be the surveyor's.
-pub inline fn Survey.with_words(
-  self,
-  dictionary: Dictionary,
-  min_score: Score,
-  visit: fn(Shortlist),
-) {
-  if @detail is :few(words) { return visit(words) }
-
-  var part = Part {}
-  part.run(dictionary, Query.of(@letters, min_score), Plan { keeps: @count, tallies: false })
-  visit(Shortlist.of([part.words[..]], @letters.size))
-}
-
 fn Survey.memory(self) -> Size {
   overhead = 200 + 8 * @letters.size
   match @detail {
@@ -78,6 +64,11 @@ pub data Limits {
   // A smaller automaton is walked on one core.
   parallel_size: Size = 1 << 16,
 }
+
+// Where a search gets its words, the least that they may score, and what it may spend to find them.
+pub data Source { dictionary: read Dictionary, min_score: Score, limits: Limits = Limits {} }
+
+fn Source.query(self, pattern: [Letters]) -> Query { Query.of(pattern, @min_score) }
 
 // A backtracking search meets the same patterns again and again, so this remembers recent answers.
 // When the newer half is full, the older is forgotten, apart from what was asked for since.
@@ -113,25 +104,21 @@ const part_count = 4
 const max_unremembered = 200
 
 pub type Surveyor {
-  dictionary: read Dictionary,
-  pub readonly min_score: Score,
-  limits: Limits,
+  source: Source,
   walked: Memory = Memory {},  // These cost far more, so the sifted ones mustn't push them out.
   sifted: Memory = Memory {},
   parts: List<Part> = List.filled(part_count, Part {}),
   sifter: Sifter = Sifter {},
 }
 
-pub fn Surveyor.new(dictionary: Dictionary, limits: Limits, min_score: Score = 0) -> Surveyor {
-  Surveyor { dictionary, min_score, limits }
-}
+pub fn Surveyor.new(source: Source) -> Surveyor { Surveyor { source } }
 
 pub fn Surveyor.survey(edit self, pattern: [Letters]) -> Frozen<Survey> {
-  (dictionary, limits, min_score) = (@dictionary, @limits, @min_score)
+  source = @source
   edit parts = @parts[..]
-  @walked.recall(pattern, limits.memory, () => {
-    plan = Plan { keeps: limits.shortlist, tallies: true }
-    walk(dictionary, Query.of(pattern, min_score), plan, [], limits, edit parts)
+  @walked.recall(pattern, source.limits.memory, () => {
+    plan = Plan { keeps: source.limits.shortlist, tallies: true }
+    source.walk(source.query(pattern), plan, [], edit parts)
   })
 }
 
@@ -139,12 +126,22 @@ pub fn Surveyor.survey(edit self, pattern: [Letters]) -> Frozen<Survey> {
 // its survey is never remembered, so it's never walked for again or given to another slot.
 pub fn Surveyor.survey_written(edit self, pattern: [Letters]) -> Frozen<Survey> {
   plan = Plan { keeps: 1, tallies: false }
-  Frozen.of(walk(@dictionary, Query.of(pattern, 0), plan, [], @limits, edit @parts))
+  Frozen.of(@source.walk(Query.of(pattern, min_score: 0), plan, [], edit @parts))
+}
+
+// Visits a list of a survey's words, in no particular order.
+pub inline fn Surveyor.with_words(self, survey: Survey, visit: fn(Shortlist)) {
+  if survey.detail is :few(words) { return visit(words) }
+
+  var part = Part {}
+  plan = Plan { keeps: survey.count, tallies: false }
+  part.run(@source.dictionary, @source.query(survey.letters), plan)
+  visit(Shortlist.of([part.words[..]], survey.letters.size))
 }
 
 // Returns the survey for a pattern that allows only some of an earlier survey's letters.
 pub fn Surveyor.narrow(edit self, wider: Survey, pattern: [Letters]) -> Frozen<Survey> {
-  (dictionary, limits, min_score) = (@dictionary, @limits, @min_score)
+  source = @source
   match wider.detail {
     :few(words) => {
       edit sifter = @sifter
@@ -154,7 +151,7 @@ pub fn Surveyor.narrow(edit self, wider: Survey, pattern: [Letters]) -> Frozen<S
 
       @sifted.recall(
         pattern,
-        limits.memory / 4,
+        source.limits.memory / 4,
         () => sift(words, wider.letters, pattern, edit sifter),
       )
     }
@@ -164,8 +161,8 @@ pub fn Surveyor.narrow(edit self, wider: Survey, pattern: [Letters]) -> Frozen<S
       edit parts = @parts[..]
       @walked.recall(
         pattern,
-        limits.memory,
-        () => walk_again(dictionary, wider, uses, pattern, min_score, limits, edit parts),
+        source.limits.memory,
+        () => source.walk_again(wider, uses, pattern, edit parts),
       )
     }
   }
@@ -180,12 +177,13 @@ fn Surveyor.anchor_for(
   uses: [Uses],
   pattern: [Letters],
 ) -> Frozen<Survey>? {
+  shortlist = @source.limits.shortlist
   position = try pattern.find_where(letters => letters.count_ones() == 1)
-  if position < 3 or uses_of(pattern[position], uses[position]) > @limits.shortlist { return none }
+  if position < 3 or uses_of(pattern[position], uses[position]) > shortlist { return none }
 
   var anchor = List.filled(pattern.size, patterns.any_letter)
   blank_uses = @survey(anchor).uses_at(position)
-  if uses_of(pattern[position], blank_uses) > @limits.shortlist { anchor = wider.letters }
+  if uses_of(pattern[position], blank_uses) > shortlist { anchor = wider.letters }
   anchor[position] = pattern[position]
   @survey(anchor)
 }
@@ -200,13 +198,11 @@ fn sift(words: Shortlist, wider: [Letters], pattern: [Letters], edit sifter: Sif
 }
 
 // Walks for the pattern's words, or for those that it has lost since the wider survey.
-fn walk_again(
-  dictionary: Dictionary,
+fn Source.walk_again(
+  self,
   wider: Survey,
   uses: [Uses],
   pattern: [Letters],
-  min_score: Score,
-  limits: Limits,
   edit parts: [Part],
 ) -> Survey {
   var dropped = List.filled_by(pattern.size, at => wider.letters[at] & ~pattern[at])
@@ -214,24 +210,19 @@ fn walk_again(
 
   losses = List.filled_by(dropped.size, at => uses_of(dropped[at], uses[at]))
   (at_least, at_most) = (wider.count - losses.sum(), wider.count - (losses.max() else 0))
-  if at_least <= limits.shortlist or 2 * at_least < wider.count {
+  shortlist = @limits.shortlist
+  if at_least <= shortlist or 2 * at_least < wider.count {
     plan = Plan {
-      keeps: if at_least <= limits.shortlist { limits.shortlist } else { 0 },
-      tallies: at_most > limits.shortlist,
+      keeps: if at_least <= shortlist { shortlist } else { 0 },
+      tallies: at_most > shortlist,
     }
 
-    return walk(dictionary, Query.of(pattern, min_score), plan, uses, limits, edit parts)
+    return @walk(@query(pattern), plan, uses, edit parts)
   }
 
   // Most of the words still fit, so it's quicker to find the others.
-  lost = walk(
-    dictionary,
-    Query { letters: wider.letters, marked: dropped, min_score },
-    Plan { keeps: 0, tallies: true },
-    uses,
-    limits,
-    edit parts,
-  )
+  query = Query { letters: wider.letters, marked: dropped, min_score: @min_score }
+  lost = @walk(query, Plan { keeps: 0, tallies: true }, uses, edit parts)
   var left = copy uses
   for position, edit counts in left {
     for letter, count in lost.uses_at(position) { counts[letter] -= count }
@@ -253,16 +244,9 @@ type Part {
 
 // Divides the walk among the cores by its first letter that isn't known. `likely` are the uses in a
 // wider survey, if there is one.
-fn walk(
-  dictionary: Dictionary,
-  query: Query,
-  plan: Plan,
-  likely: [Uses],
-  limits: Limits,
-  edit all_parts: [Part],
-) -> Survey {
+fn Source.walk(self, query: Query, plan: Plan, likely: [Uses], edit all_parts: [Part]) -> Survey {
   split_at = query.letters.find_where(letters => letters.count_ones() > 1) else 0
-  shares = if dictionary.end < limits.parallel_size or split_at > 1 {
+  shares = if @dictionary.end < @limits.parallel_size or split_at > 1 {
     [query.letters[split_at]].list()
   } else {
     share_out(query.letters[split_at], likely.get(split_at) else [1; alphabet_size])
@@ -272,7 +256,7 @@ fn walk(
   parts.parallel_each((i, edit part) => {
     var letters = copy query.letters
     letters[split_at] = shares[i]
-    part.run(dictionary, Query { ..query, letters }, plan)
+    part.run(@dictionary, Query { ..query, letters }, plan)
   })
 
   if parts.sum(part => Int(part.count)) <= plan.keeps {

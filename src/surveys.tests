@@ -8,8 +8,8 @@ fn pattern_of(text: Str) -> List<Letters> {
 
 test "a survey is the same whether it's new, remembered or forgotten" {
   dictionary = dictionaries.open(packed(["at", "cat", "cot", "cow", "dog"]))
-  var surveyor =
-    Surveyor(dictionary, Limits { shortlist: each(0, 100), memory: each(1, 1000, 1 << 20) })
+  limits = Limits { shortlist: each(0, 100), memory: each(1, 1000, 1 << 20) }
+  var surveyor = Surveyor(Source { dictionary, min_score: 0, limits })
   for _ in 0..2 {
     for (text, count) in [("c??", 3), ("c??", 3), ("?o?", 3), ("??", 1), ("x??", 0)] {
       expect surveyor.survey(pattern_of(text)).count == count
@@ -23,7 +23,7 @@ test "a survey is the same whether it's new, remembered or forgotten" {
 
 test "the surveys that are remembered stay within their room" {
   dictionary = dictionaries.open(packed(["at", "cat", "cot", "cow", "dog"]))
-  var surveyor = Surveyor(dictionary, Limits { memory: 10_000 })
+  var surveyor = Surveyor(Source { dictionary, min_score: 0, limits: Limits { memory: 10_000 } })
   for first in 1..1000 {
     _ = surveyor.survey([Letters(u32(first)), patterns.any_letter])
   }
@@ -34,13 +34,7 @@ test "the surveys that are remembered stay within their room" {
 }
 
 // The plain version.
-fn expect_same_as_scan(
-  survey: Survey,
-  dictionary: Dictionary,
-  min_score: Score,
-  list: [List<u8>],
-  pattern: [Letters],
-) {
+fn expect_same_as_scan(survey: Survey, surveyor: Surveyor, list: [List<u8>], pattern: [Letters]) {
   var fitting = list.filter(word => word.size == pattern.size)
   for at, letters in pattern { fitting.retain(word => (letters >> word[at]) & 1 == 1) }
   expect survey.count == fitting.size
@@ -56,7 +50,7 @@ fn expect_same_as_scan(
     expect survey.uses_at(at) == uses and survey.letters[at] == letters
   }
 
-  survey.with_words(dictionary, min_score, words => {
+  surveyor.with_words(survey, words => {
     found =
       List.filled_by(words.count, i => List.filled_by(pattern.size, at => words.letter(i, at)))
     expect found.sorted() == fitting
@@ -87,11 +81,11 @@ fn narrow_to_nothing(
 
   list.retain(word => not weak.has(word))
   dictionary = dictionaries.open(packed(lines))
-  var surveyor = Surveyor(dictionary, limits, min_score)
+  var surveyor = Surveyor(Source { dictionary, min_score, limits })
   var pattern = List.filled(length, patterns.any_letter)
   var survey = surveyor.survey(pattern)
   loop {
-    expect_same_as_scan(survey, dictionary, min_score, list, pattern)
+    expect_same_as_scan(survey, surveyor, list, pattern)
     if survey.count == 0 { return }
 
     pattern = copy survey.letters
