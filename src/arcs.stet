@@ -16,8 +16,12 @@ pub const max_size = 8
 // An arc's head is its letter and its two flags.
 pub const head_bits = 7
 pub const head_mask: u64 = 0x7f
+const letter_mask: u64 = 0x1f
 pub const ends_word_bit: u64 = 0x20
 pub const is_last_bit: u64 = 0x40
+
+// No more than seven zeros give an arc's size, so a one is put after those before they're counted.
+const size_stop: u64 = 1 << (max_size - 1)
 
 pub type Distance = Int where 0 <= it < 1 << 48
 
@@ -38,7 +42,8 @@ pub type ArcSize = Int where 1 <= it <= max_size
 // Returns the arc's bytes as a little-endian number, and how many of them there are.
 pub fn encode(arc: Arc) -> (u64, ArcSize) {
   address = (u64(arc.distance) << 1) | u64(arc.anchor is :before_end)
-  join(u64(arc.letter) | (u64(arc.ends_word) << 5) | (u64(arc.is_last) << 6), address)
+  flags = (u64(arc.ends_word) * ends_word_bit) | (u64(arc.is_last) * is_last_bit)
+  join(u64(arc.letter) | flags, address)
 }
 
 // The same, for a caller that has the head and the address already.
@@ -46,17 +51,17 @@ pub inline fn join(head: u64, address: u64) -> (u64, ArcSize) {
   require address < 1 << 49
 
   extra = (address.bit_width() + 6) / 7
-  (head | (u64(0x80) << extra) | (address <<% (8 + extra)), 1 + extra)
+  (head | ((u64(1) << head_bits) << extra) | (address <<% (8 + extra)), 1 + extra)
 }
 
 // Reads the arc that's in the lowest bytes, without a branch, and returns its size too.
 pub inline fn decode(bytes: u64) -> (Arc, ArcSize) {
-  extra = ((bytes >> 7) | 0x80).trailing_zeros()
+  extra = ((bytes >> head_bits) | size_stop).trailing_zeros()
   address = (bytes >> (8 + extra)) & ((u64(1) << (7 * extra)) - 1)
   arc = Arc {
-    letter: u8(bytes & 31),
-    ends_word: bytes & 0x20 != 0,
-    is_last: bytes & 0x40 != 0,
+    letter: u8(bytes & letter_mask),
+    ends_word: bytes & ends_word_bit != 0,
+    is_last: bytes & is_last_bit != 0,
     anchor: if address & 1 == 0 { :after_arc } else { :before_end },
     distance: Int(address >> 1),
   }
@@ -70,7 +75,7 @@ pub inline fn decode(bytes: u64) -> (Arc, ArcSize) {
 pub inline fn target(bytes: u64, at: u64, end: u64) -> u64 {
   claim result == u64.wrap(decoded_target(bytes, at, end))
 
-  extra = ((bytes >> 7) | 0x80).trailing_zeros() & 7
+  extra = ((bytes >> head_bits) | size_stop).trailing_zeros() & 7
   address = (bytes >> (8 + extra)) & ((u64(1) << (8 * extra - extra)) - 1)
   if address & 1 == 0 { at +% u64(1 + extra) +% (address >> 1) } else { end -% (address >> 1) }
 }

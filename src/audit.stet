@@ -518,13 +518,11 @@ fn Census.new(automaton: Automaton, state_count: Size) -> Census {
   proved require state_count == state_number(automaton, automaton.end + 1)
   claim result.has_added(automaton, automaton.end)
 
-  census = Census {
+  Census {
     words: List.filled(state_count, 0),
     is_reached: List.filled(state_count, false),
     state: state_count - 1,
   }
-
-  census
 }
 
 simd fn Census.add(edit self, automaton: Automaton, batch: Batch) {
@@ -577,8 +575,7 @@ fn Hinter.new(automaton: Automaton, state_count: Size) -> Hinter {
   proved require state_count == state_number(automaton, automaton.end + 1)
   claim result.has_added(automaton, automaton.end)
 
-  hinter = Hinter { lengths: List.filled(state_count, 0), state: state_count - 1 }
-  hinter
+  Hinter { lengths: List.filled(state_count, 0), state: state_count - 1 }
 }
 
 simd fn Hinter.add(edit self, automaton: Automaton, batch: Batch, edit hints: [u8]) {

@@ -9,6 +9,11 @@ import ./drafts { Edge, State }
 // A search of the table looks at this many entries at once.
 const row_size = 8
 
+// Looking a state up would wait for memory twice: for its row of the table, and then for the bytes
+// of the twin that's there. So each is fetched this many states early, the row first.
+const row_lookahead = 16
+const twin_lookahead = 6
+
 // The bytes start with this many zeros, so that even the first arc can be read with one load.
 const padding = arcs.max_size
 
@@ -64,13 +69,14 @@ pub simd fn Register.add(
   place_mask = @place_mask
   var size: Int = @size, state_count: Int = @state_count
   for number in from..states.size - 1 {
-    if number + 16 < states.size {
-      ahead = home(states[number + 16].hash & ~place_mask, table.size)
+    if number + row_lookahead < states.size {
+      ahead = home(states[number + row_lookahead].hash & ~place_mask, table.size)
       table.prefetch(ahead)
       table.prefetch(ahead + row_size - 1)
 
       // By now a nearer state's row has arrived, and its twin is most likely the first there.
-      twin = table[home(states[number + 6].hash & ~place_mask, table.size)] & place_mask
+      twin =
+        table[home(states[number + twin_lookahead].hash & ~place_mask, table.size)] & place_mask
       bytes.prefetch(Int(twin))
     }
 

@@ -141,7 +141,7 @@ inline fn Shortlist.mark_fitting(self, pattern: [Letters], letters: [Letters], e
   for position, allowed in pattern {
     invariant @are_kept(kept, pattern[..position])
 
-    if letters[position] & ~allowed != 0 { @drop_misfits(position, allowed, edit kept) } else {}
+    if letters[position] & ~allowed != 0 { @drop_misfits(position, allowed, edit kept) }
   }
 }
 

@@ -242,11 +242,15 @@ type Part {
   uses: List<Uses> = [],
 }
 
+// A word's first two letters leave so little of the automaton that, if they're known, sharing out
+// the walk isn't worth waking the other cores.
+const last_position_to_split = 1
+
 // Divides the walk among the cores by its first letter that isn't known. `likely` are the uses in a
 // wider survey, if there is one.
 fn Source.walk(self, query: Query, plan: Plan, likely: [Uses], edit all_parts: [Part]) -> Survey {
   split_at = query.letters.find_where(letters => letters.count_ones() > 1) else 0
-  shares = if @dictionary.end < @limits.parallel_size or split_at > 1 {
+  shares = if @dictionary.end < @limits.parallel_size or split_at > last_position_to_split {
     [query.letters[split_at]].list()
   } else {
     share_out(query.letters[split_at], likely.get(split_at) else [1; alphabet_size])

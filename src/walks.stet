@@ -16,7 +16,9 @@ import ./patterns { Letters, alphabet_size }
 import ./scores { Score }
 
 // The words that have one of `letters` at every position, and one of `marked` at some position, and
-// score at least `min_score`.
+// score at least `min_score`. The marks let one walk find just the words that a slot has lost: a
+// survey marks the letters that were ruled out, and subtracts those words from its tallies. Any
+// other query marks every first letter.
 pub data Query { letters: [Letters], marked: [Letters], min_score: Score }
   where letters.size > 0, marked.size <= letters.size
 
