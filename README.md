@@ -203,7 +203,7 @@ answers, is only tested.
   a later `pack` doesn't alter. Packs that run at once don't take turns: each backs up the dictionary
   that it found, so one that's saved in the meantime can be replaced without being kept.
 - A sound backup isn't replaced by a damaged dictionary, or lost to a `pack` that may not replace its
-  output. test/refused_late.sh tries a sticky folder and refused renames, but only if root runs it.
+  output. test/pack_as_root.sh tries a sticky folder and refused renames, but only if root runs it.
 - `pack` doesn't save over the list that it reads, or any other file that it should leave alone. It
   looks just before it saves, so it can miss what another program writes there during the save.
 - `pack` refuses a list with no words, and changes no file when it refuses.
