@@ -20,23 +20,7 @@ awk '{ print NR % 50000 == 0 ? "x-ray" : $0 }' many.txt > mistakes.txt
 
 # These are so few that the fill takes many jumps back, but enough for walks to be shared out.
 "$PROGRAM" invent 16000 --seed 2 > few.txt
-cat > grid.txt <<'GRID'
-....#.....#....
-....#.....#....
-....#.....#....
-s..............
-###...#....####
-.....#...#.....
-....#...#......
-...#..set..#...
-......#...#....
-.....#...#.....
-####....#...###
-..............s
-....#.....#....
-....#.....#....
-....#.....#....
-GRID
+cp "$(dirname "$0")/../examples/daily.txt" grid.txt
 
 # Expects the exit code that's given first, and prints all that the program does.
 run() {

@@ -6,23 +6,7 @@ export LC_ALL=C
 
 "$PROGRAM" invent 500000 > words.txt
 "$PROGRAM" pack words.txt -o words.xwd
-cat > grid.txt <<'GRID'
-....#.....#....
-....#.....#....
-....#.....#....
-s..............
-###...#....####
-.....#...#.....
-....#...#......
-...#..set..#...
-......#...#....
-.....#...#.....
-####....#...###
-..............s
-....#.....#....
-....#.....#....
-....#.....#....
-GRID
+cp "$(dirname "$0")/../examples/daily.txt" grid.txt
 "$PROGRAM" fill words.xwd grid.txt > filled.txt
 
 # The grid, with a letter for each blank, is a regular expression that the answer has to match.

@@ -10,7 +10,8 @@ import subprocess
 import sys
 from pathlib import Path
 
-PROGRAM = os.environ["PROGRAM"]
+from helpers import PROGRAM, run
+
 word_count, set_count, slot_count, megabytes = map(int, sys.argv[1:] or [500_000, 200, 1_000_000, 400])
 
 if not os.path.exists("/usr/bin/time"):
@@ -23,17 +24,17 @@ def match(patterns, options):
     Path("patterns.txt").write_text("\n".join(patterns))
     command = ["/usr/bin/time", "-f", "%U %S %M", "-o", "usage", PROGRAM, "match", "words.xwd"]
     with open("patterns.txt") as given:
-        run = subprocess.Popen(command + options, stdin=given, stdout=subprocess.PIPE)
-    size = int(subprocess.check_output(["wc", "-c"], stdin=run.stdout))
-    assert run.wait() == 0
+        matching = subprocess.Popen(command + options, stdin=given, stdout=subprocess.PIPE)
+    size = int(subprocess.check_output(["wc", "-c"], stdin=matching.stdout))
+    assert matching.wait() == 0
     user, system, peak = map(float, Path("usage").read_text().split())
     assert peak < megabytes * 1024, f"{peak} KB"
     return user + system, size
 
 
-words = subprocess.check_output([PROGRAM, "invent", str(word_count)], text=True).split()
+words = run(f"invent {word_count}").stdout.split()
 rated = "".join(f"{word};{number % 101}\n" for number, word in enumerate(words))
-subprocess.run([PROGRAM, "pack", "-", "-o", "words.xwd"], input=rated, text=True, check=True)
+run("pack - -o words.xwd", rated)
 rng = random.Random(1)
 blanks = ["?" * length for length in range(3, 16)] * set_count
 slots = ["".join("?" if rng.random() < 0.25 else letter for letter in word)

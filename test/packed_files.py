@@ -3,21 +3,15 @@
 
 It shares no code with the program, so a mistake that's in both the packer and the walk shows here.
 """
-import os
 import random
 import string
 import struct
-import subprocess
 import zlib
 from collections import defaultdict
 from itertools import combinations, islice, product
 from pathlib import Path
 
-
-def run(*arguments, given="", seconds=None):
-    command = [os.environ["PROGRAM"], *arguments]
-    return subprocess.run(
-        command, input=given, capture_output=True, text=True, check=True, timeout=seconds).stdout
+from helpers import run
 
 
 def read_states(file):
@@ -83,19 +77,20 @@ def check_matches(words, rng):
         lines.append(" ".join([pattern + ":", *found]))
         counts.append(f"{pattern}: {len(found)}")
 
-    assert run("match", "words.xwd", given="\n".join(patterns)).splitlines() == lines
-    assert run("match", "words.xwd", "--count", given="\n".join(patterns)).splitlines() == counts
+    given = "\n".join(patterns)
+    assert run("match words.xwd", given).stdout.splitlines() == lines
+    assert run("match words.xwd --count", given).stdout.splitlines() == counts
 
     # A pattern that's alone has its letters tested by the walk, and not by a sieve.
     for pattern, line in zip(patterns[:30], lines):
-        assert run("match", "words.xwd", pattern) == line + "\n"
+        assert run(f"match words.xwd {pattern}").stdout == line + "\n"
 
 
 def word_lists(rng):
     def spell(letters, shortest, longest):
         return "".join(rng.choices(letters, k=rng.randint(shortest, longest)))
 
-    yield run("invent", "500000", "--seed", "3").split()
+    yield run("invent 500000 --seed 3").stdout.split()
 
     # States with all 26 letters, which are too long to read in one step.
     yield [spell(string.ascii_lowercase, 1, 5) for _ in range(150_000)]
@@ -126,7 +121,7 @@ def main():
         rng.shuffle(given)
 
         # The spec allows seconds, and each of these should take about a tenth of one.
-        run("pack", "-", "-o", "words.xwd", given="\n".join(given), seconds=5)
+        run("pack - -o words.xwd", "\n".join(given), seconds=5)
         words = sorted(set(given))
         check_file(words)
         check_matches(words, rng)

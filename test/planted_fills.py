@@ -4,11 +4,11 @@
 Each grid starts as random letters, whose entries are added to the list. Other words seldom fit
 with those, so a search that dropped one of them would call the grid impossible.
 """
-import os
 import random
 import re
 import string
-import subprocess
+
+from helpers import run
 
 SHAPES = [
     "/".join(["." * 7] * 7),
@@ -16,13 +16,6 @@ SHAPES = [
     "#......#/......../......../......../......../......../#......#",
     "....#..../....#..../........./##.....##/........./....#..../....#....",
 ]
-
-
-def run(*arguments, given=""):
-    command = [os.environ["PROGRAM"], *arguments]
-    done = subprocess.run(command, input=given, capture_output=True, text=True)
-    assert done.returncode == 0, f"{done.stderr}{given[:200]}"
-    return done.stdout
 
 
 def entries(rows):
@@ -40,9 +33,9 @@ def plant(rng, shape):
 def main():
     rng = random.Random(1)
     planted = [plant(rng, shape) for shape in SHAPES for _ in range(40)]
-    words = set(run("invent", "300000").split())
+    words = set(run("invent 300000").stdout.split())
     words.update(entry for rows in planted for entry in entries(rows))
-    run("pack", "-", "-o", "words.xwd", given="\n".join(sorted(words)))
+    run("pack - -o words.xwd", "\n".join(sorted(words)))
 
     for rows in planted:
         # With a fifth of the letters given, some slots start with too many candidates to keep. With
@@ -51,7 +44,7 @@ def main():
         squares = [at for at, symbol in enumerate(text) if symbol.isalpha()]
         blanks = set(rng.sample(squares, len(squares) * 4 // 5))
         puzzle = "".join("." if at in blanks else symbol for at, symbol in enumerate(text))
-        filled = run("fill", "words.xwd", "-", "--budget", "1000000", given=puzzle)
+        filled = run("fill words.xwd - --budget 1000000", puzzle).stdout
 
         assert re.fullmatch(puzzle.replace(".", "[a-z]") + "\n", filled), puzzle
         found = entries(filled.split())

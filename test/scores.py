@@ -1,36 +1,14 @@
 #!/usr/bin/env python3
 """Has $PROGRAM pack, list, match and fill from half a million words with scores."""
-import os
 import random
 import re
 import struct
-import subprocess
 import zlib
 from pathlib import Path
 
-DAILY = """\
-....#.....#....
-....#.....#....
-....#.....#....
-s..............
-###...#....####
-.....#...#.....
-....#...#......
-...#..set..#...
-......#...#....
-.....#...#.....
-####....#...###
-..............s
-....#.....#....
-....#.....#....
-....#.....#....
-"""
+from helpers import run
 
-
-def run(command, given="", seconds=None, **settings):
-    return subprocess.run(
-        [os.environ["PROGRAM"], *command.split()], input=given, capture_output=True, text=True,
-        check=True, timeout=seconds, env=os.environ | settings)
+DAILY = (Path(__file__).parent / "../examples/daily.txt").read_text()
 
 
 def pack(lines, name, **settings):
