@@ -1,4 +1,4 @@
-// What a command can't be made to show. src/main.tests and the scripts in test/ have the rest.
+// What a command can't be made to show. src/commands/ and the scripts in test/ have the rest.
 import system { FakeDisk }
 import ./samples { packed }
 

@@ -5,7 +5,7 @@
 #   pack_backup.sh   if it's about what --backup names, or whether a backup is made
 #   pack_as_root.sh  if only root can set it up
 #
-# One that needs no link, pipe, device or redirection belongs in src/ instead, where it's quicker.
+# One that needs no link, pipe, device or redirection belongs in src/commands/ instead.
 set -eu
 
 failures=0
