@@ -26,7 +26,7 @@ pub fn with_rated(scene: fn()) {
   })
 }
 
-// Runs a test's commands on a machine that has just enough words for a square of 2 by 2.
+// The same, with just enough scored words for a square of 2 by 2.
 pub fn with_small(scene: fn()) {
   with_tool(() => {
     write_file("small.txt", "AT;0\nan;70\nto;65\nno;80\ncat;60\ncot\n")
@@ -39,79 +39,91 @@ pub fn with_small(scene: fn()) {
 
 pub fn all_files() -> Map<Text, List<u8>> { main_host().edit_disk(disk => copy disk.files) }
 
+pub fn printed(stdout: Str) -> CommandResult { CommandResult { stdout } }
+
 pub fn refusal(exit_code: u8, message: Str) -> CommandResult {
   CommandResult { exit_code, stderr: "crossfill: {message}\n" }
+}
+
+pub fn empty_list() -> CommandResult { refusal(2, "the word list is empty") }
+
+pub fn impossible() -> CommandResult { refusal(1, "this grid can't be filled from these words") }
+
+// A place counts back from the file's last byte. The last two have a checksum that fits.
+pub type Harm =
+  | unharmed
+  | cut(place: u8)
+  | flipped(place: u8)
+  | extended(byte: u8)
+  | garbled
+  | stray_arc
+  | high_score
+
+// Returns a damaged copy of a packed file, which still begins with a mark.
+pub fn harmed(name: Str, harm: Harm) -> List<u8> {
+  var file = read_file_bytes(name) else panic("it was just packed")
+  (last, past_mark) = (file.size - 1, file.size - envelope.mark_size)
+  match harm {
+    :unharmed => {}
+    :cut(place) => file.truncate(last - Int(place) % past_mark)
+    :flipped(place) => file[last - Int(place) % past_mark] ^= 1
+    :extended(byte) => file.push(byte)
+    :garbled => return concat([file[..envelope.mark_size], " is all that's right here"])
+    :stray_arc => return envelope.seal([0x60, 0b1111_1101], 1)
+    :high_score => return envelope.seal(samples.automaton_of(["cat"]), 1, [101])
+  }
+
+  file
 }
 
 test "a file of no words that was packed earlier still opens" with scenarios {
   with_tool(() => {
     write_file("none.xwd", concat(["XWD1", [0; 12], [0x16, 0xbb, 0x93, 0xc0]]))
     expect run_command("list none.xwd") == CommandResult {}
-    expect run_command("match none.xwd c?t") == CommandResult { stdout: "c?t:\n" }
-    expect run_command("fill none.xwd -", input: "...\n")
-      == refusal(1, "this grid can't be filled from these words")
+    expect run_command("match none.xwd c?t") == printed("c?t:\n")
+    expect run_command("fill none.xwd -", input: "...\n") == impossible()
   })
 }
 
 test "a damaged file is refused before anything is printed" with scenarios {
   command = each("list bad.xwd", "match bad.xwd c?t", "fill bad.xwd -")
-  with_tool(() => {
-    var file = read_file_bytes("words.xwd") else panic("it was just packed")
-    write_file("bad.xwd", file[..file.size - 1])
-    expect run_command(command) == refusal(4, "the dictionary is refused: it's truncated")
-
-    file[14] ^= 1
-    write_file("bad.xwd", file)
-    expect run_command(command) == refusal(4, "the dictionary is refused: its checksum is wrong")
-
-    write_file("bad.xwd", envelope.seal([0x60, 0b1111_1101], 1))
-    expect run_command(command) == refusal(4, "the dictionary is refused: an arc points astray")
-  })
-}
-
-test "a file whose scores are damaged is refused" with scenarios {
-  command = each("list bad.xwd", "match bad.xwd c?t", "fill bad.xwd -")
-  with_rated(() => {
-    var file = read_file_bytes("rated.xwd") else panic("it was just packed")
-    file[file.size - 5] ^= 1
-    write_file("bad.xwd", file)
-    expect run_command(command) == refusal(4, "the dictionary is refused: its checksum is wrong")
-
-    write_file("bad.xwd", envelope.seal(samples.automaton_of(["cat"]), 1, [101]))
-    expect run_command(command) == refusal(4, "the dictionary is refused: it has a score above 100")
-  })
-}
-
-test "a floor is from 0 to 100" with scenarios {
-  command = each("list words.xwd", "match words.xwd", "fill words.xwd -")
-  with_tool(
-    () => for floor in ["101", "256", "-1", "5.5", "high"] {
-      outcome = run_command("{command} --min-score {floor}", input: "...\n")
-      expect outcome.exit_code == 2
-        and outcome.stdout == ""
-        and outcome.stderr.contains("--min-score")
+  cases: List<(Text, Harm, Text)> = [
+    ("words.xwd", :cut(0), "it's truncated"),
+    ("words.xwd", :flipped(28), "its checksum is wrong"),  // in an arc
+    ("words.xwd", :stray_arc, "an arc points astray"),
+    ("rated.xwd", :flipped(4), "its checksum is wrong"),  // in the last score
+    ("rated.xwd", :high_score, "it has a score above 100"),
+  ]
+  with_rated(
+    () => for (name, harm, reason) in cases {
+      write_file("bad.xwd", harmed(name, harm))
+      expect run_command(command) == refusal(4, "the dictionary is refused: {reason}")
     }
   )
 }
 
-test "a floor that's out of range is told that 100 is the top" with scenarios {
-  floor = each(-1, 256)
-  with_tool(() => {
-    expect run_command("list words.xwd --min-score {floor}")
-      == refusal(2, "--min-score must be 0 to 100 (see --help)")
-  })
-}
+const commands_with_floors: List<Text> = ["list words.xwd", "match words.xwd", "fill words.xwd -"]
 
-test "every command takes any floor in the range, and gives that range for any other" (floor: Int)
-    with scenarios {
+test "a floor is from 0 to 100, and any other is told that range" (drawn: Int) with scenarios {
   with_tool(
-    () => for command in ["list words.xwd", "match words.xwd", "fill words.xwd -"] {
-      outcome = run_command("{command} --min-score {floor}", input: "cat\n")
-      if 0 <= floor <= 100 {
-        expect outcome.exit_code == 0
-      } else {
-        expect outcome == refusal(2, "--min-score must be 0 to 100 (see --help)")
+    () => for command in commands_with_floors {
+      for floor in [drawn, -1, 101, 256] {
+        outcome = run_command("{command} --min-score {floor}", input: "cat\n")
+        if 0 <= floor <= 100 {
+          expect outcome.exit_code == 0
+        } else {
+          expect outcome == refusal(2, "--min-score must be 0 to 100 (see --help)")
+        }
       }
     }
   )
+}
+
+test "a floor has to be a whole number" with scenarios {
+  command = "{each(commands_with_floors)} --min-score {each("5.5", "high")}"
+  with_tool(() => {
+    outcome = run_command(command, input: "...\n")
+    expect outcome.exit_code == 2 and outcome.stdout == ""
+    expect outcome.stderr.contains("--min-score")
+  })
 }

@@ -3,15 +3,18 @@ import server/scenarios {
   CommandResult, check_concurrent, main_host, read_file_bytes, run_command, start_command,
   write_file,
 }
-import ../envelope
-import ../main { all_files, refusal, with_rated, with_small, with_tool }
-import ../samples
+import ../main {
+  Harm, all_files, empty_list, harmed, printed, refusal, with_rated, with_small, with_tool,
+}
 
 const repack = "pack other.txt -o words.xwd --backup"
+const not_packed = "it isn't a packed dictionary, so pack won't overwrite it"
 
 fn dictionary_and(backup: Str) -> (List<u8>?, List<u8>?) {
   (read_file_bytes("words.xwd"), read_file_bytes(backup))
 }
+
+fn kept_as(name: Str) -> Text { "kept the old dictionary as \"{name}\"\n" }
 
 fn backup_refusal(name: Str, reason: Str) -> CommandResult {
   refusal(2, "can't save the backup as \"{name}\": {reason}")
@@ -22,7 +25,7 @@ test "pack --backup goes back one step, however often a command is run" with sce
     write_file("first.txt", "cat\ndog\n")
     write_file("second.txt", "EMU;70\ncat;60\n")
     write_file("third.txt", "owl;35\n")
-    kept = "kept the old dictionary as \"mine.old\"\n"
+    kept = kept_as("mine.old")
     expect run_command("pack first.txt -o mine.xwd --backup missing/mine.old")
       == CommandResult { stderr: "packed 2 words into 28 bytes\n" }
 
@@ -35,14 +38,14 @@ test "pack --backup goes back one step, however often a command is run" with sce
     expect run_command("pack - -o mine.xwd --backup mine.old", input: "owl;90\nOWL ; 35\n")
       == CommandResult { stderr: "packed 1 word into 24 bytes\n" }
 
-    expect run_command("list mine.old --scores") == CommandResult { stdout: "cat;60\nemu;70\n" }
+    expect run_command("list mine.old --scores") == printed("cat;60\nemu;70\n")
     expect run_command("pack first.txt -o mine.xwd --backup missing/mine.old")
       == backup_refusal("missing/mine.old", "\"missing/mine.old\": no such file or folder")
 
     expect run_command("pack first.txt -o mine.xwd --backup ./mine.xwd")
       == backup_refusal("./mine.xwd", "it's the output itself")
 
-    expect run_command("list mine.xwd --scores") == CommandResult { stdout: "owl;35\n" }
+    expect run_command("list mine.xwd --scores") == printed("owl;35\n")
     expect run_command("pack --help").stdout.contains("--backup OLD")
   })
 }
@@ -76,7 +79,6 @@ test "if nothing would be lost, --backup makes no difference" with scenarios {
 }
 
 test "a backup that's refused changes no file" with scenarios {
-  not_packed = "it isn't a packed dictionary, so pack won't overwrite it"
   (backup, reason) = each(
     ("words.xwd", "it's the output itself"),
     ("words.txt", not_packed),
@@ -98,7 +100,7 @@ test "a list isn't overwritten by a backup, even if the words come from elsewher
   with_small(() => {
     before = all_files()
     expect run_command("pack - -o small.xwd --backup small.txt", input: "dog\n")
-      == backup_refusal("small.txt", "it isn't a packed dictionary, so pack won't overwrite it")
+      == backup_refusal("small.txt", not_packed)
 
     expect all_files() == before
   })
@@ -107,8 +109,7 @@ test "a list isn't overwritten by a backup, even if the words come from elsewher
 test "a bad list or a read-only dictionary doesn't cost the earlier backup" with scenarios {
   with_rated(() => {
     before = all_files()
-    expect run_command("pack - -o words.xwd --backup rated.xwd")
-      == refusal(2, "the word list is empty")
+    expect run_command("pack - -o words.xwd --backup rated.xwd") == empty_list()
 
     main_host().run_function(() => file_details.chmod("words.xwd", 0o400))
     expect run_command("{repack} rated.xwd") == refusal(2, "\"words.xwd\": access is denied")
@@ -116,79 +117,41 @@ test "a bad list or a read-only dictionary doesn't cost the earlier backup" with
   })
 }
 
-test "a dictionary that's cut short doesn't take the place of a good backup" with scenarios {
-  with_rated(() => {
-    file = read_file_bytes("words.xwd") else panic("it was just packed")
-    write_file("words.xwd", file[..file.size - 1])
-    before = all_files()
-    expect run_command("pack - -o words.xwd --backup rated.xwd", input: "dog\n")
-      == backup_refusal("rated.xwd", "the dictionary is damaged, and that backup is sound")
-
-    expect all_files() == before
-  })
-}
-
-test "a damaged dictionary is backed up over a damaged backup, but not a sound one" with scenarios {
-  with_tool(() => {
-    write_file("mine.xwd", "XWD2 and then it was cut short")
-    write_file("bad.old", "XWD1 is all that's right here")
-    expect run_command("pack - -o good.old", input: "emu;70\nowl;35\n").exit_code == 0
-    expect run_command("pack - -o mine.xwd --backup good.old", input: "dog\n")
-      == backup_refusal("good.old", "the dictionary is damaged, and that backup is sound")
-
-    expect run_command("list good.old --scores") == CommandResult { stdout: "emu;70\nowl;35\n" }
-    expect run_command("list mine.xwd").exit_code == 4
-    expect run_command("pack - -o mine.xwd --backup bad.old", input: "dog;60\n") == CommandResult {
-      stderr: "kept the old dictionary as \"bad.old\"\npacked 1 word into 24 bytes\n",
-    }
-
-    expect run_command("list mine.xwd --scores") == CommandResult { stdout: "dog;60\n" }
-  })
-}
-
-// The last two have a checksum that fits.
-type Harm = unharmed | cut(u8) | flipped(u8) | extended(u8) | stray_arc | high_score
-
-// The file keeps its mark.
-fn harmed(name: Str, harm: Harm) -> List<u8> {
-  var file = read_file_bytes(name) else panic("it was just packed")
-  past_mark = file.size - envelope.mark_size
-  match harm {
-    :unharmed => {}
-    :cut(at) => file.truncate(envelope.mark_size + Int(at) % past_mark)
-    :flipped(at) => file[envelope.mark_size + Int(at) % past_mark] ^= 1
-    :extended(byte) => file.push(byte)
-    :stray_arc => return envelope.seal([0x60, 0b1111_1101], 1)
-    :high_score => return envelope.seal(samples.automaton_of(["cat"]), 1, [101])
-  }
-
-  file
-}
-
-fn can_list(name: Str) -> Bool { run_command("list {name}").exit_code == 0 }
-
-test "a backup that opens still opens after a pack, and no other holds one up" (harm: Harm)
-    with scenarios {
+// Backs up a dictionary with this harm over a sound backup, one with the same harm and an empty
+// one.
+fn expect_only_sound_backup_is_kept(harm: Harm) {
   (out, backup) = each(("words.xwd", "rated.xwd"), ("rated.xwd", "words.xwd"))
   with_rated(() => {
-    had = harmed(out, harm)
-    for earlier in [harmed(backup, :unharmed), harmed(backup, harm), List<u8>()] {
+    (had, sound) = (harmed(out, harm), harmed(backup, :unharmed))
+    for earlier in [sound, harmed(backup, harm), List<u8>()] {
       write_file(out, had)
       write_file(backup, earlier)
-      (before, would_lose_backup) = (all_files(), can_list(backup) and not can_list(out))
-      outcome = run_command("pack other.txt -o {out} --backup {backup}")
-      if would_lose_backup {
+      expect run_command("list {out}").exit_code == if harm is :unharmed { 0 } else { 4 }
+      expect (run_command("list {backup}").exit_code == 0) == (earlier == sound)
+
+      before = all_files()
+      outcome = run_command("pack - -o {out} --backup {backup}", input: "dog;60\n")
+      if earlier == sound and harm is not :unharmed {
         expect outcome
           == backup_refusal(backup, "the dictionary is damaged, and that backup is sound")
         expect all_files() == before
-        expect run_command("pack other.txt -o {out}").exit_code == 0
+        expect run_command("pack - -o {out}", input: "dog;60\n").exit_code == 0
       } else {
-        expect outcome.exit_code == 0 and read_file_bytes(backup) == had
+        expect outcome == CommandResult { stderr: "{kept_as(backup)}packed 1 word into 24 bytes\n" }
+        expect read_file_bytes(backup) == had
       }
 
-      expect run_command("list {out}") == CommandResult { stdout: "emu\n" }
+      expect run_command("list {out} --scores") == printed("dog;60\n")
     }
   })
+}
+
+test "a damaged dictionary replaces any backup but a sound one" (harm: Harm) with scenarios {
+  expect_only_sound_backup_is_kept(harm)
+}
+
+test "even if it has lost only its last byte, or all but its mark" with scenarios {
+  expect_only_sound_backup_is_kept(each(:cut(0), :garbled))
 }
 
 test "whatever fails, the dictionary that I had is whole under one of the names" with scenarios {

@@ -1,26 +1,22 @@
-import server/scenarios { CommandResult, run_command }
-import ../main { refusal, with_rated, with_small, with_tool }
+import server/scenarios { run_command }
+import ../main { printed, refusal, with_rated, with_small, with_tool }
 
 test "match answers each pattern on a line, from the arguments or standard input" with scenarios {
   with_tool(() => {
     expect run_command("match words.xwd c?t .RE x?? ??")
-      == CommandResult { stdout: "c?t: cat cot\n.RE: are ore\nx??:\n??:\n" }
+      == printed("c?t: cat cot\n.RE: are ore\nx??:\n??:\n")
 
     expect run_command("match words.xwd --count", input: "???\r\n\nx??\n".repeat(300))
-      == CommandResult { stdout: "???: 7\nx??: 0\n".repeat(300) }
+      == printed("???: 7\nx??: 0\n".repeat(300))
 
-    expect run_command("match words.xwd", input: "C?T\n")
-      == CommandResult { stdout: "C?T: cat cot\n" }
-
-    expect run_command("match words.xwd c?t c*t")
-      == refusal(2, "\"c*t\" isn't a pattern of letters and ? or . for blanks")
+    expect run_command("match words.xwd", input: "C?T\n") == printed("C?T: cat cot\n")
   })
 }
 
 test "any space separates patterns, and one that's invalid leaves all unanswered" with scenarios {
   with_small(() => {
     expect run_command("match small.xwd --count --min-score 60", input: "C.T ??\n\n????\n")
-      == CommandResult { stdout: "C.T: 1\n??: 3\n????: 0\n" }
+      == printed("C.T: 1\n??: 3\n????: 0\n")
 
     expect run_command("match small.xwd c?t c*t")
       == refusal(2, "\"c*t\" isn't a pattern of letters and ? or . for blanks")
@@ -40,23 +36,21 @@ test "it makes no difference which way the patterns are given" (picks: [[u8; 3];
 
 test "match leaves out the words under a floor, from counts too" with scenarios {
   with_rated(() => {
-    expect run_command("match rated.xwd c??") == CommandResult { stdout: "c??: cat cot cow\n" }
-    expect run_command("match rated.xwd --min-score 61 c??")
-      == CommandResult { stdout: "c??: cow\n" }
+    expect run_command("match rated.xwd c??") == printed("c??: cat cot cow\n")
+    expect run_command("match rated.xwd --min-score 61 c??") == printed("c??: cow\n")
     expect run_command("match rated.xwd --count --min-score 60 c?? ??")
-      == CommandResult { stdout: "c??: 2\n??: 0\n" }
+      == printed("c??: 2\n??: 0\n")
   })
 }
 
 test "match prints the scores, unless it's only counting" with scenarios {
   with_rated(() => {
     expect run_command("match rated.xwd --scores --min-score 60 c?? ?ed ??")
-      == CommandResult { stdout: "c??: cat;60 cow;70\n?ed: wed;80\n??:\n" }
+      == printed("c??: cat;60 cow;70\n?ed: wed;80\n??:\n")
 
     expect run_command("match rated.xwd --scores co? ????")
-      == CommandResult { stdout: "co?: cot;0 cow;70\n????: oboe;48 zinc;100\n" }
+      == printed("co?: cot;0 cow;70\n????: oboe;48 zinc;100\n")
 
-    expect run_command("match rated.xwd --scores --count c??")
-      == CommandResult { stdout: "c??: 3\n" }
+    expect run_command("match rated.xwd --scores --count c??") == printed("c??: 3\n")
   })
 }

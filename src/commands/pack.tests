@@ -5,7 +5,7 @@ import server/scenarios {
   run_command, start_command, write_file,
 }
 import tasks
-import ../main { all_files, refusal, with_rated, with_tool }
+import ../main { all_files, empty_list, printed, refusal, with_rated, with_tool }
 
 fn overwrite_refusal(name: Str) -> CommandResult {
   refusal(2, "\"{name}\" isn't a packed dictionary, so pack won't overwrite it")
@@ -16,7 +16,7 @@ test "a list is packed whatever its order and case, and can be listed again" wit
     expect run_command("pack - -o new.xwd", input: "\u{feff}Tops\r\nTAP\n\ntop\ntaps\ntap")
       == CommandResult { stderr: "packed 4 words into 26 bytes\n" }
 
-    expect run_command("list new.xwd") == CommandResult { stdout: "tap\ntaps\ntop\ntops\n" }
+    expect run_command("list new.xwd") == printed("tap\ntaps\ntop\ntops\n")
   })
 }
 
@@ -41,9 +41,8 @@ test "either kind of packed file can replace the other" with scenarios {
 test "an empty list doesn't wipe a good dictionary" with scenarios {
   input = each("", "\n  \r\n")
   with_tool(() => {
-    expect run_command("pack - -o words.xwd", input: input) == refusal(2, "the word list is empty")
-    expect run_command("list words.xwd")
-      == CommandResult { stdout: "are\ncat\ncot\ncow\nore\nted\nwed\n" }
+    expect run_command("pack - -o words.xwd", input: input) == empty_list()
+    expect run_command("list words.xwd") == printed("are\ncat\ncot\ncow\nore\nted\nwed\n")
   })
 }
 
@@ -56,13 +55,13 @@ test "a list is packed just if it has a word, from any source to any output" (pi
     write_file("list.txt", list)
     before = all_files()
     for out in ["words.xwd", "new.xwd", "other.txt", "/dev/null", "/dev/stdout"] {
-      expect run_command("{command} {out}", input: list) == refusal(2, "the word list is empty")
+      expect run_command("{command} {out}", input: list) == empty_list()
       expect all_files() == before
     }
 
     write_file("list.txt", list + ['a'])
     expect run_command("{command} words.xwd", input: list + ['a']).exit_code == 0
-    expect run_command("list words.xwd") == CommandResult { stdout: "a\n" }
+    expect run_command("list words.xwd") == printed("a\n")
   })
 }
 
