@@ -1,57 +1,75 @@
 # crossfill
 
-Packs a huge word list into a small file, and fills crossword grids by searching that file's bytes.
-The file is a minimal acyclic automaton, with arcs of 1 to 8 bytes, and is never unpacked.
+crossfill is a command for crossword setters who have a huge word list. It packs the list into a
+small file, called a dictionary. It can then find the words that fit a partly filled slot, or fill a
+whole grid around your own letters. The dictionary is a minimal acyclic automaton, which stores each
+shared ending once, and it's searched as it stands, without being unpacked.
 
-## Using it
+The examples below can be run in order, from the top of this project. First build the command:
 
-    stet build -o crossfill
+    $ stet build -o crossfill
 
-    ./crossfill invent 500000 > words.txt         # or bring your own list, a word to a line
-    ./crossfill pack words.txt -o words.xwd
-    ./crossfill list words.xwd | head -3
-    ./crossfill match words.xwd 'st?t'            # st?t: stat stet stit stot stut
-    ./crossfill match words.xwd --count '???????' # ???????: 75026
-    ./crossfill fill words.xwd examples/daily.txt
-    printf '..t\n...\ns..\n' | ./crossfill fill words.xwd -
+## Packing a list
 
-Words have the letters A to Z, in either case and any order, and come back in lower case. In a
-pattern or a grid, `?` or `.` is a blank. A grid has a line for each row, and `#` for a block. Its
-rows may be indented, but each needs just the same spaces and tabs before it as the first, or the
-grid is refused. If `match` is given no patterns, it reads them from standard input.
+A list has a word on each line. If you don't have one, `invent` makes up pronounceable words. `pack`
+turns it into a dictionary, and `list` prints a dictionary's words again.
 
-`pack` replaces a file only if it has no bytes, or begins with `XWD1` or `XWD2` as a packed file
-does, so a damaged dictionary can be rebuilt in place. Any other file, or one that can't be read, is
-left alone: remove it first if you want its name. A link stays, and the file that it leads to is
-judged and replaced, even if `pack`'s own output or errors are redirected there. A device, a pipe,
-/dev/stdout, /dev/stderr and a link straight to either are simply written to. Any other way to a
-dictionary through a descriptor, such as /dev/fd/3, is refused.
+    $ ./crossfill invent 500000 > words.txt
+    $ ./crossfill pack words.txt -o words.xwd
+    packed 500,000 words into 1,883,693 bytes
+    $ ./crossfill list words.xwd | head -3
+    ab
+    aba
+    abablilgians
 
-`pack` refuses a list with no words. But it can't tell that a pipe stopped halfway: it packs the words
-that arrived, and they replace the old dictionary. `--backup`, below, keeps that one.
+Words have the letters A to Z, in either case and any order, and come back in lower case. A list
+with no words is refused. To read a list or a grid from standard input, give `-` as its name.
+
+## Filling a grid
+
+A grid has a line for each row, with `#` for a block, `.` or `?` for a blank, and any letters that
+you want to keep. `fill` puts a listed word in every slot, and never uses one twice.
+
+    $ printf '..t\n...\ns..\n' | ./crossfill fill words.xwd -
+    bot
+    alo
+    soa
+    $ ./crossfill fill words.xwd examples/daily.txt | head -4
+    scas#reste#bara
+    eere#eathe#elas
+    eale#stred#eare
+    stenoosoarender
+
+The rows may be indented, but each needs just the same spaces and tabs before it as the first, or the
+grid is refused. An entry that you write in full has to be in the dictionary too.
 
 `fill` always takes the slot with the fewest candidates, and tries first the word that leaves its
 crossings the most choice. When a slot has none left, it goes back to the word that's to blame. It
-gives up after trying 10,000 words, or as many as `--budget` says. Scores change the order of the
-words, as described below.
+gives up after trying 10,000 words, or as many as `--budget` says, and tells you that it did.
 
-| Exit code | Meaning |
-|-|-|
-| 0 | Done, even if a pattern has no matches, or `--best` ran out of budget after finding a fill |
-| 1 | The grid can't be filled from these words, or from those that reach `--min-score` |
-| 2 | A mistake in the command, a word, a score, a pattern or the grid, or a file that can't be read or saved |
-| 3 | The search budget ran out, though a fill may exist |
-| 4 | The packed file is damaged |
+## Finding words for one slot
+
+`match` prints the words that fit each pattern, or counts them. A pattern has letters, and `?` or `.`
+for a blank. If you give no patterns, it reads them from standard input.
+
+    $ ./crossfill match words.xwd 'st?t'
+    st?t: stat stet stit stot stut
+    $ ./crossfill match words.xwd --count '???????'
+    ???????: 75026
 
 ## Scores
 
 A line of the list may be `WORD;SCORE`, with a score from 0 to 100 and any space around either part.
-A line with no semicolon scores 50. If a word is listed more than once, its last line decides.
+A line with no semicolon scores 50. If a word is listed more than once, its last line decides, even
+if that has no score. The first command here gives the invented words some arbitrary scores.
 
-    ./crossfill pack rated.txt -o rated.xwd
-    ./crossfill list rated.xwd --scores                       # are;50 and so on
-    ./crossfill match rated.xwd --scores --min-score 60 'c??' # c??: cat;60 cow;70
-    ./crossfill fill rated.xwd examples/daily.txt --min-score 50 --best --scores
+    $ awk '{ print $0 ";" NR % 101 }' words.txt > rated.txt
+    $ ./crossfill pack rated.txt -o rated.xwd
+    packed 500,000 words into 2,383,693 bytes
+    $ ./crossfill match rated.xwd --scores --min-score 60 'st?t'
+    st?t: stet;95 stit;66 stot;70 stut;70
+    $ ./crossfill fill rated.xwd examples/daily.txt --min-score 50 --best > filled.txt
+    the weakest score is 93, and the budget ran out, though a better fill may exist
 
 - `--min-score N` leaves out the words that score less, from `list`, `match`, its counts and `fill`.
   An entry that you wrote in full is exempt, though it has to be listed. One that its crossings
@@ -67,7 +85,7 @@ A line with no semicolon scores 50. If a word is listed more than once, its last
 how many candidates each would have left. That's tripled for every ten points of the word's score,
 and the word with the most is tried first. So a word that scores 70 comes before one that scores 50,
 unless it leaves under a ninth as much choice. Words that weigh the same may be tried in any
-order, but the same input always gives the same fill.
+order, but the same input always gives the same fill, on any number of cores.
 
 Scores take a byte for each word, after the same minimal automaton, in a file that's marked `XWD2`.
 If every word scores 50 they're left out, and the file is the `XWD1` that earlier versions wrote.
@@ -75,14 +93,42 @@ Those versions can't open an `XWD2`.
 
 ## Going back one step
 
-    ./crossfill pack words.txt -o words.xwd --backup words.old
-    cp words.old words.xwd                                     # to go back
-
 With `--backup OLD`, `pack` keeps the dictionary that it replaces as OLD, byte for byte, and says so
-on standard error. If the output is a link, OLD gets the bytes that it led to.
+on standard error. To go back, copy OLD over the dictionary.
+
+    $ ./crossfill pack rated.txt -o words.xwd --backup words.old
+    kept the old dictionary as "words.old"
+    packed 500,000 words into 2,383,693 bytes
+    $ cp words.old words.xwd
+
 The copy is on the disk before the output is replaced, so after a crash or a full disk the dictionary
 that you had is whole under at least one of the two names.
 
+## Exit codes
+
+| Exit code | Meaning |
+|-|-|
+| 0 | Done, even if a pattern has no matches, or `--best` ran out of budget after finding a fill |
+| 1 | The grid can't be filled from these words, or from those that reach `--min-score` |
+| 2 | A mistake in the command, a word, a score, a pattern or the grid, or a file that can't be read or saved |
+| 3 | The search budget ran out, though a fill may exist |
+| 4 | The packed file is damaged |
+
+## Which files `pack` replaces
+
+### The output
+- A file is replaced only if it has no bytes, or begins with `XWD1` or `XWD2` as a packed file does.
+  So a damaged dictionary can be rebuilt in place.
+- Any other file, or one that can't be read, is left alone. Remove it first if you want its name.
+- The list that's being packed is never saved over, whether you name it or redirect it to standard
+  input.
+- A link stays, and the file that it leads to is judged and replaced, even if `pack`'s own output or
+  errors are redirected there. With `--backup`, OLD gets the bytes that the link led to.
+- A device or a pipe is simply written to. So are /dev/stdout, /dev/stderr and a link straight to
+  either, wherever the stream is redirected. Any other way to a dictionary through a descriptor, such
+  as /dev/fd/3, is refused.
+
+### The backup
 - No backup is made if the output doesn't exist, has no bytes, is simply written to or already has
   just the new bytes. OLD is then neither looked at nor mentioned, so running a command twice doesn't
   cost you your backup.
@@ -96,6 +142,23 @@ that you had is whole under at least one of the two names.
   `pack` exits with 2, names OLD and leaves the dictionary as it was.
 - If you may not replace the dictionary, as when it's someone else's in a folder with the sticky bit,
   `pack` exits with 2, and OLD is left with the bytes that it had, or absent if it was absent.
+
+## Limits
+
+- Two corrections at once can lose one. Packs don't take turns, and each backs up the dictionary that
+  it found, so one that's saved in the meantime can be replaced without being kept.
+- A list that's cut inside a line is packed as it stands, so `cat;85` can become `cat;8`. `pack` can't
+  tell that a pipe stopped halfway, and the words that arrived replace the old dictionary. `--backup`
+  keeps that one.
+- A crash or a full disk between the two saves of `pack --backup` can cost the earlier backup. The
+  dictionary that you had is then under both names.
+- A new backup doesn't get the dictionary's group.
+- A dictionary whose first four bytes are damaged is neither replaced nor backed up, since it looks
+  like any other file.
+- A byte-order mark is ignored only at the very start of the input.
+- `-o /dev/stderr`, or `-o /dev/stdout` with `2>&1`, has the totals after the packed bytes, so what it
+  writes won't open.
+- "Can't be filled" names no slot, even if an entry that you wrote in full isn't listed.
 
 ## Size and speed
 
@@ -136,7 +199,7 @@ memory, and assume that work on several cores gives a plain loop's result. Each 
 of the program. That a command passes your files and options to those parts, and prints their
 answers, is only tested.
 
-**Proved**
+### Proved
 - Opening a file always ends and can't crash, whatever its bytes.
 - A good file that's cut short anywhere, or has any one byte changed, is refused. So is any file
   whose size or checksum isn't the one that it states, or that has a score above 100.
@@ -167,7 +230,7 @@ answers, is only tested.
   that those bytes would be lost, it succeeds only if it saves them. It's only tested that it reads
   every output that it replaces, compares that with the new dictionary, and saves the backup first.
 
-**Checked on every run**
+### Checked on every run
 - A grid is only printed if it keeps your letters and blocks, and has one of the file's words in
   every slot, with none repeated. The filler is proved to return nothing that fails this check, and
   the check is proved to mean just that, including how it finds the slots and looks up a word. If
@@ -177,37 +240,41 @@ answers, is only tested.
   if there are none.
 - `pack` opens its own file before saving it, so one that would be refused is never saved.
 
-**Only tested**
-- The file holds exactly the words that went in, and the automaton is minimal. The packer is
-  compared with a plain version, and files of up to half a million words are checked by a separate
-  reader, in test/packed_files.py. That `list` prints those words is tested too.
-- Each word is packed and printed with the score on its last line, and `list` keeps to its floor.
-  test/scores.py tries half a million, and checks the file's size and the daily grid's scores.
-- A fill is only called the best possible if none has a higher weakest score, and `--best` is never
-  weaker than a plain `fill`. It's compared with trying every letter on small grids, as is a grid
-  that's called impossible above a floor.
-- `fill` tries words in the order that's described above, and numbers its entries right.
-- A pattern finds the same words as a scan of the list. What isn't proved is how `match` combines
-  patterns for one walk, sorts its words out among them and prints them.
-- A grid is only called impossible if it is. What isn't proved is how the filler combines walks,
-  narrows the squares and jumps back. It's compared with trying every letter on small grids, and
-  with a plain version that has to take as many tries. It's also tried on grids with a planted fill,
-  from a list of 300,000 words.
-- Neither packing nor a search of a file that was accepted crashes.
-- `pack`, `match` and `fill` give the same answers on one core, two, three and all of them.
-- A crash or a full disk during `pack` leaves the old file or the new one. With `--backup`, it leaves
-  the old one whole under at least one of the two names, and running the command again finishes the job.
-- A dictionary that `-o` names through a link is replaced and backed up, wherever `pack`'s output and
-  errors are redirected.
-- `--backup` doesn't change the new dictionary, refuses an OLD that's the output, and makes a copy that
-  a later `pack` doesn't alter. Packs that run at once don't take turns: each backs up the dictionary
-  that it found, so one that's saved in the meantime can be replaced without being kept.
-- A sound backup isn't replaced by a damaged dictionary, or lost to a `pack` that may not replace its
-  output. test/pack_as_root.sh tries a sticky folder and refused renames, but only if root runs it.
-- `pack` doesn't save over the list that it reads, or any other file that it should leave alone. It
-  looks just before it saves, so it can miss what another program writes there during the save.
-- `pack` refuses a list with no words, and changes no file when it refuses.
-- One run of `match` takes about as long as its parts, in any order and in bounded memory.
-  test/match_pace.py tries a million patterns, and slow/match_pace.sh five million words.
-- Packing stays quick when many endings are nearly alike.
-- Every command exits with 2 if the disk fills up as it prints.
+### Only tested
+
+**Packing.** The file holds exactly the words that went in, each with the score on its last line, and
+the automaton is minimal. `list` prints those words and keeps to its floor. The packer is compared
+with a plain version, and a separate reader in test/packed_files.py checks files of up to half a
+million words. test/scores.py tries as many with scores.
+
+**Matching.** A pattern finds the same words as a scan of the list. What isn't proved is how `match`
+combines patterns for one walk, sorts its words out among them and prints them.
+
+**Filling.** A grid is only called impossible if it is, with or without a floor. A fill is only called
+the best possible if none has a higher weakest score, and `--best` is never weaker than a plain
+`fill`. Words are tried in the order that's described above, and entries are numbered right. What
+isn't proved is how the filler combines walks, narrows the squares and jumps back. It's compared with
+trying every letter on small grids, and with a plain version that has to take as many tries. It's
+also tried on grids with a planted fill, from a list of 300,000 words.
+
+**Saving.** `pack` keeps to the rules above on which files it replaces, and changes no file when it
+refuses. It looks just before it saves, so it can miss what another program writes there during the
+save. A crash or a full disk leaves the old file or the new one.
+
+**Backups.** After a crash or a full disk, the old dictionary is whole under at least one of the two
+names, and running the command again finishes the job. `--backup` doesn't change the new dictionary,
+and makes a copy that a later `pack` doesn't alter. A sound backup isn't replaced by a damaged
+dictionary, or lost to a `pack` that may not replace its output. test/pack_as_root.sh tries a sticky
+folder and refused renames, but only if root runs it.
+
+**Speed.** Packing stays quick when many endings are nearly alike. One run of `match` takes about as
+long as its patterns do in smaller runs, or less, in any order and in bounded memory.
+test/match_pace.py tries a million patterns, and slow/match_pace.sh five million words.
+
+**Every command.** Neither packing nor a search of a file that was accepted crashes. `pack`, `match`
+and `fill` give the same answers on one core, two, three and all of them. Every command exits with 2
+if the disk fills up as it prints.
+
+To check all this, run `stet prove --thorough` and then `stet test --thorough --scripts`. Each module's
+tests are beside it, each command's are in src/commands/, and the scripts in test/ try the built
+command.
