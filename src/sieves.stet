@@ -220,8 +220,12 @@ simd fn Answers.add(edit self, sieve: Sieve, block: Block) {
   each_set_bit(wanted, word => @add_word(block, word, sieve.letters.size))
 
   for pattern, edit trail in @trails {
+    matches = sieve.matches(pattern, block.rows, present)
+    count = count_bits(matches)
+    if count == 0 { continue }
+
     size_before = trail.bytes.size
-    trail.extend(sieve.matches(pattern, block.rows, present), places)
+    trail.extend(matches, count, places)
     @memory += trail.bytes.size - size_before
   }
 }
@@ -270,10 +274,7 @@ inline fn Places.of(wanted: Row, earlier_words: Size) -> Places {
   places
 }
 
-inline fn Trail.extend(edit self, matches: Row, places: Places) {
-  count = count_bits(matches)
-  if count == 0 { return }
-
+inline fn Trail.extend(edit self, matches: Row, count: Size, places: Places) {
   // Before a match come the earlier ones, and a zero for each earlier page.
   @bytes.grow_to(@count + count + places.last_page, 0)
   edit bytes = @bytes[@count + places.first_page..]
